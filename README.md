@@ -1,0 +1,2 @@
+# shorthand
+Parses shorthand values whose parts may come in any order, like `2px dashed red`.
