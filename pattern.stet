@@ -1,0 +1,83 @@
+// The shape of a definition: which slots may follow which. A slot is known by its position in the
+// definition, and nothing here knows about words or types.
+
+// How many words a slot takes. It has no upper limit if max is none.
+pub data Count { min: Size, max: Size? }
+
+pub type Pattern =
+  | impossible
+  | empty
+  | slot(Size, Count)
+  | then(Pattern, Pattern)
+  | either(Pattern, Pattern)
+  | all_of(List<Pattern>)
+  | some_of(List<Pattern>)
+
+pub fn optional(take part: Pattern) -> Pattern { :either(part, :empty) }
+
+// Whether the pattern is satisfied with no more words.
+pub fn Pattern.can_end(self) -> Bool {
+  match self {
+    :impossible => false
+    :empty => true
+    :slot(_, count) => count.min == 0
+    :then(first, second) => first.can_end() and second.can_end()
+    :either(first, second) => first.can_end() or second.can_end()
+    :all_of(parts) => parts.all(part => part.can_end())
+    :some_of(parts) => parts.any(part => part.can_end())
+  }
+}
+
+// Returns the pattern that the remaining words have to fit, once the next word has gone to `slot`.
+// This is Brzozowski's derivative.
+pub fn Pattern.after(self, slot: Size) -> Pattern {
+  match self {
+    :impossible | :empty => :impossible
+    :slot(own, count) => if own == slot { after_one_word(slot, count) } else { :impossible }
+    :then(first, second) => {
+      skipping_first: Pattern = if first.can_end() { second.after(slot) } else { :impossible }
+      either(then(first.after(slot), second), skipping_first)
+    }
+    :either(first, second) => either(first.after(slot), second.after(slot))
+    :all_of(parts) => after_any_part(parts, slot, needs_all: true)
+    :some_of(parts) => after_any_part(parts, slot, needs_all: false)
+  }
+}
+
+fn after_one_word(slot: Size, count: Count) -> Pattern {
+  fewest = max(count.min - 1, 0)
+  most = count.max else return :slot(slot, Count { min: fewest, max: none })
+  if most == 0 { return :impossible }
+  if most == 1 and fewest == 0 { return :empty }
+  :slot(slot, Count { min: fewest, max: most - 1 })
+}
+
+// The part that takes the word has to finish before another one starts.
+fn after_any_part(parts: [Pattern], slot: Size, needs_all: Bool) -> Pattern {
+  var ways = Pattern.impossible
+  for at, part in parts {
+    rest = part.after(slot)
+    if rest is :impossible { continue }
+    others = parts[..at] + parts[at + 1..]
+    later: Pattern = if needs_all { :all_of(others) } else { optional(:some_of(others)) }
+    ways = either(ways, then(rest, later))
+  }
+
+  ways
+}
+
+// These two drop the parts that are finished or ruled out. That keeps a pattern from growing with
+// each word, and gives the same pattern whatever order its slots were filled in.
+fn then(take first: Pattern, second: Pattern) -> Pattern {
+  match first {
+    :impossible => :impossible
+    :empty => second
+    else => :then(first, second)
+  }
+}
+
+fn either(take first: Pattern, take second: Pattern) -> Pattern {
+  if first is :impossible { return second }
+  if second is :impossible { return first }
+  :either(first, second)
+}
