@@ -1,0 +1,37 @@
+import ./pattern { Count }
+
+fn one(slot: Size) -> Pattern { :slot(slot, Count { min: 1, max: 1 }) }
+
+fn any_subset(slots: Size) -> Pattern { :some_of(List.filled_by(slots, slot => one(slot))) }
+
+fn all_accepted(words: Size, slots: Size) -> List<List<Bool>> {
+  List.filled(words, List.filled(slots, true))
+}
+
+test "the earlier slot gets the earlier word" {
+  expect assign(any_subset(3), all_accepted(2, 3), 100) == :found([0, 1])
+}
+
+test "a choice is undone if it leaves a later word with no slot" {
+  expect assign(any_subset(2), [[true, true], [true, false]], 100) == :found([1, 0])
+}
+
+test "a failure says how far the best attempt got" {
+  outcome = assign(:then(one(0), one(1)), [[true, false], [true, false]], 100)
+  expect outcome == :no_fit(DeadEnd { placed: 1, rest: one(1) })
+}
+
+test "running out of steps isn't taken for a failure to fit" {
+  // The first word tries one slot, and the second tries two.
+  expect assign(any_subset(2), all_accepted(2, 2), 3) == :found([0, 1])
+  expect assign(any_subset(2), all_accepted(2, 2), 2) == :out_of_steps
+}
+
+test "each subset of like slots is tried once, and not in every order" {
+  expect assign(any_subset(10), all_accepted(11, 10), 10 * 1024) is :no_fit(_)
+}
+
+test "a long run of words needs no deep recursion" {
+  outcome = assign(:slot(0, Count { min: 0, max: none }), all_accepted(200_000, 1), 200_000)
+  expect outcome == :found(List.filled(200_000, Size(0)))
+}
