@@ -1,0 +1,79 @@
+// The types that a slot can have, and how each one reads a word.
+import colors
+import time
+import unicode
+import ./words
+
+pub table BuiltIn {
+  integer
+  number
+  length
+  percentage
+  duration
+  color
+  name
+  string
+  word
+}
+
+pub type Type = built_in(BuiltIn) | keyword(Text)
+
+pub type Value =
+  | integer(Int)
+  | number(F64)
+  | length(F64, Text)  // The unit is in lower case.
+  | percentage(F64)    // This is 50 for 50%.
+  | duration(Duration)
+  | color(colors.Color)
+  | keyword(Text)  // This is spelled as in the definition.
+  | text(Text)
+
+const letters = ascii_set_where(c => c is 'a'..='z' | 'A'..='Z')
+
+const length_units: List<Text> =
+  "px em rem ex ch lh vw vh vmin vmax cm mm q in pt pc".words().map(unit => Text(unit))
+
+// Returns none if the word isn't of this type.
+pub fn Type.read(self, word: Str) -> Value? {
+  match self {
+    :built_in(built_in) => built_in.read(word)
+    :keyword(keyword) => if word.equals_no_case_ascii(keyword) { :keyword(keyword) } else { none }
+  }
+}
+
+fn BuiltIn.read(self, word: Str) -> Value? {
+  match self {
+    :integer => :integer(try word.to_int())
+    :number => :number(try word.to_float())
+    :length => read_length(word)
+    :percentage => :percentage(try word.strip_suffix("%")?.to_float())
+    :duration => :duration(try time.parse_duration(word))
+    :color => :color(try colors.parse(word))
+    :name => if is_name(word) { :text(word) } else { none }
+    :string => :text(try words.unquote(word))
+    :word => :text(word)
+  }
+}
+
+fn read_length(word: Str) -> Value? {
+  digits = word.trim_end_chars(letters)
+  amount = try digits.to_float()
+  unit = word[digits.size..].lower_ascii()
+
+  // Zero is the same in every unit, so it needs none.
+  if unit.is_empty() and amount == 0.0 { return :length(0.0, "px") }
+  if length_units.has(unit) { :length(amount, unit) } else { none }
+}
+
+// A name is like a CSS identifier. It can't start as a number does.
+fn is_name(word: Str) -> Bool {
+  start = word.trim_start_chars("-").chars.first() else return false
+  (start == '_' or unicode.is_letter(start)) and word.chars.all(is_name_char)
+}
+
+fn is_name_char(char: Char) -> Bool {
+  char is '_' | '-'
+    or unicode.is_letter(char)
+    or unicode.is_digit(char)
+    or unicode.category(char).label.starts_with("M")  // A mark, such as an accent.
+}
