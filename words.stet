@@ -18,6 +18,11 @@ pub fn split(text: Str, separators: [u8]) -> List<Str> fails Unclosed {
   words
 }
 
+pub fn is_one_word(text: Str, separators: [u8]) -> Bool {
+  words = split(text, separators) catch _ { return false }
+  words is [only] and only == text
+}
+
 // Returns where the word at `start` ends, which is at the first space or one of the `stops` that's
 // outside quotes and parentheses.
 pub fn word_end(text: Str, start: Size, stops: [u8]) -> Size fails Unclosed {

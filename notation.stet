@@ -1,0 +1,193 @@
+// Reads a definition's text. From the loosest operator to the tightest, its grammar is:
+//
+//     one_of   = some_of ("|" some_of)*
+//     some_of  = all_of ("||" all_of)*
+//     all_of   = sequence ("&&" sequence)*
+//     sequence = part+
+//     part     = "[" one_of "]" "?"? | (slot | keyword) count?
+//     slot     = "<" name (":" type ("|" type)*)? ">"
+//     type     = name | keyword
+//     count    = "?" | "*" | "+" | "{" number ("," number?)? "}"
+import scan
+import ./pattern { Count, Pattern, optional }
+import ./slot { Slot }
+import ./types { BuiltIn, Type }
+import ./words
+
+// Brackets are read by recursion, so this keeps a definition from overflowing the stack.
+const max_nesting = 64
+
+const digits = ascii_set_where(c => c is '0'..='9')
+const name_bytes = ascii_set_where(c => c is 'a'..='z' | 'A'..='Z' | '0'..='9' | '_' | '-')
+
+// The pattern refers to the slots by their positions, which are in the order they were declared.
+pub data Grammar { pattern: Pattern, slots: List<Slot> }
+
+type Reader { input: scan.Scanner, slots: List<Slot> = [], names: Set<Text> = Set() }
+
+pub fn read(text: Str) -> Grammar fails scan.ParseError {
+  var reader = Reader { input: scan.new(text) }
+  pattern = reader.one_of() catch TooDeep(_) {
+    fail reader.input.error("brackets can be nested at most {max_nesting} deep")
+  }
+
+  if reader.input.skip_to_token() is not none {
+    fail reader.input.error("expected an operator, another part or the end")
+  }
+
+  Grammar { pattern, slots: reader.slots }
+}
+
+fn Reader.one_of(edit self) -> Pattern {
+  max_depth max_nesting + 1
+
+  var parts: List<Pattern> = [@some_of()]
+  while @input.eat_token("|") { parts.push(@some_of()) }
+  paired_up(parts, is_sequence: false)
+}
+
+fn Reader.some_of(edit self) -> Pattern {
+  var parts: List<Pattern> = [@all_of()]
+  while @input.eat_token("||") { parts.push(@all_of()) }
+  if parts is [only] { only } else { :some_of(parts) }
+}
+
+fn Reader.all_of(edit self) -> Pattern {
+  var parts: List<Pattern> = [@sequence()]
+  while @input.eat_token("&&") { parts.push(@sequence()) }
+  if parts is [only] { only } else { :all_of(parts) }
+}
+
+fn Reader.sequence(edit self) -> Pattern {
+  var parts: List<Pattern> = [@part()]
+  while @input.skip_to_token() is some('[' | '<' | '\'' | '"') { parts.push(@part()) }
+  paired_up(parts, is_sequence: true)
+}
+
+// Joins parts in a balanced tree, so that a long list of them doesn't make a deep pattern.
+fn paired_up(parts: [Pattern], is_sequence: Bool) -> Pattern {
+  require parts.size >= 1
+
+  if parts.size == 1 { return parts[0] }
+  first = paired_up(parts[..parts.size / 2], is_sequence)
+  second = paired_up(parts[parts.size / 2..], is_sequence)
+  if is_sequence { :then(first, second) } else { :either(first, second) }
+}
+
+fn Reader.part(edit self) -> Pattern {
+  if @input.eat_token("[") { return @group() }
+
+  slot = if @input.eat_token("<") {
+    @slot()
+  } else {
+    keyword = @keyword() else fail @input.error("expected a <slot>, a 'keyword' or a [group]")
+    Slot { name: none, types: [keyword], count: @count() }
+  }
+
+  part = Pattern.slot(@slots.size, slot.count)
+  @slots.push(slot)
+  part
+}
+
+fn Reader.group(edit self) -> Pattern {
+  inside = @one_of()
+  @input.expect_token("]")
+
+  // A record has one field for each slot, so it couldn't say which round a word belonged to.
+  if @input.skip_to_token() is some('*' | '+' | '{') {
+    fail @input.error("only a slot can repeat, and not a group")
+  }
+
+  if @input.eat_token("?") { optional(inside) } else { inside }
+}
+
+fn Reader.slot(edit self) -> Slot {
+  start = @token_start()
+  name = @input.eat_word(name_bytes)
+  if name.is_empty() { fail @input.error("expected the slot's name") }
+  if @names.has(name) {
+    fail @input.error_at(start, "there's already a slot named {name}")
+  }
+
+  @names.add(name)
+
+  types: List<Type> = if @input.eat_token(":") { @types() } else { [@type_named(name, start)] }
+  @input.expect_token(">")
+  Slot { name, types, count: @count() }
+}
+
+fn Reader.types(edit self) -> List<Type> {
+  var types: List<Type> = [@slot_type()]
+  while @input.eat_token("|") { types.push(@slot_type()) }
+  types
+}
+
+fn Reader.slot_type(edit self) -> Type {
+  if @keyword() is some(keyword) { return keyword }
+
+  start = @token_start()
+  name = @input.eat_word(name_bytes)
+  if name.is_empty() { fail @input.error("expected a type or a 'keyword'") }
+  @type_named(name, start)
+}
+
+fn Reader.type_named(self, name: Str, start: Size) -> Type {
+  if BuiltIn.from_name(name) is some(built_in) { return :built_in(built_in) }
+  fail @input.error_at(start, "there's no type named {name} (a keyword goes in quotes)")
+}
+
+// Returns none if no quote comes next.
+fn Reader.keyword(edit self) -> Type? {
+  if not words.is_quote(try @input.skip_to_token()) { return none }
+
+  start = @input.offset()
+  end = words.quote_end(@input.rest, 0) else fail @input.error("this quote is never closed")
+  keyword = words.unquote(@eat_bytes(end)) else panic("quote_end found a whole quoted word")
+  if not words.is_one_word(keyword, "") {
+    fail @input.error_at(start, "a keyword has to be one word")
+  }
+
+  :keyword(keyword)
+}
+
+fn Reader.count(edit self) -> Count {
+  start = @token_start()
+  if @input.eat("?") { return Count { min: 0, max: 1 } }
+  if @input.eat("*") { return Count { min: 0, max: none } }
+  if @input.eat("+") { return Count { min: 1, max: none } }
+  if not @input.eat("\{") { return Count { min: 1, max: 1 } }
+
+  fewest = @number()
+  var most: Size? = fewest
+  if @input.eat_token(",") {
+    most = if @input.skip_to_token() == '}' { none } else { @number() }
+  }
+
+  @input.expect_token("}")
+
+  if most is some(limit) and limit < max(fewest, 1) {
+    fail @input.error_at(start, "the upper limit has to be at least {max(fewest, 1)}")
+  }
+
+  Count { min: fewest, max: most }
+}
+
+fn Reader.number(edit self) -> Size {
+  start = @token_start()
+  text = @input.eat_word(digits)
+  if text.is_empty() { fail @input.error("expected a number") }
+  if text.to_int() is some(number) and Size.of(number) is some(size) { return size }
+  fail @input.error_at(start, "this number is too large")
+}
+
+// Skips any spaces, and returns the offset of what comes next.
+fn Reader.token_start(edit self) -> Size {
+  _ = @input.skip_to_token()
+  @input.offset()
+}
+
+fn Reader.eat_bytes(edit self, size: Size) -> Text {
+  text = Text(@input.rest[..size])
+  _ = @input.eat(text)
+  text
+}

@@ -1,0 +1,60 @@
+fn one(slot: Size) -> Pattern { :slot(slot, Count { min: 1, max: 1 }) }
+
+// Returns the column and the message of a definition's first mistake.
+fn mistake(text: Str) -> Text {
+  _ = read(text) catch error { return "{error.column}: {error.message}" }
+  "none"
+}
+
+test "a sequence binds tightest, then &&, then ||, then |" {
+  expect read("'a' 'b' && 'c' || 'd' | 'e'").pattern
+    == :either(:some_of([:all_of([:then(one(0), one(1)), one(2)]), one(3)]), one(4))
+  expect read("'a'|'b'||'c'&&'d''e'").pattern
+    == :either(one(0), :some_of([one(1), :all_of([one(2), :then(one(3), one(4))])]))
+}
+
+test "brackets group parts, and a group may be optional" {
+  expect read("'a' ['b' | 'c']?").pattern == :then(one(0), optional(:either(one(1), one(2))))
+}
+
+test "a slot lists its types, or is named for its one type" {
+  slots = read("< width : length | 'thin' >\n<color> '/'").slots
+  expect slots.map(slot => slot.name else "-") == ["width", "color", "-"]
+  expect slots[0].types == [:built_in(:length), :keyword("thin")]
+  expect slots[1].types == [:built_in(:color)] and slots[2].types == [:keyword("/")]
+}
+
+test "a word is read by the first type that can" {
+  slot = read("<a: 'none' | integer | word>").slots[0]
+  expect slot.read("none") == :keyword("none") and slot.read("1") == :integer(1)
+  expect slot.read("1.5") == :text("1.5")
+}
+
+test "counts" {
+  counts = read(`'a' 'a'? 'a'* 'a'+ 'a'{2} 'a'{2,} 'a'{ 0, 4 }`).slots.map(slot => slot.count)
+  expect counts.map(count => count.min) == [1, 0, 0, 1, 2, 2, 0]
+  expect counts.map(count => count.max) == [1, 1, none, none, 2, none, 4]
+}
+
+test "a mistake is reported where it is" {
+  expect mistake("") == "1: expected a <slot>, a 'keyword' or a [group]"
+  expect mistake("<word> ||| 'a'") == "10: expected a <slot>, a 'keyword' or a [group]"
+  expect mistake("<word> & 'a'") == "8: expected an operator, another part or the end"
+  expect mistake("<>") == "2: expected the slot's name"
+  expect mistake("<a: >") == "5: expected a type or a 'keyword'"
+  expect mistake("<a: thin>") == "5: there's no type named thin (a keyword goes in quotes)"
+  expect mistake("<word> <word>") == "9: there's already a slot named word"
+  expect mistake("'a") == "1: this quote is never closed"
+  expect mistake(each("''", "'a b'", "'f('")) == "1: a keyword has to be one word"
+  expect mistake("['a' 'b']+") == "10: only a slot can repeat, and not a group"
+  expect mistake(`'a'{3,2}`) == "4: the upper limit has to be at least 3"
+  expect mistake(`'a'{0}`) == "4: the upper limit has to be at least 1"
+  expect mistake(`'a'{,2}`) == "5: expected a number"
+  expect mistake(`'a'{99999999999999999}`) == "5: this number is too large"
+  expect mistake("['a'").starts_with("5: expected") and mistake("<word").starts_with("6: expected")
+}
+
+test "brackets can't be nested deeply enough to overflow the stack" {
+  expect mistake("[".repeat(64) + "'a'" + "]".repeat(64)) == "none"
+  expect mistake("[".repeat(100_000)) == "66: brackets can be nested at most 64 deep"
+}
