@@ -1,5 +1,6 @@
 // A slot, as a definition declares it.
 import ./pattern { Count }
+import ./record { Field }
 import ./types { Type, Value }
 
 // A keyword that stands outside any <slot> is a slot with no name.
@@ -12,4 +13,19 @@ pub fn Slot.read(self, word: Str) -> Value? {
   }
 
   none
+}
+
+pub fn Slot.accepts(self, word: Str) -> Bool { @read(word) is not none }
+
+// Returns the slot's field, given the words that were assigned to it.
+pub fn Slot.field(self, name: Str, take words: List<Text>) -> Field {
+  values = words.map(word => @read(word) else panic("a slot only gets words that it accepts"))
+  Field { name, is_written: not words.is_empty(), words, values }
+}
+
+// Returns what to call the slot in a message.
+pub fn Slot.label(self) -> Text {
+  if @name is some(name) { return name }
+  [:keyword(keyword)] = @types else panic("a slot with no name is one keyword")
+  "'{keyword}'"
 }

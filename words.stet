@@ -7,8 +7,8 @@ const spaces = ascii_set(" \t\n\r\u{c}")
 pub data Unclosed { offset: Size }
 
 // Each of the `separators` is a word by itself, even with no spaces around it.
-pub fn split(text: Str, separators: [u8]) -> List<Str> fails Unclosed {
-  var words = List<Str>(), start = text.skip(0, spaces)
+pub fn split(text: Str, separators: [u8]) -> List<Text> fails Unclosed {
+  var words = List<Text>(), start = text.skip(0, spaces)
   while start < text.size {
     end = if separators.has(text[start]) { start + 1 } else { word_end(text, start, separators) }
     words.push(text[start..end])

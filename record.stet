@@ -1,0 +1,33 @@
+// What a value is parsed into.
+import ./types { Value }
+
+// What one slot holds. `values` has the value of each of the `words`.
+pub data Field { name: Text, is_written: Bool, words: List<Text>, values: List<Value> }
+
+// There's a field for each named slot, in the order they were declared.
+pub data Record { fields: List<Field> }
+
+pub fn Record.has(self, name: Str) -> Bool { @fields.any(field => field.name == name) }
+
+// Asking for a slot that the definition doesn't have is a panic, so that a misspelled name isn't
+// taken for a part that was left out. The same goes for `value` and `is_written`.
+pub fn Record.field(self, name: Str) -> read Field {
+  @fields.first_where(field => field.name == name) else panic("there's no slot named {name}")
+}
+
+// Returns the slot's first value, or none if it was left out and has no default.
+pub fn Record.value(self, name: Str) -> Value? { @field(name).values.first() }
+
+pub fn Record.is_written(self, name: Str) -> Bool { @field(name).is_written }
+
+// This prints as "width: 2px; style: solid (default); color: (unset)".
+pub Record is Shown {
+  fn text(self) -> Text {
+    @fields.map(field => "{field.name}: {field.contents()}").join("; ")
+  }
+}
+
+fn Field.contents(self) -> Text {
+  if @words.is_empty() { return "(unset)" }
+  @words.join(" ") + if @is_written { "" } else { " (default)" }
+}

@@ -1,0 +1,76 @@
+// These tests see the package as a user does.
+import colors
+import shorthand { Definition, Mismatch, OutOfSteps, Word }
+
+const border = "<width: length | 'thin'> || <style: 'solid' | 'dashed'> || <color>"
+
+fn parsed(definition: Str, value: Str) -> Text { "{Definition(definition).parse(value)}" }
+
+fn message(definition: Str, value: Str) -> Text {
+  parsed(definition, value) catch error { "{error}" }
+}
+
+test "parts may come in any order" {
+  value = each("2px dashed red", "red 2px dashed", "dashed  red\t2px")
+  record = Definition(border).parse(value)
+  expect record.value("width") == :length(2.0, "px")
+  expect record.value("style") == :keyword("dashed")
+  expect record.value("color") == :color(colors.rgb(255, 0, 0))
+}
+
+test "the record has every named slot, and marks those that were written" {
+  record = Definition(border).parse("rgb(0 0 255)")
+  expect record.fields.map(field => field.name) == ["width", "style", "color"]
+  expect record.is_written("color") and not record.is_written("width")
+  expect record.value("width") is none
+  expect record.has("width") and not record.has("height")
+  expect parsed("<from: integer> 'to' <to: integer>", "1 to 5") == "from: 1; to: 5"
+}
+
+test "the earlier declared slot gets the earlier word" {
+  expect parsed("<time: duration> || <name> || <delay: duration>", "1s fade 2s")
+    == "time: 1s; name: fade; delay: 2s"
+  expect parsed("<a: word>? <b: word>? <c: word>?", "x y") == "a: x; b: y; c: (unset)"
+  expect parsed("<a: word>+ <b: word>+", "x y z") == "a: x y; b: z"
+  expect parsed("<a: word> | <b: word>", "x") == "a: x; b: (unset)"
+}
+
+test "an early choice is undone if it leaves a later word homeless" {
+  expect parsed("<name> || <curve: 'ease'>", "ease") == "name: ease; curve: (unset)"
+  expect parsed("<name> || <curve: 'ease'>", "ease fade") == "name: fade; curve: ease"
+  expect parsed("<a: number> && <b: integer> && <c: '1'>", "1 2 3.5") == "a: 3.5; b: 2; c: 1"
+}
+
+test "a slot takes no more words than it allows, and they stay together" {
+  shadow = Definition(`<offsets: integer>{2,3} && <color>?`)
+  expect shadow.parse("red 1 2").field("offsets").values == [:integer(1), :integer(2)]
+  expect shadow.parse("1 2 3 4") fails Mismatch.misplaced_word(Word { index: 3, text: "4" })
+  expect shadow.parse("1 2 red 3") fails Mismatch.misplaced_word(Word { index: 3, text: "3" })
+  expect shadow.parse("red 1") fails Mismatch.too_few_words(["offsets"])
+}
+
+test "words that are already split are left as they are" {
+  expect "{Definition("<word> <integer>").parse_words(["a (b", "1"])}" == "word: a (b; integer: 1"
+}
+
+test "a mismatch says what's wrong" {
+  expect message(border, "2px dahsed") == "word 2 (dahsed) isn't accepted by any slot"
+  expect message(border, "red thin blue") == "word 3 (blue) has no place at that point"
+  expect message(border, "2px rgb(0") == "the word at byte 4 has an unclosed quote or parenthesis"
+  expect message("<word> ['to' | <color>]", "a")
+    == `the value ends too soon, and could go on with "'to' or color"`
+  expect message("[{border}]?", " ") == "width: (unset); style: (unset); color: (unset)"
+  expect Definition(border).parse("") fails Mismatch.too_few_words(["width", "style", "color"])
+}
+
+test "running out of steps is reported apart from a mismatch" {
+  definition = Definition(border)
+  expect definition.parse("red thin", max_steps: 3) fails OutOfSteps { max_steps: 3 }
+  expect definition.parse("red thin", max_steps: 4).is_written("width")
+  expect definition.parse("red oops", max_steps: 0) fails Mismatch.unknown_word(_)
+}
+
+test "the default budget stops a search that would take years" {
+  slots = List.filled_by(60, n => "<n{n}: integer>").join(" || ")
+  expect Definition(slots).parse("1 ".repeat(61)) fails OutOfSteps { max_steps: 100_000 }
+}
