@@ -5,7 +5,7 @@
 //     all_of   = sequence ("&&" sequence)*
 //     sequence = part+
 //     part     = "[" one_of "]" "?"? | (slot | keyword) count?
-//     slot     = "<" name (":" type ("|" type)*)? ">"
+//     slot     = "<" name (":" type ("|" type)*)? ("=" word+)? ">"
 //     type     = name | keyword
 //     count    = "?" | "*" | "+" | "{" number ("," number?)? "}"
 import scan
@@ -112,8 +112,28 @@ fn Reader.slot(edit self) -> Slot {
   @names.add(name)
 
   types: List<Type> = if @input.eat_token(":") { @types() } else { [@type_named(name, start)] }
+  default_start = @token_start()
+  default: List<Text> = if @input.eat("=") { @default() } else { [] }
   @input.expect_token(">")
-  Slot { name, types, count: @count() }
+
+  slot = Slot { name, types, count: @count(), default }
+  if slot.problem_with_default() is some(problem) { fail @input.error_at(default_start, problem) }
+  slot
+}
+
+// Reads the words up to the ">". They're written just as they would be in a value.
+fn Reader.default(edit self) -> List<Text> {
+  var default = List<Text>()
+  while @input.skip_to_token() is some(byte) and byte != '>' {
+    end = words.word_end(@input.rest, 0, ">") catch _ {
+      fail @input.error("this word has an unclosed quote or parenthesis")
+    }
+
+    default.push(@eat_bytes(end))
+  }
+
+  if default.is_empty() { fail @input.error("expected a default") }
+  default
 }
 
 fn Reader.types(edit self) -> List<Type> {

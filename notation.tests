@@ -58,3 +58,17 @@ test "brackets can't be nested deeply enough to overflow the stack" {
   expect mistake("[".repeat(64) + "'a'" + "]".repeat(64)) == "none"
   expect mistake("[".repeat(100_000)) == "66: brackets can be nested at most 64 deep"
 }
+
+test "a default is written as a value is" {
+  expect read(`<a: word = "x > y" rgb(0 0 0) z>+`).slots[0].default
+    == [`"x > y"`, "rgb(0 0 0)", "z"]
+  expect read("<color=red>").slots[0].default == ["red"]
+}
+
+test "a default has to suit its slot" {
+  expect mistake("<color = 2px>") == "8: the slot doesn't accept its default, 2px"
+  expect mistake("<color = red blue>?") == "8: the default can have at most 1 word"
+  expect mistake(`<color = red>{2,}`) == "8: the default needs at least 2 words"
+  expect mistake("<color = >") == "10: expected a default"
+  expect mistake("<color = rgb(0>") == "10: this word has an unclosed quote or parenthesis"
+}

@@ -1,7 +1,8 @@
 // What a value is parsed into.
 import ./types { Value }
 
-// What one slot holds. `values` has the value of each of the `words`.
+// What one slot holds. `words` are the ones that were written for it, or else its default, and
+// `values` has the value of each.
 pub data Field { name: Text, is_written: Bool, words: List<Text>, values: List<Value> }
 
 // There's a field for each named slot, in the order they were declared.

@@ -4,7 +4,7 @@ import ./record { Field }
 import ./types { Type, Value }
 
 // A keyword that stands outside any <slot> is a slot with no name.
-pub data Slot { name: Text?, types: List<Type>, count: Count }
+pub data Slot { name: Text?, types: List<Type>, count: Count, default: List<Text> = [] }
 
 // Returns the word's value by the first of the slot's types that can read it.
 pub fn Slot.read(self, word: Str) -> Value? {
@@ -17,10 +17,27 @@ pub fn Slot.read(self, word: Str) -> Value? {
 
 pub fn Slot.accepts(self, word: Str) -> Bool { @read(word) is not none }
 
+// A default has to be something that could have been written in the slot.
+pub fn Slot.problem_with_default(self) -> Text? {
+  if @default.is_empty() { return none }
+  if @default.first_where(word => not @accepts(word)) is some(word) {
+    return "the slot doesn't accept its default, {word}"
+  }
+
+  if @default.size < @count.min { return "the default needs at least {@count.min} words" }
+  if @count.max is some(most) and @default.size > most {
+    return "the default can have at most {most.with_noun("word", "words")}"
+  }
+
+  none
+}
+
 // Returns the slot's field, given the words that were assigned to it.
-pub fn Slot.field(self, name: Str, take words: List<Text>) -> Field {
+pub fn Slot.field(self, name: Str, take written: List<Text>) -> Field {
+  is_written = not written.is_empty()
+  words = if is_written { written } else { @default }
   values = words.map(word => @read(word) else panic("a slot only gets words that it accepts"))
-  Field { name, is_written: not words.is_empty(), words, values }
+  Field { name, is_written, words, values }
 }
 
 // Returns what to call the slot in a message.

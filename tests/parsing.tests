@@ -74,3 +74,17 @@ test "the default budget stops a search that would take years" {
   slots = List.filled_by(60, n => "<n{n}: integer>").join(" || ")
   expect Definition(slots).parse("1 ".repeat(61)) fails OutOfSteps { max_steps: 100_000 }
 }
+
+test "a default fills a slot that was left out, and isn't marked as written" {
+  definition = Definition("<width: length = 1px> || <color = black>")
+  record = definition.parse("red")
+  expect record.value("width") == :length(1.0, "px") and not record.is_written("width")
+  expect "{record}" == "width: 1px (default); color: red"
+  expect definition.parse("1px").is_written("width")
+}
+
+test "a default neither tops up a written slot, nor stands in for a required one" {
+  expect parsed(`<gap: integer = 1 2>{0,2}`, "") == "gap: 1 2 (default)"
+  expect parsed(`<gap: integer = 1 2>{0,2}`, "7") == "gap: 7"
+  expect parsed("<gap: integer = 1>", "") fails Mismatch.too_few_words(["gap"])
+}
