@@ -21,9 +21,16 @@ const digits = ascii_set_where(c => c is '0'..='9')
 const name_bytes = ascii_set_where(c => c is 'a'..='z' | 'A'..='Z' | '0'..='9' | '_' | '-')
 
 // The pattern refers to the slots by their positions, which are in the order they were declared.
-pub data Grammar { pattern: Pattern, slots: List<Slot> }
+pub data Grammar { pattern: Pattern, slots: List<Slot>, separators: List<u8> }
 
-type Reader { input: scan.Scanner, slots: List<Slot> = [], names: Set<Text> = Set() }
+type Reader {
+  input: scan.Scanner,
+  slots: List<Slot> = [],
+  names: Set<Text> = Set(),
+  keywords: List<Keyword> = [],
+}
+
+type Keyword { text: Text, offset: Size }
 
 pub fn read(text: Str) -> Grammar fails scan.ParseError {
   var reader = Reader { input: scan.new(text) }
@@ -35,7 +42,23 @@ pub fn read(text: Str) -> Grammar fails scan.ParseError {
     fail reader.input.error("expected an operator, another part or the end")
   }
 
-  Grammar { pattern, slots: reader.slots }
+  separators = reader.separators()
+  Grammar { pattern, slots: reader.slots, separators }
+}
+
+// A slash or a comma only splits words if the definition has it as a keyword, so that other
+// definitions can take paths and the like.
+fn Reader.separators(self) -> List<u8> {
+  separators = "/,".bytes.filter(byte => @keywords.any(keyword => keyword.text.bytes == [byte]))
+
+  // No value could ever match a keyword that would be split.
+  for keyword in @keywords {
+    if not words.is_one_word(keyword.text, separators) {
+      fail @input.error_at(keyword.offset, "a keyword has to be one word")
+    }
+  }
+
+  separators
 }
 
 fn Reader.one_of(edit self) -> Pattern {
@@ -163,10 +186,7 @@ fn Reader.keyword(edit self) -> Type? {
   start = @input.offset()
   end = words.quote_end(@input.rest, 0) else fail @input.error("this quote is never closed")
   keyword = words.unquote(@eat_bytes(end)) else panic("quote_end found a whole quoted word")
-  if not words.is_one_word(keyword, "") {
-    fail @input.error_at(start, "a keyword has to be one word")
-  }
-
+  @keywords.push(Keyword { text: keyword, offset: start })
   :keyword(keyword)
 }
 

@@ -45,7 +45,7 @@ test "a mistake is reported where it is" {
   expect mistake("<a: thin>") == "5: there's no type named thin (a keyword goes in quotes)"
   expect mistake("<word> <word>") == "9: there's already a slot named word"
   expect mistake("'a") == "1: this quote is never closed"
-  expect mistake(each("''", "'a b'", "'f('")) == "1: a keyword has to be one word"
+  expect mistake(each("''", "'a b'", "'f('", "'a/b' '/'")) == "1: a keyword has to be one word"
   expect mistake("['a' 'b']+") == "10: only a slot can repeat, and not a group"
   expect mistake(`'a'{3,2}`) == "4: the upper limit has to be at least 3"
   expect mistake(`'a'{0}`) == "4: the upper limit has to be at least 1"

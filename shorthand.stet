@@ -58,17 +58,17 @@ OutOfSteps is Shown {
 }
 
 // Make a definition once, and parse any number of values with it.
-pub type Definition { pattern: Pattern, slots: List<Slot> }
+pub type Definition { pattern: Pattern, slots: List<Slot>, separators: List<u8> }
 
 pub fn Definition.new(text: Str) -> Definition fails DefinitionError {
   grammar = notation.read(text)
-  Definition { pattern: grammar.pattern, slots: grammar.slots }
+  Definition { pattern: grammar.pattern, slots: grammar.slots, separators: grammar.separators }
 }
 
 // Splits the text into words, and assigns each to a slot.
 pub fn Definition.parse(self, text: Str, max_steps: Size = default_max_steps) -> Record
     fails Mismatch | OutOfSteps {
-  words = split(text, "") catch error { fail Mismatch.unclosed(error.offset) }
+  words = split(text, @separators) catch error { fail Mismatch.unclosed(error.offset) }
   @parse_words(words, max_steps)
 }
 

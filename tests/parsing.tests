@@ -88,3 +88,10 @@ test "a default neither tops up a written slot, nor stands in for a required one
   expect parsed(`<gap: integer = 1 2>{0,2}`, "7") == "gap: 7"
   expect parsed("<gap: integer = 1>", "") fails Mismatch.too_few_words(["gap"])
 }
+
+test "a slash or a comma splits words only in a definition that has it as a keyword" {
+  value = each("12px/1.5", "12px / 1.5", "12px /1.5")
+  expect parsed("<length> ['/' <number>]?", value) == "length: 12px; number: 1.5"
+  expect parsed("<word> ',' <color>", "a/b,rgb(1,2,3)") == "word: a/b; color: rgb(1,2,3)"
+  expect parsed("<word>", "a/b,c") == "word: a/b,c"
+}
