@@ -11,7 +11,7 @@
 import scan
 import ./pattern { Count, Pattern, optional }
 import ./slot { Slot }
-import ./types { BuiltIn, Type }
+import ./types { BuiltIn, CustomType, Type }
 import ./words
 
 // Brackets are read by recursion, so this keeps a definition from overflowing the stack.
@@ -25,6 +25,7 @@ pub data Grammar { pattern: Pattern, slots: List<Slot>, separators: List<u8> }
 
 type Reader {
   input: scan.Scanner,
+  custom_types: [CustomType],
   slots: List<Slot> = [],
   names: Set<Text> = Set(),
   keywords: List<Keyword> = [],
@@ -32,8 +33,8 @@ type Reader {
 
 type Keyword { text: Text, offset: Size }
 
-pub fn read(text: Str) -> Grammar fails scan.ParseError {
-  var reader = Reader { input: scan.new(text) }
+pub fn read(text: Str, custom_types: [CustomType] = []) -> Grammar fails scan.ParseError {
+  var reader = Reader { input: scan.new(text), custom_types }
   pattern = reader.one_of() catch TooDeep(_) {
     fail reader.input.error("brackets can be nested at most {max_nesting} deep")
   }
@@ -174,7 +175,12 @@ fn Reader.slot_type(edit self) -> Type {
   @type_named(name, start)
 }
 
+// The caller's types come first, so that a built-in type added later can't change a definition.
 fn Reader.type_named(self, name: Str, start: Size) -> Type {
+  if @custom_types.first_where(custom => custom.name == name) is some(found) {
+    return :custom(found)
+  }
+
   if BuiltIn.from_name(name) is some(built_in) { return :built_in(built_in) }
   fail @input.error_at(start, "there's no type named {name} (a keyword goes in quotes)")
 }

@@ -20,6 +20,7 @@ import ./words { split }
 pub type Record = record.Record
 pub type Field = record.Field
 pub type Value = types.Value
+pub type CustomType = types.CustomType
 
 // A mistake in a definition, with a message, an offset, a line and a column.
 pub type DefinitionError = scan.ParseError
@@ -60,8 +61,9 @@ OutOfSteps is Shown {
 // Make a definition once, and parse any number of values with it.
 pub type Definition { pattern: Pattern, slots: List<Slot>, separators: List<u8> }
 
-pub fn Definition.new(text: Str) -> Definition fails DefinitionError {
-  grammar = notation.read(text)
+pub fn Definition.new(text: Str, custom_types: [CustomType] = []) -> Definition
+    fails DefinitionError {
+  grammar = notation.read(text, custom_types)
   Definition { pattern: grammar.pattern, slots: grammar.slots, separators: grammar.separators }
 }
 

@@ -16,7 +16,10 @@ pub table BuiltIn {
   word
 }
 
-pub type Type = built_in(BuiltIn) | keyword(Text)
+// A type of the caller's own. A word that it accepts is read as `:text`.
+pub data CustomType { name: Text, accepts: fn(Str) -> Bool }
+
+pub type Type = built_in(BuiltIn) | custom(CustomType) | keyword(Text)
 
 pub type Value =
   | integer(Int)
@@ -37,6 +40,7 @@ const length_units: List<Text> =
 pub fn Type.read(self, word: Str) -> Value? {
   match self {
     :built_in(built_in) => built_in.read(word)
+    :custom(custom) => if custom.accepts(word) { :text(word) } else { none }
     :keyword(keyword) => if word.equals_no_case_ascii(keyword) { :keyword(keyword) } else { none }
   }
 }

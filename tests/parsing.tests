@@ -1,6 +1,6 @@
 // These tests see the package as a user does.
 import colors
-import shorthand { Definition, Mismatch, OutOfSteps, Word }
+import shorthand { CustomType, Definition, Mismatch, OutOfSteps, Word }
 
 const border = "<width: length | 'thin'> || <style: 'solid' | 'dashed'> || <color>"
 
@@ -94,4 +94,17 @@ test "a slash or a comma splits words only in a definition that has it as a keyw
   expect parsed("<length> ['/' <number>]?", value) == "length: 12px; number: 1.5"
   expect parsed("<word> ',' <color>", "a/b,rgb(1,2,3)") == "word: a/b; color: rgb(1,2,3)"
   expect parsed("<word>", "a/b,c") == "word: a/b,c"
+}
+
+fn is_between(word: Str, low: Int, high: Int) -> Bool {
+  word.to_int() is some(number) and low <= number <= high
+}
+
+test "a caller can add a type, or replace a built-in one" {
+  name = each("weight", "number")
+  custom = CustomType { name, accepts: is_between(_, 100, 900) }
+  definition = Definition("<weight: {name}> || <size: integer>", [custom])
+  record = definition.parse("12 700")
+  expect record.value("weight") == :text("700") and record.value("size") == :integer(12)
+  expect definition.parse("12 13") fails Mismatch.misplaced_word(Word { index: 1, text: "13" })
 }
