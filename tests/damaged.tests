@@ -1,0 +1,37 @@
+// Whatever is passed in, the package returns or fails, and doesn't panic.
+import random
+import shorthand { Definition }
+
+const definition = `[<a: length | 'é' = 1px>{1,2} ['/' <b: string = "x > \" y">]?] || <color = rgb(0 0 0)> && <word>*`
+const value = `2px é/"a \" é" rgb(1, 2, 3) it's`
+
+// Deletes, repeats or moves a few characters.
+fn damaged(edit rng: random.Rng, text: Str) -> Text {
+  var chars = text.char_list()
+  for _ in 0..rng.below(4) {
+    at = rng.below(chars.size)
+    char = if rng.below(2) == 0 { chars.remove(at) } else { chars[at] }
+    if rng.below(2) == 0 { chars.insert(rng.below(chars.size + 1), char) }
+  }
+
+  chars.map(char => "{char}").join("")
+}
+
+test "a damaged definition or value doesn't cause a panic" {
+  var rng = random.new(1), refused = 0, parsed = 0
+  for _ in 0..20_000 {
+    _ = Definition(damaged(edit rng, definition)).parse(damaged(edit rng, value)) catch _ {
+      refused += 1
+      continue
+    }
+
+    parsed += 1
+  }
+
+  expect refused > 1000 and parsed > 1000
+}
+
+test "nor does any other text" (text: Text) {
+  _ = Definition(definition).parse(text) catch _ {}
+  _ = Definition(text) catch _ {}
+}
