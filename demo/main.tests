@@ -1,0 +1,6 @@
+test "a line is expanded, or its mistake is named" {
+  properties = Map.of_pairs([(Text("border"), Definition(border))])
+  expect expand(properties, "border: red 2px") == "width: 2px; style: solid (default); color: red"
+  expect expand(properties, "border: 2") == "error: word 1 (2) isn't accepted by any slot"
+  expect expand(properties, "margin: 0") == "error: there's no such property"
+}
