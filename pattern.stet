@@ -1,5 +1,6 @@
 // The shape of a definition: which slots may follow which. A slot is known by its position in the
 // definition, and nothing here knows about words or types.
+import ./meaning { fits, fits_in_any_order, fits_starting_with, leaves }
 
 // How many words a slot takes. It has no upper limit if max is none.
 pub data Count { min: Size, max: Size? }
@@ -17,6 +18,10 @@ pub fn optional(take part: Pattern) -> Pattern { :either(part, :empty) }
 
 // Whether the pattern is satisfied with no more words.
 pub fn Pattern.can_end(self) -> Bool {
+  claim every slots: List<Size> {
+    every at in 0..=slots.size { result == fits(self, slots, at, at) }
+  }
+
   match self {
     :impossible => false
     :empty => true
@@ -31,6 +36,8 @@ pub fn Pattern.can_end(self) -> Bool {
 // Returns the pattern that the remaining words have to fit, once the next word has gone to `slot`.
 // This is Brzozowski's derivative.
 pub fn Pattern.after(self, slot: Size) -> Pattern {
+  claim leaves(self, slot, result)
+
   match self {
     :impossible | :empty => :impossible
     :slot(own, count) => if own == slot { after_one_word(slot, count) } else { :impossible }
@@ -54,8 +61,29 @@ fn after_one_word(slot: Size, count: Count) -> Pattern {
 
 // The part that takes the word has to finish before another one starts.
 fn after_any_part(parts: [Pattern], slot: Size, needs_all: Bool) -> Pattern {
+  claim every slots: List<Size> {
+    every to in 0..=slots.size {
+      every from in 0..to {
+        if slots[from] == slot {
+          fits(result, slots, from + 1, to) == fits_in_any_order(parts, needs_all, slots, from, to)
+        }
+      }
+    }
+  }
+
   var ways = Pattern.impossible
   for at, part in parts {
+    invariant every slots: List<Size> {
+      every to in 0..=slots.size {
+        every from in 0..to {
+          if slots[from] == slot {
+            fits(ways, slots, from + 1, to)
+              == any first in 0..at { fits_starting_with(first, parts, needs_all, slots, from, to) }
+          }
+        }
+      }
+    }
+
     rest = part.after(slot)
     if rest is :impossible { continue }
     others = parts[..at] + parts[at + 1..]
@@ -69,6 +97,16 @@ fn after_any_part(parts: [Pattern], slot: Size, needs_all: Bool) -> Pattern {
 // These two drop the parts that are finished or ruled out. That keeps a pattern from growing with
 // each word, and gives the same pattern whatever order its slots were filled in.
 fn then(take first: Pattern, second: Pattern) -> Pattern {
+  claim every slots: List<Size> {
+    every to in 0..=slots.size {
+      every from in 0..=to {
+        fits(result, slots, from, to) == any cut in from..=to {
+          fits(old first, slots, from, cut) and fits(second, slots, cut, to)
+        }
+      }
+    }
+  }
+
   match first {
     :impossible => :impossible
     :empty => second
@@ -77,6 +115,15 @@ fn then(take first: Pattern, second: Pattern) -> Pattern {
 }
 
 fn either(take first: Pattern, take second: Pattern) -> Pattern {
+  claim every slots: List<Size> {
+    every to in 0..=slots.size {
+      every from in 0..=to {
+        fits(result, slots, from, to)
+          == (fits(old first, slots, from, to) or fits(old second, slots, from, to))
+      }
+    }
+  }
+
   if first is :impossible { return second }
   if second is :impossible { return first }
   :either(first, second)
