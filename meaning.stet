@@ -83,3 +83,20 @@ pub spec fn leaves(pattern: Pattern, slot: Size, rest: Pattern) -> Bool {
     }
   }
 }
+
+// Whether `slots` places the words from `from` on, each in a slot that accepts it, so that they
+// make up the pattern. `accepts` has a row for each word, which says which slots would take it.
+pub spec fn solves(slots: [Size], pattern: Pattern, accepts: [List<Bool>], from: Int) -> Bool {
+  0 <= from
+    and slots.size == accepts.size
+    and (every at in from..slots.size { slots[at] < accepts[at].size and accepts[at][slots[at]] })
+    and fits(pattern, slots, from, slots.size)
+}
+
+// The tie rule: at the first word that two assignments place differently, `slots` has the slot that
+// was declared earlier.
+pub spec fn wins_tie(slots: [Size], other: [Size]) -> Bool {
+  every at in 0..min(slots.size, other.size) {
+    if (every earlier in 0..at { slots[earlier] == other[earlier] }) { slots[at] <= other[at] }
+  }
+}

@@ -1,6 +1,7 @@
 // Assigns words to slots by a depth-first search. The words are taken from left to right, and each
 // tries the slots in the order they were declared, so the first assignment found is the one that
 // the tie rule asks for.
+import ./meaning { fits, leaves, solves, wins_tie }
 import ./pattern { Pattern }
 
 pub type Outcome =
@@ -18,6 +19,18 @@ type Choice { before: Pattern, slot: Size }
 // `accepts` has a row for each word, which says which slots would take it. A step is one try of one
 // word in one slot. If nothing fits, the outcome has the dead end that placed the most words.
 pub fn assign(pattern: Pattern, accepts: [List<Bool>], max_steps: Size) -> Outcome {
+  claim if result is :found(slots) {
+    solves(slots, pattern, accepts, 0) and every other: List<Size> {
+      if solves(other, pattern, accepts, 0) { wins_tie(slots, other) }
+    }
+  }
+
+  claim if result is :no_fit(_) {
+    every slots: List<Size> { not solves(slots, pattern, accepts, 0) }
+  }
+
+  claim terminates
+
   var trail = List<Choice>(), rest = pattern, slot: Size = 0, steps_left = max_steps
   var furthest = DeadEnd { placed: 0, rest: pattern }
 
@@ -25,8 +38,37 @@ pub fn assign(pattern: Pattern, accepts: [List<Bool>], max_steps: Size) -> Outco
   var dead_ends = Set<DeadEnd>()
 
   loop {
+    invariant trail.size <= accepts.size and pattern_at(trail, rest, 0) == pattern
+    invariant every at, choice in trail {
+      choice.slot < accepts[at].size
+        and accepts[at][choice.slot]
+        and leaves(choice.before, choice.slot, pattern_at(trail, rest, at + 1))
+        and none_below(choice.slot, choice.before, accepts, at)
+    }
+
+    invariant none_below(slot, rest, accepts, trail.size)
+    invariant every dead_end in dead_ends { is_hopeless(dead_end.rest, accepts, dead_end.placed) }
+    decreases (steps_left, trail.size)
+
     placed = trail.size
-    if placed == accepts.size and rest.can_end() { return :found(trail.map(choice => choice.slot)) }
+    if placed == accepts.size and rest.can_end() {
+      slots = trail.map(choice => choice.slot)
+      proof follows_trail(slots, trail, rest, placed)
+      prove every other: List<Size> {
+        if solves(other, pattern, accepts, 0) { wins_tie(slots, other) }
+      } by {
+        prove every at in 0..placed {
+          if (every earlier in 0..at { slots[earlier] == other[earlier] }) {
+            slots[at] <= other[at]
+          }
+        } by {
+          follows_trail(other, trail, rest, at)
+          prove solves(other, trail[at].before, accepts, at)
+        }
+      }
+
+      return :found(slots)
+    }
 
     if placed < accepts.size and slot < accepts[placed].size {
       if steps_left == 0 { return :out_of_steps }
@@ -50,4 +92,37 @@ pub fn assign(pattern: Pattern, accepts: [List<Bool>], max_steps: Size) -> Outco
       slot = choice.slot + 1
     }
   }
+}
+
+// The rest of this file is for the proof.
+
+// What the words from `at` on have to fit, given the choices before them.
+spec fn pattern_at(trail: [Choice], rest: Pattern, at: Int) -> Pattern {
+  if 0 <= at < trail.size { trail[at].before } else { rest }
+}
+
+// No solution puts the word at `at` in a slot before this one.
+spec fn none_below(slot: Int, pattern: Pattern, accepts: [List<Bool>], at: Int) -> Bool {
+  every slots: List<Size> {
+    if solves(slots, pattern, accepts, at) and at < slots.size { slots[at] >= slot }
+  }
+}
+
+spec fn is_hopeless(pattern: Pattern, accepts: [List<Bool>], from: Int) -> Bool {
+  every slots: List<Size> { not solves(slots, pattern, accepts, from) }
+}
+
+// An assignment that starts with the trail's first few choices fits just if its other words fit
+// what those leave.
+proof fn follows_trail(slots: List<Size>, trail: [Choice], rest: Pattern, count: Int) {
+  require 0 <= count <= trail.size <= slots.size
+  require every at, choice in trail {
+    leaves(choice.before, choice.slot, pattern_at(trail, rest, at + 1))
+  }
+
+  require every at in 0..count { slots[at] == trail[at].slot }
+  claim fits(pattern_at(trail, rest, 0), slots, 0, slots.size)
+    == fits(pattern_at(trail, rest, count), slots, count, slots.size)
+
+  if count > 0 { follows_trail(slots, trail, rest, count - 1) }
 }
