@@ -9,6 +9,7 @@
 pub module
 
 import scan
+import ./meaning { fits, solves, wins_tie }
 import ./notation
 import ./pattern { Pattern }
 import ./record
@@ -70,6 +71,10 @@ pub fn Definition.new(text: Str, custom_types: [CustomType] = []) -> Definition
 // Splits the text into words, and assigns each to a slot.
 pub fn Definition.parse(self, text: Str, max_steps: Size = default_max_steps) -> Record
     fails Mismatch | OutOfSteps {
+  claim if split(text, @separators) returns words {
+    (if succeeds { @is_answer(result, words) }) and (if fails Mismatch { @nothing_fits(words) })
+  }
+
   words = split(text, @separators) catch error { fail Mismatch.unclosed(error.offset) }
   @parse_words(words, max_steps)
 }
@@ -77,12 +82,21 @@ pub fn Definition.parse(self, text: Str, max_steps: Size = default_max_steps) ->
 // Parses words that are already split, such as a command's arguments.
 pub fn Definition.parse_words(self, words: [Text], max_steps: Size = default_max_steps) -> Record
     fails Mismatch | OutOfSteps {
+  claim if succeeds { @is_answer(result, words) }
+  claim if fails Mismatch { @nothing_fits(words) }
+
   @record(words, @assign(words, max_steps))
 }
 
 // Returns the slot of each word.
 fn Definition.assign(self, words: [Text], max_steps: Size) -> List<Size> {
+  claim if succeeds { @is_best(result, words) }
+  claim if fails Mismatch { @nothing_fits(words) }
+
   accepts = words.map(word => @slots.map(slot => slot.accepts(word)))
+  prove every slots: List<Size> {
+    @is_valid(slots, words) == solves(slots, @pattern, accepts, 0)
+  }
 
   // A misspelled word is the usual mistake, and takes no search to find.
   if accepts.find_where(row => not row.has(true)) is some(index) {
@@ -110,8 +124,14 @@ fn Definition.explain(self, words: [Text], dead_end: DeadEnd) -> Mismatch {
 }
 
 fn Definition.record(self, words: [Text], assignment: [Size]) -> Record {
+  require assignment.size == words.size
+  claim @reports(result, assignment, words)
+
   var fields = List<Field>()
   for index, slot in @slots {
+    invariant fields.size == named_count(@slots[..index])
+    invariant every done in 0..index { is_field_of(done, @slots, fields, assignment, words) }
+
     name = slot.name else continue
     fields.push(slot.field(name, words_in(index, words, assignment)))
   }
@@ -120,10 +140,75 @@ fn Definition.record(self, words: [Text], assignment: [Size]) -> Record {
 }
 
 fn words_in(slot: Size, words: [Text], assignment: [Size]) -> List<Text> {
+  require assignment.size == words.size
+  claim result == given_to(slot, assignment, words)
+
   var found = List<Text>()
   for at, word in words {
     if assignment[at] == slot { found.push(word) }
   }
 
   found
+}
+
+// The claims above are written in terms of these definitions, which are never compiled. An
+// assignment has the slot of each word.
+
+// Each word is in a slot that accepts it, and together they make up the definition's pattern.
+spec fn Definition.is_valid(self, assignment: [Size], words: [Text]) -> Bool {
+  assignment.size == words.size
+    and (every at, slot in assignment { slot < @slots.size and @slots[slot].accepts(words[at]) })
+    and fits(@pattern, assignment, 0, words.size)
+}
+
+pub spec fn Definition.nothing_fits(self, words: [Text]) -> Bool {
+  every assignment: List<Size> { not @is_valid(assignment, words) }
+}
+
+spec fn Definition.is_best(self, assignment: [Size], words: [Text]) -> Bool {
+  @is_valid(assignment, words) and every other: List<Size> {
+    if @is_valid(other, words) { wins_tie(assignment, other) }
+  }
+}
+
+pub spec fn Definition.is_answer(self, record: Record, words: [Text]) -> Bool {
+  any assignment: List<Size> {
+    @is_best(assignment, words) and @reports(record, assignment, words)
+  }
+}
+
+// The record has a field for each named slot, in order, and no others.
+spec fn Definition.reports(self, record: Record, assignment: [Size], words: [Text]) -> Bool {
+  record.fields.size == named_count(@slots) and every index in 0..@slots.size {
+    is_field_of(index, @slots, record.fields, assignment, words)
+  }
+}
+
+spec fn is_field_of(
+  index: Int,
+  slots: [Slot],
+  fields: [Field],
+  assignment: [Size],
+  words: [Text],
+) -> Bool {
+  slot = slots.get(index) else return false
+  name = slot.name else return true
+  field = fields.get(named_count(slots[..index])) else return false
+  field.name == name
+    and field.is_written == (any own in assignment { own == index })
+    and field.words
+      == (if field.is_written { given_to(index, assignment, words) } else { slot.default })
+    and field.values.size == field.words.size
+    and every at, value in field.values { identical(some(value), slot.read(field.words[at])) }
+}
+
+spec fn named_count(slots: [Slot]) -> Int { slots.count(slot => slot.name is not none) }
+
+// The words that a slot is given, in the order they were written.
+spec fn given_to(slot: Int, assignment: [Size], words: [Text]) -> [Text] {
+  claim if assignment.size == words.size { result.size == assignment.count(own => own == slot) }
+
+  if assignment.size == 0 or words.size == 0 { return [] }
+  earlier = given_to(slot, assignment[..assignment.size - 1], words[..words.size - 1])
+  if assignment[assignment.size - 1] == slot { earlier + [words[words.size - 1]] } else { earlier }
 }
