@@ -61,7 +61,7 @@ pub spec fn fits_starting_with(
 }
 
 // A pattern weighs more than its parts, which shows that a recursion over it ends.
-spec fn weight(pattern: Pattern) -> Int {
+pub spec fn weight(pattern: Pattern) -> Int {
   claim result >= 1
 
   match pattern {

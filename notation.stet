@@ -9,6 +9,7 @@
 //     type     = name | keyword
 //     count    = "?" | "*" | "+" | "{" number ("," number?)? "}"
 import scan
+import ./limits { declares, limit_of, room_for, total_room_for }
 import ./pattern { Count, Pattern, optional }
 import ./slot { Slot }
 import ./types { BuiltIn, CustomType, Type }
@@ -21,7 +22,12 @@ const digits = ascii_set_where(c => c is '0'..='9')
 const name_bytes = ascii_set_where(c => c is 'a'..='z' | 'A'..='Z' | '0'..='9' | '_' | '-')
 
 // The pattern refers to the slots by their positions, which are in the order they were declared.
-pub data Grammar { pattern: Pattern, slots: List<Slot>, separators: List<u8> }
+pub type Grammar {
+  pub readonly pattern: Pattern,
+  pub readonly slots: List<Slot>,
+  pub readonly separators: List<u8>,
+}
+  claim declares([@pattern], [], @slots)
 
 type Reader {
   input: scan.Scanner,
@@ -64,33 +70,61 @@ fn Reader.separators(self) -> List<u8> {
 
 fn Reader.one_of(edit self) -> Pattern {
   max_depth max_nesting + 1
+  claim if succeeds { declares([result], old @slots, @slots) }
 
   var parts: List<Pattern> = [@some_of()]
-  while @input.eat_token("|") { parts.push(@some_of()) }
+  while @input.eat_token("|") {
+    invariant declares(parts, old @slots, @slots)
+
+    parts.push(@some_of())
+  }
+
   paired_up(parts, is_sequence: false)
 }
 
 fn Reader.some_of(edit self) -> Pattern {
+  claim if succeeds { declares([result], old @slots, @slots) }
+
   var parts: List<Pattern> = [@all_of()]
-  while @input.eat_token("||") { parts.push(@all_of()) }
+  while @input.eat_token("||") {
+    invariant declares(parts, old @slots, @slots)
+
+    parts.push(@all_of())
+  }
+
   if parts is [only] { only } else { :some_of(parts) }
 }
 
 fn Reader.all_of(edit self) -> Pattern {
+  claim if succeeds { declares([result], old @slots, @slots) }
+
   var parts: List<Pattern> = [@sequence()]
-  while @input.eat_token("&&") { parts.push(@sequence()) }
+  while @input.eat_token("&&") {
+    invariant declares(parts, old @slots, @slots)
+
+    parts.push(@sequence())
+  }
+
   if parts is [only] { only } else { :all_of(parts) }
 }
 
 fn Reader.sequence(edit self) -> Pattern {
+  claim if succeeds { declares([result], old @slots, @slots) }
+
   var parts: List<Pattern> = [@part()]
-  while @input.skip_to_token() is some('[' | '<' | '\'' | '"') { parts.push(@part()) }
+  while @input.skip_to_token() is some('[' | '<' | '\'' | '"') {
+    invariant declares(parts, old @slots, @slots)
+
+    parts.push(@part())
+  }
+
   paired_up(parts, is_sequence: true)
 }
 
 // Joins parts in a balanced tree, so that a long list of them doesn't make a deep pattern.
 fn paired_up(parts: [Pattern], is_sequence: Bool) -> Pattern {
   require parts.size >= 1
+  claim every index: Size { room_for(index, result) == total_room_for(index, parts) }
 
   if parts.size == 1 { return parts[0] }
   first = paired_up(parts[..parts.size / 2], is_sequence)
@@ -99,6 +133,8 @@ fn paired_up(parts: [Pattern], is_sequence: Bool) -> Pattern {
 }
 
 fn Reader.part(edit self) -> Pattern {
+  claim if succeeds { declares([result], old @slots, @slots) }
+
   if @input.eat_token("[") { return @group() }
 
   slot = if @input.eat_token("<") {
@@ -114,6 +150,8 @@ fn Reader.part(edit self) -> Pattern {
 }
 
 fn Reader.group(edit self) -> Pattern {
+  claim if succeeds { declares([result], old @slots, @slots) }
+
   inside = @one_of()
   @input.expect_token("]")
 

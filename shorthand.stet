@@ -9,9 +9,9 @@
 pub module
 
 import scan
+import ./limits { declares, stays_in_room }
 import ./meaning { fits, solves, wins_tie }
 import ./notation
-import ./pattern { Pattern }
 import ./record
 import ./search { DeadEnd }
 import ./slot { Slot }
@@ -60,22 +60,21 @@ OutOfSteps is Shown {
 }
 
 // Make a definition once, and parse any number of values with it.
-pub type Definition { pattern: Pattern, slots: List<Slot>, separators: List<u8> }
+pub type Definition { grammar: notation.Grammar }
 
 pub fn Definition.new(text: Str, custom_types: [CustomType] = []) -> Definition
     fails DefinitionError {
-  grammar = notation.read(text, custom_types)
-  Definition { pattern: grammar.pattern, slots: grammar.slots, separators: grammar.separators }
+  Definition { grammar: notation.read(text, custom_types) }
 }
 
 // Splits the text into words, and assigns each to a slot.
 pub fn Definition.parse(self, text: Str, max_steps: Size = default_max_steps) -> Record
     fails Mismatch | OutOfSteps {
-  claim if split(text, @separators) returns words {
+  claim if split(text, @grammar.separators) returns words {
     (if succeeds { @is_answer(result, words) }) and (if fails Mismatch { @nothing_fits(words) })
   }
 
-  words = split(text, @separators) catch error { fail Mismatch.unclosed(error.offset) }
+  words = split(text, @grammar.separators) catch error { fail Mismatch.unclosed(error.offset) }
   @parse_words(words, max_steps)
 }
 
@@ -90,12 +89,12 @@ pub fn Definition.parse_words(self, words: [Text], max_steps: Size = default_max
 
 // Returns the slot of each word.
 fn Definition.assign(self, words: [Text], max_steps: Size) -> List<Size> {
-  claim if succeeds { @is_best(result, words) }
+  claim if succeeds { @is_best(result, words) and @is_within_limits(result) }
   claim if fails Mismatch { @nothing_fits(words) }
 
-  accepts = words.map(word => @slots.map(slot => slot.accepts(word)))
+  accepts = words.map(word => @grammar.slots.map(slot => slot.accepts(word)))
   prove every slots: List<Size> {
-    @is_valid(slots, words) == solves(slots, @pattern, accepts, 0)
+    @is_valid(slots, words) == solves(slots, @grammar.pattern, accepts, 0)
   }
 
   // A misspelled word is the usual mistake, and takes no search to find.
@@ -103,8 +102,18 @@ fn Definition.assign(self, words: [Text], max_steps: Size) -> List<Size> {
     fail Mismatch.unknown_word(Word { index, text: words[index] })
   }
 
-  match take search.assign(@pattern, accepts, max_steps) {
-    :found(assignment) => assignment
+  match take search.assign(@grammar.pattern, accepts, max_steps) {
+    :found(assignment) => {
+      prove @is_within_limits(assignment) by {
+        prove every index: Size {
+          assignment.count(own => own == index) <= limits.room_for(index, @grammar.pattern)
+        } by {
+          stays_in_room(index, @grammar.pattern, assignment, 0, assignment.size)
+        }
+      }
+
+      assignment
+    }
     :no_fit(dead_end) => fail @explain(words, dead_end)
     :out_of_steps => fail OutOfSteps { max_steps }
   }
@@ -116,7 +125,7 @@ fn Definition.explain(self, words: [Text], dead_end: DeadEnd) -> Mismatch {
   }
 
   var next = List<Text>()
-  for index, slot in @slots {
+  for index, slot in @grammar.slots {
     if dead_end.rest.after(index) is not :impossible { next.push_unique(slot.label()) }
   }
 
@@ -128,9 +137,11 @@ fn Definition.record(self, words: [Text], assignment: [Size]) -> Record {
   claim @reports(result, assignment, words)
 
   var fields = List<Field>()
-  for index, slot in @slots {
-    invariant fields.size == named_count(@slots[..index])
-    invariant every done in 0..index { is_field_of(done, @slots, fields, assignment, words) }
+  for index, slot in @grammar.slots {
+    invariant fields.size == named_count(@grammar.slots[..index])
+    invariant every done in 0..index {
+      is_field_of(done, @grammar.slots, fields, assignment, words)
+    }
 
     name = slot.name else continue
     fields.push(slot.field(name, words_in(index, words, assignment)))
@@ -157,8 +168,10 @@ fn words_in(slot: Size, words: [Text], assignment: [Size]) -> List<Text> {
 // Each word is in a slot that accepts it, and together they make up the definition's pattern.
 spec fn Definition.is_valid(self, assignment: [Size], words: [Text]) -> Bool {
   assignment.size == words.size
-    and (every at, slot in assignment { slot < @slots.size and @slots[slot].accepts(words[at]) })
-    and fits(@pattern, assignment, 0, words.size)
+    and (every at, slot in assignment {
+      slot < @grammar.slots.size and @grammar.slots[slot].accepts(words[at])
+    })
+    and fits(@grammar.pattern, assignment, 0, words.size)
 }
 
 pub spec fn Definition.nothing_fits(self, words: [Text]) -> Bool {
@@ -171,16 +184,26 @@ spec fn Definition.is_best(self, assignment: [Size], words: [Text]) -> Bool {
   }
 }
 
+// No slot is filled more often than it allows. This looks at the slots' counts, and not at the
+// pattern.
+spec fn Definition.is_within_limits(self, assignment: [Size]) -> Bool {
+  every index, slot in @grammar.slots {
+    if slot.count.max is some(most) { assignment.count(own => own == index) <= most }
+  }
+}
+
 pub spec fn Definition.is_answer(self, record: Record, words: [Text]) -> Bool {
   any assignment: List<Size> {
-    @is_best(assignment, words) and @reports(record, assignment, words)
+    @is_best(assignment, words)
+      and @is_within_limits(assignment)
+      and @reports(record, assignment, words)
   }
 }
 
 // The record has a field for each named slot, in order, and no others.
 spec fn Definition.reports(self, record: Record, assignment: [Size], words: [Text]) -> Bool {
-  record.fields.size == named_count(@slots) and every index in 0..@slots.size {
-    is_field_of(index, @slots, record.fields, assignment, words)
+  record.fields.size == named_count(@grammar.slots) and every index in 0..@grammar.slots.size {
+    is_field_of(index, @grammar.slots, record.fields, assignment, words)
   }
 }
 

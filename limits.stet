@@ -1,0 +1,106 @@
+// The proof that no slot is filled more often than it allows. None of this is compiled. The
+// notation gives each slot as much room in the pattern as its count says, and nothing that fits a
+// pattern takes more room than it has.
+import ./meaning { fits, fits_in_any_order, fits_starting_with, weight }
+import ./pattern { Count, Pattern }
+import ./slot { Slot }
+
+// No list is this long.
+const unlimited = 1 << 56
+
+// How many words the slot at `index` was declared to take at most.
+pub spec fn limit_of(index: Size, slots: [Slot]) -> Int {
+  if index < slots.size { slots[index].count.max else unlimited } else { 0 }
+}
+
+// How many words all of a slot's places in the pattern could take together.
+pub spec fn room_for(index: Size, pattern: Pattern) -> Int {
+  claim result >= 0
+
+  match pattern {
+    :impossible | :empty => 0
+    :slot(own, count) => if own == index { count.max else unlimited } else { 0 }
+    :then(first, second) | :either(first, second) =>
+      room_for(index, first) + room_for(index, second)
+    :all_of(parts) | :some_of(parts) => parts.sum(part => room_for(index, part))
+  }
+}
+
+pub spec fn total_room_for(index: Size, parts: [Pattern]) -> Int {
+  parts.sum(part => room_for(index, part))
+}
+
+// The parts have just the room that's declared by the slots that were added to `before`.
+pub spec fn declares(parts: [Pattern], before: [Slot], after: [Slot]) -> Bool {
+  every index: Size {
+    total_room_for(index, parts) == limit_of(index, after) - limit_of(index, before)
+  }
+}
+
+pub spec fn uses_of(index: Size, slots: [Size], from: Int, to: Int) -> Int {
+  if 0 <= from <= to <= slots.size { slots[from..to].count(own => own == index) } else { 0 }
+}
+
+pub proof fn stays_in_room(index: Size, pattern: Pattern, slots: List<Size>, from: Int, to: Int) {
+  require slots.size <= unlimited, fits(pattern, slots, from, to)
+  claim uses_of(index, slots, from, to) <= room_for(index, pattern)
+  decreases (max(to - from, 0), weight(pattern), 0)
+
+  match pattern {
+    :impossible | :empty => {}
+    :slot(own, _) => {
+      prove uses_of(index, slots, from, to) <= to - from <= unlimited
+      prove every slot in slots[from..to] { slot == own }
+      prove if own != index { uses_of(index, slots, from, to) == 0 }
+    }
+    :then(first, second) => {
+      prove every cut in from..=to {
+        if fits(first, slots, from, cut) and fits(second, slots, cut, to) {
+          uses_of(index, slots, from, to) <= room_for(index, pattern)
+        }
+      } by {
+        stays_in_room(index, first, slots, from, cut)
+        stays_in_room(index, second, slots, cut, to)
+      }
+    }
+    :either(first, second) => {
+      stays_in_room(
+        index,
+        if fits(first, slots, from, to) { first } else { second },
+        slots,
+        from,
+        to,
+      )
+    }
+    :all_of(parts) => parts_stay_in_room(index, parts, true, slots, from, to)
+    :some_of(parts) => parts_stay_in_room(index, parts, false, slots, from, to)
+  }
+}
+
+proof fn parts_stay_in_room(
+  index: Size,
+  parts: [Pattern],
+  needs_all: Bool,
+  slots: List<Size>,
+  from: Int,
+  to: Int,
+) {
+  require 0 <= from <= to <= slots.size <= unlimited,
+    fits_in_any_order(parts, needs_all, slots, from, to)
+  claim uses_of(index, slots, from, to) <= total_room_for(index, parts)
+  decreases (max(to - from, 0), parts.sum(part => weight(part)), 1)
+
+  prove every first in 0..parts.size {
+    every cut in from + 1..=to {
+      if fits(parts[first], slots, from, cut)
+          and (cut == to or fits_in_any_order(parts.without(first), needs_all, slots, cut, to)) {
+        uses_of(index, slots, from, to) <= total_room_for(index, parts)
+      }
+    }
+  } by {
+    stays_in_room(index, parts[first], slots, from, cut)
+    if cut < to {
+      parts_stay_in_room(index, parts.without(first), needs_all, slots, cut, to)
+    }
+  }
+}
