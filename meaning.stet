@@ -100,3 +100,11 @@ pub spec fn wins_tie(slots: [Size], other: [Size]) -> Bool {
     if (every earlier in 0..at { slots[earlier] == other[earlier] }) { slots[at] <= other[at] }
   }
 }
+
+// How many steps it would take to try every slot for each of the words, whatever the earlier ones
+// were given.
+pub spec fn every_try(slots: Int, words: Int) -> Int {
+  claim result >= 0
+
+  if words <= 0 or slots <= 0 { 0 } else { slots * (1 + every_try(slots, words - 1)) }
+}

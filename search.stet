@@ -1,7 +1,7 @@
 // Assigns words to slots by a depth-first search. The words are taken from left to right, and each
 // tries the slots in the order they were declared, so the first assignment found is the one that
 // the tie rule asks for.
-import ./meaning { fits, leaves, solves, wins_tie }
+import ./meaning { every_try, fits, leaves, solves, wins_tie }
 import ./pattern { Pattern }
 
 pub type Outcome =
@@ -29,6 +29,10 @@ pub fn assign(pattern: Pattern, accepts: [List<Bool>], max_steps: Size) -> Outco
     every slots: List<Size> { not solves(slots, pattern, accepts, 0) }
   }
 
+  // It never gives up when it has steps enough to try everything.
+  spec width = accepts.first()?.size else 0
+  spec is_even = every row in accepts { row.size == width }
+  claim if result is :out_of_steps and is_even { max_steps < every_try(width, accepts.size) }
   claim terminates
 
   var trail = List<Choice>(), rest = pattern, slot: Size = 0, steps_left = max_steps
@@ -48,6 +52,15 @@ pub fn assign(pattern: Pattern, accepts: [List<Bool>], max_steps: Size) -> Outco
 
     invariant none_below(slot, rest, accepts, trail.size)
     invariant every dead_end in dead_ends { is_hopeless(dead_end.rest, accepts, dead_end.placed) }
+    invariant if is_even {
+      slot <= width
+        and max_steps
+            - steps_left
+            + tries_from(slot, width, accepts.size - trail.size)
+            + tries_put_off(trail, width, accepts.size)
+          <= every_try(width, accepts.size)
+    }
+
     decreases (steps_left, trail.size)
 
     placed = trail.size
@@ -125,4 +138,24 @@ proof fn follows_trail(slots: List<Size>, trail: [Choice], rest: Pattern, count:
     == fits(pattern_at(trail, rest, count), slots, count, slots.size)
 
   if count > 0 { follows_trail(slots, trail, rest, count - 1) }
+}
+
+// The most steps that are left for a word, and those after it, when it's about to try this slot.
+spec fn tries_from(slot: Int, width: Int, words_left: Int) -> Int {
+  claim result >= 0
+
+  if words_left <= 0 or slot >= width {
+    0
+  } else {
+    (width - slot) * (1 + every_try(width, words_left - 1))
+  }
+}
+
+// The most steps that are left for the choices that the search may go back to.
+spec fn tries_put_off(trail: [Choice], width: Int, words: Int) -> Int {
+  claim result >= 0
+
+  last = trail.last() else return 0
+  tries_put_off(trail[..trail.size - 1], width, words)
+    + tries_from(last.slot + 1, width, words - trail.size + 1)
 }

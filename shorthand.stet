@@ -10,7 +10,7 @@ pub module
 
 import scan
 import ./limits { declares, stays_in_room }
-import ./meaning { fits, solves, wins_tie }
+import ./meaning { every_try, fits, solves, wins_tie }
 import ./notation
 import ./record
 import ./search { DeadEnd }
@@ -71,7 +71,9 @@ pub fn Definition.new(text: Str, custom_types: [CustomType] = []) -> Definition
 pub fn Definition.parse(self, text: Str, max_steps: Size = default_max_steps) -> Record
     fails Mismatch | OutOfSteps {
   claim if split(text, @grammar.separators) returns words {
-    (if succeeds { @is_answer(result, words) }) and (if fails Mismatch { @nothing_fits(words) })
+    (if succeeds { @is_answer(result, words) })
+      and (if fails Mismatch { @nothing_fits(words) })
+      and (if fails OutOfSteps(_) { max_steps < every_try(@grammar.slots.size, words.size) })
   }
 
   words = split(text, @grammar.separators) catch error { fail Mismatch.unclosed(error.offset) }
@@ -83,6 +85,7 @@ pub fn Definition.parse_words(self, words: [Text], max_steps: Size = default_max
     fails Mismatch | OutOfSteps {
   claim if succeeds { @is_answer(result, words) }
   claim if fails Mismatch { @nothing_fits(words) }
+  claim if fails OutOfSteps(_) { max_steps < every_try(@grammar.slots.size, words.size) }
 
   @record(words, @assign(words, max_steps))
 }
@@ -91,6 +94,7 @@ pub fn Definition.parse_words(self, words: [Text], max_steps: Size = default_max
 fn Definition.assign(self, words: [Text], max_steps: Size) -> List<Size> {
   claim if succeeds { @is_best(result, words) and @is_within_limits(result) }
   claim if fails Mismatch { @nothing_fits(words) }
+  claim if fails OutOfSteps(_) { max_steps < every_try(@grammar.slots.size, words.size) }
 
   accepts = words.map(word => @grammar.slots.map(slot => slot.accepts(word)))
   prove every slots: List<Size> {
