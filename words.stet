@@ -8,6 +8,8 @@ pub data Unclosed { offset: Size }
 
 // Each of the `separators` is a word by itself, even with no spaces around it.
 pub fn split(text: Str, separators: [u8]) -> List<Text> fails Unclosed {
+  claim terminates
+
   var words = List<Text>(), start = text.skip(0, spaces)
   while start < text.size {
     end = if separators.has(text[start]) { start + 1 } else { word_end(text, start, separators) }
@@ -26,6 +28,15 @@ pub fn is_one_word(text: Str, separators: [u8]) -> Bool {
 // Returns where the word at `start` ends, which is at the first space or one of the `stops` that's
 // outside quotes and parentheses.
 pub fn word_end(text: Str, start: Size, stops: [u8]) -> Size fails Unclosed {
+  require start <= text.size
+  claim if succeeds { start <= result <= text.size }
+  claim if succeeds
+      and text.get(start) is some(first)
+      and not spaces.has(first)
+      and not stops.has(first) {
+    start < result
+  }
+
   var at = start, depth: Size = 0
   while text.get(at) is some(byte) {
     if depth == 0 and (spaces.has(byte) or stops.has(byte)) { break }
@@ -61,6 +72,8 @@ pub fn unquote(word: Str) -> Text? {
 
 // Returns the offset just past the quote that closes the one at `start`.
 pub fn quote_end(text: Str, start: Size) -> Size? {
+  claim if result is some(end) { start + 2 <= end <= text.size }
+
   var at = start + 1
   while text.get(at) is some(byte) {
     if byte == text[start] { return at + 1 }
