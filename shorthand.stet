@@ -96,7 +96,7 @@ fn Definition.assign(self, words: [Text], max_steps: Size) -> List<Size> {
   claim if fails Mismatch { @nothing_fits(words) }
   claim if fails OutOfSteps(_) { max_steps < every_try(@grammar.slots.size, words.size) }
 
-  accepts = words.map(word => @grammar.slots.map(slot => slot.accepts(word)))
+  accepts = words.map(word => @grammar.slots.map(slot => slot.accepts(word, @grammar.separators)))
   prove every slots: List<Size> {
     @is_valid(slots, words) == solves(slots, @grammar.pattern, accepts, 0)
   }
@@ -173,7 +173,7 @@ fn words_in(slot: Size, words: [Text], assignment: [Size]) -> List<Text> {
 spec fn Definition.is_valid(self, assignment: [Size], words: [Text]) -> Bool {
   assignment.size == words.size
     and (every at, slot in assignment {
-      slot < @grammar.slots.size and @grammar.slots[slot].accepts(words[at])
+      slot < @grammar.slots.size and @grammar.slots[slot].accepts(words[at], @grammar.separators)
     })
     and fits(@grammar.pattern, assignment, 0, words.size)
 }

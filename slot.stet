@@ -15,12 +15,19 @@ pub fn Slot.read(self, word: Str) -> Value? {
   none
 }
 
-pub fn Slot.accepts(self, word: Str) -> Bool { @read(word) is not none }
+// Only a keyword takes a separator. Otherwise a run of words would swallow the comma that ends it.
+pub fn Slot.accepts(self, word: Str, separators: [u8]) -> Bool {
+  if word.bytes is [byte] and separators.has(byte) and not @types.has(:keyword(word)) {
+    return false
+  }
+
+  @read(word) is not none
+}
 
 // A default has to be something that could have been written in the slot.
 pub fn Slot.problem_with_default(self) -> Text? {
   if @default.is_empty() { return none }
-  if @default.first_where(word => not @accepts(word)) is some(word) {
+  if @default.first_where(word => @read(word) is none) is some(word) {
     return "the slot doesn't accept its default, {word}"
   }
 

@@ -35,3 +35,10 @@ test "nor does any other text" (text: Text) {
   _ = Definition(definition).parse(text) catch _ {}
   _ = Definition(text) catch _ {}
 }
+
+test "nor does a huge word" {
+  word = each("rgb(", "(", "9", "1s", "-", "é").repeat(100_000)
+  types = "<a: integer | number | length | percentage | duration | color | name | string | word>"
+  closed = word + ")".repeat(word.count("("))
+  expect Definition(types).parse(closed).field("a").words == [closed]
+}

@@ -108,3 +108,8 @@ test "a caller can add a type, or replace a built-in one" {
   expect record.value("weight") == :text("700") and record.value("size") == :integer(12)
   expect definition.parse("12 13") fails Mismatch.misplaced_word(Word { index: 1, text: "13" })
 }
+
+test "a run of words doesn't swallow the separator that ends it" {
+  expect parsed("<a: word>+ [',' <b: word>+]?", "x y, z") == "a: x y; b: z"
+  expect parsed("<a: word>+", "x , /") == "a: x , /"
+}
