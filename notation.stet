@@ -36,10 +36,14 @@ type Reader {
   names: Set<Text> = Set(),
   keywords: List<Keyword> = [],
 }
+  // It never moves back, which shows that its loops end.
+  claim every method { @input.remaining() <= (old self).input.remaining() }
 
 type Keyword { text: Text, offset: Size }
 
 pub fn read(text: Str, custom_types: [CustomType] = []) -> Grammar fails scan.ParseError {
+  claim terminates
+
   var reader = Reader { input: scan.new(text), custom_types }
   pattern = reader.one_of() catch TooDeep(_) {
     fail reader.input.error("brackets can be nested at most {max_nesting} deep")
@@ -133,6 +137,7 @@ fn paired_up(parts: [Pattern], is_sequence: Bool) -> Pattern {
 }
 
 fn Reader.part(edit self) -> Pattern {
+  claim if succeeds { @input.remaining() < (old self).input.remaining() }
   claim if succeeds { declares([result], old @slots, @slots) }
 
   if @input.eat_token("[") { return @group() }
@@ -186,11 +191,12 @@ fn Reader.slot(edit self) -> Slot {
 // Reads the words up to the ">". They're written just as they would be in a value.
 fn Reader.default(edit self) -> List<Text> {
   var default = List<Text>()
-  while @input.skip_to_token() is some(byte) and byte != '>' {
+  while @input.skip_to_token() is not none {
     end = words.word_end(@input.rest, 0, ">") catch _ {
       fail @input.error("this word has an unclosed quote or parenthesis")
     }
 
+    if end == 0 { break }
     default.push(@eat_bytes(end))
   }
 
@@ -271,6 +277,8 @@ fn Reader.token_start(edit self) -> Size {
 }
 
 fn Reader.eat_bytes(edit self, size: Size) -> Text {
+  claim @input.remaining() == (old self).input.remaining() - size
+
   text = Text(@input.rest[..size])
   _ = @input.eat(text)
   text
