@@ -47,12 +47,7 @@ pub proof fn stays_in_room(index: Size, pattern: Pattern, slots: List<Size>, fro
   decreases (max(to - from, 0), weight(pattern), 0)
 
   match pattern {
-    :impossible | :empty => {}
-    :slot(own, _) => {
-      prove uses_of(index, slots, from, to) <= to - from <= unlimited
-      prove every slot in slots[from..to] { slot == own }
-      prove if own != index { uses_of(index, slots, from, to) == 0 }
-    }
+    :impossible | :empty | :slot(_, _) => {}
     :then(first, second) => {
       prove every cut in from..=to {
         if fits(first, slots, from, cut) and fits(second, slots, cut, to) {

@@ -90,11 +90,7 @@ fn Reader.some_of(edit self) -> Pattern {
   claim if succeeds { declares([result], old @slots, @slots) }
 
   var parts: List<Pattern> = [@all_of()]
-  while @input.eat_token("||") {
-    invariant declares(parts, old @slots, @slots)
-
-    parts.push(@all_of())
-  }
+  while @input.eat_token("||") { parts.push(@all_of()) }
 
   if parts is [only] { only } else { :some_of(parts) }
 }
@@ -103,11 +99,7 @@ fn Reader.all_of(edit self) -> Pattern {
   claim if succeeds { declares([result], old @slots, @slots) }
 
   var parts: List<Pattern> = [@sequence()]
-  while @input.eat_token("&&") {
-    invariant declares(parts, old @slots, @slots)
-
-    parts.push(@sequence())
-  }
+  while @input.eat_token("&&") { parts.push(@sequence()) }
 
   if parts is [only] { only } else { :all_of(parts) }
 }
