@@ -10,16 +10,26 @@ pub data Record { fields: List<Field> }
 
 pub fn Record.has(self, name: Str) -> Bool { @fields.any(field => field.name == name) }
 
-// Asking for a slot that the definition doesn't have is a panic, so that a misspelled name isn't
-// taken for a part that was left out. The same goes for `value` and `is_written`.
+// Asking for a slot that the definition doesn't have is a caller's mistake, so that a misspelled
+// name isn't taken for a part that was left out.
 pub fn Record.field(self, name: Str) -> read Field {
-  @fields.first_where(field => field.name == name) else panic("there's no slot named {name}")
+  require @has(name)
+
+  @fields.first_where(field => field.name == name) else panic("`has` found the field")
 }
 
 // Returns the slot's first value, or none if it was left out and has no default.
-pub fn Record.value(self, name: Str) -> Value? { @field(name).values.first() }
+pub fn Record.value(self, name: Str) -> Value? {
+  require @has(name)
 
-pub fn Record.is_written(self, name: Str) -> Bool { @field(name).is_written }
+  @field(name).values.first()
+}
+
+pub fn Record.is_written(self, name: Str) -> Bool {
+  require @has(name)
+
+  @field(name).is_written
+}
 
 // This prints as "width: 2px; style: solid (default); color: (unset)".
 pub Record is Shown {
