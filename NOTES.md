@@ -17,12 +17,12 @@
 - Slot names are ASCII letters, digits, `_` and `-`. They're case-sensitive, and a definition can't use one twice, even in different alternatives.
 - A group can't repeat, since a record has one field for each slot and couldn't say which round a word belonged to.
 - Brackets nest at most 64 deep, so that a definition can't overflow the stack.
-- If several of a slot's types accept a word, the first one listed gives its value.
+- If several of a slot's types can read a word, the first one listed gives its value. That goes for a separator too, so `<a: word | '/'>` reads `/` as `:text`, and `<a: '/' | word>` as `:keyword`.
 - Keywords and length units ignore ASCII case. A keyword has to be one word.
 - The length units are px, em, rem, ex, ch, lh, vw, vh, vmin, vmax, cm, mm, q, in, pt and pc. A bare zero is 0px.
 - A default has to be something that its slot could take, in type and in number of words. It doesn't make a required slot optional, and doesn't top up one that was partly written.
 - Every slot that got no words gets its default, even one in an alternative that wasn't chosen.
 - Only ASCII whitespace splits words. A quote, single or double, only opens at the start of a word or inside parentheses. Inside one, a backslash stands for the next character.
-- A `/` or `,` that the definition has as a keyword only goes to a slot with that keyword, and never to a `word` or a custom type.
+- A `/` or `,` that the definition has as a keyword is a separator, and only goes to a slot that lists that keyword. Having a `word` or a custom type that could read it isn't enough. This only decides which slot gets it, and not which of that slot's types gives its value.
 - A custom type replaces a built-in one of the same name.
 - A word that no slot accepts is reported before the search starts, so it's a mismatch whatever the budget.

@@ -8,6 +8,11 @@ pub data Slot { name: Text?, types: List<Type>, count: Count, default: List<Text
 
 // Returns the word's value by the first of the slot's types that can read it.
 pub fn Slot.read(self, word: Str) -> Value? {
+  claim (result is none) == every slot_type in @types { slot_type.read(word) is none }
+  claim if @types.first_where(slot_type => slot_type.read(word) is not none) is some(first) {
+    identical(result, first.read(word))
+  }
+
   for slot_type in @types {
     if slot_type.read(word) is some(value) { return value }
   }
@@ -15,8 +20,16 @@ pub fn Slot.read(self, word: Str) -> Value? {
   none
 }
 
-// Only a keyword takes a separator. Otherwise a run of words would swallow the comma that ends it.
+// A slot only takes a separator that it lists as a keyword. Otherwise a run of words would swallow
+// the comma that ends it. Its value still comes from the first type that can read it.
 pub fn Slot.accepts(self, word: Str, separators: [u8]) -> Bool {
+  claim result
+    == if word.size == 1 and separators.has(word[0]) {
+      @types.has(:keyword(word))
+    } else {
+      any slot_type in @types { slot_type.read(word) is not none }
+    }
+
   if word.bytes is [byte] and separators.has(byte) and not @types.has(:keyword(word)) {
     return false
   }

@@ -100,6 +100,8 @@ fn is_between(word: Str, low: Int, high: Int) -> Bool {
   word.to_int() is some(number) and low <= number <= high
 }
 
+fn is_anything(_word: Str) -> Bool { true }
+
 test "a caller can add a type, or replace a built-in one" {
   name = each("weight", "number")
   custom = CustomType { name, accepts: is_between(_, 100, 900) }
@@ -112,4 +114,20 @@ test "a caller can add a type, or replace a built-in one" {
 test "a run of words doesn't swallow the separator that ends it" {
   expect parsed("<a: word>+ [',' <b: word>+]?", "x y, z") == "a: x y; b: z"
   expect parsed("<a: word>+", "x , /") == "a: x , /"
+}
+
+test "a separator goes to a slot that lists it, and the first type that can read it gives its value" {
+  separator = each("/", ",")
+  anything = CustomType { name: "anything", accepts: is_anything }
+  other = each("word", "anything")
+
+  keyword_last = Definition("<a: {other} | '{separator}'>", [anything])
+  expect keyword_last.parse(separator).value("a") == :text(separator)
+
+  keyword_first = Definition("<a: '{separator}' | {other}>", [anything])
+  expect keyword_first.parse(separator).value("a") == :keyword(separator)
+
+  elsewhere = Definition("<a: {other}> | <b: '{separator}'>", [anything])
+  expect "{elsewhere.parse(separator)}" == "a: (unset); b: {separator}"
+  expect "{elsewhere.parse_words([separator])}" == "a: (unset); b: {separator}"
 }
