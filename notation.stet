@@ -28,6 +28,7 @@ pub type Grammar {
   pub readonly separators: List<u8>,
 }
   claim declares([@pattern], [], @slots)
+  claim every slot in @slots { slot.could_take_default(@separators) }
 
 type Reader {
   input: scan.Scanner,
@@ -35,6 +36,7 @@ type Reader {
   slots: List<Slot> = [],
   names: Set<Text> = Set(),
   keywords: List<Keyword> = [],
+  default_offsets: Map<Size, Size> = Map(),  // The key is the slot's position.
 }
   // It never moves back, which shows that its loops end.
   claim every method { @input.remaining() <= (old self).input.remaining() }
@@ -54,6 +56,7 @@ pub fn read(text: Str, custom_types: [CustomType] = []) -> Grammar fails scan.Pa
   }
 
   separators = reader.separators()
+  reader.check_defaults(separators)
   Grammar { pattern, slots: reader.slots, separators }
 }
 
@@ -70,6 +73,17 @@ fn Reader.separators(self) -> List<u8> {
   }
 
   separators
+}
+
+// This comes last, since a separator may be declared after a default that has it.
+fn Reader.check_defaults(self, separators: [u8]) {
+  claim succeeds == every slot in @slots { slot.could_take_default(separators) }
+
+  for index, slot in @slots {
+    if slot.problem_with_default(separators) is some(problem) {
+      fail @input.error_at(@default_offsets.get(index) else panic("it has a default"), problem)
+    }
+  }
 }
 
 fn Reader.one_of(edit self) -> Pattern {
@@ -172,12 +186,11 @@ fn Reader.slot(edit self) -> Slot {
 
   types: List<Type> = if @input.eat_token(":") { @types() } else { [@type_named(name, start)] }
   default_start = @token_start()
+  @default_offsets[@slots.size] = default_start
   default: List<Text> = if @input.eat("=") { @default() } else { [] }
   @input.expect_token(">")
 
-  slot = Slot { name, types, count: @count(), default }
-  if slot.problem_with_default() is some(problem) { fail @input.error_at(default_start, problem) }
-  slot
+  Slot { name, types, count: @count(), default }
 }
 
 // Reads the words up to the ">". They're written just as they would be in a value.

@@ -72,3 +72,9 @@ test "a default has to suit its slot" {
   expect mistake("<color = >") == "10: expected a default"
   expect mistake("<color = rgb(0>") == "10: this word has an unclosed quote or parenthesis"
 }
+
+test "a default can only have a separator that its slot could be given" {
+  expect mistake("<a: word = x />* '/'") == "10: the slot doesn't accept its default, /"
+  expect mistake("',' <a: word = ,>?") == "14: the slot doesn't accept its default, ,"
+  expect mistake(each("<a: word = />?", "<a: word = />? ','", "<a: word | '/' = />?")) == "none"
+}

@@ -38,9 +38,18 @@ pub fn Slot.accepts(self, word: Str, separators: [u8]) -> Bool {
 }
 
 // A default has to be something that could have been written in the slot.
-pub fn Slot.problem_with_default(self) -> Text? {
+pub spec fn Slot.could_take_default(self, separators: [u8]) -> Bool {
+  @default.size == 0
+    or ((every word in @default { @accepts(word, separators) })
+      and @count.min <= @default.size
+      and if @count.max is some(most) { @default.size <= most })
+}
+
+pub fn Slot.problem_with_default(self, separators: [u8]) -> Text? {
+  claim (result is none) == @could_take_default(separators)
+
   if @default.is_empty() { return none }
-  if @default.first_where(word => @read(word) is none) is some(word) {
+  if @default.first_where(word => not @accepts(word, separators)) is some(word) {
     return "the slot doesn't accept its default, {word}"
   }
 
