@@ -1,6 +1,8 @@
 // Assigns words to slots by a depth-first search. The words are taken from left to right, and each
 // tries the slots in the order they were declared, so the first assignment found is the one that
 // the tie rule asks for.
+part proofs/more_steps
+
 import ./meaning { every_try, fits, leaves, solves, wins_tie }
 import ./pattern { Pattern }
 
@@ -35,6 +37,10 @@ pub fn assign(pattern: Pattern, accepts: [List<Bool>], max_steps: Size) -> Outco
   claim if result is :out_of_steps and is_even { max_steps < every_try(width, accepts.size) }
   claim terminates
 
+  // It stops at its budget, and not before.
+  claim try_slot.calls.size <= max_steps
+  claim if result is :out_of_steps { try_slot.calls.size == max_steps }
+
   var trail = List<Choice>(), rest = pattern, slot: Size = 0, steps_left = max_steps
   var furthest = DeadEnd { placed: 0, rest: pattern }
 
@@ -61,7 +67,10 @@ pub fn assign(pattern: Pattern, accepts: [List<Bool>], max_steps: Size) -> Outco
           <= every_try(width, accepts.size)
     }
 
-    decreases (steps_left, trail.size)
+    invariant try_slot.calls.size == max_steps - steps_left
+
+    // Going back isn't a step, but it undoes one, so there are at most two passes for each.
+    decreases 2 * steps_left + trail.size
 
     placed = trail.size
     if placed == accepts.size and rest.can_end() {
@@ -87,7 +96,7 @@ pub fn assign(pattern: Pattern, accepts: [List<Bool>], max_steps: Size) -> Outco
       if steps_left == 0 { return :out_of_steps }
       steps_left -= 1
 
-      next: Pattern = if accepts[placed][slot] { rest.after(slot) } else { :impossible }
+      next = try_slot(rest, slot, accepts[placed])
       if next is :impossible or dead_ends.has(DeadEnd { placed: placed + 1, rest: next }) {
         slot += 1
       } else {
@@ -105,6 +114,11 @@ pub fn assign(pattern: Pattern, accepts: [List<Bool>], max_steps: Size) -> Outco
       slot = choice.slot + 1
     }
   }
+}
+
+// One step. Returns what the later words have to fit if this one goes to the slot.
+pub fn try_slot(rest: Pattern, slot: Size, accepts: [Bool]) -> Pattern {
+  if accepts[slot] { rest.after(slot) } else { :impossible }
 }
 
 // The rest of this file is for the proof.

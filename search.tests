@@ -27,8 +27,22 @@ test "running out of steps isn't taken for a failure to fit" {
   expect assign(any_subset(2), all_accepted(2, 2), 2) == :out_of_steps
 }
 
+test "steps aren't given back when a choice is undone" {
+  // The first word tries a slot, the second tries both, and then each word tries one more.
+  accepts: List<List<Bool>> = [[true, true], [true, false]]
+  expect assign(any_subset(2), accepts, each(0..5)) == :out_of_steps
+  expect assign(any_subset(2), accepts, each(5, 6, 1 << 56)) == :found([1, 0])
+}
+
+test "a failure to fit is only reported once every choice has been tried" {
+  // Both slots are tried with none filled, with each one filled, and with both filled.
+  expect assign(any_subset(2), all_accepted(3, 2), each(0..8)) == :out_of_steps
+  expect assign(any_subset(2), all_accepted(3, 2), 8) is :no_fit(DeadEnd { placed: 2, .. })
+}
+
 test "each subset of like slots is tried once, and not in every order" {
   expect assign(any_subset(10), all_accepted(11, 10), 10 * 1024) is :no_fit(_)
+  expect assign(any_subset(10), all_accepted(11, 10), 10 * 1024 - 1) == :out_of_steps
 }
 
 test "a long run of words needs no deep recursion" {

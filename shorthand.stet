@@ -8,12 +8,14 @@
 
 pub module
 
+part laws
+
 import scan
 import ./limits { declares, stays_in_room }
 import ./meaning { every_try, fits, solves, wins_tie }
 import ./notation
 import ./record
-import ./search { DeadEnd }
+import ./search { DeadEnd, try_slot }
 import ./slot { Slot }
 import ./types
 import ./words { split }
@@ -76,6 +78,9 @@ pub fn Definition.parse(self, text: Str, max_steps: Size = default_max_steps) ->
       and (if fails OutOfSteps(_) { max_steps < every_try(@grammar.slots.size, words.size) })
   }
 
+  claim try_slot.calls.size <= max_steps
+  claim if fails OutOfSteps(error) { try_slot.calls.size == max_steps == error.max_steps }
+
   words = split(text, @grammar.separators) catch error { fail Mismatch.unclosed(error.offset) }
   @parse_words(words, max_steps)
 }
@@ -87,6 +92,10 @@ pub fn Definition.parse_words(self, words: [Text], max_steps: Size = default_max
   claim if fails Mismatch { @nothing_fits(words) }
   claim if fails OutOfSteps(_) { max_steps < every_try(@grammar.slots.size, words.size) }
 
+  // The search stops at its budget, and not before.
+  claim try_slot.calls.size <= max_steps
+  claim if fails OutOfSteps(error) { try_slot.calls.size == max_steps == error.max_steps }
+
   @record(words, @assign(words, max_steps))
 }
 
@@ -96,7 +105,7 @@ fn Definition.assign(self, words: [Text], max_steps: Size) -> List<Size> {
   claim if fails Mismatch { @nothing_fits(words) }
   claim if fails OutOfSteps(_) { max_steps < every_try(@grammar.slots.size, words.size) }
 
-  accepts = words.map(word => @grammar.slots.map(slot => slot.accepts(word, @grammar.separators)))
+  accepts = @accepts(words)
   prove every slots: List<Size> {
     @is_valid(slots, words) == solves(slots, @grammar.pattern, accepts, 0)
   }
@@ -121,6 +130,11 @@ fn Definition.assign(self, words: [Text], max_steps: Size) -> List<Size> {
     :no_fit(dead_end) => fail @explain(words, dead_end)
     :out_of_steps => fail OutOfSteps { max_steps }
   }
+}
+
+// Returns a row for each word, which says which slots would take it.
+fn Definition.accepts(self, words: [Text]) -> List<List<Bool>> {
+  words.map(word => @grammar.slots.map(slot => slot.accepts(word, @grammar.separators)))
 }
 
 fn Definition.explain(self, words: [Text], dead_end: DeadEnd) -> Mismatch {

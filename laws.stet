@@ -1,0 +1,50 @@
+// Rules that take more than one call to state. Only the prover uses this file.
+part of shorthand
+
+// How a call ends, as a value, so that two calls can be compared.
+type Answer = parsed(Record) | refused(Mismatch) | gave_up
+
+fn Definition.answer_to_words(self, words: [Text], max_steps: Size) -> Answer {
+  :parsed(@parse_words(words, max_steps) catch error {
+    return if error is Mismatch(mismatch) { :refused(mismatch) } else { :gave_up }
+  })
+}
+
+fn Definition.answer_to_text(self, text: Str, max_steps: Size) -> Answer {
+  :parsed(@parse(text, max_steps) catch error {
+    return if error is Mismatch(mismatch) { :refused(mismatch) } else { :gave_up }
+  })
+}
+
+// A larger budget never loses or changes an answer, be it a record or a mismatch.
+pub proof fn more_steps_keep_the_answer(
+  definition: Definition,
+  words: [Text],
+  few: Size,
+  more: Size,
+) {
+  require few <= more
+  claim if definition.answer_to_words(words, few) returns first
+      and definition.answer_to_words(words, more) returns second {
+    first is :gave_up or identical(second, first)
+  }
+
+  search.more_steps_change_nothing(definition.grammar.pattern, definition.accepts(words), few, more)
+}
+
+pub proof fn more_steps_keep_the_answer_to_text(
+  definition: Definition,
+  text: Str,
+  few: Size,
+  more: Size,
+) {
+  require few <= more
+  claim if definition.answer_to_text(text, few) returns first
+      and definition.answer_to_text(text, more) returns second {
+    first is :gave_up or identical(second, first)
+  }
+
+  if split(text, definition.grammar.separators) returns words {
+    more_steps_keep_the_answer(definition, words, few, more)
+  }
+}
