@@ -25,4 +25,5 @@
 - Only ASCII whitespace splits words. A quote, single or double, only opens at the start of a word or inside parentheses. Inside one, a backslash stands for the next character.
 - A `/` or `,` that the definition has as a keyword is a separator, and only goes to a slot that lists that keyword. Having a `word` or a custom type that could read it isn't enough. This only decides which slot gets it, and not which of that slot's types gives its value.
 - A custom type replaces a built-in one of the same name.
-- A word that no slot accepts is reported before the search starts, so it's a mismatch whatever the budget.
+- The first word that no slot accepts is reported before the search starts, so it's a mismatch whatever the budget.
+- A misplaced word is the first one that has no place, however the words before it are placed.

@@ -93,6 +93,20 @@ pub spec fn solves(slots: [Size], pattern: Pattern, accepts: [List<Bool>], from:
     and fits(pattern, slots, from, slots.size)
 }
 
+// Whether `slots` makes up the pattern from `from` on, and suits the words as far as `to`. After
+// that it may be for any other words, and any number of them.
+pub spec fn gets_to(
+  slots: [Size],
+  pattern: Pattern,
+  accepts: [List<Bool>],
+  from: Int,
+  to: Int,
+) -> Bool {
+  0 <= from <= to <= min(slots.size, accepts.size)
+    and (every at in from..to { slots[at] < accepts[at].size and accepts[at][slots[at]] })
+    and fits(pattern, slots, from, slots.size)
+}
+
 // The tie rule: at the first word that two assignments place differently, `slots` has the slot that
 // was declared earlier.
 pub spec fn wins_tie(slots: [Size], other: [Size]) -> Bool {

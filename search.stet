@@ -3,7 +3,7 @@
 // the tie rule asks for.
 part proofs/more_steps
 
-import ./meaning { every_try, fits, leaves, solves, wins_tie }
+import ./meaning { every_try, fits, gets_to, leaves, solves, wins_tie }
 import ./pattern { Pattern }
 
 pub type Outcome =
@@ -30,6 +30,8 @@ pub fn assign(pattern: Pattern, accepts: [List<Bool>], max_steps: Size) -> Outco
   claim if result is :no_fit(_) {
     every slots: List<Size> { not solves(slots, pattern, accepts, 0) }
   }
+
+  claim if result is :no_fit(dead_end) { none_past(dead_end.placed, pattern, accepts, 0) }
 
   // It never gives up when it has steps enough to try everything.
   spec width = accepts.first()?.size else 0
@@ -58,6 +60,15 @@ pub fn assign(pattern: Pattern, accepts: [List<Bool>], max_steps: Size) -> Outco
 
     invariant none_below(slot, rest, accepts, trail.size)
     invariant every dead_end in dead_ends { is_hopeless(dead_end.rest, accepts, dead_end.placed) }
+    invariant every at, choice in trail {
+      none_past_below(choice.slot, furthest.placed, choice.before, accepts, at)
+    }
+
+    invariant none_past_below(slot, furthest.placed, rest, accepts, trail.size)
+    invariant every dead_end in dead_ends {
+      none_past(furthest.placed, dead_end.rest, accepts, dead_end.placed)
+    }
+
     invariant if is_even {
       slot <= width
         and max_steps
@@ -137,6 +148,30 @@ spec fn none_below(slot: Int, pattern: Pattern, accepts: [List<Bool>], at: Int) 
 
 spec fn is_hopeless(pattern: Pattern, accepts: [List<Bool>], from: Int) -> Bool {
   every slots: List<Size> { not solves(slots, pattern, accepts, from) }
+}
+
+// However the value went on, no more than `most` of its words could be placed.
+pub spec fn none_past(most: Int, pattern: Pattern, accepts: [List<Bool>], from: Int) -> Bool {
+  every slots: List<Size> {
+    every to in from..=accepts.size {
+      if gets_to(slots, pattern, accepts, from, to) { to <= most }
+    }
+  }
+}
+
+// The same, if the word at `at` goes to a slot before this one.
+spec fn none_past_below(
+  slot: Int,
+  most: Int,
+  pattern: Pattern,
+  accepts: [List<Bool>],
+  at: Int,
+) -> Bool {
+  every slots: List<Size> {
+    every to in at + 1..=accepts.size {
+      if gets_to(slots, pattern, accepts, at, to) and slots[at] < slot { to <= most }
+    }
+  }
 }
 
 // An assignment that starts with the trail's first few choices fits just if its other words fit

@@ -12,7 +12,7 @@ part laws
 
 import scan
 import ./limits { declares, stays_in_room }
-import ./meaning { every_try, fits, solves, wins_tie }
+import ./meaning { every_try, fits, gets_to, solves, wins_tie }
 import ./notation
 import ./record
 import ./search { DeadEnd, try_slot }
@@ -74,7 +74,8 @@ pub fn Definition.parse(self, text: Str, max_steps: Size = default_max_steps) ->
     fails Mismatch | OutOfSteps {
   claim if split(text, @grammar.separators) returns words {
     (if succeeds { @is_answer(result, words) })
-      and (if fails Mismatch { @nothing_fits(words) })
+      and (if fails Mismatch(mismatch) { @nothing_fits(words) and @is_true_of(mismatch, words) })
+      and (if @has_unknown(words) { fails Mismatch })
       and (if fails OutOfSteps(_) { max_steps < every_try(@grammar.slots.size, words.size) })
   }
 
@@ -89,7 +90,8 @@ pub fn Definition.parse(self, text: Str, max_steps: Size = default_max_steps) ->
 pub fn Definition.parse_words(self, words: [Text], max_steps: Size = default_max_steps) -> Record
     fails Mismatch | OutOfSteps {
   claim if succeeds { @is_answer(result, words) }
-  claim if fails Mismatch { @nothing_fits(words) }
+  claim if fails Mismatch(mismatch) { @nothing_fits(words) and @is_true_of(mismatch, words) }
+  claim if @has_unknown(words) { fails Mismatch }
   claim if fails OutOfSteps(_) { max_steps < every_try(@grammar.slots.size, words.size) }
 
   // The search stops at its budget, and not before.
@@ -102,13 +104,16 @@ pub fn Definition.parse_words(self, words: [Text], max_steps: Size = default_max
 // Returns the slot of each word.
 fn Definition.assign(self, words: [Text], max_steps: Size) -> List<Size> {
   claim if succeeds { @is_best(result, words) and @is_within_limits(result) }
-  claim if fails Mismatch { @nothing_fits(words) }
+  claim if fails Mismatch(mismatch) { @nothing_fits(words) and @is_true_of(mismatch, words) }
+  claim if @has_unknown(words) { fails Mismatch }
   claim if fails OutOfSteps(_) { max_steps < every_try(@grammar.slots.size, words.size) }
 
   accepts = @accepts(words)
   prove every slots: List<Size> {
     @is_valid(slots, words) == solves(slots, @grammar.pattern, accepts, 0)
   }
+
+  prove every at, row in accepts { row.has(true) == not @is_unknown(words[at]) }
 
   // A misspelled word is the usual mistake, and takes no search to find.
   if accepts.find_where(row => not row.has(true)) is some(index) {
@@ -127,7 +132,15 @@ fn Definition.assign(self, words: [Text], max_steps: Size) -> List<Size> {
 
       assignment
     }
-    :no_fit(dead_end) => fail @explain(words, dead_end)
+    :no_fit(dead_end) => {
+      prove every slots: List<Size> {
+        if dead_end.placed < words.size and @could_start(slots, words, dead_end.placed + 1) {
+          gets_to(slots, @grammar.pattern, accepts, 0, dead_end.placed + 1)
+        }
+      }
+
+      fail @explain(words, dead_end)
+    }
     :out_of_steps => fail OutOfSteps { max_steps }
   }
 }
@@ -194,6 +207,42 @@ spec fn Definition.is_valid(self, assignment: [Size], words: [Text]) -> Bool {
 
 pub spec fn Definition.nothing_fits(self, words: [Text]) -> Bool {
   every assignment: List<Size> { not @is_valid(assignment, words) }
+}
+
+// What the mismatch says about the words is so.
+pub spec fn Definition.is_true_of(self, mismatch: Mismatch, words: [Text]) -> Bool {
+  match mismatch {
+    :unclosed(_) => false  // Words that are already split are never looked at for quotes.
+    :unknown_word(word) =>
+      is_among(word, words) and @is_unknown(word.text) and not @has_unknown(words[..word.index])
+    :misplaced_word(word) => is_among(word, words)
+      and not @has_unknown(words)
+      and every assignment: List<Size> { not @could_start(assignment, words, word.index + 1) }
+    :too_few_words(_) => not @has_unknown(words)
+  }
+}
+
+spec fn is_among(word: Word, words: [Text]) -> Bool {
+  word.index < words.size and words[word.index] == word.text
+}
+
+spec fn Definition.is_unknown(self, word: Str) -> Bool {
+  every slot in @grammar.slots { not slot.accepts(word, @grammar.separators) }
+}
+
+pub spec fn Definition.has_unknown(self, words: [Text]) -> Bool {
+  any word in words { @is_unknown(word) }
+}
+
+// The assignment makes up the definition's pattern, and suits the first `count` words. It may be
+// for a value that goes on in any other way.
+spec fn Definition.could_start(self, assignment: [Size], words: [Text], count: Int) -> Bool {
+  count <= min(assignment.size, words.size)
+    and (every at in 0..count {
+      assignment[at] < @grammar.slots.size
+        and @grammar.slots[assignment[at]].accepts(words[at], @grammar.separators)
+    })
+    and fits(@grammar.pattern, assignment, 0, assignment.size)
 }
 
 spec fn Definition.is_best(self, assignment: [Size], words: [Text]) -> Bool {

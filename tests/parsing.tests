@@ -63,6 +63,18 @@ test "a mismatch says what's wrong" {
   expect Definition(border).parse("") fails Mismatch.too_few_words(["width", "style", "color"])
 }
 
+test "the first unknown word is named, even after one that's misplaced" {
+  expect parsed(border, "red blue oops again") fails Mismatch.unknown_word(Word {
+    index: 2,
+    text: "oops",
+  })
+}
+
+test "a misplaced word is where the attempt that got furthest ended" {
+  definition = each("'a' 'b' 'c' | 'a' 'c'", "'a' 'c' | 'a' 'b' 'c'")
+  expect parsed(definition, "a b B a") fails Mismatch.misplaced_word(Word { index: 2, text: "B" })
+}
+
 test "running out of steps is reported apart from a mismatch" {
   definition = Definition(border)
   expect definition.parse("red thin", max_steps: 3) fails OutOfSteps { max_steps: 3 }
