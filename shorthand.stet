@@ -18,7 +18,8 @@ import ./record
 import ./search { DeadEnd, try_slot }
 import ./slot { Slot }
 import ./types
-import ./words { split }
+import ./wording { is_unclosed_at }
+import ./words { Unclosed, split }
 
 pub type Record = record.Record
 pub type Field = record.Field
@@ -79,6 +80,11 @@ pub fn Definition.parse(self, text: Str, max_steps: Size = default_max_steps) ->
       and (if fails OutOfSteps(_) { max_steps < every_try(@grammar.slots.size, words.size) })
   }
 
+  claim if split(text, @grammar.separators) fails Unclosed(error) {
+    fails Mismatch(:unclosed(offset)) and offset == error.offset
+  }
+
+  claim if fails Mismatch(:unclosed(offset)) { is_unclosed_at(text, @grammar.separators, offset) }
   claim try_slot.calls.size <= max_steps
   claim if fails OutOfSteps(error) { try_slot.calls.size == max_steps == error.max_steps }
 

@@ -1,5 +1,6 @@
 // Splits a value into words. Quotes and parentheses hold a word together, as in "Fira Code" and
 // rgb(0 128 255).
+import ./wording { Open, can_end_at, has_words, is_space, is_unclosed_at, is_word, open_at }
 
 const spaces = ascii_set(" \t\n\r\u{c}")
 
@@ -8,11 +9,17 @@ pub data Unclosed { offset: Size }
 
 // Each of the `separators` is a word by itself, even with no spaces around it.
 pub fn split(text: Str, separators: [u8]) -> List<Text> fails Unclosed {
+  claim if succeeds { has_words(text, separators, result, text.size) }
+  claim if fails Unclosed(error) { is_unclosed_at(text, separators, error.offset) }
   claim terminates
 
   var words = List<Text>(), start = text.skip(0, spaces)
   while start < text.size {
+    invariant has_words(text, separators, words, start)
+    invariant start == text.size or not is_space(text[start])
+
     end = if separators.has(text[start]) { start + 1 } else { word_end(text, start, separators) }
+    prove is_word(text, separators, start, end)
     words.push(text[start..end])
     start = text.skip(end, spaces)
   }
@@ -37,12 +44,29 @@ pub fn word_end(text: Str, start: Size, stops: [u8]) -> Size fails Unclosed {
     start < result
   }
 
+  claim if succeeds {
+    can_end_at(text, stops, start, result)
+      and every at in start..result { not can_end_at(text, stops, start, at) }
+  }
+
+  claim if fails Unclosed(error) {
+    error.offset == start
+      and every at in start..=text.size { not can_end_at(text, stops, start, at) }
+  }
+
   var at = start, depth: Size = 0
   while text.get(at) is some(byte) {
+    invariant start <= at <= text.size
+    invariant open_at(text, start, at)
+      == Open { parentheses: depth, quote: none, is_escaped: false }
+    invariant every earlier in start..at { not can_end_at(text, stops, start, earlier) }
+
     if depth == 0 and (spaces.has(byte) or stops.has(byte)) { break }
 
     // An apostrophe in the middle of a plain word, as in o'clock, isn't a quote.
     if is_quote(byte) and (at == start or depth > 0) {
+      prove open_at(text, start, at + 1)
+        == Open { parentheses: depth, quote: byte, is_escaped: false }
       at = quote_end(text, at) else fail Unclosed { offset: start }
       continue
     }
@@ -73,9 +97,27 @@ pub fn unquote(word: Str) -> Text? {
 // Returns the offset just past the quote that closes the one at `start`.
 pub fn quote_end(text: Str, start: Size) -> Size? {
   claim if result is some(end) { start + 2 <= end <= text.size }
+  claim every word_start in 0..=start {
+    if opens_quote(text, word_start, start) {
+      stays_quoted(text, word_start, start, result else text.size + 1)
+        and if result is some(end) {
+          open_at(text, word_start, end)
+            == Open { ..open_at(text, word_start, start + 1), quote: none }
+        }
+    }
+  }
 
   var at = start + 1
   while text.get(at) is some(byte) {
+    invariant start < at <= max(start, text.size) + 1
+    invariant every word_start in 0..=start {
+      if opens_quote(text, word_start, start) {
+        stays_quoted(text, word_start, start, min(at, text.size) + 1)
+          and (at > text.size
+            or open_at(text, word_start, at) == open_at(text, word_start, start + 1))
+      }
+    }
+
     if byte == text[start] { return at + 1 }
     at += if byte == '\\' { 2 } else { 1 }
   }
@@ -84,3 +126,14 @@ pub fn quote_end(text: Str, start: Size) -> Size? {
 }
 
 pub fn is_quote(byte: u8) -> Bool { byte is '"' | '\'' }
+
+// The rest of this file is for the proof.
+
+pub spec fn opens_quote(text: [u8], word_start: Int, at: Int) -> Bool {
+  open = open_at(text, word_start, at + 1)
+  0 <= at < text.size and open.quote == text[at] and not open.is_escaped
+}
+
+pub spec fn stays_quoted(text: [u8], word_start: Int, after: Int, to: Int) -> Bool {
+  every at in after + 1..to { open_at(text, word_start, at).quote is not none }
+}

@@ -1,6 +1,10 @@
 expect split(" 2px\tdashed\r\n red ", "") == ["2px", "dashed", "red"]
 expect split(" ", "").is_empty()
 
+test "only ASCII whitespace splits words" {
+  expect split("a\u{c}b\u{a0}c\u{2003}d", "") == ["a", "b\u{a0}c\u{2003}d"]
+}
+
 test "quotes and parentheses hold a word together" {
   expect split(`"Fira Code" 'a \' b' c`, "") == [`"Fira Code"`, `'a \' b'`, "c"]
   expect split(`f(g(1 2) ") ") x`, "") == [`f(g(1 2) ") ")`, "x"]

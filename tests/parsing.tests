@@ -75,6 +75,16 @@ test "a misplaced word is where the attempt that got furthest ended" {
   expect parsed(definition, "a b B a") fails Mismatch.misplaced_word(Word { index: 2, text: "B" })
 }
 
+test "an unclosed word is reported by the byte it starts at, whatever else is wrong" {
+  expect parsed("<word> '/' <string>", `é/"a b`) fails Mismatch.unclosed(3)
+  expect parsed("<word> <string>", `é/"a b`) fails Mismatch.misplaced_word(Word {
+    index: 1,
+    text: "b",
+  })
+
+  expect Definition(border).parse(`oops "a" f((1) 2`, max_steps: 0) fails Mismatch.unclosed(9)
+}
+
 test "running out of steps is reported apart from a mismatch" {
   definition = Definition(border)
   expect definition.parse("red thin", max_steps: 3) fails OutOfSteps { max_steps: 3 }
