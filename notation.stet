@@ -11,7 +11,7 @@
 import scan
 import ./limits { declares, limit_of, room_for, total_room_for }
 import ./pattern { Count, Pattern, optional }
-import ./slot { Slot }
+import ./slot { Slot, has_distinct_names }
 import ./types { BuiltIn, CustomType, Type }
 import ./words
 
@@ -28,6 +28,7 @@ pub type Grammar {
   pub readonly separators: List<u8>,
 }
   claim declares([@pattern], [], @slots)
+  claim has_distinct_names(@slots)
   claim every slot in @slots { slot.could_take_default(@separators) }
 
 type Reader {
@@ -38,6 +39,11 @@ type Reader {
   keywords: List<Keyword> = [],
   default_offsets: Map<Size, Size> = Map(),  // The key is the slot's position.
 }
+  claim has_distinct_names(@slots)
+  claim every slot in @slots {
+    if slot.name is some(name) { @names.has(name) }
+  }
+
   // It never moves back, which shows that its loops end.
   claim every method { @input.remaining() <= (old self).input.remaining() }
 
@@ -175,6 +181,10 @@ fn Reader.group(edit self) -> Pattern {
 }
 
 fn Reader.slot(edit self) -> Slot {
+  claim if succeeds and result.name is some(name) {
+    @names.has(name) and every slot in @slots { slot.name != name }
+  }
+
   start = @token_start()
   name = @input.eat_word(name_bytes)
   if name.is_empty() { fail @input.error("expected the slot's name") }

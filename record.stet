@@ -8,12 +8,18 @@ pub data Field { name: Text, is_written: Bool, words: List<Text>, values: List<V
 // There's a field for each named slot, in the order they were declared.
 pub data Record { fields: List<Field> }
 
-pub fn Record.has(self, name: Str) -> Bool { @fields.any(field => field.name == name) }
+pub fn Record.has(self, name: Str) -> Bool {
+  claim result == any field in @fields { field.name == name }
+
+  @fields.any(field => field.name == name)
+}
 
 // Asking for a slot that the definition doesn't have is a caller's mistake, so that a misspelled
 // name isn't taken for a part that was left out.
 pub fn Record.field(self, name: Str) -> read Field {
   require @has(name)
+  claim result.name == name and any field in @fields { identical(field, result) }
+  claim never panics
 
   @fields.first_where(field => field.name == name) else panic("`has` found the field")
 }

@@ -8,7 +8,7 @@
 
 pub module
 
-part laws
+part laws, proofs/lookup
 
 import scan
 import ./limits { declares, stays_in_room }
@@ -172,6 +172,9 @@ fn Definition.explain(self, words: [Text], dead_end: DeadEnd) -> Mismatch {
 fn Definition.record(self, words: [Text], assignment: [Size]) -> Record {
   require assignment.size == words.size
   claim @reports(result, assignment, words)
+  claim @answers_by_name(result, assignment, words) by {
+    lookups_agree(self, result, assignment, words)
+  }
 
   var fields = List<Field>()
   for index, slot in @grammar.slots {
@@ -270,6 +273,7 @@ pub spec fn Definition.is_answer(self, record: Record, words: [Text]) -> Bool {
     @is_best(assignment, words)
       and @is_within_limits(assignment)
       and @reports(record, assignment, words)
+      and @answers_by_name(record, assignment, words)
   }
 }
 
@@ -296,6 +300,39 @@ spec fn is_field_of(
       == (if field.is_written { given_to(index, assignment, words) } else { slot.default })
     and field.values.size == field.words.size
     and every at, value in field.values { identical(some(value), slot.read(field.words[at])) }
+}
+
+// The record knows the slots' names and no others, and each name gives what its own slot holds.
+spec fn Definition.answers_by_name(
+  self,
+  record: Record,
+  assignment: [Size],
+  words: [Text],
+) -> Bool {
+  (every index, slot in @grammar.slots {
+    if slot.name is some(name) {
+      shows(record, name, slot, given_to(index, assignment, words))
+    }
+  })
+    and every name: Text {
+      if record.has(name) {
+        any slot in @grammar.slots { slot.name == name }
+      }
+    }
+}
+
+// What a caller sees of a slot that was given these words.
+spec fn shows(record: Record, name: Str, slot: Slot, written: [Text]) -> Bool {
+  if not record.has(name) { return false }
+  field = record.field(name)
+  held = if written.size > 0 { written } else { slot.default }
+  field.name == name
+    and field.words == held
+    and field.values.size == held.size
+    and (every at, value in field.values { identical(some(value), slot.read(field.words[at])) })
+    and field.is_written == (written.size > 0)
+    and record.is_written(name) == (written.size > 0)
+    and identical(record.value(name), if held.size > 0 { slot.read(field.words[0]) } else { none })
 }
 
 spec fn named_count(slots: [Slot]) -> Int { slots.count(slot => slot.name is not none) }

@@ -6,6 +6,12 @@ import ./types { Type, Value }
 // A keyword that stands outside any <slot> is a slot with no name.
 pub data Slot { name: Text?, types: List<Type>, count: Count, default: List<Text> = [] }
 
+pub spec fn has_distinct_names(slots: [Slot]) -> Bool {
+  every index, slot in slots {
+    every earlier in 0..index { slot.name is none or slots[earlier].name != slot.name }
+  }
+}
+
 // Returns the word's value by the first of the slot's types that can read it.
 pub fn Slot.read(self, word: Str) -> Value? {
   claim (result is none) == every slot_type in @types { slot_type.read(word) is none }

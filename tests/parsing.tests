@@ -27,6 +27,16 @@ test "the record has every named slot, and marks those that were written" {
   expect parsed("<from: integer> 'to' <to: integer>", "1 to 5") == "from: 1; to: 5"
 }
 
+test "a name finds its own slot, and `value` is the first of its values" {
+  definition = Definition("'go' <a: integer>+ 'to' <ab: integer = 8 9>* <A: name>?")
+  record = definition.parse("go 1 2 3 to x")
+  expect record.value("a") == :integer(1) and record.field("a").words == ["1", "2", "3"]
+  expect record.value("ab") == :integer(8) and record.field("ab").words == ["8", "9"]
+  expect record.value("A") == :text("x")
+  expect ["a", "ab", "A"].map(name => record.is_written(name)) == [true, false, true]
+  expect not record.has(each("go", "'go'", "b", "AB", ""))
+}
+
 test "the earlier declared slot gets the earlier word" {
   expect parsed("<time: duration> || <name> || <delay: duration>", "1s fade 2s")
     == "time: 1s; name: fade; delay: 2s"
