@@ -11,7 +11,7 @@
 import scan
 import ./limits { declares, limit_of, room_for, total_room_for }
 import ./pattern { Count, Pattern, optional }
-import ./slot { Slot, has_distinct_names }
+import ./slot { Slot, has_distinct_names, have_labels }
 import ./types { BuiltIn, CustomType, Type }
 import ./words
 
@@ -28,7 +28,8 @@ pub type Grammar {
   pub readonly separators: List<u8>,
 }
   claim declares([@pattern], [], @slots)
-  claim has_distinct_names(@slots)
+  claim has_distinct_names(@slots) and have_labels(@slots)
+  claim every byte in @separators { byte is '/' | ',' }
   claim every slot in @slots { slot.could_take_default(@separators) }
 
 type Reader {
@@ -39,7 +40,7 @@ type Reader {
   keywords: List<Keyword> = [],
   default_offsets: Map<Size, Size> = Map(),  // The key is the slot's position.
 }
-  claim has_distinct_names(@slots)
+  claim has_distinct_names(@slots) and have_labels(@slots)
   claim every slot in @slots {
     if slot.name is some(name) { @names.has(name) }
   }
@@ -69,6 +70,10 @@ pub fn read(text: Str, custom_types: [CustomType] = []) -> Grammar fails scan.Pa
 // A slash or a comma only splits words if the definition has it as a keyword, so that other
 // definitions can take paths and the like.
 fn Reader.separators(self) -> List<u8> {
+  claim if succeeds {
+    every byte in result { byte is '/' | ',' }
+  }
+
   separators = "/,".bytes.filter(byte => @keywords.any(keyword => keyword.text.bytes == [byte]))
 
   // No value could ever match a keyword that would be split.
@@ -181,8 +186,8 @@ fn Reader.group(edit self) -> Pattern {
 }
 
 fn Reader.slot(edit self) -> Slot {
-  claim if succeeds and result.name is some(name) {
-    @names.has(name) and every slot in @slots { slot.name != name }
+  claim if succeeds {
+    result.name is some(name) and @names.has(name) and every slot in @slots { slot.name != name }
   }
 
   start = @token_start()

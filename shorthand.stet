@@ -88,6 +88,9 @@ pub fn Definition.parse(self, text: Str, max_steps: Size = default_max_steps) ->
   claim try_slot.calls.size <= max_steps
   claim if fails OutOfSteps(error) { try_slot.calls.size == max_steps == error.max_steps }
 
+  claim never panics except ["deep recursion", "deep values"]
+  claim terminates
+
   words = split(text, @grammar.separators) catch error { fail Mismatch.unclosed(error.offset) }
   @parse_words(words, max_steps)
 }
@@ -103,6 +106,10 @@ pub fn Definition.parse_words(self, words: [Text], max_steps: Size = default_max
   // The search stops at its budget, and not before.
   claim try_slot.calls.size <= max_steps
   claim if fails OutOfSteps(error) { try_slot.calls.size == max_steps == error.max_steps }
+
+  // Only patterns recurse, and the notation limits how deep those are.
+  claim never panics except ["deep recursion", "deep values"]
+  claim terminates
 
   @record(words, @assign(words, max_steps))
 }
@@ -171,6 +178,8 @@ fn Definition.explain(self, words: [Text], dead_end: DeadEnd) -> Mismatch {
 
 fn Definition.record(self, words: [Text], assignment: [Size]) -> Record {
   require assignment.size == words.size
+  proved require @is_valid(assignment, words)
+  claim never panics
   claim @reports(result, assignment, words)
   claim @answers_by_name(result, assignment, words) by {
     lookups_agree(self, result, assignment, words)
@@ -193,6 +202,9 @@ fn Definition.record(self, words: [Text], assignment: [Size]) -> Record {
 fn words_in(slot: Size, words: [Text], assignment: [Size]) -> List<Text> {
   require assignment.size == words.size
   claim result == given_to(slot, assignment, words)
+  claim every word in result {
+    any at in 0..words.size { assignment[at] == slot and words[at] == word }
+  }
 
   var found = List<Text>()
   for at, word in words {

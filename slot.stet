@@ -12,6 +12,10 @@ pub spec fn has_distinct_names(slots: [Slot]) -> Bool {
   }
 }
 
+pub spec fn have_labels(slots: [Slot]) -> Bool {
+  every slot in slots { slot.name is not none or slot.types is [:keyword(_)] }
+}
+
 // Returns the word's value by the first of the slot's types that can read it.
 pub fn Slot.read(self, word: Str) -> Value? {
   claim (result is none) == every slot_type in @types { slot_type.read(word) is none }
@@ -69,6 +73,10 @@ pub fn Slot.problem_with_default(self, separators: [u8]) -> Text? {
 
 // Returns the slot's field, given the words that were assigned to it.
 pub fn Slot.field(self, name: Str, take written: List<Text>) -> Field {
+  proved require every word in written { @read(word) is not none }
+  proved require every word in @default { @read(word) is not none }
+  claim never panics
+
   is_written = not written.is_empty()
   words = if is_written { written } else { @default }
   values = words.map(word => @read(word) else panic("a slot only gets words that it accepts"))

@@ -9,6 +9,8 @@ pub data Unclosed { offset: Size }
 
 // Each of the `separators` is a word by itself, even with no spaces around it.
 pub fn split(text: Str, separators: [u8]) -> List<Text> fails Unclosed {
+  proved require every byte in separators { byte < 128 }
+  claim never panics
   claim if succeeds { has_words(text, separators, result, text.size) }
   claim if fails Unclosed(error) { is_unclosed_at(text, separators, error.offset) }
   claim terminates
@@ -16,6 +18,7 @@ pub fn split(text: Str, separators: [u8]) -> List<Text> fails Unclosed {
   var words = List<Text>(), start = text.skip(0, spaces)
   while start < text.size {
     invariant has_words(text, separators, words, start)
+    invariant not is_continuation_byte(text, start)
     invariant start == text.size or not is_space(text[start])
 
     end = if separators.has(text[start]) { start + 1 } else { word_end(text, start, separators) }
@@ -28,6 +31,8 @@ pub fn split(text: Str, separators: [u8]) -> List<Text> fails Unclosed {
 }
 
 pub fn is_one_word(text: Str, separators: [u8]) -> Bool {
+  proved require every byte in separators { byte < 128 }
+
   words = split(text, separators) catch _ { return false }
   words is [only] and only == text
 }

@@ -1,6 +1,6 @@
 // Whatever is passed in, the package returns or fails, and doesn't panic.
 import random
-import shorthand { Definition }
+import shorthand { Definition, Mismatch }
 
 const definition = `[<a: length | 'é' = 1px>{1,2} ['/' <b: string = "x > \" y">]?] || <color = rgb(0 0 0)> && <word>*`
 const value = `2px é/"a \" é" rgb(1, 2, 3) it's`
@@ -33,7 +33,10 @@ test "a damaged definition or value doesn't cause a panic" {
 
 test "nor does any other text" (text: Text) {
   _ = Definition(definition).parse(text) catch _ {}
-  _ = Definition(text) catch _ {}
+  _ = Definition(text) catch error {
+    expect error.offset <= text.size
+    return
+  }
 }
 
 test "nor does a huge word" {
@@ -41,4 +44,18 @@ test "nor does a huge word" {
   types = "<a: integer | number | length | percentage | duration | color | name | string | word>"
   closed = word + ")".repeat(word.count("("))
   expect Definition(types).parse(closed).field("a").words == [closed]
+}
+
+// The proofs leave out running out of stack, which depends on how deep a pattern gets.
+test "nor does the deepest definition" {
+  level = "'z' | 'y' || 'x'? && 'a' ["
+  deepest = Definition(level.repeat(64) + "<last: 'end'>" + "]? 'b'".repeat(64))
+  expect deepest.parse("a ".repeat(64) + "end" + " b x y".repeat(64)).is_written("last")
+  expect deepest.parse("a ".repeat(64) + "end") fails Mismatch.too_few_words(["'b'"])
+}
+
+test "nor does a very long definition" {
+  operator = each(" ", " | ", " || ", " && ")
+  long = Definition("'a'?{operator}".repeat(20_000) + "<last: 'end'>")
+  expect long.parse("end").is_written("last")
 }

@@ -1,9 +1,12 @@
 // Compares the package with a slow model that's written from the spec. The model lists every
 // assignment that a definition allows, and takes the least one that suits the words.
 import random
-import shorthand { Definition, Mismatch, OutOfSteps }
+import shorthand { Definition, Mismatch, OutOfSteps, Word }
 
 const most_words = 4
+
+// An assignment is cut off at this size. One more word than a value has shows what may come next.
+const longest = most_words + 1
 const vocabulary: List<Text> = ["a", "b", "c"]
 
 // These are in order from the loosest to the tightest.
@@ -17,8 +20,8 @@ table Operator | symbol: Str {
 table Repeat   | symbol: Str | fewest: Int | most: Int {
   once         | ""          | 1           | 1
   maybe        | "?"         | 0           | 1
-  any_number   | "*"         | 0           | most_words
-  at_least_one | "+"         | 1           | most_words
+  any_number   | "*"         | 0           | longest
+  at_least_one | "+"         | 1           | longest
   up_to_two    | `{0,2}`     | 0           | 2
   two_or_three | `{2,3}`     | 2           | 3
 }
@@ -111,15 +114,55 @@ fn arrangements(items: [Int]) -> List<List<Int>> {
 fn joined(parts: [List<Assignment>]) -> List<Assignment> {
   var all: List<Assignment> = [[]]
   for part in parts {
-    all = all.flat_map(start => part.map(end => start + end)).filter(one => one.size <= most_words)
+    all = Set.of(all.flat_map(start => part.map(end => copy (start + end).first_items(longest))))
+      .keys()
   }
 
   all
 }
 
+// Returns how many words the assignment places, before one that doesn't suit it.
+fn placed(assignment: Assignment, words: [Text], slots: [ModelSlot]) -> Int {
+  var at = 0
+  while at < min(assignment.size, words.size) and slots[assignment[at]].keywords.has(words[at]) {
+    at += 1
+  }
+
+  at
+}
+
 fn suits(assignment: Assignment, words: [Text], slots: [ModelSlot]) -> Bool {
-  assignment.size == words.size
-    and every at, word in words { slots[assignment[at]].keywords.has(word) }
+  assignment.size == words.size and placed(assignment, words, slots) == words.size
+}
+
+fn expect_mismatch(
+  mismatch: Mismatch,
+  words: [Text],
+  assignments: [Assignment],
+  slots: [ModelSlot],
+) {
+  if words.find_where(word => not slots.any(slot => slot.keywords.has(word))) is some(index) {
+    expect mismatch == :unknown_word(Word { index, text: words[index] })
+    return
+  }
+
+  index = assignments.map(assignment => placed(assignment, words, slots)).max() else 0
+  if index < words.size {
+    expect mismatch == :misplaced_word(Word { index, text: words[index] })
+    return
+  }
+
+  could_follow = assignments
+    .filter(assignment => placed(assignment, words, slots) == words.size)
+    .map(assignment => "s{assignment[words.size]}")
+  expect mismatch is :too_few_words(next)
+    and next.size > 0
+    and next.all(label => could_follow.has(label))
+}
+
+fn mismatch_of(definition: Definition, value: Str) -> Mismatch {
+  record = definition.parse(value) catch Mismatch(mismatch) { return mismatch }
+  panic("{value} should have been refused, but gave {record}")
 }
 
 fn every_value() -> List<List<Text>> {
@@ -142,7 +185,7 @@ test "every short value of a random definition is parsed as the model says" {
   for words in every_value() {
     value = words.join(" ")
     best = assignments.first_where(assignment => suits(assignment, words, slots)) else {
-      expect definition.parse(value) fails Mismatch(_)
+      expect_mismatch(mismatch_of(definition, value), words, assignments, slots)
       continue
     }
 
