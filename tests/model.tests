@@ -1,76 +1,9 @@
 // Compares the package with a slow model that's written from the spec. The model lists every
 // assignment that a definition allows, and takes the least one that suits the words.
 import random
-import shorthand { Definition, Mismatch, OutOfSteps, Word }
-
-const most_words = 4
-
-// An assignment is cut off at this size. One more word than a value has shows what may come next.
-const longest = most_words + 1
-const vocabulary: List<Text> = ["a", "b", "c"]
-
-// These are in order from the loosest to the tightest.
-table Operator | symbol: Str {
-  one_of       | " | "
-  some_of      | " || "
-  all_of       | " && "
-  sequence     | " "
-}
-
-table Repeat   | symbol: Str | fewest: Int | most: Int {
-  once         | ""          | 1           | 1
-  maybe        | "?"         | 0           | 1
-  any_number   | "*"         | 0           | longest
-  at_least_one | "+"         | 1           | longest
-  up_to_two    | `{0,2}`     | 0           | 2
-  two_or_three | `{2,3}`     | 2           | 3
-}
-
-data ModelSlot { keywords: List<Text>, repeat: Repeat, default: List<Text> }
-
-type Shape = slot(Int) | optional(Shape) | group(Operator, List<Shape>)
-
-fn random_shape(edit rng: random.Rng, edit slots: List<ModelSlot>, size: Int) -> Shape {
-  if size == 1 {
-    slots.push(random_slot(edit rng))
-    return :slot(slots.size - 1)
-  }
-
-  var parts = List<Shape>(), left = size
-  while left > 0 {
-    part_size = 1 + rng.below(min(left, size - 1))
-    parts.push(random_shape(edit rng, edit slots, part_size))
-    left -= part_size
-  }
-
-  group = Shape.group(Operator.all[rng.below(4)], parts)
-  if rng.below(4) == 0 { :optional(group) } else { group }
-}
-
-fn random_slot(edit rng: random.Rng) -> ModelSlot {
-  var keywords = copy vocabulary
-  rng.shuffle(edit keywords)
-  keywords.truncate(1 + rng.below(3))
-  repeat = if rng.below(2) == 0 { Repeat.once } else { Repeat.all[rng.below(Repeat.all.size)] }
-  default = List.filled(rng.below(2) * max(repeat.fewest, 1), keywords[0])
-  ModelSlot { keywords, repeat, default }
-}
-
-// Writes only the brackets that are needed, so that precedence is tested too.
-fn notation(shape: Shape, slots: [ModelSlot], parent: Operator? = none) -> Text {
-  match shape {
-    :slot(index) => {
-      slot = slots[index]
-      types = slot.keywords.map(keyword => "'{keyword}'").join(" | ")
-      default = if slot.default.is_empty() { "" } else { " = {slot.default.join(" ")}" }
-      "<s{index}: {types}{default}>{slot.repeat.symbol}"
-    }
-    :optional(part) => "[{notation(part, slots)}]?"
-    :group(operator, parts) => {
-      text = parts.map(part => notation(part, slots, operator)).join(operator.symbol)
-      if parent is some(outer) and Int(outer) >= Int(operator) { "[{text}]" } else { text }
-    }
-  }
+import shorthand { Definition, Mismatch, OutOfSteps, Record, Word }
+import ./definitions {
+  Model, ModelSlot, Operator, Shape, TypeName, custom_types, gap, longest, most_words,
 }
 
 // The slot of each word.
@@ -124,7 +57,7 @@ fn joined(parts: [List<Assignment>]) -> List<Assignment> {
 // Returns how many words the assignment places, before one that doesn't suit it.
 fn placed(assignment: Assignment, words: [Text], slots: [ModelSlot]) -> Int {
   var at = 0
-  while at < min(assignment.size, words.size) and slots[assignment[at]].keywords.has(words[at]) {
+  while at < min(assignment.size, words.size) and slots[assignment[at]].takes.has(words[at]) {
     at += 1
   }
 
@@ -141,7 +74,7 @@ fn expect_mismatch(
   assignments: [Assignment],
   slots: [ModelSlot],
 ) {
-  if words.find_where(word => not slots.any(slot => slot.keywords.has(word))) is some(index) {
+  if words.find_where(word => not slots.any(slot => slot.takes.has(word))) is some(index) {
     expect mismatch == :unknown_word(Word { index, text: words[index] })
     return
   }
@@ -154,7 +87,7 @@ fn expect_mismatch(
 
   could_follow = assignments
     .filter(assignment => placed(assignment, words, slots) == words.size)
-    .map(assignment => "s{assignment[words.size]}")
+    .map(assignment => slots[assignment[words.size]].label())
   expect mismatch is :too_few_words(next)
     and next.size > 0
     and next.all(label => could_follow.has(label))
@@ -165,7 +98,7 @@ fn mismatch_of(definition: Definition, value: Str) -> Mismatch {
   panic("{value} should have been refused, but gave {record}")
 }
 
-fn every_value() -> List<List<Text>> {
+fn every_value(vocabulary: [Text]) -> List<List<Text>> {
   var all: List<List<Text>> = [[]]
   for _ in 0..most_words {
     all = [List<Text>()] + all.flat_map(start => vocabulary.map(word => start + [word]))
@@ -174,37 +107,94 @@ fn every_value() -> List<List<Text>> {
   all
 }
 
-test "every short value of a random definition is parsed as the model says" {
-  set_time_limit(120s)
-  seed = each(0..400)
-  var rng = random.new(seed), slots = List<ModelSlot>()
-  shape = random_shape(edit rng, edit slots, 1 + seed % 6)
-  definition = Definition(notation(shape, slots))
-  assignments = allowed(shape, slots).sorted()
+// A separator needs no spaces around it.
+fn written(edit rng: random.Rng, words: [Text], separators: [Text]) -> Text {
+  var text = ""
+  for at, word in words {
+    needs_space = at > 0 and not separators.has(word) and not separators.has(words[at - 1])
+    text.add(gap(edit rng, needs_space) + word)
+  }
 
-  for words in every_value() {
-    value = words.join(" ")
-    best = assignments.first_where(assignment => suits(assignment, words, slots)) else {
-      expect_mismatch(mismatch_of(definition, value), words, assignments, slots)
+  text + gap(edit rng, false)
+}
+
+fn expect_record(record: Record, words: [Text], best: Assignment, slots: [ModelSlot]) {
+  expect record.fields.map(field => field.name) == slots.filter_map(slot => slot.name)
+  for index, slot in slots {
+    name = slot.name else continue
+    var given = List<Text>()
+    for at, word in words {
+      if best[at] == index { given.push(word) }
+    }
+
+    field = record.field(name)
+    expect field.is_written == best.has(index) and given.size <= slot.repeat.most
+    expect field.words == if best.has(index) { given } else { slot.default }
+    expect field.values == field.words.filter_map(word => slot.value_of(word))
+    expect record.is_written(name) == field.is_written
+    expect record.value(name) == field.values.first()
+  }
+}
+
+fn expect_agreement(edit rng: random.Rng, model: Model) {
+  text = model.notation(edit rng)
+  definition = Definition(text, custom_types())
+  assignments = allowed(model.shape, model.slots).sorted()
+
+  for words in every_value(model.vocabulary) {
+    value = written(edit rng, words, model.separators)
+    best = assignments.first_where(assignment => suits(assignment, words, model.slots)) else {
+      mismatch = mismatch_of(definition, value)
+      expect_mismatch(mismatch, words, assignments, model.slots)
+      expect definition.parse_words(words) fails Mismatch(same) and same == mismatch
       continue
     }
 
     record = definition.parse(value)
-    expect record.fields.size == slots.size
-    for index, slot in slots {
-      var written = List<Text>()
-      for at, word in words {
-        if best[at] == index { written.push(word) }
-      }
-
-      field = record.field("s{index}")
-      expect field.is_written == best.has(index) and written.size <= slot.repeat.most
-      expect field.words == if best.has(index) { written } else { slot.default }
-      expect field.values == field.words.map(word => shorthand.Value.keyword(word))
-    }
+    expect_record(record, words, best, model.slots)
+    expect definition.parse_words(words) == record
 
     // A small budget may stop the search, but can't change its answer.
     hurried = definition.parse(value, max_steps: rng.below(20)) catch OutOfSteps(_) { continue }
     expect hurried == record
   }
+}
+
+// With so few words, the slots compete for them and the search often has to go back.
+test "every short value of a random definition of keywords is parsed as the model says" {
+  set_time_limit(120s)
+  seed = each(0..400)
+  var rng = random.new(seed)
+  expect_agreement(edit rng, Model.of_keywords(edit rng, 1 + seed % 6))
+}
+
+test "so is every short value of a definition that may use all of the notation" {
+  set_time_limit(120s)
+  seed = each(0..1000)
+  var rng = random.new(seed)
+  expect_agreement(edit rng, Model.of_anything(edit rng, 1 + seed % 6))
+}
+
+test "the random definitions do use all of the notation" {
+  var text = ""
+  for seed in 0..1000 {
+    var rng = random.new(seed)
+    text.add(Model.of_anything(edit rng, 1 + seed % 6).notation(edit rng))
+  }
+
+  packed = text.words().list().join("")
+  features: List<Text> = [
+    `{2}`,
+    `{2,}`,
+    "'/'",
+    "','",
+    `"a"`,
+    "]?",
+    "<color>",
+    "=/",
+    "'a'*",
+    "|short",
+  ]
+  expect features.filter(feature => not packed.contains(feature)).is_empty()
+  expect TypeName.all.filter(kind => not packed.contains(":{kind.name}")).is_empty()
 }

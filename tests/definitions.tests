@@ -1,0 +1,248 @@
+// Random definitions for model.tests. Each is made as a structure and then written in the notation,
+// so what it should mean is known without reading it. Nothing here calls the package.
+import colors
+import random
+import shorthand { CustomType, Value }
+
+pub const most_words = 4
+
+// An assignment is cut off at this size. One more word than a value has shows what may come next.
+pub const longest = most_words + 1
+
+// These are in order from the loosest to the tightest.
+pub table Operator | symbol: Str {
+  one_of           | "|"
+  some_of          | "||"
+  all_of           | "&&"
+  sequence         | ""
+}
+
+pub table Repeat | symbol: Str | fewest: Int | most: Int {
+  once           | ""          | 1           | 1
+  maybe          | "?"         | 0           | 1
+  any_number     | "*"         | 0           | longest
+  at_least_one   | "+"         | 1           | longest
+  up_to_two      | `{0,2}`     | 0           | 2
+  two_or_three   | `{2,3}`     | 2           | 3
+  two            | `{2}`       | 2           | 2
+  two_or_more    | `{ 2 , }`   | 2           | longest
+}
+
+// The last is a custom type.
+pub type TypeName =
+  | integer
+  | number
+  | length
+  | percentage
+  | duration
+  | color
+  | name
+  | string
+  | word
+  | short
+
+pub type ModelType = keyword(Text) | named(TypeName)
+
+const quoted = `"x, y/"`
+const all_words: List<Text> = ["a", "A", "b", "0", "1", "1.5", "2px", "50%", "1s", "red", quoted]
+const possible_separators: List<Text> = ["/", ","]
+
+fn is_short(word: Str) -> Bool { word.size == 1 }
+
+pub fn custom_types() -> List<CustomType> { [CustomType { name: "short", accepts: is_short }] }
+
+// This only knows the words above.
+fn ModelType.value_of(self, word: Str) -> Value? {
+  match self {
+    :keyword(keyword) => if word.lower_ascii() == keyword.lower_ascii() {
+      :keyword(keyword)
+    } else {
+      none
+    }
+    :named(kind) => match (kind, word) {
+      (:integer, "0") => :integer(0)
+      (:integer, "1") => :integer(1)
+      (:number, "0") => :number(0.0)
+      (:number, "1") => :number(1.0)
+      (:number, "1.5") => :number(1.5)
+      (:length, "0") => :length(0.0, "px")
+      (:length, "2px") => :length(2.0, "px")
+      (:percentage, "50%") => :percentage(50.0)
+      (:duration, "0") => :duration(0s)
+      (:duration, "1s") => :duration(1s)
+      (:color, "red") => :color(colors.rgb(255, 0, 0))
+      (:string, `"x, y/"`) => :text("x, y/")
+      (:name, "a" | "A" | "b" | "red") | (:word, _) => :text(word)
+      (:short, "a" | "A" | "b" | "0" | "1" | "/" | ",") => :text(word)
+      else => none
+    }
+  }
+}
+
+pub data ModelSlot {
+  name: Text?,  // A bare keyword has none.
+  types: List<ModelType>,
+  repeat: Repeat,
+  takes: List<Text> = [],  // The words of the vocabulary that it may be given.
+  default: List<Text> = [],
+}
+
+pub fn ModelSlot.value_of(self, word: Str) -> Value? {
+  @types.filter_map(slot_type => slot_type.value_of(word)).first()
+}
+
+pub fn ModelSlot.label(self) -> Text {
+  if @name is some(name) { return name }
+  :keyword(keyword) = @types[0] else panic("a slot with no name is a keyword")
+  "'{keyword}'"
+}
+
+pub type Shape = slot(Int) | optional(Shape) | group(Operator, List<Shape>)
+
+pub data Model {
+  shape: Shape,
+  slots: List<ModelSlot>,
+  vocabulary: List<Text>,
+  separators: List<Text>,
+}
+
+pub fn Model.of_keywords(edit rng: random.Rng, size: Int) -> Model {
+  vocabulary: List<Text> = ["a", "b", "c"]
+  keywords = vocabulary.map(word => ModelType.keyword(word))
+  var slots = List<ModelSlot>()
+  for index in 0..size {
+    slots.push(ModelSlot {
+      name: "s{index}",
+      types: some_of(edit rng, keywords),
+      repeat: random_repeat(edit rng),
+    })
+  }
+
+  finished(edit rng, slots, vocabulary)
+}
+
+pub fn Model.of_anything(edit rng: random.Rng, size: Int) -> Model {
+  var vocabulary = copy all_words
+  rng.shuffle(edit vocabulary)
+  vocabulary.truncate(3)
+  for at, separator in possible_separators {
+    if rng.below(3) == 0 { vocabulary[at] = separator }
+  }
+
+  keywords = vocabulary.filter(word => word != quoted).map(word => ModelType.keyword(word))
+  useful = (keywords + TypeName.all.map(kind => ModelType.named(kind))).filter(
+    slot_type => vocabulary.any(word => slot_type.value_of(word) is not none)
+  )
+
+  var slots = List<ModelSlot>()
+  for index in 0..size {
+    repeat = random_repeat(edit rng)
+    if rng.below(4) == 0 {
+      slots.push(ModelSlot { name: none, types: [keywords[rng.below(keywords.size)]], repeat })
+      continue
+    }
+
+    // A slot with one type is named for it, if that name is free.
+    types = some_of(edit rng, useful)
+    var name = "s{index}"
+    if types is [:named(kind)] and slots.all(slot => slot.name != kind.name) { name = kind.name }
+    slots.push(ModelSlot { name, types, repeat })
+  }
+
+  finished(edit rng, slots, vocabulary)
+}
+
+// Returns up to three of the types, in any order.
+fn some_of(edit rng: random.Rng, types: [ModelType]) -> List<ModelType> {
+  var chosen = copy types
+  rng.shuffle(edit chosen)
+  chosen.truncate(1 + rng.below(3))
+  chosen
+}
+
+fn random_repeat(edit rng: random.Rng) -> Repeat {
+  if rng.below(2) == 0 { :once } else { Repeat.all[rng.below(Repeat.all.size)] }
+}
+
+// What a slot may be given depends on the separators, which depend on all of the slots.
+fn finished(edit rng: random.Rng, take slots: List<ModelSlot>, vocabulary: [Text]) -> Model {
+  separators = possible_separators.filter(word => slots.any(slot => slot.types.has(:keyword(word))))
+  for edit slot in slots {
+    slot.takes = vocabulary.filter(word => if separators.has(word) {
+      slot.types.has(:keyword(word))
+    } else {
+      slot.value_of(word) is not none
+    })
+
+    if slot.name is none or slot.takes.is_empty() or rng.below(2) == 0 { continue }
+    for _ in 0..min(max(slot.repeat.fewest, 1) + rng.below(2), slot.repeat.most) {
+      slot.default.push(slot.takes[rng.below(slot.takes.size)])
+    }
+  }
+
+  Model { shape: random_shape(edit rng, 0, slots.size), slots, vocabulary, separators }
+}
+
+// Arranges `size` slots, from the one at `first` on.
+fn random_shape(edit rng: random.Rng, first: Int, size: Int) -> Shape {
+  if size == 1 { return :slot(first) }
+
+  var parts = List<Shape>(), used = 0
+  while used < size {
+    part_size = 1 + rng.below(min(size - used, size - 1))
+    parts.push(random_shape(edit rng, first + used, part_size))
+    used += part_size
+  }
+
+  group = Shape.group(Operator.all[rng.below(4)], parts)
+  if rng.below(4) == 0 { :optional(group) } else { group }
+}
+
+pub fn gap(edit rng: random.Rng, needs_space: Bool) -> Text {
+  gaps: List<Text> = [" ", " ", "\t", " \r\n"]
+  if needs_space or rng.below(2) == 0 { gaps[rng.below(gaps.size)] } else { "" }
+}
+
+pub fn Model.notation(self, edit rng: random.Rng) -> Text {
+  var text = ""
+  for token in @tokens(edit rng, @shape) { text.add(token + gap(edit rng, false)) }
+  text
+}
+
+// Writes only the brackets that are needed, so that precedence is tested too.
+fn Model.tokens(self, edit rng: random.Rng, shape: Shape, parent: Operator? = none) -> List<Text> {
+  match shape {
+    :slot(index) => @slots[index].tokens(edit rng)
+    :optional(part) => bracketed(@tokens(edit rng, part)) + [Text("?")]
+    :group(operator, parts) => {
+      var tokens = List<Text>()
+      for at, part in parts {
+        if at > 0 { tokens.push(operator.symbol) }
+        tokens += @tokens(edit rng, part, operator)
+      }
+
+      if parent is some(outer) and Int(outer) >= Int(operator) { bracketed(tokens) } else { tokens }
+    }
+  }
+}
+
+fn bracketed(tokens: List<Text>) -> List<Text> { [Text("[")] + tokens + [Text("]")] }
+
+fn ModelSlot.tokens(self, edit rng: random.Rng) -> List<Text> {
+  quote = if rng.below(4) == 0 { `"` } else { "'" }
+  types = @types.map(slot_type => match slot_type {
+    :keyword(keyword) => "{quote}{keyword}{quote}"
+    :named(kind) => Text(kind.name)
+  })
+
+  name = @name else return [types[0], @repeat.symbol]
+  var tokens: List<Text> = ["<", name]
+  if types != [name] {
+    for at, slot_type in types {
+      tokens += [if at == 0 { ":" } else { "|" }, slot_type]
+    }
+  }
+
+  if not @default.is_empty() { tokens += ["=", @default.join(" ")] }
+  tokens + [">", @repeat.symbol]
+}
