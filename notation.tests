@@ -78,3 +78,32 @@ test "a default can only have a separator that its slot could be given" {
   expect mistake("',' <a: word = ,>?") == "14: the slot doesn't accept its default, ,"
   expect mistake(each("<a: word = />?", "<a: word = />? ','", "<a: word | '/' = />?")) == "none"
 }
+
+test "a slot's name is ASCII letters, digits, _ and -, and its case matters" {
+  expect read("<line-height_2: word> <a: word> <A: word>").slots.map(slot => slot.name else "")
+    == ["line-height_2", "a", "A"]
+  expect mistake("<word{each(".", "é", "/")}: word>").starts_with("6: expected")
+  expect mistake("<Color>") == "2: there's no type named Color (a keyword goes in quotes)"
+  expect mistake("<a: word> | [<a: name>]") == "15: there's already a slot named a"
+}
+
+test "only a keyword that's just a slash or a comma is a separator" {
+  expect read("'a/b' 'c,d' <e: word = />").separators.is_empty()
+  expect read("<a: word | ','> 'a/b'").separators == [',']
+  expect read(`"," '/'`).separators == ['/', ',']
+  expect mistake(each("' a'", "'a '")) == "1: a keyword has to be one word"
+}
+
+test "a group can't have any count but ?" {
+  expect mistake("['a']" + each("*", "+", `{2}`)) == "6: only a slot can repeat, and not a group"
+}
+
+test "a count has to be closed" {
+  expect mistake(`'a'{2 'b'`).starts_with("7: expected")
+  expect mistake(`'a'{2,3`).starts_with("8: expected")
+}
+
+test "brackets can't be nested 65 deep" {
+  expect mistake("[".repeat(65) + "'a'" + "]".repeat(65))
+    == "66: brackets can be nested at most 64 deep"
+}

@@ -11,10 +11,20 @@ test "a length needs a known unit, unless it's zero" {
   expect BuiltIn.length.read("2PX") == :length(2.0, "px")
   expect BuiltIn.length.read("1e2em") == :length(100.0, "em")
   expect BuiltIn.length.read("0") == :length(0.0, "px")
-  expect BuiltIn.length.read(each("2", "px", "2pz", "0s", "2%", "2é")) is none
+  expect BuiltIn.length.read("-1.5em") == :length(-1.5, "em")
+  expect BuiltIn.length.read(each("-2", "2", "px", "2pz", "0s", "2%", "2é")) is none
+}
+
+test "the length units are the ones that the notes list" {
+  listed = "px em rem ex ch lh vw vh vmin vmax cm mm q in pt pc".words().map(unit => Text(unit))
+  expect length_units.sorted() == listed.sorted()
+  for unit in listed {
+    expect BuiltIn.length.read("3{unit.upper_ascii()}") == :length(3.0, unit)
+  }
 }
 
 test "durations" {
+  expect BuiltIn.duration.read("0") == :duration(0s)
   expect BuiltIn.duration.read("200ms") == :duration(200ms)
   expect BuiltIn.duration.read(each(".5s", "0.5s")) == :duration(500ms)
   expect BuiltIn.duration.read("-1h30m") == :duration(-90m)
@@ -37,6 +47,7 @@ test "names, strings and words" {
 test "a keyword is read in either case, and comes back as it was declared" {
   expect Type.keyword("currentColor").read("CURRENTCOLOR") == :keyword("currentColor")
   expect Type.keyword("solid").read("solids") is none
+  expect Type.keyword("é").read("É") is none
 }
 
 test "no word makes a type panic" (built_in: BuiltIn, word: Text) { _ = built_in.read(word) }

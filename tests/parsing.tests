@@ -152,6 +152,22 @@ test "a caller can add a type, or replace a built-in one" {
   expect definition.parse("12 13") fails Mismatch.misplaced_word(Word { index: 1, text: "13" })
 }
 
+fn is_shouted(word: Str) -> Bool { word == word.upper_ascii() }
+
+test "a custom type is found by its exact name, and sees a word as it was written" {
+  definition = Definition("<loud>", [
+    CustomType { name: "LOUD", accepts: is_anything },
+    CustomType { name: "loud", accepts: is_shouted },
+    CustomType { name: "loud", accepts: is_anything },
+  ])
+  expect definition.parse("HEY").value("loud") == :text("HEY")
+  expect definition.parse("hey") fails Mismatch.unknown_word(_)
+}
+
+test "a keyword that could come next in two ways is listed once" {
+  expect parsed("'to' <color> | 'to' <length>", "") fails Mismatch.too_few_words(["'to'"])
+}
+
 test "a run of words doesn't swallow the separator that ends it" {
   expect parsed("<a: word>+ [',' <b: word>+]?", "x y, z") == "a: x y; b: z"
   expect parsed("<a: word>+", "x , /") == "a: x , /"
