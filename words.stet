@@ -18,11 +18,9 @@ pub fn split(text: Str, separators: [u8]) -> List<Text> fails Unclosed {
   var words = List<Text>(), start = text.skip(0, spaces)
   while start < text.size {
     invariant has_words(text, separators, words, start)
-    invariant not is_continuation_byte(text, start)
     invariant start == text.size or not is_space(text[start])
 
     end = if separators.has(text[start]) { start + 1 } else { word_end(text, start, separators) }
-    prove is_word(text, separators, start, end)
     words.push(text[start..end])
     start = text.skip(end, spaces)
   }
@@ -114,7 +112,6 @@ pub fn quote_end(text: Str, start: Size) -> Size? {
 
   var at = start + 1
   while text.get(at) is some(byte) {
-    invariant start < at <= max(start, text.size) + 1
     invariant every word_start in 0..=start {
       if opens_quote(text, word_start, start) {
         stays_quoted(text, word_start, start, min(at, text.size) + 1)

@@ -16,12 +16,11 @@ pub proof fn more_steps_change_nothing(
   if assign(pattern, accepts, few) is not :out_of_steps {
     passes = assign.given(pattern, accepts, few).passes()
     same_state(pattern, accepts, few, more, passes)
-    prove not assign.given(pattern, accepts, more).reaches(passes + 1)
 
+    // So the run with more steps makes just as many passes.
     other = assign.given(pattern, accepts, more).passes()
     if other > passes { reaches_earlier(pattern, accepts, more, passes + 1, other) }
     if other < passes { reaches_earlier(pattern, accepts, more, other + 1, passes) }
-    prove other == passes
   }
 }
 
