@@ -78,17 +78,45 @@ Parsing fails in one of two ways, and both print as a message:
 The border above takes under 2 µs to parse. A step's time and memory grow with the size of the definition, so using up the default budget takes about 0.1 s with 20 slots, and 2 s with 1,000. Before the search, each word is tested once against each slot, which the budget doesn't count.
 
 ## What's proved
-These hold for every definition and every list of words, whenever the call doesn't panic. The only custom type that they're checked with is the demo's.
-- A record comes from an assignment that puts each word in a slot that accepts it, in an arrangement that the definition's operators allow. meaning.stet says what those mean.
+These hold for every definition, every value and every budget, unless memory or the stack runs out. They start from the slots and the pattern that the definition's text was read as. The only custom type that they're checked with is the demo's, so one of yours could still panic or never return.
+
+**The record**
+- It comes from an assignment that puts each word in a slot that accepts it, in an arrangement that the definition's operators allow. meaning.stet says what those mean.
 - Of all such assignments, it's the one in which the earlier declared slot gets the earlier word.
 - No slot is given more words than its count allows.
-- The record has a field for each named slot. One that was given words has just those, and is marked as written. Any other has its default, and isn't marked.
+- It has a field for each named slot. One that was given words has just those, and is marked as written. Any other has its default, and isn't marked.
+- `has` is true of the slots' names and of no others. `field`, `value` and `is_written` give what the slot of that name holds.
+- A slot accepts a separator just if it lists it as a keyword, and any other word just if one of its types can read it. The first type that can read a word gives its value.
+- No two slots share a name, and a default is something that its slot could have been given.
+
+**Splitting**
+- The words are the whole value, in order, with only spaces left out. Each is a separator, or ends at the first space or separator outside its quotes and parentheses. wording.stet says this exactly.
+- A value that can't be split is refused as `:unclosed`, and no other is. A word starts at that offset, and is still open when the value ends.
+
+**Mismatches**
 - Words are only refused as a `Mismatch` if no assignment fits them.
+- A word that a `Mismatch` names is the one at that index.
+- If there are words that no slot accepts, the first is reported as an `:unknown_word`, whatever the budget. No other word ever is.
+- A `:misplaced_word` has no place, however the words before it are placed and whatever comes after it.
+
+**The budget**
+- The search takes at most `max_steps` steps, counting those that it undid, and only fails with `OutOfSteps` once it has taken them all. This limits steps, and not time or memory.
+- A larger budget gives the same record or the same `Mismatch` as any smaller one that was enough.
 - `OutOfSteps` is never the answer if the budget is enough to try every slot for every word, in every combination.
-- Reading a definition, splitting a value and searching each come to an end.
+
+**Ending**
+- `parse` and `parse_words` come to an end, and don't panic.
+- Reading a definition comes to an end.
 
 ## What's only tested
-- That a definition's text is read as the tables above say, how a value is split into words, which words each type accepts, and looking up a field by its name. The proofs take these as they are. 400 random definitions are also compared with a slow model, on every value of up to four words from a set of three.
-- That the search stops at its budget, and needs far fewer steps than the proved bound.
-- Which kind of `Mismatch` is reported, and which word it names.
-- That damaged or huge input causes no panic.
+- That a definition's text is read as the tables above say, including which of `/` and `,` it makes separators, and that a wrong one is refused with the right message. The proofs take the reading as it is.
+- Which words each type can read, and as what value. The proofs take that as it is too.
+- That a `:misplaced_word` is the first with no place, that `:too_few_words` is kept for values whose words can all be placed, and that the slots it lists could come next.
+- That the search needs far fewer steps than the proved bound.
+- That no damaged definition causes a panic, and that the deepest definition, or one of 20,000 parts, doesn't overflow the stack.
+- How a record and an error are printed.
+
+Besides examples, 1,400 random definitions are compared with a slow model, on every value of up to four words from a set of three. They have up to six slots, and between them use every operator, form of count and built-in type, as well as bare keywords, separators, defaults and a custom type. The model gives the record or the mismatch, without using the package's code.
+
+## What's checked as it runs
+`field`, `value` and `is_written` panic if the record has no slot of that name.
