@@ -75,7 +75,7 @@ Parsing fails in one of two ways, and both print as a message:
 - **`Mismatch`** means that the value is wrong. It's `:unknown_word`, `:misplaced_word`, `:too_few_words` or `:unclosed`.
 - **`OutOfSteps`** means that the search gave up, and the value may or may not fit. A step is one try of one word in one slot. The budget is 100,000 unless you pass another, as in `parse(text, max_steps: 500)`.
 
-The border above takes under 2 µs to parse. A step's time and memory grow with the size of the definition, so using up the default budget takes about 0.1 s with 20 slots, and 2 s with 1,000. Before the search, each word is tested once against each slot, which the budget doesn't count.
+The border above takes under 2 µs to parse. A step's time and memory grow with the size of the definition, so using up the default budget takes about 0.1 s with 20 slots, and 2 s with 1,000. Before the search, each word is tested once against each slot, which the budget doesn't count, so limit the length of a value that you don't trust.
 
 ## What's proved
 These hold for every definition, every value and every budget, unless memory or the stack runs out. They start from the slots and the pattern that the definition's text was read as. The only custom type that they're checked with is the demo's, so one of yours could still panic or never return.

@@ -33,6 +33,22 @@ pub fn Pattern.can_end(self) -> Bool {
   }
 }
 
+// Returns the slots that the next word could go to. It's much quicker than trying each with
+// `after`.
+pub fn Pattern.next_slots(self) -> List<Size> {
+  match self {
+    :impossible | :empty => []
+    :slot(slot, count) => if count.max == 0 { [] } else { [slot] }
+    :then(first, second) => if first.can_end() {
+      first.next_slots() + second.next_slots()
+    } else {
+      first.next_slots()
+    }
+    :either(first, second) => first.next_slots() + second.next_slots()
+    :all_of(parts) | :some_of(parts) => parts.flat_map(part => part.next_slots())
+  }
+}
+
 // Returns the pattern that the remaining words have to fit, once the next word has gone to `slot`.
 // This is Brzozowski's derivative.
 pub fn Pattern.after(self, slot: Size) -> Pattern {

@@ -48,3 +48,10 @@ test "what remains doesn't depend on the order in which slots were filled" {
   pattern = Pattern.some_of([one(0), one(1), one(2)])
   expect pattern.after_all([0, 1]) == pattern.after_all([1, 0])
 }
+
+test "the next slots are the ones that leave something possible" (pattern: Pattern) {
+  next = pattern.next_slots()
+  for slot in next + List.filled_by(4, slot => Size(slot)) {
+    expect next.has(slot) == (pattern.after(slot) is not :impossible)
+  }
+}

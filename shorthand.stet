@@ -168,12 +168,14 @@ fn Definition.explain(self, words: [Text], dead_end: DeadEnd) -> Mismatch {
     return :misplaced_word(Word { index: dead_end.placed, text })
   }
 
-  var next = List<Text>()
+  // The budget doesn't count this, so it mustn't cost a step for each slot.
+  next_slots = Set.of(dead_end.rest.next_slots())
+  var labels = Set<Text>()
   for index, slot in @grammar.slots {
-    if dead_end.rest.after(index) is not :impossible { next.push_unique(slot.label()) }
+    if next_slots.has(index) { labels.add(slot.label()) }
   }
 
-  :too_few_words(next)
+  :too_few_words(labels.keys())
 }
 
 fn Definition.record(self, words: [Text], assignment: [Size]) -> Record {

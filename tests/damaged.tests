@@ -59,3 +59,9 @@ test "nor does a very long definition" {
   long = Definition("'a'?{operator}".repeat(20_000) + "<last: 'end'>")
   expect long.parse("end").is_written("last")
 }
+
+test "a value that ends too soon is refused quickly, however long the definition" {
+  names = List.filled_by(20_000, n => "n{n}")
+  long = Definition(names.map(name => "<{name}: word>").join(each(" | ", " || ", " && ")))
+  expect long.parse("", max_steps: 0) fails Mismatch.too_few_words(names)
+}
