@@ -60,8 +60,9 @@ test "nor does a very long definition" {
   expect long.parse("end").is_written("last")
 }
 
+// Trying each of this many slots in turn would run past the test's time limit.
 test "a value that ends too soon is refused quickly, however long the definition" {
-  names = List.filled_by(20_000, n => "n{n}")
+  names = List.filled_by(100_000, n => "n{n}")
   long = Definition(names.map(name => "<{name}: word>").join(each(" | ", " || ", " && ")))
   expect long.parse("", max_steps: 0) fails Mismatch.too_few_words(names)
 }
