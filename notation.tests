@@ -79,6 +79,13 @@ test "a default can only have a separator that its slot could be given" {
   expect mistake(each("<a: word = />?", "<a: word = />? ','", "<a: word | '/' = />?")) == "none"
 }
 
+test "a separator counts in a default even with no spaces around it" {
+  expect mistake("<a: word = 16/9>? '/'")
+    == "10: the slot doesn't accept the separator in its default, 16/9"
+  expect mistake(`<a: word | '/' = 16/9>{0,2}`) == "16: the default can have at most 2 words"
+  expect mistake(`<a: word = "16/9" f(16/9)>* '/'`) == "none"
+}
+
 test "a slot's name is ASCII letters, digits, _ and -, and its case matters" {
   expect read("<line-height_2: word> <a: word> <A: word>").slots.map(slot => slot.name else "")
     == ["line-height_2", "a", "A"]

@@ -130,6 +130,18 @@ test "a default neither tops up a written slot, nor stands in for a required one
   expect parsed("<gap: integer = 1>", "") fails Mismatch.too_few_words(["gap"])
 }
 
+test "a default is split at separators, as a value is" {
+  fonts = Definition(`<fonts: word | ',' = Arial, serif>*`)
+  expect fonts.parse("").field("fonts").words == ["Arial", ",", "serif"]
+
+  quoted = Definition(`<fonts: name | string | ',' = serif,"Fira > Code">*`)
+  expect quoted.parse("").field("fonts").values
+    == [:text("serif"), :keyword(","), :text("Fira > Code")]
+
+  expect parsed(`<ratio: integer | '/' = 16/9>{0,3}`, "") == "ratio: 16 / 9 (default)"
+  expect parsed("<path: word = a/b>? [',' <word>]?", "") == "path: a/b (default); word: (unset)"
+}
+
 test "a slash or a comma splits words only in a definition that has it as a keyword" {
   value = each("12px/1.5", "12px / 1.5", "12px /1.5")
   expect parsed("<length> ['/' <number>]?", value) == "length: 12px; number: 1.5"
