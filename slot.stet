@@ -2,6 +2,7 @@
 import ./pattern { Count }
 import ./record { Field }
 import ./types { Type, Value }
+import ./wording { is_word }
 
 // A keyword that stands outside any <slot> is a slot with no name.
 pub data Slot { name: Text?, types: List<Type>, count: Count, default: List<Text> = [] }
@@ -50,7 +51,9 @@ pub fn Slot.accepts(self, word: Str, separators: [u8]) -> Bool {
 // A default has to be something that could have been written in the slot.
 pub spec fn Slot.could_take_default(self, separators: [u8]) -> Bool {
   @default.size == 0
-    or ((every word in @default { @accepts(word, separators) })
+    or ((every word in @default {
+      is_word(word, separators, 0, word.size) and @accepts(word, separators)
+    })
       and @count.min <= @default.size
       and if @count.max is some(most) { @default.size <= most })
 }

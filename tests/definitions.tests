@@ -198,9 +198,20 @@ fn random_shape(edit rng: random.Rng, first: Int, size: Int) -> Shape {
   if rng.below(4) == 0 { :optional(group) } else { group }
 }
 
-pub fn gap(edit rng: random.Rng, needs_space: Bool) -> Text {
+fn gap(edit rng: random.Rng, needs_space: Bool) -> Text {
   gaps: List<Text> = [" ", " ", "\t", " \r\n"]
   if needs_space or rng.below(2) == 0 { gaps[rng.below(gaps.size)] } else { "" }
+}
+
+// Writes a value or a default. A separator needs no spaces around it.
+pub fn written(edit rng: random.Rng, words: [Text], separators: [Text]) -> Text {
+  var text = ""
+  for at, word in words {
+    needs_space = at > 0 and not separators.has(word) and not separators.has(words[at - 1])
+    text.add(gap(edit rng, needs_space) + word)
+  }
+
+  text + gap(edit rng, false)
 }
 
 pub fn Model.notation(self, edit rng: random.Rng) -> Text {
@@ -212,7 +223,7 @@ pub fn Model.notation(self, edit rng: random.Rng) -> Text {
 // Writes only the brackets that are needed, so that precedence is tested too.
 fn Model.tokens(self, edit rng: random.Rng, shape: Shape, parent: Operator? = none) -> List<Text> {
   match shape {
-    :slot(index) => @slots[index].tokens(edit rng)
+    :slot(index) => @slots[index].tokens(edit rng, @separators)
     :optional(part) => bracketed(@tokens(edit rng, part)) + [Text("?")]
     :group(operator, parts) => {
       var tokens = List<Text>()
@@ -228,7 +239,7 @@ fn Model.tokens(self, edit rng: random.Rng, shape: Shape, parent: Operator? = no
 
 fn bracketed(tokens: List<Text>) -> List<Text> { [Text("[")] + tokens + [Text("]")] }
 
-fn ModelSlot.tokens(self, edit rng: random.Rng) -> List<Text> {
+fn ModelSlot.tokens(self, edit rng: random.Rng, separators: [Text]) -> List<Text> {
   quote = if rng.below(4) == 0 { `"` } else { "'" }
   types = @types.map(slot_type => match slot_type {
     :keyword(keyword) => "{quote}{keyword}{quote}"
@@ -243,6 +254,6 @@ fn ModelSlot.tokens(self, edit rng: random.Rng) -> List<Text> {
     }
   }
 
-  if not @default.is_empty() { tokens += ["=", @default.join(" ")] }
+  if not @default.is_empty() { tokens += ["=", written(edit rng, @default, separators)] }
   tokens + [">", @repeat.symbol]
 }

@@ -3,7 +3,7 @@
 import random
 import shorthand { Definition, Mismatch, OutOfSteps, Record, Word }
 import ./definitions {
-  Model, ModelSlot, Operator, Shape, TypeName, custom_types, gap, longest, most_words,
+  Model, ModelSlot, Operator, Shape, TypeName, custom_types, longest, most_words, written,
 }
 
 // The slot of each word.
@@ -105,17 +105,6 @@ fn every_value(vocabulary: [Text]) -> List<List<Text>> {
   }
 
   all
-}
-
-// A separator needs no spaces around it.
-fn written(edit rng: random.Rng, words: [Text], separators: [Text]) -> Text {
-  var text = ""
-  for at, word in words {
-    needs_space = at > 0 and not separators.has(word) and not separators.has(words[at - 1])
-    text.add(gap(edit rng, needs_space) + word)
-  }
-
-  text + gap(edit rng, false)
 }
 
 fn expect_record(record: Record, words: [Text], best: Assignment, slots: [ModelSlot]) {
