@@ -20,7 +20,7 @@
 - If several of a slot's types can read a word, the first one listed gives its value. That goes for a separator too, so `<a: word | '/'>` reads `/` as `:text`, and `<a: '/' | word>` as `:keyword`.
 - Keywords and length units ignore ASCII case. A keyword has to be one word.
 - The length units are px, em, rem, ex, ch, lh, vw, vh, vmin, vmax, cm, mm, q, in, pt and pc. A bare zero is 0px as a length, and 0s as a duration.
-- A default has to be something that its slot could take, in type and in number of words, so it can only have a separator that the slot lists. Its words are only split at spaces, so `16/9` is one word there. It doesn't make a required slot optional, and doesn't top up one that was partly written.
+- A default is split into words as a value is, and ends at the first `>` outside quotes and parentheses. It has to be something that its slot could take, in type and in number of words, so it can only have a separator that the slot lists. It doesn't make a required slot optional, and doesn't top up one that was partly written.
 - Every slot that got no words gets its default, even one in an alternative that wasn't chosen.
 - Only ASCII whitespace splits words. A quote, single or double, only opens at the start of a word or inside parentheses. Inside one, a backslash stands for the next character.
 - A `/` or `,` that the definition has as a keyword is a separator, and only goes to a slot that lists that keyword. Having a `word` or a custom type that could read it isn't enough. This only decides which slot gets it, and not which of that slot's types gives its value.

@@ -18,6 +18,7 @@ import ./words
 // Brackets are read by recursion, so this keeps a definition from overflowing the stack.
 const max_nesting = 64
 
+const possible_separators = "/,"
 const digits = ascii_set_where(c => c is '0'..='9')
 const name_bytes = ascii_set_where(c => c is 'a'..='z' | 'A'..='Z' | '0'..='9' | '_' | '-')
 
@@ -74,7 +75,8 @@ fn Reader.separators(self) -> List<u8> {
     every byte in result { byte is '/' | ',' }
   }
 
-  separators = "/,".bytes.filter(byte => @keywords.any(keyword => keyword.text.bytes == [byte]))
+  separators =
+    possible_separators.bytes.filter(byte => @keywords.any(keyword => keyword.text.bytes == [byte]))
 
   // No value could ever match a keyword that would be split.
   for keyword in @keywords {
@@ -202,18 +204,26 @@ fn Reader.slot(edit self) -> Slot {
   types: List<Type> = if @input.eat_token(":") { @types() } else { [@type_named(name, start)] }
   default_start = @token_start()
   @default_offsets[@slots.size] = default_start
-  default: List<Text> = if @input.eat("=") { @default() } else { [] }
+  default: List<Text> = if @input.eat("=") { @default(types) } else { [] }
   @input.expect_token(">")
 
   Slot { name, types, count: @count(), default }
 }
 
-// Reads the words up to the ">". They're written just as they would be in a value.
-fn Reader.default(edit self) -> List<Text> {
+// Reads the words up to the ">". They're written just as they would be in a value. Only the slot's
+// own separators are known yet, and `check_defaults` refuses a default that has any other.
+fn Reader.default(edit self, types: [Type]) -> List<Text> {
+  separators = possible_separators.bytes.filter(byte => types.has(:keyword("{Char(byte)}")))
+  stops = concat([separators, ">"])
+
   var default = List<Text>()
-  while @input.skip_to_token() is not none {
-    end = words.word_end(@input.rest, 0, ">") catch _ {
-      fail @input.error("this word has an unclosed quote or parenthesis")
+  while @input.skip_to_token() is some(first) {
+    end = if separators.has(first) {
+      1
+    } else {
+      words.word_end(@input.rest, 0, stops) catch _ {
+        fail @input.error("this word has an unclosed quote or parenthesis")
+      }
     }
 
     if end == 0 { break }

@@ -3,6 +3,7 @@ import ./pattern { Count }
 import ./record { Field }
 import ./types { Type, Value }
 import ./wording { is_word }
+import ./words { is_one_word }
 
 // A keyword that stands outside any <slot> is a slot with no name.
 pub data Slot { name: Text?, types: List<Type>, count: Count, default: List<Text> = [] }
@@ -62,6 +63,10 @@ pub fn Slot.problem_with_default(self, separators: [u8]) -> Text? {
   claim (result is none) == @could_take_default(separators)
 
   if @default.is_empty() { return none }
+  if @default.first_where(word => not is_one_word(word, separators)) is some(word) {
+    return "the slot doesn't accept the separator in its default, {word}"
+  }
+
   if @default.first_where(word => not @accepts(word, separators)) is some(word) {
     return "the slot doesn't accept its default, {word}"
   }

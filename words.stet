@@ -29,10 +29,13 @@ pub fn split(text: Str, separators: [u8]) -> List<Text> fails Unclosed {
 }
 
 pub fn is_one_word(text: Str, separators: [u8]) -> Bool {
-  proved require every byte in separators { byte < 128 }
+  claim result == is_word(text, separators, 0, text.size)
 
-  words = split(text, separators) catch _ { return false }
-  words is [only] and only == text
+  first = text.get(0) else return false
+  if spaces.has(first) { return false }
+  if separators.has(first) { return text.size == 1 }
+  end = word_end(text, 0, separators) catch _ { return false }
+  end == text.size
 }
 
 // Returns where the word at `start` ends, which is at the first space or one of the `stops` that's
