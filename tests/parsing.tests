@@ -45,6 +45,10 @@ test "the earlier declared slot gets the earlier word" {
   expect parsed("<a: word> | <b: word>", "x") == "a: x; b: (unset)"
 }
 
+test "a zero with a decimal point goes to the earlier slot, as any other zero does" {
+  expect parsed("<duration> || <times: number>", "0.0") == "duration: 0.0; times: (unset)"
+}
+
 test "an early choice is undone if it leaves a later word homeless" {
   expect parsed("<name> || <curve: 'ease'>", "ease") == "name: ease; curve: (unset)"
   expect parsed("<name> || <curve: 'ease'>", "ease fade") == "name: fade; curve: ease"
