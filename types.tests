@@ -31,6 +31,19 @@ test "durations" {
   expect BuiltIn.duration.read(each("2", "s", "2px", "99999999999999999999h")) is none
 }
 
+test "a bare number is a length and a duration just if it's zero, however it's spelled" {
+  digit = each("0", "1")
+  digits = each("#", "0#", "#.", "#.0", ".#", "0.0#").replace("#", digit)
+  word = each("", "+", "-") + digits + each("", "e3", "E-3")
+  expect BuiltIn.number.read(word) is not none
+  if digit == "0" {
+    expect BuiltIn.length.read(word) == :length(0.0, "px")
+    expect BuiltIn.duration.read(word) == :duration(0s)
+  } else {
+    expect BuiltIn.length.read(word) is none and BuiltIn.duration.read(word) is none
+  }
+}
+
 test "colors" {
   expect BuiltIn.color.read(each("Red", "#f00", "rgb(255 0 0)")) == :color(colors.rgb(255, 0, 0))
   expect BuiltIn.color.read(each("dashed", "#ff", "f00")) is none
