@@ -51,7 +51,7 @@ fn BuiltIn.read(self, word: Str) -> Value? {
     :number => :number(try word.to_float())
     :length => read_length(word)
     :percentage => :percentage(try word.strip_suffix("%")?.to_float())
-    :duration => :duration(try time.parse_duration(word))
+    :duration => :duration(if is_zero(word) { 0s } else { try time.parse_duration(word) })
     :color => :color(try colors.parse(word))
     :name => if is_name(word) { :text(word) } else { none }
     :string => :text(try words.unquote(word))
@@ -59,13 +59,15 @@ fn BuiltIn.read(self, word: Str) -> Value? {
   }
 }
 
+// Zero is the same in every unit, so it needs none.
+fn is_zero(word: Str) -> Bool { word.to_float() == 0.0 }
+
 fn read_length(word: Str) -> Value? {
+  if is_zero(word) { return :length(0.0, "px") }
+
   digits = word.trim_end_chars(letters)
   amount = try digits.to_float()
   unit = word[digits.size..].lower_ascii()
-
-  // Zero is the same in every unit, so it needs none.
-  if unit.is_empty() and amount == 0.0 { return :length(0.0, "px") }
   if length_units.has(unit) { :length(amount, unit) } else { none }
 }
 
