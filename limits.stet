@@ -23,6 +23,7 @@ pub spec fn room_for(index: Size, pattern: Pattern) -> Int {
     :then(first, second) | :either(first, second) =>
       room_for(index, first) + room_for(index, second)
     :all_of(parts) | :some_of(parts) => parts.sum(part => room_for(index, part))
+    :shared(inner) => room_for(index, inner)
   }
 }
 
@@ -69,6 +70,7 @@ pub proof fn stays_in_room(index: Size, pattern: Pattern, slots: List<Size>, fro
     }
     :all_of(parts) => parts_stay_in_room(index, parts, true, slots, from, to)
     :some_of(parts) => parts_stay_in_room(index, parts, false, slots, from, to)
+    :shared(inner) => stays_in_room(index, inner, slots, from, to)
   }
 }
 

@@ -19,6 +19,7 @@ pub spec fn fits(pattern: Pattern, slots: [Size], from: Int, to: Int) -> Bool {
     :either(first, second) => fits(first, slots, from, to) or fits(second, slots, from, to)
     :all_of(parts) => fits_in_any_order(parts, true, slots, from, to)
     :some_of(parts) => fits_in_any_order(parts, false, slots, from, to)
+    :shared(inner) => fits(inner, slots, from, to)
   }
 }
 
@@ -68,6 +69,7 @@ pub spec fn weight(pattern: Pattern) -> Int {
     :impossible | :empty | :slot(_, _) => 1
     :then(first, second) | :either(first, second) => 1 + weight(first) + weight(second)
     :all_of(parts) | :some_of(parts) => 1 + parts.sum(part => weight(part))
+    :shared(inner) => 1 + weight(inner)
   }
 }
 

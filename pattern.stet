@@ -13,6 +13,9 @@ pub type Pattern =
   | either(Pattern, Pattern)
   | all_of(List<Pattern>)
   | some_of(List<Pattern>)
+  // This means the same as what it holds. Only `after` makes one, since a definition that had one
+  // couldn't be a constant.
+  | shared(Frozen<Pattern>)
 
 pub fn optional(take part: Pattern) -> Pattern { :either(part, :empty) }
 
@@ -30,6 +33,7 @@ pub fn Pattern.can_end(self) -> Bool {
     :either(first, second) => first.can_end() or second.can_end()
     :all_of(parts) => parts.all(part => part.can_end())
     :some_of(parts) => parts.any(part => part.can_end())
+    :shared(inner) => inner.can_end()
   }
 }
 
@@ -46,6 +50,7 @@ pub fn Pattern.next_slots(self) -> List<Size> {
     }
     :either(first, second) => first.next_slots() + second.next_slots()
     :all_of(parts) | :some_of(parts) => parts.flat_map(part => part.next_slots())
+    :shared(inner) => inner.next_slots()
   }
 }
 
@@ -64,6 +69,7 @@ pub fn Pattern.after(self, slot: Size) -> Pattern {
     :either(first, second) => either(first.after(slot), second.after(slot))
     :all_of(parts) => after_any_part(parts, slot, needs_all: true)
     :some_of(parts) => after_any_part(parts, slot, needs_all: false)
+    :shared(inner) => inner.after(slot)
   }
 }
 
@@ -123,10 +129,12 @@ fn then(take first: Pattern, second: Pattern) -> Pattern {
     }
   }
 
+  // The search keeps a pattern for each word that it has placed, so those of a run of words share
+  // what comes after the run.
   match first {
     :impossible => :impossible
-    :empty => second
-    else => :then(first, second)
+    :empty => if second is :shared(inner) { inner.value } else { second }
+    else => :then(first, if second is :shared(_) { second } else { :shared(Frozen.of(second)) })
   }
 }
 

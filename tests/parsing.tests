@@ -63,6 +63,12 @@ test "a slot takes no more words than it allows, and they stay together" {
   expect shadow.parse("red 1") fails Mismatch.too_few_words(["offsets"])
 }
 
+const constant = Definition("<families: name>+ <size: length> || <color>")
+
+test "a definition can be a constant" {
+  expect "{constant.parse("a b 2px")}" == "families: a b; size: 2px; color: (unset)"
+}
+
 test "words that are already split are left as they are" {
   expect "{Definition("<word> <integer>").parse_words(["a (b", "1"])}" == "word: a (b; integer: 1"
 }
