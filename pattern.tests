@@ -49,9 +49,26 @@ test "what remains doesn't depend on the order in which slots were filled" {
   expect pattern.after_all([0, 1]) == pattern.after_all([1, 0])
 }
 
+// The notation has no way to write an impossible part.
+fn Pattern.has_impossible_part(self) -> Bool {
+  parts: List<Pattern> = match self {
+    :impossible | :empty | :slot(_, _) => []
+    :then(first, second) | :either(first, second) => [first, second]
+    :all_of(items) | :some_of(items) => items
+    :shared(inner) => [inner.value]
+  }
+
+  parts.any(part => part is :impossible or part.has_impossible_part())
+}
+
 test "the next slots are the ones that leave something possible" (pattern: Pattern) {
   next = pattern.next_slots()
   for slot in next + List.filled_by(4, slot => Size(slot)) {
-    expect next.has(slot) == (pattern.after(slot) is not :impossible)
+    rest = pattern.after(slot)
+    if pattern.has_impossible_part() {
+      expect next.has(slot) or rest is :impossible
+    } else {
+      expect next.has(slot) == (rest is not :impossible) and not rest.has_impossible_part()
+    }
   }
 }
