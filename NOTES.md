@@ -4,6 +4,10 @@
 - **Does "any subset" include the empty one?** Here `a || b` needs at least one of its parts, as in CSS, so that a blank value isn't taken for "all defaults" by accident. An author who wants that writes `[a || b]?`.
 - **What does "the earlier declared slot gets the earlier word" mean when words compete?** The first word gets the earliest slot that still lets all the words fit, then the second word does, and so on.
 - **Must every slot that can be left out have a default?** No, since a flag such as `inset` has none to give. The record still has its field, with no values.
+- **Should a value's length be limited too?** The budget only counts the search. Before it, a value takes time and memory for each word and slot, so a huge one can still exhaust memory, against rule 6. For now the caller has to limit it, since the spec gives no length to refuse.
+- **Should a value that ends too soon list every slot that could come next?** It lists those after the first way of placing its words, so `to` for `'to' <color> | 'to' <length>` names only `color`.
+- **Should a quote open in the middle of a word?** It doesn't, so that `o'clock` is a word, but then `title="a b"` is two.
+- **Should durations be those of CSS?** Their units are in lower case, so `200MS` is refused although `2PX` isn't, and they include `3d`, `1y` and `P1D`.
 
 ## Rules that must always hold
 1. A value that fits is never called wrong. Either it's parsed, or I'm told that the steps ran out.
@@ -19,7 +23,9 @@
 - Brackets nest at most 64 deep, so that a definition can't overflow the stack.
 - If several of a slot's types can read a word, the first one listed gives its value. That goes for a separator too, so `<a: word | '/'>` reads `/` as `:text`, and `<a: '/' | word>` as `:keyword`.
 - Keywords and length units ignore ASCII case. A keyword has to be one word.
-- The length units are px, em, rem, ex, ch, lh, vw, vh, vmin, vmax, cm, mm, q, in, pt and pc. A bare zero is 0px as a length, and 0s as a duration.
+- The length units are px, em, rem, ex, ch, lh, vw, vh, vmin, vmax, cm, mm, q, in, pt and pc. A bare zero, however it's spelled, is 0px as a length and 0s as a duration.
+- A duration is rounded down to a microsecond.
+- `a || b` takes a blank value if one of its parts does, as `a? || b` does.
 - A default is split into words as a value is, and ends at the first `>` outside quotes and parentheses. It has to be something that its slot could take, in type and in number of words, so it can only have a separator that the slot lists. It doesn't make a required slot optional, and doesn't top up one that was partly written.
 - Every slot that got no words gets its default, even one in an alternative that wasn't chosen.
 - Only ASCII whitespace splits words. A quote, single or double, only opens at the start of a word or inside parentheses. Inside one, a backslash stands for the next character.

@@ -55,7 +55,7 @@ The operators are those of CSS's value definitions, and are listed from the tigh
 | `word` | Any word | `:text(word)` |
 | `'solid'` | `solid`, `SOLID` | `:keyword("solid")` |
 
-Words are split at spaces, except inside quotes or parentheses. A `/` or a `,` is a word by itself if the definition has it as a keyword, as `<length> ['/' <number>]?` does for `12px/1.5`.
+Words are split at spaces, except inside quotes or parentheses. A `/` or a `,` is a word by itself if the definition has it as a keyword, as `<length> ['/' <number>]?` does for `12px/1.5`. A default is split in the same way.
 
 When several assignments fit, the earlier declared slot gets the earlier word. So `<name> || <curve: 'ease'>` reads `ease` as a name, but in `ease fade` it's the curve, since `fade` has nowhere else to go.
 
@@ -72,10 +72,12 @@ When several assignments fit, the earlier declared slot gets the earlier word. S
 | `record.has(name)` | Whether there's such a slot. The other calls panic if there isn't |
 
 Parsing fails in one of two ways, and both print as a message:
-- **`Mismatch`** means that the value is wrong. It's `:unknown_word`, `:misplaced_word`, `:too_few_words` or `:unclosed`.
+- **`Mismatch`** means that the value is wrong. It's `:unknown_word`, `:misplaced_word`, `:too_few_words` or `:unclosed`. `:too_few_words` lists some slots that could come next, but not always all of them.
 - **`OutOfSteps`** means that the search gave up, and the value may or may not fit. A step is one try of one word in one slot. The budget is 100,000 unless you pass another, as in `parse(text, max_steps: 500)`.
 
-The border above takes under 2 µs to parse. A step's time and memory grow with the size of the definition, so using up the default budget takes about 0.1 s with 20 slots, and 2 s with 1,000. Before the search, each word is tested once against each slot, which the budget doesn't count, so limit the length of a value that you don't trust.
+The border above takes under 2 µs to parse. A step costs more in a larger or more deeply nested definition. Using up the default budget takes about 0.1 s and 40 MB with 20 slots, 4 s and 170 MB with 1,000, and 14 s and 800 MB with 200 slots in brackets that are 64 deep. Slots that accept the same words use it up soonest, and a dozen or so in any order can do that even on a value that fits.
+
+Before the search, each word is tested once against each slot, which the budget doesn't count, so limit the length of a value that you don't trust. One of 2 MB takes about 0.3 s and 110 MB with 20 slots, and 9 s and 1 GB with 1,000.
 
 ## What's proved
 These hold for every definition, every value and every budget, unless memory or the stack runs out. They start from the slots and the pattern that the definition's text was read as. The only custom type that they're checked with is the demo's, so one of yours could still panic or never return.
@@ -87,7 +89,7 @@ These hold for every definition, every value and every budget, unless memory or 
 - It has a field for each named slot. One that was given words has just those, and is marked as written. Any other has its default, and isn't marked.
 - `has` is true of the slots' names and of no others. `field`, `value` and `is_written` give what the slot of that name holds.
 - A slot accepts a separator just if it lists it as a keyword, and any other word just if one of its types can read it. The first type that can read a word gives its value.
-- No two slots share a name, and a default is something that its slot could have been given.
+- No two slots share a name, and a default is something that its slot could have been given: each of its words is a single word that the slot accepts, and there are as many as its count allows.
 
 **Splitting**
 - The words are the whole value, in order, with only spaces left out. Each is a separator, or ends at the first space or separator outside its quotes and parentheses. wording.stet says this exactly.
@@ -109,10 +111,10 @@ These hold for every definition, every value and every budget, unless memory or 
 - Reading a definition comes to an end.
 
 ## What's only tested
-- That a definition's text is read as the tables above say, including which of `/` and `,` it makes separators, and that a wrong one is refused with the right message. The proofs take the reading as it is.
+- That a definition's text is read as the tables above say, including which of `/` and `,` it makes separators and where a default is split, and that a wrong one is refused with the right message. The proofs take the reading as it is.
 - Which words each type can read, and as what value. The proofs take that as it is too.
 - That a `:misplaced_word` is the first with no place, that `:too_few_words` is kept for values whose words can all be placed, and that the slots it lists could come next.
-- That the search needs far fewer steps than the proved bound.
+- That the search needs far fewer steps than the proved bound, and that a long value takes under 1 KB a word with 200 slots.
 - That no damaged definition causes a panic, and that the deepest definition, or one of 20,000 parts, doesn't overflow the stack.
 - How a record and an error are printed.
 
