@@ -114,7 +114,7 @@ These hold for every definition, every value and every budget, unless memory or 
 - That a definition's text is read as the tables above say, including which of `/` and `,` it makes separators and where a default is split, and that a wrong one is refused with the right message. The proofs take the reading as it is.
 - Which words each type can read, and as what value. The proofs take that as it is too.
 - That a `:misplaced_word` is the first with no place, that `:too_few_words` is kept for values whose words can all be placed, and that the slots it lists could come next.
-- That the search needs far fewer steps than the proved bound, and that a long value takes under 1 KB a word with 200 slots.
+- That the search needs far fewer steps than the proved bound, and that a long value takes under 1 KB a word with 200 slots that aren't deeply nested.
 - That no damaged definition causes a panic, and that the deepest definition, or one of 20,000 parts, doesn't overflow the stack.
 - How a record and an error are printed.
 
