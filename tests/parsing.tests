@@ -210,3 +210,26 @@ test "a separator goes to a slot that lists it, and the first type that can read
   expect "{elsewhere.parse(separator)}" == "a: (unset); b: {separator}"
   expect "{elsewhere.parse_words([separator])}" == "a: (unset); b: {separator}"
 }
+
+test "a quote opens directly after an equals sign, and nowhere else in the middle of a word" {
+  options = Definition("<option: word>+")
+  expect options.parse(`title="a b" wide`).field("option").words == [`title="a b"`, "wide"]
+  expect options.parse("k='x (y'z o'clock don't").field("option").words
+    == ["k='x (y'z", "o'clock", "don't"]
+  expect options.parse(`t="a\" b"`).field("option").words == [`t="a\" b"`]
+  expect options.parse(`wide title="a b`) fails Mismatch.unclosed(5)
+}
+
+test "a quoted option keeps its separators, and isn't a string" {
+  expect parsed("<option: word> [',' <more: word>]?", `title="a,b",c`)
+    == `option: title="a,b"; more: c`
+  expect parsed("<string>", `title="a b"`) fails Mismatch.unknown_word(Word {
+    index: 0,
+    text: `title="a b"`,
+  })
+}
+
+test "a default can be a quoted option" {
+  option = Definition(`<option: word = title="a > b">?`).parse("").field("option")
+  expect option.words == [`title="a > b"`] and not option.is_written
+}
