@@ -17,8 +17,10 @@ pub spec fn open_at(text: [u8], start: Int, at: Int) -> Open {
   if open.is_escaped { return Open { ..open, is_escaped: false } }
   if open.quote == byte { return Open { ..open, quote: none } }
   if open.quote is not none { return Open { ..open, is_escaped: byte == '\\' } }
+
+  may_open_quote = at - 1 == start or text[at - 2] == '=' or open.parentheses > 0
   match byte {
-    '"' | '\'' if at - 1 == start or open.parentheses > 0 => Open { ..open, quote: byte }
+    '"' | '\'' if may_open_quote => Open { ..open, quote: byte }
     '(' => Open { ..open, parentheses: open.parentheses + 1 }
     ')' => Open { ..open, parentheses: max(open.parentheses - 1, 0) }
     else => open
