@@ -6,7 +6,6 @@
 - **Must every slot that can be left out have a default?** No, since a flag such as `inset` has none to give. The record still has its field, with no values.
 - **Should a value's length be limited too?** The budget only counts the search. Before it, a value takes time and memory for each word and slot, so a huge one can still exhaust memory, against rule 6. For now the caller has to limit it, since the spec gives no length to refuse.
 - **Should a value that ends too soon list every slot that could come next?** It lists those after the first way of placing its words, so `to` for `'to' <color> | 'to' <length>` names only `color`.
-- **Should a quote open in the middle of a word?** It doesn't, so that `o'clock` is a word, but then `title="a b"` is two.
 - **Should durations be those of CSS?** Their units are in lower case, so `200MS` is refused although `2PX` isn't, and they include `3d`, `1y` and `P1D`.
 
 ## Rules that must always hold
@@ -16,19 +15,20 @@
 4. When several assignments fit, the earlier declared slot gets the earlier word.
 5. The record has every slot. What I wrote is marked as written, and a default never is, nor does it replace what I wrote.
 6. No value can crash the program or keep it searching past the step budget.
+7. What I put in quotes after an `=` stays in one word, or I'm told that it's unclosed.
 
 ## Other rules
 - Slot names are ASCII letters, digits, `_` and `-`. They're case-sensitive, and a definition can't use one twice, even in different alternatives.
 - A group can't repeat, since a record has one field for each slot and couldn't say which round a word belonged to.
 - Brackets nest at most 64 deep, so that a definition can't overflow the stack.
 - If several of a slot's types can read a word, the first one listed gives its value. That goes for a separator too, so `<a: word | '/'>` reads `/` as `:text`, and `<a: '/' | word>` as `:keyword`.
-- Keywords and length units ignore ASCII case. A keyword has to be one word.
+- Keywords and length units ignore ASCII case. A keyword has to be one word, when it's split as a value is.
 - The length units are px, em, rem, ex, ch, lh, vw, vh, vmin, vmax, cm, mm, q, in, pt and pc. A bare zero, however it's spelled, is 0px as a length and 0s as a duration.
 - A duration is rounded down to a microsecond.
 - `a || b` takes a blank value if one of its parts does, as `a? || b` does.
 - A default is split into words as a value is, and ends at the first `>` outside quotes and parentheses. It has to be something that its slot could take, in type and in number of words, so it can only have a separator that the slot lists. It doesn't make a required slot optional, and doesn't top up one that was partly written.
 - Every slot that got no words gets its default, even one in an alternative that wasn't chosen.
-- Only ASCII whitespace splits words. A quote, single or double, only opens at the start of a word or inside parentheses. Inside one, a backslash stands for the next character.
+- Only ASCII whitespace splits words. Inside a quote, a backslash stands for the next character, and the word goes on after the quote closes.
 - A `/` or `,` that the definition has as a keyword is a separator, and only goes to a slot that lists that keyword. Having a `word` or a custom type that could read it isn't enough. This only decides which slot gets it, and not which of that slot's types gives its value.
 - A custom type replaces a built-in one of the same name. If two custom types share a name, the first is used.
 - The first word that no slot accepts is reported before the search starts, so it's a mismatch whatever the budget.

@@ -55,7 +55,7 @@ The operators are those of CSS's value definitions, and are listed from the tigh
 | `word` | Any word | `:text(word)` |
 | `'solid'` | `solid`, `SOLID` | `:keyword("solid")` |
 
-Words are split at spaces, except inside quotes or parentheses. A `/` or a `,` is a word by itself if the definition has it as a keyword, as `<length> ['/' <number>]?` does for `12px/1.5`. A default is split in the same way.
+Words are split at spaces, except inside quotes or parentheses. A quote, single or double, only opens at the start of a word, directly after an `=` or inside parentheses, so `title="a b"` and `o'clock` are one word each. A word is kept as it was written, and `string` only takes one that's wholly in quotes. A `/` or a `,` is a word by itself if the definition has it as a keyword, as `<length> ['/' <number>]?` does for `12px/1.5`. A default is split in the same way.
 
 When several assignments fit, the earlier declared slot gets the earlier word. So `<name> || <curve: 'ease'>` reads `ease` as a name, but in `ease fade` it's the curve, since `fade` has nowhere else to go.
 

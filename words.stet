@@ -1,5 +1,5 @@
-// Splits a value into words. Quotes and parentheses hold a word together, as in "Fira Code" and
-// rgb(0 128 255).
+// Splits a value into words. Quotes and parentheses hold a word together, as in "Fira Code",
+// title="a b" and rgb(0 128 255).
 import ./wording { Open, can_end_at, has_words, is_space, is_unclosed_at, is_word, open_at }
 
 const spaces = ascii_set(" \t\n\r\u{c}")
@@ -70,7 +70,7 @@ pub fn word_end(text: Str, start: Size, stops: [u8]) -> Size fails Unclosed {
     if depth == 0 and (spaces.has(byte) or stops.has(byte)) { break }
 
     // An apostrophe in the middle of a plain word, as in o'clock, isn't a quote.
-    if is_quote(byte) and (at == start or depth > 0) {
+    if is_quote(byte) and (at == start or text[at - 1] == '=' or depth > 0) {
       prove open_at(text, start, at + 1)
         == Open { parentheses: depth, quote: byte, is_escaped: false }
       at = quote_end(text, at) else fail Unclosed { offset: start }
