@@ -233,3 +233,26 @@ test "a default can be a quoted option" {
   option = Definition(`<option: word = title="a > b">?`).parse("").field("option")
   expect option.words == [`title="a > b"`] and not option.is_written
 }
+
+const animation = "<duration = 0s> || <name = none>"
+
+test "a duration's units may be in either case" {
+  definition = Definition(animation)
+  record = definition.parse("fade 200MS")
+  expect record.value("duration") == :duration(200ms) and record.value("name") == :text("fade")
+  expect definition.parse("1H30m").value("duration") == :duration(5400s)
+  expect definition.parse("1M").value("duration") == :duration(60s)
+  expect definition.parse("3d").value("duration") == :duration(259_200s)
+}
+
+test "a name that looks like ISO 8601 is a name" {
+  name = each("P2D", "pt5s")
+  record = Definition(animation).parse(name)
+  expect record.value("name") == :text(name)
+  expect record.value("duration") == :duration(0s) and not record.is_written("duration")
+}
+
+test "the forms of ISO 8601 aren't durations" {
+  text = each("PT5S", "-P1D", "p1d")
+  expect parsed("<duration>", text) fails Mismatch.unknown_word(Word { index: 0, text })
+}
