@@ -59,6 +59,12 @@ fn BuiltIn.read(self, word: Str) -> Value? {
   }
 }
 
+// Changing the ASCII case of a word never changes whether it's a duration, or how long it is.
+pub proof fn durations_ignore_case(word: Str, other: Str) {
+  require word.lower_ascii() == other.lower_ascii()
+  claim identical(BuiltIn.duration.read(word), BuiltIn.duration.read(other))
+}
+
 // Zero is the same in every unit, so it needs none.
 fn is_zero(word: Str) -> Bool { word.to_float() == 0.0 }
 

@@ -31,6 +31,62 @@ test "durations" {
   expect BuiltIn.duration.read(each("2", "s", "2px", "99999999999999999999h")) is none
 }
 
+// These are the units that README.md lists, from the largest to the smallest, in nanoseconds.
+const duration_units: List<(Text, Int)> = [
+  ("y", 365 * 86_400_000_000_000),
+  ("w week weeks", 7 * 86_400_000_000_000),
+  ("d day days", 86_400_000_000_000),
+  ("h hr hrs hour hours", 3_600_000_000_000),
+  ("m min mins minute minutes", 60_000_000_000),
+  ("s sec secs second seconds", 1_000_000_000),
+  ("ms msec", 1_000_000),
+  ("us µs μs usec", 1000),
+  ("ns", 1),
+]
+
+// Each bit of `capitals` says whether one character is in upper case.
+fn in_mixed_case(word: Str, capitals: u64) -> Text {
+  var mixed = ""
+  for at, char in word.char_list() {
+    is_capital = ((capitals >> (at % 64)) & 1) == 1
+    mixed.add(if is_capital { "{char}".upper_ascii() } else { "{char}".lower_ascii() })
+  }
+
+  mixed
+}
+
+test "each unit of a duration has its length, in every case" {
+  (spellings, nanoseconds) = duration_units[each(0..duration_units.size)]
+  for unit in spellings.words() {
+    for capitals in 0..1 << unit.size {
+      word = "1000" + in_mixed_case(unit, u64(capitals))
+      expect BuiltIn.duration.read(word) == :duration(1us * nanoseconds)
+    }
+  }
+}
+
+test "a duration is the sum of its parts, in any case" (amounts: [u8?; 9], capitals: u64) {
+  var parts = "", total = 0
+  for at, (spellings, nanoseconds) in duration_units {
+    amount = amounts[at] else continue
+    units = spellings.words().list()
+    parts.add("{amount}{units[amount % units.size]}")
+    total += Int(amount) * nanoseconds
+  }
+
+  if parts.is_empty() { return }
+  (sign, factor) = each(("", 1), ("+", 1), ("-", -1))
+  expect BuiltIn.duration.read(in_mixed_case(sign + parts, capitals))
+    == :duration(1us * (factor * total).floor_div(1000))
+}
+
+test "no form of ISO 8601 is a duration, in any case" (amount: u16, capitals: u64) {
+  form = each("P#W", "P#D", "PT#H", "PT#M", "PT#S", "PT#.5S", "P#DT#H#M#S", "P#Y", "P#M")
+  word = each("", "+", "-") + form.replace("#", "{amount}")
+  expect BuiltIn.duration.read(word) is none
+  expect BuiltIn.duration.read(in_mixed_case(word, capitals)) is none
+}
+
 test "a bare number is a length and a duration just if it's zero, however it's spelled" {
   digit = each("0", "1")
   digits = each("#", "0#", "#.", "#.0", ".#", "0.0#").replace("#", digit)

@@ -44,7 +44,23 @@ pub type TypeName =
 pub type ModelType = keyword(Text) | named(TypeName)
 
 const quoted = `"x, y/"`
-const all_words: List<Text> = ["a", "A", "b", "0", "1", "1.5", "2px", "50%", "1s", "red", quoted]
+
+const all_words: List<Text> = [
+  "a",
+  "A",
+  "b",
+  "0",
+  "1",
+  "1.5",
+  "2px",
+  "50%",
+  "1s",
+  "1M",
+  "P2D",
+  "red",
+  quoted,
+]
+
 const possible_separators: List<Text> = ["/", ","]
 
 fn is_short(word: Str) -> Bool { word.size == 1 }
@@ -70,9 +86,10 @@ fn ModelType.value_of(self, word: Str) -> Value? {
       (:percentage, "50%") => :percentage(50.0)
       (:duration, "0") => :duration(0s)
       (:duration, "1s") => :duration(1s)
+      (:duration, "1M") => :duration(60s)
       (:color, "red") => :color(colors.rgb(255, 0, 0))
       (:string, `"x, y/"`) => :text("x, y/")
-      (:name, "a" | "A" | "b" | "red") | (:word, _) => :text(word)
+      (:name, "a" | "A" | "b" | "P2D" | "red") | (:word, _) => :text(word)
       (:short, "a" | "A" | "b" | "0" | "1" | "/" | ",") => :text(word)
       else => none
     }
