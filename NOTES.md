@@ -6,7 +6,6 @@
 - **Must every slot that can be left out have a default?** No, since a flag such as `inset` has none to give. The record still has its field, with no values.
 - **Should a value's length be limited too?** The budget only counts the search. Before it, a value takes time and memory for each word and slot, so a huge one can still exhaust memory, against rule 6. For now the caller has to limit it, since the spec gives no length to refuse.
 - **Should a value that ends too soon list every slot that could come next?** It lists those after the first way of placing its words, so `to` for `'to' <color> | 'to' <length>` names only `color`.
-- **Should durations be those of CSS?** Their units are in lower case, so `200MS` is refused although `2PX` isn't, and they include `3d`, `1y` and `P1D`.
 
 ## Rules that must always hold
 1. A value that fits is never called wrong. Either it's parsed, or I'm told that the steps ran out.
@@ -16,6 +15,7 @@
 5. The record has every slot. What I wrote is marked as written, and a default never is, nor does it replace what I wrote.
 6. No value can crash the program or keep it searching past the step budget.
 7. What I put in quotes after an `=` stays in one word, or I'm told that it's unclosed.
+8. Changing the ASCII case of a word never changes whether it's a duration, or how long it is.
 
 ## Other rules
 - Slot names are ASCII letters, digits, `_` and `-`. They're case-sensitive, and a definition can't use one twice, even in different alternatives.

@@ -55,6 +55,20 @@ The operators are those of CSS's value definitions, and are listed from the tigh
 | `word` | Any word | `:text(word)` |
 | `'solid'` | `solid`, `SOLID` | `:keyword("solid")` |
 
+A duration is an optional sign and then one or more numbers, each with a unit, from the largest unit to the smallest. The units ignore ASCII case, so `1M` is one minute. The forms of ISO 8601, such as `P2D`, aren't durations.
+
+| Unit | Spellings |
+|-|-|
+| Year of 365 days | `y` |
+| Week | `w`, `week`, `weeks` |
+| Day of 24 hours | `d`, `day`, `days` |
+| Hour | `h`, `hr`, `hrs`, `hour`, `hours` |
+| Minute | `m`, `min`, `mins`, `minute`, `minutes` |
+| Second | `s`, `sec`, `secs`, `second`, `seconds` |
+| Millisecond | `ms`, `msec` |
+| Microsecond | `us`, `usec`, `µs` (with a micro sign or a Greek mu) |
+| Nanosecond | `ns` |
+
 Words are split at spaces, except inside quotes or parentheses. A quote, single or double, only opens at the start of a word, directly after an `=` or inside parentheses, so `title="a b"` and `o'clock` are one word each. A word is kept as it was written, and `string` only takes one that's wholly in quotes. A `/` or a `,` is a word by itself if the definition has it as a keyword, as `<length> ['/' <number>]?` does for `12px/1.5`. A default is split in the same way.
 
 When several assignments fit, the earlier declared slot gets the earlier word. So `<name> || <curve: 'ease'>` reads `ease` as a name, but in `ease fade` it's the curve, since `fade` has nowhere else to go.
@@ -89,6 +103,7 @@ These hold for every definition, every value and every budget, unless memory or 
 - It has a field for each named slot. One that was given words has just those, and is marked as written. Any other has its default, and isn't marked.
 - `has` is true of the slots' names and of no others. `field`, `value` and `is_written` give what the slot of that name holds.
 - A slot accepts a separator just if it lists it as a keyword, and any other word just if one of its types can read it. The first type that can read a word gives its value.
+- Changing the ASCII case of a word never changes whether it's a duration, or how long it is.
 - No two slots share a name, and a default is something that its slot could have been given: each of its words is a single word that the slot accepts, and there are as many as its count allows.
 
 **Splitting**
@@ -112,7 +127,7 @@ These hold for every definition, every value and every budget, unless memory or 
 
 ## What's only tested
 - That a definition's text is read as the tables above say, including which of `/` and `,` it makes separators and where a default is split, and that a wrong one is refused with the right message. The proofs take the reading as it is.
-- Which words each type can read, and as what value. The proofs take that as it is too.
+- Which words each type can read, and as what value, apart from the rule on a duration's case. The proofs take that as it is too.
 - That a `:misplaced_word` is the first with no place, that `:too_few_words` is kept for values whose words can all be placed, and that the slots it lists could come next.
 - That the search needs far fewer steps than the proved bound, and that a long value takes under 1 KB a word with 200 slots that aren't deeply nested.
 - That no damaged definition causes a panic, and that the deepest definition, or one of 20,000 parts, doesn't overflow the stack.

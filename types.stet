@@ -51,7 +51,7 @@ fn BuiltIn.read(self, word: Str) -> Value? {
     :number => :number(try word.to_float())
     :length => read_length(word)
     :percentage => :percentage(try word.strip_suffix("%")?.to_float())
-    :duration => :duration(if is_zero(word) { 0s } else { try time.parse_duration(word) })
+    :duration => read_duration(word)
     :color => :color(try colors.parse(word))
     :name => if is_name(word) { :text(word) } else { none }
     :string => :text(try words.unquote(word))
@@ -75,6 +75,13 @@ fn read_length(word: Str) -> Value? {
   amount = try digits.to_float()
   unit = word[digits.size..].lower_ascii()
   if length_units.has(unit) { :length(amount, unit) } else { none }
+}
+
+// `parse_duration` only reads units in lower case, and ISO 8601 in capitals. So this also leaves
+// out forms such as P2D, which are names.
+fn read_duration(word: Str) -> Value? {
+  lower = word.lower_ascii()
+  :duration(if is_zero(lower) { 0s } else { try time.parse_duration(lower) })
 }
 
 // A name is like a CSS identifier. It can't start as a number does.
