@@ -256,3 +256,26 @@ test "the forms of ISO 8601 aren't durations" {
   text = each("PT5S", "-P1D", "p1d")
   expect parsed("<duration>", text) fails Mismatch.unknown_word(Word { index: 0, text })
 }
+
+const box = "<width: length>? <radius: length> <color>"
+
+test "a value that ends too soon is told what could come next, however its words are placed" {
+  definition = "'to' <color> | 'to' <length>"
+  expect parsed(definition, "to") fails Mismatch.too_few_words(["color", "length"])
+  expect parsed(box, "1px") fails Mismatch.too_few_words(["radius", "color"])
+  expect parsed(box, "1px 2px") fails Mismatch.too_few_words(["color"])
+  expect message(box, "1px") == `the value ends too soon, and could go on with "radius or color"`
+}
+
+test "it's told each label once, and nothing that needs its words to be different" {
+  definition = "<a: name> '/' <x: integer> | <b: name> '/' <y: color> | <c: integer> <z: length>"
+  expect parsed(definition, "k") fails Mismatch.too_few_words(["'/'"])
+  expect parsed(definition, "k /") fails Mismatch.too_few_words(["x", "y"])
+}
+
+test "listing what could come next takes no steps" {
+  // Each of the three slots is tried for the first word, and for the second after either length.
+  (value, steps) = each(("1px", 3), ("1px 2px", 9))
+  expect Definition(box).parse(value, max_steps: steps) fails Mismatch.too_few_words(_)
+  expect Definition(box).parse(value, max_steps: steps - 1) fails OutOfSteps { .. }
+}
