@@ -241,7 +241,13 @@ pub spec fn Definition.is_true_of(self, mismatch: Mismatch, words: [Text]) -> Bo
     :misplaced_word(word) => is_among(word, words)
       and not @has_unknown(words)
       and every assignment: List<Size> { not @could_start(assignment, words, word.index + 1) }
-    :too_few_words(_) => not @has_unknown(words)
+    :too_few_words(labels) => not @has_unknown(words)
+      and (every label in labels { labels.count(other => other == label) == 1 })
+      and every index, slot in @grammar.slots {
+        if @could_come_next(index, words) {
+          any label in labels { slot.is_called(label) }
+        }
+      }
   }
 }
 
@@ -266,6 +272,15 @@ spec fn Definition.could_start(self, assignment: [Size], words: [Text], count: I
         and @grammar.slots[assignment[at]].accepts(words[at], @grammar.separators)
     })
     and fits(@grammar.pattern, assignment, 0, assignment.size)
+}
+
+// Some way of placing all of the words gives one more to the slot at `index`.
+spec fn Definition.could_come_next(self, index: Int, words: [Text]) -> Bool {
+  any assignment: List<Size> {
+    @could_start(assignment, words, words.size)
+      and words.size < assignment.size
+      and assignment[words.size] == index
+  }
 }
 
 spec fn Definition.is_best(self, assignment: [Size], words: [Text]) -> Bool {

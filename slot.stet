@@ -91,6 +91,12 @@ pub fn Slot.field(self, name: Str, take written: List<Text>) -> Field {
   Field { name, is_written, words, values }
 }
 
+// A slot is called by its name, and a bare keyword by itself in quotes.
+pub spec fn Slot.is_called(self, label: Text) -> Bool {
+  if @name is some(name) { return label == name }
+  @types is [:keyword(keyword)] and label.bytes == ['\''] + keyword.bytes + ['\'']
+}
+
 // Returns what to call the slot in a message.
 pub fn Slot.label(self) -> Text {
   if @name is some(name) { return name }

@@ -87,10 +87,10 @@ fn expect_mismatch(
 
   could_follow = assignments
     .filter(assignment => placed(assignment, words, slots) == words.size)
-    .map(assignment => slots[assignment[words.size]].label())
-  expect mismatch is :too_few_words(next)
-    and next.size > 0
-    and next.all(label => could_follow.has(label))
+    .map(assignment => assignment[words.size])
+  var labels = List<Text>()
+  for slot in could_follow.sorted() { labels.push_unique(slots[slot].label()) }
+  expect mismatch == :too_few_words(labels) and labels.size > 0
 }
 
 fn mismatch_of(definition: Definition, value: Str) -> Mismatch {
