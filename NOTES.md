@@ -5,7 +5,6 @@
 - **What does "the earlier declared slot gets the earlier word" mean when words compete?** The first word gets the earliest slot that still lets all the words fit, then the second word does, and so on.
 - **Must every slot that can be left out have a default?** No, since a flag such as `inset` has none to give. The record still has its field, with no values.
 - **Should a value's length be limited too?** The budget only counts the search. Before it, a value takes time and memory for each word and slot, so a huge one can still exhaust memory, against rule 6. For now the caller has to limit it, since the spec gives no length to refuse.
-- **Should a value that ends too soon list every slot that could come next?** It lists those after the first way of placing its words, so `to` for `'to' <color> | 'to' <length>` names only `color`.
 
 ## Rules that must always hold
 1. A value that fits is never called wrong. Either it's parsed, or I'm told that the steps ran out.
@@ -16,6 +15,7 @@
 6. No value can crash the program or keep it searching past the step budget.
 7. What I put in quotes after an `=` stays in one word, or I'm told that it's unclosed.
 8. Changing the ASCII case of a word never changes whether it's a duration, or how long it is.
+9. When my value ends too soon, I'm told all the slots that could come next, and only those.
 
 ## Other rules
 - Slot names are ASCII letters, digits, `_` and `-`. They're case-sensitive, and a definition can't use one twice, even in different alternatives.
@@ -32,4 +32,5 @@
 - A `/` or `,` that the definition has as a keyword is a separator, and only goes to a slot that lists that keyword. Having a `word` or a custom type that could read it isn't enough. This only decides which slot gets it, and not which of that slot's types gives its value.
 - A custom type replaces a built-in one of the same name. If two custom types share a name, the first is used.
 - The first word that no slot accepts is reported before the search starts, so it's a mismatch whatever the budget.
+- Listing the slots that could come next takes no steps of the budget.
 - A misplaced word is the first one that has no place, however the words before it are placed.

@@ -86,7 +86,7 @@ When several assignments fit, the earlier declared slot gets the earlier word. S
 | `record.has(name)` | Whether there's such a slot. The other calls panic if there isn't |
 
 Parsing fails in one of two ways, and both print as a message:
-- **`Mismatch`** means that the value is wrong. It's `:unknown_word`, `:misplaced_word`, `:too_few_words` or `:unclosed`. `:too_few_words` lists some slots that could come next, but not always all of them.
+- **`Mismatch`** means that the value is wrong. It's `:unknown_word`, `:misplaced_word`, `:too_few_words` or `:unclosed`. `:too_few_words` lists every slot that could take the next word, under any way of placing the words that were written, and no other. They're in the order declared, with each label once. A slot's label is its name, and a bare keyword's is the keyword in quotes.
 - **`OutOfSteps`** means that the search gave up, and the value may or may not fit. A step is one try of one word in one slot. The budget is 100,000 unless you pass another, as in `parse(text, max_steps: 500)`.
 
 The border above takes under 2 µs to parse. A step costs more in a larger or more deeply nested definition. Using up the default budget takes about 0.1 s and 40 MB with 20 slots, 4 s and 170 MB with 1,000, and 14 s and 800 MB with 200 slots in brackets that are 64 deep. Slots that accept the same words use it up soonest, and a dozen or so in any order can do that even on a value that fits.
@@ -115,6 +115,7 @@ These hold for every definition, every value and every budget, unless memory or 
 - A word that a `Mismatch` names is the one at that index.
 - If there are words that no slot accepts, the first is reported as an `:unknown_word`, whatever the budget. No other word ever is.
 - A `:misplaced_word` has no place, however the words before it are placed and whatever comes after it.
+- `:too_few_words` lists every slot that could take the next word, however the words are placed, and has no label twice. That it lists no others is only tested.
 
 **The budget**
 - The search takes at most `max_steps` steps, counting those that it undid, and only fails with `OutOfSteps` once it has taken them all. This limits steps, and not time or memory.
@@ -128,7 +129,7 @@ These hold for every definition, every value and every budget, unless memory or 
 ## What's only tested
 - That a definition's text is read as the tables above say, including which of `/` and `,` it makes separators and where a default is split, and that a wrong one is refused with the right message. The proofs take the reading as it is.
 - Which words each type can read, and as what value, apart from the rule on a duration's case. The proofs take that as it is too.
-- That a `:misplaced_word` is the first with no place, that `:too_few_words` is kept for values whose words can all be placed, and that the slots it lists could come next.
+- That a `:misplaced_word` is the first with no place, that `:too_few_words` is kept for values whose words can all be placed, and that the slots it lists could all come next, and are in the order declared.
 - That the search needs far fewer steps than the proved bound, and that a long value takes under 1 KB a word with 200 slots that aren't deeply nested.
 - That no damaged definition causes a panic, and that the deepest definition, or one of 20,000 parts, doesn't overflow the stack.
 - How a record and an error are printed.

@@ -86,6 +86,17 @@ pub spec fn leaves(pattern: Pattern, slot: Size, rest: Pattern) -> Bool {
   }
 }
 
+// Whatever fits the pattern gives its first word to one of the slots in `firsts`.
+pub spec fn starts_among(pattern: Pattern, firsts: [Size]) -> Bool {
+  every slots: List<Size> {
+    every to in 0..=slots.size {
+      every from in 0..to {
+        if fits(pattern, slots, from, to) { firsts.has(slots[from]) }
+      }
+    }
+  }
+}
+
 // Whether `slots` places the words from `from` on, each in a slot that accepts it, so that they
 // make up the pattern. `accepts` has a row for each word, which says which slots would take it.
 pub spec fn solves(slots: [Size], pattern: Pattern, accepts: [List<Bool>], from: Int) -> Bool {

@@ -1,6 +1,6 @@
 // The shape of a definition: which slots may follow which. A slot is known by its position in the
 // definition, and nothing here knows about words or types.
-import ./meaning { fits, fits_in_any_order, fits_starting_with, leaves }
+import ./meaning { fits, fits_in_any_order, fits_starting_with, leaves, starts_among }
 
 // How many words a slot takes. It has no upper limit if max is none.
 pub data Count { min: Size, max: Size? }
@@ -40,6 +40,8 @@ pub fn Pattern.can_end(self) -> Bool {
 // Returns the slots that the next word could go to. It's much quicker than trying each with
 // `after`.
 pub fn Pattern.next_slots(self) -> List<Size> {
+  claim starts_among(self, result)
+
   match self {
     :impossible | :empty => []
     :slot(slot, count) => if count.max == 0 { [] } else { [slot] }
@@ -49,7 +51,11 @@ pub fn Pattern.next_slots(self) -> List<Size> {
       first.next_slots()
     }
     :either(first, second) => first.next_slots() + second.next_slots()
-    :all_of(parts) | :some_of(parts) => parts.flat_map(part => part.next_slots())
+    :all_of(parts) | :some_of(parts) => {
+      next = parts.flat_map(part => part.next_slots())
+      prove every part in parts { starts_among(part, next) }
+      next
+    }
     :shared(inner) => inner.next_slots()
   }
 }

@@ -8,18 +8,21 @@ import ./pattern { Pattern }
 
 pub type Outcome =
   | found(List<Size>)  // The slot of each word.
-  | no_fit(DeadEnd)
+  | no_fit(NoFit)
   | out_of_steps
+
+// The most words that could be placed, and the slots that could take one more once all of them are.
+pub data NoFit { placed: Size, next_slots: Set<Size> }
 
 // A point that the search can't finish from: how many words were placed, and what the rest would
 // have to fit.
-pub data DeadEnd { placed: Size, rest: Pattern }
+type DeadEnd { placed: Size, rest: Pattern }
 
 // The slot that a word was given, and the pattern to go back to if that was a mistake.
 type Choice { before: Pattern, slot: Size }
 
 // `accepts` has a row for each word, which says which slots would take it. A step is one try of one
-// word in one slot. If nothing fits, the outcome has the dead end that placed the most words.
+// word in one slot.
 pub fn assign(pattern: Pattern, accepts: [List<Bool>], max_steps: Size) -> Outcome {
   claim if result is :found(slots) {
     solves(slots, pattern, accepts, 0) and every other: List<Size> {
@@ -31,7 +34,14 @@ pub fn assign(pattern: Pattern, accepts: [List<Bool>], max_steps: Size) -> Outco
     every slots: List<Size> { not solves(slots, pattern, accepts, 0) }
   }
 
-  claim if result is :no_fit(dead_end) { none_past(dead_end.placed, pattern, accepts, 0) }
+  claim if result is :no_fit(no_fit) { none_past(no_fit.placed, pattern, accepts, 0) }
+  claim if result is :no_fit(no_fit) {
+    every slots: List<Size> {
+      if gets_to(slots, pattern, accepts, 0, accepts.size) and accepts.size < slots.size {
+        no_fit.next_slots.has(slots[accepts.size])
+      }
+    }
+  }
 
   // It never gives up when it has steps enough to try everything.
   spec width = accepts.first()?.size else 0
@@ -44,7 +54,7 @@ pub fn assign(pattern: Pattern, accepts: [List<Bool>], max_steps: Size) -> Outco
   claim if result is :out_of_steps { try_slot.calls.size == max_steps }
 
   var trail = List<Choice>(), rest = pattern, slot: Size = 0, steps_left = max_steps
-  var furthest = DeadEnd { placed: 0, rest: pattern }
+  var furthest: Size = 0
 
   // Without this, n slots of one type would be tried in each of their n! orders.
   var dead_ends = Set<DeadEnd>()
@@ -61,12 +71,21 @@ pub fn assign(pattern: Pattern, accepts: [List<Bool>], max_steps: Size) -> Outco
     invariant none_below(slot, rest, accepts, trail.size)
     invariant every dead_end in dead_ends { is_hopeless(dead_end.rest, accepts, dead_end.placed) }
     invariant every at, choice in trail {
-      none_past_below(choice.slot, furthest.placed, choice.before, accepts, at)
+      none_past_below(choice.slot, furthest, choice.before, accepts, at)
     }
 
-    invariant none_past_below(slot, furthest.placed, rest, accepts, trail.size)
+    invariant none_past_below(slot, furthest, rest, accepts, trail.size)
     invariant every dead_end in dead_ends {
-      none_past(furthest.placed, dead_end.rest, accepts, dead_end.placed)
+      none_past(furthest, dead_end.rest, accepts, dead_end.placed)
+    }
+
+    invariant every at, choice in trail {
+      all_recorded_below(choice.slot, dead_ends, choice.before, accepts, at)
+    }
+
+    invariant all_recorded_below(slot, dead_ends, rest, accepts, trail.size)
+    invariant every dead_end in dead_ends {
+      all_recorded(dead_ends, dead_end.rest, accepts, dead_end.placed)
     }
 
     invariant if is_even {
@@ -116,11 +135,14 @@ pub fn assign(pattern: Pattern, accepts: [List<Bool>], max_steps: Size) -> Outco
         slot = 0
       }
     } else {
-      dead_end = DeadEnd { placed, rest }
-      if placed > furthest.placed { furthest = dead_end }
-      dead_ends.add(dead_end)
+      furthest = max(furthest, placed)
+      dead_ends.add(DeadEnd { placed, rest })
 
-      choice = trail.pop() else return :no_fit(furthest)
+      choice = trail.pop() else return :no_fit(NoFit {
+        placed: furthest,
+        next_slots: slots_after(accepts.size, dead_ends),
+      })
+
       rest = choice.before
       slot = choice.slot + 1
     }
@@ -130,6 +152,21 @@ pub fn assign(pattern: Pattern, accepts: [List<Bool>], max_steps: Size) -> Outco
 // One step. Returns what the later words have to fit if this one goes to the slot.
 pub fn try_slot(rest: Pattern, slot: Size, accepts: [Bool]) -> Pattern {
   if accepts[slot] { rest.after(slot) } else { :impossible }
+}
+
+// Returns the slots that could take another word after `placed` of them. A search that fails has
+// met every way of placing the words as a dead end, so this takes no more steps.
+fn slots_after(placed: Size, dead_ends: Set<DeadEnd>) -> Set<Size> {
+  claim every slots: List<Size> {
+    if is_recorded(slots, placed, dead_ends) and placed < slots.size { result.has(slots[placed]) }
+  }
+
+  var next_slots = Set<Size>()
+  for dead_end in dead_ends {
+    if dead_end.placed == placed { next_slots.extend(dead_end.rest.next_slots()) }
+  }
+
+  next_slots
 }
 
 // The rest of this file is for the proof.
@@ -170,6 +207,44 @@ spec fn none_past_below(
   every slots: List<Size> {
     every to in at + 1..=accepts.size {
       if gets_to(slots, pattern, accepts, at, to) and slots[at] < slot { to <= most }
+    }
+  }
+}
+
+// There's a dead end after `placed` words that the rest of this assignment fits.
+spec fn is_recorded(slots: [Size], placed: Int, dead_ends: Set<DeadEnd>) -> Bool {
+  any dead_end in dead_ends {
+    dead_end.placed == placed and fits(dead_end.rest, slots, placed, slots.size)
+  }
+}
+
+// Every way of placing all of the words is among the dead ends.
+spec fn all_recorded(
+  dead_ends: Set<DeadEnd>,
+  pattern: Pattern,
+  accepts: [List<Bool>],
+  from: Int,
+) -> Bool {
+  every slots: List<Size> {
+    if gets_to(slots, pattern, accepts, from, accepts.size) {
+      is_recorded(slots, accepts.size, dead_ends)
+    }
+  }
+}
+
+// The same, if the word at `at` goes to a slot before this one.
+spec fn all_recorded_below(
+  slot: Int,
+  dead_ends: Set<DeadEnd>,
+  pattern: Pattern,
+  accepts: [List<Bool>],
+  at: Int,
+) -> Bool {
+  every slots: List<Size> {
+    if gets_to(slots, pattern, accepts, at, accepts.size)
+        and at < accepts.size
+        and slots[at] < slot {
+      is_recorded(slots, accepts.size, dead_ends)
     }
   }
 }

@@ -18,7 +18,13 @@ test "a choice is undone if it leaves a later word with no slot" {
 
 test "a failure says how far the best attempt got" {
   outcome = assign(:then(one(0), one(1)), [[true, false], [true, false]], 100)
-  expect outcome == :no_fit(DeadEnd { placed: 1, rest: one(1) })
+  expect outcome == :no_fit(NoFit { placed: 1, next_slots: Set() })
+}
+
+test "a failure has the next slots of every way of placing all the words, and of no other" {
+  outcome =
+    assign(:all_of([one(0), one(1), one(2)]), [[true, true, false], [false, false, true]], 100)
+  expect outcome == :no_fit(NoFit { placed: 2, next_slots: Set.of([0, 1]) })
 }
 
 test "running out of steps isn't taken for a failure to fit" {
@@ -37,7 +43,7 @@ test "steps aren't given back when a choice is undone" {
 test "a failure to fit is only reported once every choice has been tried" {
   // Both slots are tried with none filled, with each one filled, and with both filled.
   expect assign(any_subset(2), all_accepted(3, 2), each(0..8)) == :out_of_steps
-  expect assign(any_subset(2), all_accepted(3, 2), 8) is :no_fit(DeadEnd { placed: 2, .. })
+  expect assign(any_subset(2), all_accepted(3, 2), 8) is :no_fit(NoFit { placed: 2, .. })
 }
 
 test "each subset of like slots is tried once, and not in every order" {

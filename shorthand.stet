@@ -15,7 +15,7 @@ import ./limits { declares, stays_in_room }
 import ./meaning { every_try, fits, gets_to, solves, wins_tie }
 import ./notation
 import ./record
-import ./search { DeadEnd, try_slot }
+import ./search { NoFit, try_slot }
 import ./slot { Slot }
 import ./types
 import ./wording { is_unclosed_at }
@@ -40,7 +40,7 @@ pub type Mismatch =
   | unclosed(Size)  // The word at this byte offset has a quote or a parenthesis that never closes.
   | unknown_word(Word)  // No slot accepts the word.
   | misplaced_word(Word)  // No way of placing the words before it leaves room for this one.
-  | too_few_words(List<Text>)  // These are some slots that could have come next.
+  | too_few_words(List<Text>)  // These are the slots that could have come next.
 
 // The search gave up, so the value may or may not fit.
 pub data OutOfSteps { max_steps: Size }
@@ -145,14 +145,24 @@ fn Definition.assign(self, words: [Text], max_steps: Size) -> List<Size> {
 
       assignment
     }
-    :no_fit(dead_end) => {
+    :no_fit(no_fit) => {
       prove every slots: List<Size> {
-        if dead_end.placed < words.size and @could_start(slots, words, dead_end.placed + 1) {
-          gets_to(slots, @grammar.pattern, accepts, 0, dead_end.placed + 1)
+        if no_fit.placed < words.size and @could_start(slots, words, no_fit.placed + 1) {
+          gets_to(slots, @grammar.pattern, accepts, 0, no_fit.placed + 1)
         }
       }
 
-      fail @explain(words, dead_end)
+      prove every index: Size {
+        if @could_come_next(index, words) { no_fit.next_slots.has(index) }
+      } by {
+        prove every slots: List<Size> {
+          if @could_start(slots, words, words.size) {
+            gets_to(slots, @grammar.pattern, accepts, 0, words.size)
+          }
+        }
+      }
+
+      fail @explain(words, no_fit)
     }
     :out_of_steps => fail OutOfSteps { max_steps }
   }
@@ -163,19 +173,35 @@ fn Definition.accepts(self, words: [Text]) -> List<List<Bool>> {
   words.map(word => @grammar.slots.map(slot => slot.accepts(word, @grammar.separators)))
 }
 
-fn Definition.explain(self, words: [Text], dead_end: DeadEnd) -> Mismatch {
-  if words.get(dead_end.placed) is some(text) {
-    return :misplaced_word(Word { index: dead_end.placed, text })
+fn Definition.explain(self, words: [Text], no_fit: NoFit) -> Mismatch {
+  if words.get(no_fit.placed) is some(text) {
+    return :misplaced_word(Word { index: no_fit.placed, text })
   }
 
-  // The budget doesn't count this, so it mustn't cost a step for each slot.
-  next_slots = Set.of(dead_end.rest.next_slots())
+  :too_few_words(@labels(no_fit.next_slots))
+}
+
+// Returns what the slots are called, in the order they were declared.
+fn Definition.labels(self, indexes: Set<Size>) -> List<Text> {
+  claim every label in result { result.count(other => other == label) == 1 }
+  claim every index, slot in @grammar.slots {
+    if indexes.has(index) {
+      any label in result { slot.is_called(label) }
+    }
+  }
+
   var labels = Set<Text>()
   for index, slot in @grammar.slots {
-    if next_slots.has(index) { labels.add(slot.label()) }
+    invariant every done in 0..index {
+      if indexes.has(done) {
+        any label in labels { @grammar.slots[done].is_called(label) }
+      }
+    }
+
+    if indexes.has(index) { labels.add(slot.label()) }
   }
 
-  :too_few_words(labels.keys())
+  labels.keys()
 }
 
 fn Definition.record(self, words: [Text], assignment: [Size]) -> Record {

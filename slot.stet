@@ -99,6 +99,8 @@ pub spec fn Slot.is_called(self, label: Text) -> Bool {
 
 // Returns what to call the slot in a message.
 pub fn Slot.label(self) -> Text {
+  claim @is_called(result)
+
   if @name is some(name) { return name }
   [:keyword(keyword)] = @types else panic("a slot with no name is one keyword")
   "'{keyword}'"

@@ -10,7 +10,7 @@ pub proof fn more_steps_change_nothing(
 ) {
   require few <= more
   claim if assign(pattern, accepts, few) is not :out_of_steps {
-    assign(pattern, accepts, more) == assign(pattern, accepts, few)
+    identical(assign(pattern, accepts, more), assign(pattern, accepts, few))
   }
 
   if assign(pattern, accepts, few) is not :out_of_steps {
