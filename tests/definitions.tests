@@ -44,6 +44,7 @@ pub type TypeName =
 pub type ModelType = keyword(Text) | named(TypeName)
 
 const quoted = `"x, y/"`
+const option = `k="x, > y/"`
 
 const all_words: List<Text> = [
   "a",
@@ -59,6 +60,7 @@ const all_words: List<Text> = [
   "P2D",
   "red",
   quoted,
+  option,
 ]
 
 const possible_separators: List<Text> = ["/", ","]
@@ -146,7 +148,7 @@ pub fn Model.of_anything(edit rng: random.Rng, size: Int) -> Model {
     if rng.below(3) == 0 { vocabulary[at] = separator }
   }
 
-  keywords = vocabulary.filter(word => word != quoted).map(word => ModelType.keyword(word))
+  keywords = vocabulary.filter(word => not word.has('"')).map(word => ModelType.keyword(word))
   useful = (keywords + TypeName.all.map(kind => ModelType.named(kind))).filter(
     slot_type => vocabulary.any(word => slot_type.value_of(word) is not none)
   )
