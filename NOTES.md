@@ -1,10 +1,7 @@
 # Notes
 
 ## Open questions about the spec
-- **Does "any subset" include the empty one?** Here `a || b` needs at least one of its parts, as in CSS, so that a blank value isn't taken for "all defaults" by accident. An author who wants that writes `[a || b]?`.
-- **What does "the earlier declared slot gets the earlier word" mean when words compete?** The first word gets the earliest slot that still lets all the words fit, then the second word does, and so on.
-- **Must every slot that can be left out have a default?** No, since a flag such as `inset` has none to give. The record still has its field, with no values.
-- **Should a value's length be limited too?** The budget only counts the search. Before it, a value takes time and memory for each word and slot, so a huge one can still exhaust memory, against rule 6. For now the caller has to limit it, since the spec gives no length to refuse.
+None.
 
 ## Rules that must always hold
 1. A value that fits is never called wrong. Either it's parsed, or I'm told that the steps ran out.
@@ -12,7 +9,7 @@
 3. No slot is filled more often than it allows.
 4. When several assignments fit, the earlier declared slot gets the earlier word.
 5. The record has every slot. What I wrote is marked as written, and a default never is, nor does it replace what I wrote.
-6. No value can crash the program or keep it searching past the step budget.
+6. No value can crash the program or keep it searching past the step budget, so long as the caller limits the length of one that it doesn't trust. The package sets no limit on length, and the budget counts steps, not time or memory.
 7. What I put in quotes after an `=` stays in one word, or I'm told that it's unclosed.
 8. Changing the ASCII case of a word never changes whether it's a duration, or how long it is.
 9. When my value ends too soon, I'm told all the slots that could come next, and only those.
@@ -24,13 +21,15 @@
 - If several of a slot's types can read a word, the first one listed gives its value. That goes for a separator too, so `<a: word | '/'>` reads `/` as `:text`, and `<a: '/' | word>` as `:keyword`.
 - Keywords and length units ignore ASCII case. A keyword has to be one word, when it's split as a value is.
 - The length units are px, em, rem, ex, ch, lh, vw, vh, vmin, vmax, cm, mm, q, in, pt and pc. A bare zero, however it's spelled, is 0px as a length and 0s as a duration.
-- A duration is rounded down to a microsecond.
-- `a || b` takes a blank value if one of its parts does, as `a? || b` does.
+- A duration is rounded down to a microsecond. One that's given to `parse_words` may have spaces in it, as `1h 30m` does, if it has no sign.
+- `a || b` needs at least one of its parts, so it only takes a blank value if one of them does, as `a? || b` does. To allow none, write `[a || b]?`.
+- Ties are settled word by word, from the left. The first word gets the earliest slot that still lets all the words fit, then the second word does, and so on.
+- A slot that can be left out needn't have a default. The record still has its field, with no values.
 - A default is split into words as a value is, and ends at the first `>` outside quotes and parentheses. It has to be something that its slot could take, in type and in number of words, so it can only have a separator that the slot lists. It doesn't make a required slot optional, and doesn't top up one that was partly written.
 - Every slot that got no words gets its default, even one in an alternative that wasn't chosen.
 - Only ASCII whitespace splits words. Inside a quote, a backslash stands for the next character, and the word goes on after the quote closes.
 - A `/` or `,` that the definition has as a keyword is a separator, and only goes to a slot that lists that keyword. Having a `word` or a custom type that could read it isn't enough. This only decides which slot gets it, and not which of that slot's types gives its value.
 - A custom type replaces a built-in one of the same name. If two custom types share a name, the first is used.
 - The first word that no slot accepts is reported before the search starts, so it's a mismatch whatever the budget.
-- Listing the slots that could come next takes no steps of the budget.
+- Listing the slots that could come next takes no steps of the budget. Labels are compared as they're spelled, so `'to'` and `'TO'` are both listed.
 - A misplaced word is the first one that has no place, however the words before it are placed.
