@@ -3,7 +3,7 @@
 // the tie rule asks for.
 part proofs/more_steps
 
-import ./meaning { every_try, fits, gets_to, leaves, solves, wins_tie }
+import ./meaning { every_try, fits, gets_to, leaves, solves, starts_among, wins_tie }
 import ./pattern { Pattern }
 
 pub type Outcome =
@@ -163,6 +163,12 @@ fn slots_after(placed: Size, dead_ends: Set<DeadEnd>) -> Set<Size> {
 
   var next_slots = Set<Size>()
   for dead_end in dead_ends {
+    invariant every done in dead_ends {
+      if done.placed == placed and not _rest.has(done) {
+        starts_among(done.rest, next_slots.keys())
+      }
+    }
+
     if dead_end.placed == placed { next_slots.extend(dead_end.rest.next_slots()) }
   }
 
