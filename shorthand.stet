@@ -152,16 +152,6 @@ fn Definition.assign(self, words: [Text], max_steps: Size) -> List<Size> {
         }
       }
 
-      prove every index: Size {
-        if @could_come_next(index, words) { no_fit.next_slots.has(index) }
-      } by {
-        prove every slots: List<Size> {
-          if @could_start(slots, words, words.size) {
-            gets_to(slots, @grammar.pattern, accepts, 0, words.size)
-          }
-        }
-      }
-
       fail @explain(words, no_fit)
     }
     :out_of_steps => fail OutOfSteps { max_steps }
