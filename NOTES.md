@@ -4,31 +4,33 @@
 None.
 
 ## Rules that must always hold
-1. A value that fits is never called wrong. Either it's parsed, or I'm told that the steps ran out.
+1. A value or a list that fits is never called wrong. Either it's parsed, or I'm told that the steps ran out.
 2. Every word that I write lands in one slot that accepts it, in an arrangement that the definition allows.
-3. No slot is filled more often than it allows.
+3. No group has more or fewer rounds than it allows, and no slot is filled more often in a round, or outside any, than it allows.
 4. When several assignments fit, the earlier declared slot gets the earlier word.
-5. The record has every slot. What I wrote is marked as written, and a default never is, nor does it replace what I wrote.
+5. The record has every slot and group that's outside the named groups, and each round's record has those of its group. What I wrote is marked as written, and a default never is, nor does it replace what I wrote.
 6. No value can crash the program or keep it searching past the step budget, so long as the caller limits the length of one that it doesn't trust. The package sets no limit on length, and the budget counts steps, not time or memory.
 7. What I put in quotes after an `=` stays in one word, or I'm told that it's unclosed.
 8. Changing the ASCII case of a word never changes whether it's a duration, or how long it is.
 9. When my value ends too soon, I'm told all the slots that could come next, and only those.
+10. Every word that I write in a group lands in exactly one of its rounds, in order, apart from the commas between them. No round is empty or shows another round's words.
 
 ## Other rules
-- Slot names are ASCII letters, digits, `_` and `-`. They're case-sensitive, and a definition can't use one twice, even in different alternatives.
-- A group can't repeat, since a record has one field for each slot and couldn't say which round a word belonged to.
-- Brackets nest at most 64 deep, so that a definition can't overflow the stack.
+- The names of slots and groups are ASCII letters, digits, `_` and `-`. They're case-sensitive, and a definition can't use one twice, even in different alternatives or groups.
+- A group's count applies where the group is used, as a slot's does. One in an alternative that wasn't chosen, or in an optional part that was left out, has no rounds.
+- A `#` takes only a count in braces, so `#?`, `#*` and `#+` are refused.
+- Brackets, named or not, nest at most 64 deep, so that a definition can't overflow the stack.
 - If several of a slot's types can read a word, the first one listed gives its value. That goes for a separator too, so `<a: word | '/'>` reads `/` as `:text`, and `<a: '/' | word>` as `:keyword`.
 - Keywords and length units ignore ASCII case. A keyword has to be one word, when it's split as a value is.
 - The length units are px, em, rem, ex, ch, lh, vw, vh, vmin, vmax, cm, mm, q, in, pt and pc. A bare zero, however it's spelled, is 0px as a length and 0s as a duration.
 - A duration is rounded down to a microsecond. One that's given to `parse_words` may have spaces in it, as `1h 30m` does, if it has no sign.
 - `a || b` needs at least one of its parts, so it only takes a blank value if one of them does, as `a? || b` does. To allow none, write `[a || b]?`.
-- Ties are settled word by word, from the left. The first word gets the earliest slot that still lets all the words fit, then the second word does, and so on.
+- Ties are settled word by word, from the left. The first word gets the earliest slot that still lets all the words fit, then the second word does, and so on. Rounds are only cut once every word has its slot, and again from the left: each word starts as few new rounds as still lets all the words fit.
 - A slot that can be left out needn't have a default. The record still has its field, with no values.
 - A default is split into words as a value is, and ends at the first `>` outside quotes and parentheses. It has to be something that its slot could take, in type and in number of words, so it can only have a separator that the slot lists. It doesn't make a required slot optional, and doesn't top up one that was partly written.
 - Every slot that got no words gets its default, even one in an alternative that wasn't chosen.
 - Only ASCII whitespace splits words. Inside a quote, a backslash stands for the next character, and the word goes on after the quote closes.
-- A `/` or `,` that the definition has as a keyword is a separator, and only goes to a slot that lists that keyword. Having a `word` or a custom type that could read it isn't enough. This only decides which slot gets it, and not which of that slot's types gives its value.
+- A `/` or `,` that the definition has as a keyword is a separator, as a `,` is if it has a `#`. It only goes to a slot that lists that keyword, or between the rounds of a `#`. Having a `word` or a custom type that could read it isn't enough. This only decides which slot gets it, and not which of that slot's types gives its value.
 - A custom type replaces a built-in one of the same name. If two custom types share a name, the first is used.
 - The first word that no slot accepts is reported before the search starts, so it's a mismatch whatever the budget.
 - Listing the slots that could come next takes no steps of the budget. Labels are compared as they're spelled, so `'to'` and `'TO'` are both listed.
