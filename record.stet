@@ -5,46 +5,86 @@ import ./types { Value }
 // `values` has the value of each.
 pub data Field { name: Text, is_written: Bool, words: List<Text>, values: List<Value> }
 
-// There's a field for each named slot, in the order they were declared.
-pub data Record { fields: List<Field> }
+// What a named group holds, which is a record for each round, in the order they were written. It
+// was declared after `fields_before` of the fields in the record that has it.
+pub data Group { name: Text, rounds: List<Record>, fields_before: Size }
+
+// There's a field for each named slot and a group for each named group, in the order they were
+// declared. Those inside a named group are only in the records of its rounds.
+pub data Record { fields: List<Field>, groups: List<Group> = [] }
 
 pub fn Record.has(self, name: Str) -> Bool {
+  claim result
+    == ((any field in @fields { field.name == name })
+      or any group in @groups { group.name == name })
+
+  @has_field(name) or @has_group(name)
+}
+
+pub fn Record.has_field(self, name: Str) -> Bool {
   claim result == any field in @fields { field.name == name }
 
   @fields.any(field => field.name == name)
 }
 
-// Asking for a slot that the definition doesn't have is a caller's mistake, so that a misspelled
-// name isn't taken for a part that was left out.
+pub fn Record.has_group(self, name: Str) -> Bool {
+  claim result == any group in @groups { group.name == name }
+
+  @groups.any(group => group.name == name)
+}
+
+// Asking for a slot that the record doesn't have is a caller's mistake, so that a misspelled name
+// isn't taken for a part that was left out.
 pub fn Record.field(self, name: Str) -> read Field {
-  require @has(name)
+  require @has_field(name)
   claim result.name == name and any field in @fields { identical(field, result) }
   claim never panics
 
-  @fields.first_where(field => field.name == name) else panic("`has` found the field")
+  @fields.first_where(field => field.name == name) else panic("`has_field` found the field")
 }
 
 // Returns the slot's first value, or none if it was left out and has no default.
 pub fn Record.value(self, name: Str) -> Value? {
-  require @has(name)
+  require @has_field(name)
 
   @field(name).values.first()
 }
 
+// Returns a record for each of the group's rounds, in the order they were written.
+pub fn Record.rounds(self, name: Str) -> [Record] {
+  require @has_group(name)
+  claim any group in @groups { group.name == name and identical(group.rounds, result) }
+  claim never panics
+
+  found = @groups.first_where(group => group.name == name) else panic("`has_group` found the group")
+  found.rounds
+}
+
+// A group is written if it has a round.
 pub fn Record.is_written(self, name: Str) -> Bool {
   require @has(name)
 
-  @field(name).is_written
+  if @has_group(name) { not @rounds(name).is_empty() } else { @field(name).is_written }
 }
 
-// This prints as "width: 2px; style: solid (default); color: (unset)".
+// This prints as "width: 2px; style: solid (default); color: (unset); stops: [at: 0%], [at: 50%]".
 pub Record is Shown {
   fn text(self) -> Text {
-    @fields.map(field => "{field.name}: {field.contents()}").join("; ")
+    var entries = @fields.map(field => "{field.name}: {field.contents()}")
+    for groups_before, group in @groups {
+      entries.insert(group.fields_before + groups_before, "{group.name}: {group.contents()}")
+    }
+
+    entries.join("; ")
   }
 }
 
 fn Field.contents(self) -> Text {
   if @words.is_empty() { return "(unset)" }
   @words.join(" ") + if @is_written { "" } else { " (default)" }
+}
+
+fn Group.contents(self) -> Text {
+  if @rounds.is_empty() { return "(unset)" }
+  @rounds.map(round => "[{round}]").join(", ")
 }

@@ -23,6 +23,7 @@ import ./words { Unclosed, split }
 
 pub type Record = record.Record
 pub type Field = record.Field
+pub type Group = record.Group
 pub type Value = types.Value
 pub type CustomType = types.CustomType
 
@@ -368,7 +369,7 @@ spec fn Definition.answers_by_name(
 
 // What a caller sees of a slot that was given these words.
 spec fn shows(record: Record, name: Str, slot: Slot, written: [Text]) -> Bool {
-  if not record.has(name) { return false }
+  if not record.has_field(name) { return false }
   field = record.field(name)
   held = if written.size > 0 { written } else { slot.default }
   field.name == name
