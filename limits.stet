@@ -2,7 +2,7 @@
 // notation gives each slot as much room in the pattern as its count says, and nothing that fits a
 // pattern takes more room than it has.
 import ./meaning { fits, fits_in_any_order, fits_starting_with, weight }
-import ./pattern { Count, Pattern }
+import ./pattern { Count, Pattern, Place }
 import ./slot { Slot }
 
 // No list is this long.
@@ -38,39 +38,43 @@ pub spec fn declares(parts: [Pattern], before: [Slot], after: [Slot]) -> Bool {
   }
 }
 
-pub spec fn uses_of(index: Size, slots: [Size], from: Int, to: Int) -> Int {
-  if 0 <= from <= to <= slots.size { slots[from..to].count(own => own == index) } else { 0 }
+pub spec fn uses_of(index: Size, places: [Place], from: Int, to: Int) -> Int {
+  if 0 <= from <= to <= places.size {
+    places[from..to].count(place => place.slot == index)
+  } else {
+    0
+  }
 }
 
-pub proof fn stays_in_room(index: Size, pattern: Pattern, slots: List<Size>, from: Int, to: Int) {
-  require slots.size <= unlimited, fits(pattern, slots, from, to)
-  claim uses_of(index, slots, from, to) <= room_for(index, pattern)
+pub proof fn stays_in_room(index: Size, pattern: Pattern, places: List<Place>, from: Int, to: Int) {
+  require places.size <= unlimited, fits(pattern, places, from, to)
+  claim uses_of(index, places, from, to) <= room_for(index, pattern)
   decreases (max(to - from, 0), weight(pattern), 0)
 
   match pattern {
     :impossible | :empty | :slot(_, _) => {}
     :then(first, second) => {
       prove every cut in from..=to {
-        if fits(first, slots, from, cut) and fits(second, slots, cut, to) {
-          uses_of(index, slots, from, to) <= room_for(index, pattern)
+        if fits(first, places, from, cut) and fits(second, places, cut, to) {
+          uses_of(index, places, from, to) <= room_for(index, pattern)
         }
       } by {
-        stays_in_room(index, first, slots, from, cut)
-        stays_in_room(index, second, slots, cut, to)
+        stays_in_room(index, first, places, from, cut)
+        stays_in_room(index, second, places, cut, to)
       }
     }
     :either(first, second) => {
       stays_in_room(
         index,
-        if fits(first, slots, from, to) { first } else { second },
-        slots,
+        if fits(first, places, from, to) { first } else { second },
+        places,
         from,
         to,
       )
     }
-    :all_of(parts) => parts_stay_in_room(index, parts, true, slots, from, to)
-    :some_of(parts) => parts_stay_in_room(index, parts, false, slots, from, to)
-    :shared(inner) => stays_in_room(index, inner, slots, from, to)
+    :all_of(parts) => parts_stay_in_room(index, parts, true, places, from, to)
+    :some_of(parts) => parts_stay_in_room(index, parts, false, places, from, to)
+    :shared(inner) => stays_in_room(index, inner, places, from, to)
   }
 }
 
@@ -78,26 +82,26 @@ proof fn parts_stay_in_room(
   index: Size,
   parts: [Pattern],
   needs_all: Bool,
-  slots: List<Size>,
+  places: List<Place>,
   from: Int,
   to: Int,
 ) {
-  require 0 <= from <= to <= slots.size <= unlimited,
-    fits_in_any_order(parts, needs_all, slots, from, to)
-  claim uses_of(index, slots, from, to) <= total_room_for(index, parts)
+  require 0 <= from <= to <= places.size <= unlimited,
+    fits_in_any_order(parts, needs_all, places, from, to)
+  claim uses_of(index, places, from, to) <= total_room_for(index, parts)
   decreases (max(to - from, 0), parts.sum(part => weight(part)), 1)
 
   prove every first in 0..parts.size {
     every cut in from + 1..=to {
-      if fits(parts[first], slots, from, cut)
-          and (cut == to or fits_in_any_order(parts.without(first), needs_all, slots, cut, to)) {
-        uses_of(index, slots, from, to) <= total_room_for(index, parts)
+      if fits(parts[first], places, from, cut)
+          and (cut == to or fits_in_any_order(parts.without(first), needs_all, places, cut, to)) {
+        uses_of(index, places, from, to) <= total_room_for(index, parts)
       }
     }
   } by {
-    stays_in_room(index, parts[first], slots, from, cut)
+    stays_in_room(index, parts[first], places, from, cut)
     if cut < to {
-      parts_stay_in_room(index, parts.without(first), needs_all, slots, cut, to)
+      parts_stay_in_room(index, parts.without(first), needs_all, places, cut, to)
     }
   }
 }

@@ -1,25 +1,26 @@
 // What a pattern means, for the claims to refer to. None of this is compiled, and it's written with
 // no thought for how the search works.
-import ./pattern { Pattern }
+import ./pattern { Pattern, Place }
 
-// Whether the words in from..to make up the whole pattern, where `slots` has the slot of each word.
-pub spec fn fits(pattern: Pattern, slots: [Size], from: Int, to: Int) -> Bool {
+// Whether the words in from..to make up the whole pattern, where `places` has the place of each
+// word.
+pub spec fn fits(pattern: Pattern, places: [Place], from: Int, to: Int) -> Bool {
   decreases (max(to - from, 0), weight(pattern), 0)
 
-  if not 0 <= from <= to <= slots.size { return false }
+  if not 0 <= from <= to <= places.size { return false }
   match pattern {
     :impossible => false
     :empty => from == to
-    :slot(slot, count) => (every at in from..to { slots[at] == slot })
+    :slot(slot, count) => (every at in from..to { places[at].slot == slot })
       and count.min <= to - from
       and if count.max is some(most) { to - from <= most }
     :then(first, second) => any cut in from..=to {
-      fits(first, slots, from, cut) and fits(second, slots, cut, to)
+      fits(first, places, from, cut) and fits(second, places, cut, to)
     }
-    :either(first, second) => fits(first, slots, from, to) or fits(second, slots, from, to)
-    :all_of(parts) => fits_in_any_order(parts, true, slots, from, to)
-    :some_of(parts) => fits_in_any_order(parts, false, slots, from, to)
-    :shared(inner) => fits(inner, slots, from, to)
+    :either(first, second) => fits(first, places, from, to) or fits(second, places, from, to)
+    :all_of(parts) => fits_in_any_order(parts, true, places, from, to)
+    :some_of(parts) => fits_in_any_order(parts, false, places, from, to)
+    :shared(inner) => fits(inner, places, from, to)
   }
 }
 
@@ -27,7 +28,7 @@ pub spec fn fits(pattern: Pattern, slots: [Size], from: Int, to: Int) -> Bool {
 pub spec fn fits_in_any_order(
   parts: [Pattern],
   needs_all: Bool,
-  slots: [Size],
+  places: [Place],
   from: Int,
   to: Int,
 ) -> Bool {
@@ -35,12 +36,14 @@ pub spec fn fits_in_any_order(
 
   if from >= to {
     if needs_all {
-      every part in parts { fits(part, slots, from, to) }
+      every part in parts { fits(part, places, from, to) }
     } else {
-      any part in parts { fits(part, slots, from, to) }
+      any part in parts { fits(part, places, from, to) }
     }
   } else {
-    any first in 0..parts.size { fits_starting_with(first, parts, needs_all, slots, from, to) }
+    any first in 0..parts.size {
+      fits_starting_with(first, parts, needs_all, places, from, to)
+    }
   }
 }
 
@@ -48,16 +51,16 @@ pub spec fn fits_starting_with(
   first: Int,
   parts: [Pattern],
   needs_all: Bool,
-  slots: [Size],
+  places: [Place],
   from: Int,
   to: Int,
 ) -> Bool {
   decreases (max(to - from, 0), parts.sum(part => weight(part)), 1)
 
   0 <= first < parts.size and any cut in from + 1..=to {
-    fits(parts[first], slots, from, cut)
+    fits(parts[first], places, from, cut)
       and ((cut == to and not needs_all)
-        or fits_in_any_order(parts.without(first), needs_all, slots, cut, to))
+        or fits_in_any_order(parts.without(first), needs_all, places, cut, to))
   }
 }
 
@@ -73,13 +76,13 @@ pub spec fn weight(pattern: Pattern) -> Int {
   }
 }
 
-// Giving the next word to `slot` turns `pattern` into `rest`.
-pub spec fn leaves(pattern: Pattern, slot: Size, rest: Pattern) -> Bool {
-  every slots: List<Size> {
-    every to in 0..=slots.size {
+// Giving the next word to `place` turns `pattern` into `rest`.
+pub spec fn leaves(pattern: Pattern, place: Place, rest: Pattern) -> Bool {
+  every places: List<Place> {
+    every to in 0..=places.size {
       every from in 0..to {
-        if slots[from] == slot {
-          fits(pattern, slots, from, to) == fits(rest, slots, from + 1, to)
+        if places[from] == place {
+          fits(pattern, places, from, to) == fits(rest, places, from + 1, to)
         }
       }
     }
@@ -88,43 +91,49 @@ pub spec fn leaves(pattern: Pattern, slot: Size, rest: Pattern) -> Bool {
 
 // Whatever fits the pattern gives its first word to one of the slots in `firsts`.
 pub spec fn starts_among(pattern: Pattern, firsts: [Size]) -> Bool {
-  every slots: List<Size> {
-    every to in 0..=slots.size {
+  every places: List<Place> {
+    every to in 0..=places.size {
       every from in 0..to {
-        if fits(pattern, slots, from, to) { firsts.has(slots[from]) }
+        if fits(pattern, places, from, to) { firsts.has(places[from].slot) }
       }
     }
   }
 }
 
-// Whether `slots` places the words from `from` on, each in a slot that accepts it, so that they
+// Whether `places` puts each of the words from `from` on in a slot that accepts it, so that they
 // make up the pattern. `accepts` has a row for each word, which says which slots would take it.
-pub spec fn solves(slots: [Size], pattern: Pattern, accepts: [List<Bool>], from: Int) -> Bool {
+pub spec fn solves(places: [Place], pattern: Pattern, accepts: [List<Bool>], from: Int) -> Bool {
   0 <= from
-    and slots.size == accepts.size
-    and (every at in from..slots.size { slots[at] < accepts[at].size and accepts[at][slots[at]] })
-    and fits(pattern, slots, from, slots.size)
+    and places.size == accepts.size
+    and (every at in from..places.size {
+      places[at].slot < accepts[at].size and accepts[at][places[at].slot]
+    })
+    and fits(pattern, places, from, places.size)
 }
 
-// Whether `slots` makes up the pattern from `from` on, and suits the words as far as `to`. After
+// Whether `places` makes up the pattern from `from` on, and suits the words as far as `to`. After
 // that it may be for any other words, and any number of them.
 pub spec fn gets_to(
-  slots: [Size],
+  places: [Place],
   pattern: Pattern,
   accepts: [List<Bool>],
   from: Int,
   to: Int,
 ) -> Bool {
-  0 <= from <= to <= min(slots.size, accepts.size)
-    and (every at in from..to { slots[at] < accepts[at].size and accepts[at][slots[at]] })
-    and fits(pattern, slots, from, slots.size)
+  0 <= from <= to <= min(places.size, accepts.size)
+    and (every at in from..to {
+      places[at].slot < accepts[at].size and accepts[at][places[at].slot]
+    })
+    and fits(pattern, places, from, places.size)
 }
 
-// The tie rule: at the first word that two assignments place differently, `slots` has the slot that
-// was declared earlier.
-pub spec fn wins_tie(slots: [Size], other: [Size]) -> Bool {
-  every at in 0..min(slots.size, other.size) {
-    if (every earlier in 0..at { slots[earlier] == other[earlier] }) { slots[at] <= other[at] }
+// The tie rule: at the first word that two assignments place differently, `places` has the slot
+// that was declared earlier.
+pub spec fn wins_tie(places: [Place], other: [Place]) -> Bool {
+  every at in 0..min(places.size, other.size) {
+    if (every earlier in 0..at { places[earlier].slot == other[earlier].slot }) {
+      places[at].slot <= other[at].slot
+    }
   }
 }
 

@@ -5,6 +5,9 @@ import ./meaning { fits, fits_in_any_order, fits_starting_with, leaves, starts_a
 // How many words a slot takes. It has no upper limit if max is none.
 pub data Count { min: Size, max: Size? }
 
+// Where a word goes.
+pub data Place { slot: Size }
+
 pub type Pattern =
   | impossible
   | empty
@@ -21,8 +24,8 @@ pub fn optional(take part: Pattern) -> Pattern { :either(part, :empty) }
 
 // Whether the pattern is satisfied with no more words.
 pub fn Pattern.can_end(self) -> Bool {
-  claim every slots: List<Size> {
-    every at in 0..=slots.size { result == fits(self, slots, at, at) }
+  claim every places: List<Place> {
+    every at in 0..=places.size { result == fits(self, places, at, at) }
   }
 
   match self {
@@ -60,22 +63,22 @@ pub fn Pattern.next_slots(self) -> List<Size> {
   }
 }
 
-// Returns the pattern that the remaining words have to fit, once the next word has gone to `slot`.
+// Returns the pattern that the remaining words have to fit, once the next word has gone to `place`.
 // This is Brzozowski's derivative.
-pub fn Pattern.after(self, slot: Size) -> Pattern {
-  claim leaves(self, slot, result)
+pub fn Pattern.after(self, place: Place) -> Pattern {
+  claim leaves(self, place, result)
 
   match self {
     :impossible | :empty => :impossible
-    :slot(own, count) => if own == slot { after_one_word(slot, count) } else { :impossible }
+    :slot(own, count) => if own == place.slot { after_one_word(own, count) } else { :impossible }
     :then(first, second) => {
-      skipping_first: Pattern = if first.can_end() { second.after(slot) } else { :impossible }
-      either(then(first.after(slot), second), skipping_first)
+      skipping_first: Pattern = if first.can_end() { second.after(place) } else { :impossible }
+      either(then(first.after(place), second), skipping_first)
     }
-    :either(first, second) => either(first.after(slot), second.after(slot))
-    :all_of(parts) => after_any_part(parts, slot, needs_all: true)
-    :some_of(parts) => after_any_part(parts, slot, needs_all: false)
-    :shared(inner) => inner.after(slot)
+    :either(first, second) => either(first.after(place), second.after(place))
+    :all_of(parts) => after_any_part(parts, place, needs_all: true)
+    :some_of(parts) => after_any_part(parts, place, needs_all: false)
+    :shared(inner) => inner.after(place)
   }
 }
 
@@ -88,12 +91,13 @@ fn after_one_word(slot: Size, count: Count) -> Pattern {
 }
 
 // The part that takes the word has to finish before another one starts.
-fn after_any_part(parts: [Pattern], slot: Size, needs_all: Bool) -> Pattern {
-  claim every slots: List<Size> {
-    every to in 0..=slots.size {
+fn after_any_part(parts: [Pattern], place: Place, needs_all: Bool) -> Pattern {
+  claim every places: List<Place> {
+    every to in 0..=places.size {
       every from in 0..to {
-        if slots[from] == slot {
-          fits(result, slots, from + 1, to) == fits_in_any_order(parts, needs_all, slots, from, to)
+        if places[from] == place {
+          fits(result, places, from + 1, to)
+            == fits_in_any_order(parts, needs_all, places, from, to)
         }
       }
     }
@@ -101,18 +105,19 @@ fn after_any_part(parts: [Pattern], slot: Size, needs_all: Bool) -> Pattern {
 
   var ways = Pattern.impossible
   for at, part in parts {
-    invariant every slots: List<Size> {
-      every to in 0..=slots.size {
+    invariant every places: List<Place> {
+      every to in 0..=places.size {
         every from in 0..to {
-          if slots[from] == slot {
-            fits(ways, slots, from + 1, to)
-              == any first in 0..at { fits_starting_with(first, parts, needs_all, slots, from, to) }
+          if places[from] == place {
+            fits(ways, places, from + 1, to) == any first in 0..at {
+              fits_starting_with(first, parts, needs_all, places, from, to)
+            }
           }
         }
       }
     }
 
-    rest = part.after(slot)
+    rest = part.after(place)
     if rest is :impossible { continue }
     others = parts[..at] + parts[at + 1..]
     later: Pattern = if needs_all { :all_of(others) } else { optional(:some_of(others)) }
@@ -125,11 +130,11 @@ fn after_any_part(parts: [Pattern], slot: Size, needs_all: Bool) -> Pattern {
 // These two drop the parts that are finished or ruled out. That keeps a pattern from growing with
 // each word, and gives the same pattern whatever order its slots were filled in.
 fn then(take first: Pattern, second: Pattern) -> Pattern {
-  claim every slots: List<Size> {
-    every to in 0..=slots.size {
+  claim every places: List<Place> {
+    every to in 0..=places.size {
       every from in 0..=to {
-        fits(result, slots, from, to) == any cut in from..=to {
-          fits(old first, slots, from, cut) and fits(second, slots, cut, to)
+        fits(result, places, from, to) == any cut in from..=to {
+          fits(old first, places, from, cut) and fits(second, places, cut, to)
         }
       }
     }
@@ -145,11 +150,11 @@ fn then(take first: Pattern, second: Pattern) -> Pattern {
 }
 
 fn either(take first: Pattern, take second: Pattern) -> Pattern {
-  claim every slots: List<Size> {
-    every to in 0..=slots.size {
+  claim every places: List<Place> {
+    every to in 0..=places.size {
       every from in 0..=to {
-        fits(result, slots, from, to)
-          == (fits(old first, slots, from, to) or fits(old second, slots, from, to))
+        fits(result, places, from, to)
+          == (fits(old first, places, from, to) or fits(old second, places, from, to))
       }
     }
   }

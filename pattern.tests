@@ -2,7 +2,7 @@ fn one(slot: Size) -> Pattern { :slot(slot, Count { min: 1, max: 1 }) }
 
 fn Pattern.after_all(self, slots: [Size]) -> Pattern {
   var rest = self
-  for slot in slots { rest = rest.after(slot) }
+  for slot in slots { rest = rest.after(Place { slot }) }
   rest
 }
 
@@ -64,7 +64,7 @@ fn Pattern.has_impossible_part(self) -> Bool {
 test "the next slots are the ones that leave something possible" (pattern: Pattern) {
   next = pattern.next_slots()
   for slot in next + List.filled_by(4, slot => Size(slot)) {
-    rest = pattern.after(slot)
+    rest = pattern.after(Place { slot })
     if pattern.has_impossible_part() {
       expect next.has(slot) or rest is :impossible
     } else {

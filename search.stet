@@ -4,10 +4,10 @@
 part proofs/more_steps
 
 import ./meaning { every_try, fits, gets_to, leaves, solves, starts_among, wins_tie }
-import ./pattern { Pattern }
+import ./pattern { Pattern, Place }
 
 pub type Outcome =
-  | found(List<Size>)  // The slot of each word.
+  | found(List<Place>)  // The place of each word.
   | no_fit(NoFit)
   | out_of_steps
 
@@ -24,21 +24,21 @@ type Choice { before: Pattern, slot: Size }
 // `accepts` has a row for each word, which says which slots would take it. A step is one try of one
 // word in one slot.
 pub fn assign(pattern: Pattern, accepts: [List<Bool>], max_steps: Size) -> Outcome {
-  claim if result is :found(slots) {
-    solves(slots, pattern, accepts, 0) and every other: List<Size> {
-      if solves(other, pattern, accepts, 0) { wins_tie(slots, other) }
+  claim if result is :found(places) {
+    solves(places, pattern, accepts, 0) and every other: List<Place> {
+      if solves(other, pattern, accepts, 0) { wins_tie(places, other) }
     }
   }
 
   claim if result is :no_fit(_) {
-    every slots: List<Size> { not solves(slots, pattern, accepts, 0) }
+    every places: List<Place> { not solves(places, pattern, accepts, 0) }
   }
 
   claim if result is :no_fit(no_fit) { none_past(no_fit.placed, pattern, accepts, 0) }
   claim if result is :no_fit(no_fit) {
-    every slots: List<Size> {
-      if gets_to(slots, pattern, accepts, 0, accepts.size) and accepts.size < slots.size {
-        no_fit.next_slots.has(slots[accepts.size])
+    every places: List<Place> {
+      if gets_to(places, pattern, accepts, 0, accepts.size) and accepts.size < places.size {
+        no_fit.next_slots.has(places[accepts.size].slot)
       }
     }
   }
@@ -64,7 +64,7 @@ pub fn assign(pattern: Pattern, accepts: [List<Bool>], max_steps: Size) -> Outco
     invariant every at, choice in trail {
       choice.slot < accepts[at].size
         and accepts[at][choice.slot]
-        and leaves(choice.before, choice.slot, pattern_at(trail, rest, at + 1))
+        and leaves(choice.before, Place { slot: choice.slot }, pattern_at(trail, rest, at + 1))
         and none_below(choice.slot, choice.before, accepts, at)
     }
 
@@ -104,14 +104,14 @@ pub fn assign(pattern: Pattern, accepts: [List<Bool>], max_steps: Size) -> Outco
 
     placed = trail.size
     if placed == accepts.size and rest.can_end() {
-      slots = trail.map(choice => choice.slot)
-      proof follows_trail(slots, trail, rest, placed)
-      prove every other: List<Size> {
-        if solves(other, pattern, accepts, 0) { wins_tie(slots, other) }
+      places = trail.map(choice => Place { slot: choice.slot })
+      proof follows_trail(places, trail, rest, placed)
+      prove every other: List<Place> {
+        if solves(other, pattern, accepts, 0) { wins_tie(places, other) }
       } by {
         prove every at in 0..placed {
-          if (every earlier in 0..at { slots[earlier] == other[earlier] }) {
-            slots[at] <= other[at]
+          if (every earlier in 0..at { places[earlier].slot == other[earlier].slot }) {
+            places[at].slot <= other[at].slot
           }
         } by {
           follows_trail(other, trail, rest, at)
@@ -119,7 +119,7 @@ pub fn assign(pattern: Pattern, accepts: [List<Bool>], max_steps: Size) -> Outco
         }
       }
 
-      return :found(slots)
+      return :found(places)
     }
 
     if placed < accepts.size and slot < accepts[placed].size {
@@ -151,14 +151,16 @@ pub fn assign(pattern: Pattern, accepts: [List<Bool>], max_steps: Size) -> Outco
 
 // One step. Returns what the later words have to fit if this one goes to the slot.
 pub fn try_slot(rest: Pattern, slot: Size, accepts: [Bool]) -> Pattern {
-  if accepts[slot] { rest.after(slot) } else { :impossible }
+  if accepts[slot] { rest.after(Place { slot }) } else { :impossible }
 }
 
 // Returns the slots that could take another word after `placed` of them. A search that fails has
 // met every way of placing the words as a dead end, so this takes no more steps.
 fn slots_after(placed: Size, dead_ends: Set<DeadEnd>) -> Set<Size> {
-  claim every slots: List<Size> {
-    if is_recorded(slots, placed, dead_ends) and placed < slots.size { result.has(slots[placed]) }
+  claim every places: List<Place> {
+    if is_recorded(places, placed, dead_ends) and placed < places.size {
+      result.has(places[placed].slot)
+    }
   }
 
   var next_slots = Set<Size>()
@@ -184,20 +186,20 @@ spec fn pattern_at(trail: [Choice], rest: Pattern, at: Int) -> Pattern {
 
 // No solution puts the word at `at` in a slot before this one.
 spec fn none_below(slot: Int, pattern: Pattern, accepts: [List<Bool>], at: Int) -> Bool {
-  every slots: List<Size> {
-    if solves(slots, pattern, accepts, at) and at < slots.size { slots[at] >= slot }
+  every places: List<Place> {
+    if solves(places, pattern, accepts, at) and at < places.size { places[at].slot >= slot }
   }
 }
 
 spec fn is_hopeless(pattern: Pattern, accepts: [List<Bool>], from: Int) -> Bool {
-  every slots: List<Size> { not solves(slots, pattern, accepts, from) }
+  every places: List<Place> { not solves(places, pattern, accepts, from) }
 }
 
 // However the value went on, no more than `most` of its words could be placed.
 pub spec fn none_past(most: Int, pattern: Pattern, accepts: [List<Bool>], from: Int) -> Bool {
-  every slots: List<Size> {
+  every places: List<Place> {
     every to in from..=accepts.size {
-      if gets_to(slots, pattern, accepts, from, to) { to <= most }
+      if gets_to(places, pattern, accepts, from, to) { to <= most }
     }
   }
 }
@@ -210,17 +212,17 @@ spec fn none_past_below(
   accepts: [List<Bool>],
   at: Int,
 ) -> Bool {
-  every slots: List<Size> {
+  every places: List<Place> {
     every to in at + 1..=accepts.size {
-      if gets_to(slots, pattern, accepts, at, to) and slots[at] < slot { to <= most }
+      if gets_to(places, pattern, accepts, at, to) and places[at].slot < slot { to <= most }
     }
   }
 }
 
 // There's a dead end after `placed` words that the rest of this assignment fits.
-spec fn is_recorded(slots: [Size], placed: Int, dead_ends: Set<DeadEnd>) -> Bool {
+spec fn is_recorded(places: [Place], placed: Int, dead_ends: Set<DeadEnd>) -> Bool {
   any dead_end in dead_ends {
-    dead_end.placed == placed and fits(dead_end.rest, slots, placed, slots.size)
+    dead_end.placed == placed and fits(dead_end.rest, places, placed, places.size)
   }
 }
 
@@ -231,9 +233,9 @@ spec fn all_recorded(
   accepts: [List<Bool>],
   from: Int,
 ) -> Bool {
-  every slots: List<Size> {
-    if gets_to(slots, pattern, accepts, from, accepts.size) {
-      is_recorded(slots, accepts.size, dead_ends)
+  every places: List<Place> {
+    if gets_to(places, pattern, accepts, from, accepts.size) {
+      is_recorded(places, accepts.size, dead_ends)
     }
   }
 }
@@ -246,28 +248,28 @@ spec fn all_recorded_below(
   accepts: [List<Bool>],
   at: Int,
 ) -> Bool {
-  every slots: List<Size> {
-    if gets_to(slots, pattern, accepts, at, accepts.size)
+  every places: List<Place> {
+    if gets_to(places, pattern, accepts, at, accepts.size)
         and at < accepts.size
-        and slots[at] < slot {
-      is_recorded(slots, accepts.size, dead_ends)
+        and places[at].slot < slot {
+      is_recorded(places, accepts.size, dead_ends)
     }
   }
 }
 
 // An assignment that starts with the trail's first few choices fits just if its other words fit
 // what those leave.
-proof fn follows_trail(slots: List<Size>, trail: [Choice], rest: Pattern, count: Int) {
-  require 0 <= count <= trail.size <= slots.size
+proof fn follows_trail(places: List<Place>, trail: [Choice], rest: Pattern, count: Int) {
+  require 0 <= count <= trail.size <= places.size
   require every at, choice in trail {
-    leaves(choice.before, choice.slot, pattern_at(trail, rest, at + 1))
+    leaves(choice.before, Place { slot: choice.slot }, pattern_at(trail, rest, at + 1))
   }
 
-  require every at in 0..count { slots[at] == trail[at].slot }
-  claim fits(pattern_at(trail, rest, 0), slots, 0, slots.size)
-    == fits(pattern_at(trail, rest, count), slots, count, slots.size)
+  require every at in 0..count { places[at].slot == trail[at].slot }
+  claim fits(pattern_at(trail, rest, 0), places, 0, places.size)
+    == fits(pattern_at(trail, rest, count), places, count, places.size)
 
-  if count > 0 { follows_trail(slots, trail, rest, count - 1) }
+  if count > 0 { follows_trail(places, trail, rest, count - 1) }
 }
 
 // The most steps that are left for a word, and those after it, when it's about to try this slot.

@@ -8,12 +8,14 @@ fn all_accepted(words: Size, slots: Size) -> List<List<Bool>> {
   List.filled(words, List.filled(slots, true))
 }
 
+fn found(slots: [Size]) -> Outcome { :found(slots.map(slot => Place { slot })) }
+
 test "the earlier slot gets the earlier word" {
-  expect assign(any_subset(3), all_accepted(2, 3), 100) == :found([0, 1])
+  expect assign(any_subset(3), all_accepted(2, 3), 100) == found([0, 1])
 }
 
 test "a choice is undone if it leaves a later word with no slot" {
-  expect assign(any_subset(2), [[true, true], [true, false]], 100) == :found([1, 0])
+  expect assign(any_subset(2), [[true, true], [true, false]], 100) == found([1, 0])
 }
 
 test "a failure says how far the best attempt got" {
@@ -29,7 +31,7 @@ test "a failure has the next slots of every way of placing all the words, and of
 
 test "running out of steps isn't taken for a failure to fit" {
   // The first word tries one slot, and the second tries two.
-  expect assign(any_subset(2), all_accepted(2, 2), 3) == :found([0, 1])
+  expect assign(any_subset(2), all_accepted(2, 2), 3) == found([0, 1])
   expect assign(any_subset(2), all_accepted(2, 2), 2) == :out_of_steps
 }
 
@@ -37,7 +39,7 @@ test "steps aren't given back when a choice is undone" {
   // The first word tries a slot, the second tries both, and then each word tries one more.
   accepts: List<List<Bool>> = [[true, true], [true, false]]
   expect assign(any_subset(2), accepts, each(0..5)) == :out_of_steps
-  expect assign(any_subset(2), accepts, each(5, 6, 1 << 56)) == :found([1, 0])
+  expect assign(any_subset(2), accepts, each(5, 6, 1 << 56)) == found([1, 0])
 }
 
 test "a failure to fit is only reported once every choice has been tried" {
@@ -53,5 +55,5 @@ test "each subset of like slots is tried once, and not in every order" {
 
 test "a long run of words needs no deep recursion" {
   outcome = assign(:slot(0, Count { min: 0, max: none }), all_accepted(200_000, 1), 200_000)
-  expect outcome == :found(List.filled(200_000, Size(0)))
+  expect outcome == found(List.filled(200_000, Size(0)))
 }

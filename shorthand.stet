@@ -14,6 +14,7 @@ import scan
 import ./limits { declares, stays_in_room }
 import ./meaning { every_try, fits, gets_to, solves, wins_tie }
 import ./notation
+import ./pattern { Place }
 import ./record
 import ./search { NoFit, try_slot }
 import ./slot { Slot }
@@ -115,16 +116,16 @@ pub fn Definition.parse_words(self, words: [Text], max_steps: Size = default_max
   @record(words, @assign(words, max_steps))
 }
 
-// Returns the slot of each word.
-fn Definition.assign(self, words: [Text], max_steps: Size) -> List<Size> {
+// Returns the place of each word.
+fn Definition.assign(self, words: [Text], max_steps: Size) -> List<Place> {
   claim if succeeds { @is_best(result, words) and @is_within_limits(result) }
   claim if fails Mismatch(mismatch) { @nothing_fits(words) and @is_true_of(mismatch, words) }
   claim if @has_unknown(words) { fails Mismatch }
   claim if fails OutOfSteps(_) { max_steps < every_try(@grammar.slots.size, words.size) }
 
   accepts = @accepts(words)
-  prove every slots: List<Size> {
-    @is_valid(slots, words) == solves(slots, @grammar.pattern, accepts, 0)
+  prove every places: List<Place> {
+    @is_valid(places, words) == solves(places, @grammar.pattern, accepts, 0)
   }
 
   prove every at, row in accepts { row.has(true) == not @is_unknown(words[at]) }
@@ -138,7 +139,7 @@ fn Definition.assign(self, words: [Text], max_steps: Size) -> List<Size> {
     :found(assignment) => {
       prove @is_within_limits(assignment) by {
         prove every index: Size {
-          assignment.count(own => own == index) <= limits.room_for(index, @grammar.pattern)
+          assignment.count(place => place.slot == index) <= limits.room_for(index, @grammar.pattern)
         } by {
           stays_in_room(index, @grammar.pattern, assignment, 0, assignment.size)
         }
@@ -147,9 +148,9 @@ fn Definition.assign(self, words: [Text], max_steps: Size) -> List<Size> {
       assignment
     }
     :no_fit(no_fit) => {
-      prove every slots: List<Size> {
-        if no_fit.placed < words.size and @could_start(slots, words, no_fit.placed + 1) {
-          gets_to(slots, @grammar.pattern, accepts, 0, no_fit.placed + 1)
+      prove every places: List<Place> {
+        if no_fit.placed < words.size and @could_start(places, words, no_fit.placed + 1) {
+          gets_to(places, @grammar.pattern, accepts, 0, no_fit.placed + 1)
         }
       }
 
@@ -195,7 +196,7 @@ fn Definition.labels(self, indexes: Set<Size>) -> List<Text> {
   labels.keys()
 }
 
-fn Definition.record(self, words: [Text], assignment: [Size]) -> Record {
+fn Definition.record(self, words: [Text], assignment: [Place]) -> Record {
   require assignment.size == words.size
   proved require @is_valid(assignment, words)
   claim never panics
@@ -218,35 +219,36 @@ fn Definition.record(self, words: [Text], assignment: [Size]) -> Record {
   Record { fields }
 }
 
-fn words_in(slot: Size, words: [Text], assignment: [Size]) -> List<Text> {
+fn words_in(slot: Size, words: [Text], assignment: [Place]) -> List<Text> {
   require assignment.size == words.size
   claim result == given_to(slot, assignment, words)
   claim every word in result {
-    any at in 0..words.size { assignment[at] == slot and words[at] == word }
+    any at in 0..words.size { assignment[at].slot == slot and words[at] == word }
   }
 
   var found = List<Text>()
   for at, word in words {
-    if assignment[at] == slot { found.push(word) }
+    if assignment[at].slot == slot { found.push(word) }
   }
 
   found
 }
 
 // The claims above are written in terms of these definitions, which are never compiled. An
-// assignment has the slot of each word.
+// assignment has the place of each word.
 
 // Each word is in a slot that accepts it, and together they make up the definition's pattern.
-spec fn Definition.is_valid(self, assignment: [Size], words: [Text]) -> Bool {
+spec fn Definition.is_valid(self, assignment: [Place], words: [Text]) -> Bool {
   assignment.size == words.size
-    and (every at, slot in assignment {
-      slot < @grammar.slots.size and @grammar.slots[slot].accepts(words[at], @grammar.separators)
+    and (every at, place in assignment {
+      place.slot < @grammar.slots.size
+        and @grammar.slots[place.slot].accepts(words[at], @grammar.separators)
     })
     and fits(@grammar.pattern, assignment, 0, words.size)
 }
 
 pub spec fn Definition.nothing_fits(self, words: [Text]) -> Bool {
-  every assignment: List<Size> { not @is_valid(assignment, words) }
+  every assignment: List<Place> { not @is_valid(assignment, words) }
 }
 
 // What the mismatch says about the words is so.
@@ -257,7 +259,7 @@ pub spec fn Definition.is_true_of(self, mismatch: Mismatch, words: [Text]) -> Bo
       is_among(word, words) and @is_unknown(word.text) and not @has_unknown(words[..word.index])
     :misplaced_word(word) => is_among(word, words)
       and not @has_unknown(words)
-      and every assignment: List<Size> { not @could_start(assignment, words, word.index + 1) }
+      and every assignment: List<Place> { not @could_start(assignment, words, word.index + 1) }
     :too_few_words(labels) => not @has_unknown(words)
       and (every label in labels { labels.count(other => other == label) == 1 })
       and every index, slot in @grammar.slots {
@@ -282,40 +284,40 @@ pub spec fn Definition.has_unknown(self, words: [Text]) -> Bool {
 
 // The assignment makes up the definition's pattern, and suits the first `count` words. It may be
 // for a value that goes on in any other way.
-spec fn Definition.could_start(self, assignment: [Size], words: [Text], count: Int) -> Bool {
+spec fn Definition.could_start(self, assignment: [Place], words: [Text], count: Int) -> Bool {
   count <= min(assignment.size, words.size)
     and (every at in 0..count {
-      assignment[at] < @grammar.slots.size
-        and @grammar.slots[assignment[at]].accepts(words[at], @grammar.separators)
+      assignment[at].slot < @grammar.slots.size
+        and @grammar.slots[assignment[at].slot].accepts(words[at], @grammar.separators)
     })
     and fits(@grammar.pattern, assignment, 0, assignment.size)
 }
 
 // Some way of placing all of the words gives one more to the slot at `index`.
 spec fn Definition.could_come_next(self, index: Int, words: [Text]) -> Bool {
-  any assignment: List<Size> {
+  any assignment: List<Place> {
     @could_start(assignment, words, words.size)
       and words.size < assignment.size
-      and assignment[words.size] == index
+      and assignment[words.size].slot == index
   }
 }
 
-spec fn Definition.is_best(self, assignment: [Size], words: [Text]) -> Bool {
-  @is_valid(assignment, words) and every other: List<Size> {
+spec fn Definition.is_best(self, assignment: [Place], words: [Text]) -> Bool {
+  @is_valid(assignment, words) and every other: List<Place> {
     if @is_valid(other, words) { wins_tie(assignment, other) }
   }
 }
 
 // No slot is filled more often than it allows. This looks at the slots' counts, and not at the
 // pattern.
-spec fn Definition.is_within_limits(self, assignment: [Size]) -> Bool {
+spec fn Definition.is_within_limits(self, assignment: [Place]) -> Bool {
   every index, slot in @grammar.slots {
-    if slot.count.max is some(most) { assignment.count(own => own == index) <= most }
+    if slot.count.max is some(most) { assignment.count(place => place.slot == index) <= most }
   }
 }
 
 pub spec fn Definition.is_answer(self, record: Record, words: [Text]) -> Bool {
-  any assignment: List<Size> {
+  any assignment: List<Place> {
     @is_best(assignment, words)
       and @is_within_limits(assignment)
       and @reports(record, assignment, words)
@@ -324,7 +326,7 @@ pub spec fn Definition.is_answer(self, record: Record, words: [Text]) -> Bool {
 }
 
 // The record has a field for each named slot, in order, and no others.
-spec fn Definition.reports(self, record: Record, assignment: [Size], words: [Text]) -> Bool {
+spec fn Definition.reports(self, record: Record, assignment: [Place], words: [Text]) -> Bool {
   record.fields.size == named_count(@grammar.slots) and every index in 0..@grammar.slots.size {
     is_field_of(index, @grammar.slots, record.fields, assignment, words)
   }
@@ -334,14 +336,14 @@ spec fn is_field_of(
   index: Int,
   slots: [Slot],
   fields: [Field],
-  assignment: [Size],
+  assignment: [Place],
   words: [Text],
 ) -> Bool {
   slot = slots.get(index) else return false
   name = slot.name else return true
   field = fields.get(named_count(slots[..index])) else return false
   field.name == name
-    and field.is_written == (any own in assignment { own == index })
+    and field.is_written == (any place in assignment { place.slot == index })
     and field.words
       == (if field.is_written { given_to(index, assignment, words) } else { slot.default })
     and field.values.size == field.words.size
@@ -352,7 +354,7 @@ spec fn is_field_of(
 spec fn Definition.answers_by_name(
   self,
   record: Record,
-  assignment: [Size],
+  assignment: [Place],
   words: [Text],
 ) -> Bool {
   (every index, slot in @grammar.slots {
@@ -384,10 +386,16 @@ spec fn shows(record: Record, name: Str, slot: Slot, written: [Text]) -> Bool {
 spec fn named_count(slots: [Slot]) -> Int { slots.count(slot => slot.name is not none) }
 
 // The words that a slot is given, in the order they were written.
-spec fn given_to(slot: Int, assignment: [Size], words: [Text]) -> [Text] {
-  claim if assignment.size == words.size { result.size == assignment.count(own => own == slot) }
+spec fn given_to(slot: Int, assignment: [Place], words: [Text]) -> [Text] {
+  claim if assignment.size == words.size {
+    result.size == assignment.count(place => place.slot == slot)
+  }
 
   if assignment.size == 0 or words.size == 0 { return [] }
   earlier = given_to(slot, assignment[..assignment.size - 1], words[..words.size - 1])
-  if assignment[assignment.size - 1] == slot { earlier + [words[words.size - 1]] } else { earlier }
+  if assignment[assignment.size - 1].slot == slot {
+    earlier + [words[words.size - 1]]
+  } else {
+    earlier
+  }
 }

@@ -1,7 +1,7 @@
 // The proof that a slot's name finds that slot's field, and no other.
 part of shorthand
 
-proof fn lookups_agree(definition: Definition, record: Record, assignment: [Size], words: [Text]) {
+proof fn lookups_agree(definition: Definition, record: Record, assignment: [Place], words: [Text]) {
   require assignment.size == words.size, definition.reports(record, assignment, words)
   claim definition.answers_by_name(record, assignment, words)
 
@@ -19,7 +19,7 @@ proof fn lookups_agree(definition: Definition, record: Record, assignment: [Size
 proof fn finds_its_field(
   definition: Definition,
   record: Record,
-  assignment: [Size],
+  assignment: [Place],
   words: [Text],
   index: Size,
 ) {
@@ -38,7 +38,7 @@ proof fn finds_its_field(
 proof fn names_in_order(
   slots: [Slot],
   fields: [Field],
-  assignment: [Size],
+  assignment: [Place],
   words: [Text],
   count: Int,
 ) {
