@@ -23,6 +23,8 @@ pub spec fn room_for(index: Size, pattern: Pattern) -> Int {
     :then(first, second) | :either(first, second) =>
       room_for(index, first) + room_for(index, second)
     :all_of(parts) | :some_of(parts) => parts.sum(part => room_for(index, part))
+    :rounds(_, _) => unlimited
+    :in_round(rest, _) => room_for(index, rest)
     :shared(inner) => room_for(index, inner)
   }
 }
@@ -52,7 +54,7 @@ pub proof fn stays_in_room(index: Size, pattern: Pattern, places: List<Place>, f
   decreases (max(to - from, 0), weight(pattern), 0)
 
   match pattern {
-    :impossible | :empty | :slot(_, _) => {}
+    :impossible | :empty | :slot(_, _) | :rounds(_, _) => {}
     :then(first, second) => {
       prove every cut in from..=to {
         if fits(first, places, from, cut) and fits(second, places, cut, to) {
@@ -74,6 +76,7 @@ pub proof fn stays_in_room(index: Size, pattern: Pattern, places: List<Place>, f
     }
     :all_of(parts) => parts_stay_in_room(index, parts, true, places, from, to)
     :some_of(parts) => parts_stay_in_room(index, parts, false, places, from, to)
+    :in_round(rest, _) => stays_in_room(index, rest, places, from, to)
     :shared(inner) => stays_in_room(index, inner, places, from, to)
   }
 }

@@ -1,6 +1,6 @@
 // What a pattern means, for the claims to refer to. None of this is compiled, and it's written with
 // no thought for how the search works.
-import ./pattern { Pattern, Place }
+import ./pattern { Count, Pattern, Place, Rounds }
 
 // Whether the words in from..to make up the whole pattern, where `places` has the place of each
 // word.
@@ -11,17 +11,59 @@ pub spec fn fits(pattern: Pattern, places: [Place], from: Int, to: Int) -> Bool 
   match pattern {
     :impossible => false
     :empty => from == to
-    :slot(slot, count) => (every at in from..to { places[at].slot == slot })
-      and count.min <= to - from
-      and if count.max is some(most) { to - from <= most }
+    :slot(slot, count) =>
+      (every at in from..to { places[at].slot == slot }) and allows(count, to - from)
     :then(first, second) => any cut in from..=to {
       fits(first, places, from, cut) and fits(second, places, cut, to)
     }
     :either(first, second) => fits(first, places, from, to) or fits(second, places, from, to)
     :all_of(parts) => fits_in_any_order(parts, true, places, from, to)
     :some_of(parts) => fits_in_any_order(parts, false, places, from, to)
+    :rounds(contents, rounds) => any number in 0..=to - from {
+      allows(rounds.count, number)
+        and fits_rounds(number, contents, rounds.depth, rounds.comma, places, from, to)
+    }
+    :in_round(rest, depth) =>
+      stays_in_round(depth, places, from, to) and fits(rest, places, from, to)
     :shared(inner) => fits(inner, places, from, to)
   }
+}
+
+pub spec fn allows(count: Count, number: Int) -> Bool {
+  count.min <= number and if count.max is some(most) { number <= most }
+}
+
+// The words make just this many rounds. Each has a word, and fits the contents afresh.
+pub spec fn fits_rounds(
+  number: Int,
+  contents: Pattern,
+  depth: Size,
+  comma: Size?,
+  places: [Place],
+  from: Int,
+  to: Int,
+) -> Bool {
+  decreases (max(to - from, 0), weight(contents), 3)
+
+  if not 0 <= from <= to <= places.size { return false }
+  if number <= 0 { return number == 0 and from == to }
+  any cut in from + 1..=to {
+    places[from].continued <= depth
+      and stays_in_round(depth, places, from + 1, cut)
+      and fits(contents, places, from, cut)
+      and if number > 1 and comma is some(slot) {
+        cut < to
+          and places[cut].slot == slot
+          and fits_rounds(number - 1, contents, depth, comma, places, cut + 1, to)
+      } else {
+        fits_rounds(number - 1, contents, depth, comma, places, cut, to)
+      }
+  }
+}
+
+// Each of the words continues the round of the group at this depth.
+pub spec fn stays_in_round(depth: Size, places: [Place], from: Int, to: Int) -> Bool {
+  0 <= from <= to <= places.size and every at in from..to { places[at].continued > depth }
 }
 
 // Any one of the parts takes the first few words, and the others share the rest.
@@ -72,6 +114,7 @@ pub spec fn weight(pattern: Pattern) -> Int {
     :impossible | :empty | :slot(_, _) => 1
     :then(first, second) | :either(first, second) => 1 + weight(first) + weight(second)
     :all_of(parts) | :some_of(parts) => 1 + parts.sum(part => weight(part))
+    :rounds(inner, _) | :in_round(inner, _) => 1 + weight(inner)
     :shared(inner) => 1 + weight(inner)
   }
 }

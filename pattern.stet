@@ -2,11 +2,17 @@
 // definition, and nothing here knows about words or types.
 import ./meaning { fits, fits_in_any_order, fits_starting_with, leaves, starts_among }
 
-// How many words a slot takes. It has no upper limit if max is none.
+// How many words a slot takes, or how many rounds a group has. It has no upper limit if max is
+// none.
 pub data Count { min: Size, max: Size? }
 
-// Where a word goes.
-pub data Place { slot: Size }
+// How a named group repeats. `depth` is how many named groups are around it, and `comma` is the
+// slot that takes a word between each two rounds.
+pub data Rounds { count: Count, depth: Size, comma: Size? }
+
+// Where a word goes. It continues the present round of the outermost `continued` groups around its
+// slot, and starts a new round of each of the others.
+pub data Place { slot: Size, continued: Size = 0 }
 
 pub type Pattern =
   | impossible
@@ -16,6 +22,8 @@ pub type Pattern =
   | either(Pattern, Pattern)
   | all_of(List<Pattern>)
   | some_of(List<Pattern>)
+  | rounds(Pattern, Rounds)
+  | in_round(Pattern, Size)  // What's left of a round, of the group at this depth.
   // This means the same as what it holds. Only `after` makes one, since a definition that had one
   // couldn't be a constant.
   | shared(Frozen<Pattern>)
@@ -36,6 +44,8 @@ pub fn Pattern.can_end(self) -> Bool {
     :either(first, second) => first.can_end() or second.can_end()
     :all_of(parts) => parts.all(part => part.can_end())
     :some_of(parts) => parts.any(part => part.can_end())
+    :rounds(_, rounds) => rounds.count.min == 0
+    :in_round(rest, _) => rest.can_end()
     :shared(inner) => inner.can_end()
   }
 }
@@ -59,6 +69,8 @@ pub fn Pattern.next_slots(self) -> List<Size> {
       prove every part in parts { starts_among(part, next) }
       next
     }
+    :rounds(contents, rounds) => if rounds.count.max == 0 { [] } else { contents.next_slots() }
+    :in_round(rest, _) => rest.next_slots()
     :shared(inner) => inner.next_slots()
   }
 }
@@ -78,6 +90,17 @@ pub fn Pattern.after(self, place: Place) -> Pattern {
     :either(first, second) => either(first.after(place), second.after(place))
     :all_of(parts) => after_any_part(parts, place, needs_all: true)
     :some_of(parts) => after_any_part(parts, place, needs_all: false)
+    :rounds(contents, rounds) => {
+      if place.continued > rounds.depth or rounds.count.max == 0 { return :impossible }
+      rest = contents.after(place)
+      if rest is :impossible { return :impossible }
+      then(in_round(rest, rounds.depth), after_one_round(contents, rounds))
+    }
+    :in_round(rest, depth) => if place.continued > depth {
+      in_round(rest.after(place), depth)
+    } else {
+      :impossible
+    }
     :shared(inner) => inner.after(place)
   }
 }
@@ -88,6 +111,20 @@ fn after_one_word(slot: Size, count: Count) -> Pattern {
   if most == 0 { return :impossible }
   if most == 1 and fewest == 0 { return :empty }
   :slot(slot, Count { min: fewest, max: most - 1 })
+}
+
+fn after_one_round(contents: Pattern, rounds: Rounds) -> Pattern {
+  require rounds.count.max != 0
+
+  fewest = max(rounds.count.min - 1, 0)
+  most: Size? = if rounds.count.max is some(limit) { limit - 1 } else { none }
+  if most == 0 and fewest == 0 { return :empty }
+
+  // A comma has to have a round after it.
+  var more =
+    Pattern.rounds(contents, Rounds { ..rounds, count: Count { min: max(fewest, 1), max: most } })
+  if rounds.comma is some(comma) { more = :then(:slot(comma, Count { min: 1, max: 1 }), more) }
+  if fewest == 0 { optional(more) } else { more }
 }
 
 // The part that takes the word has to finish before another one starts.
@@ -127,7 +164,7 @@ fn after_any_part(parts: [Pattern], place: Place, needs_all: Bool) -> Pattern {
   ways
 }
 
-// These two drop the parts that are finished or ruled out. That keeps a pattern from growing with
+// These three drop the parts that are finished or ruled out. That keeps a pattern from growing with
 // each word, and gives the same pattern whatever order its slots were filled in.
 fn then(take first: Pattern, second: Pattern) -> Pattern {
   claim every places: List<Place> {
@@ -162,4 +199,8 @@ fn either(take first: Pattern, take second: Pattern) -> Pattern {
   if first is :impossible { return second }
   if second is :impossible { return first }
   :either(first, second)
+}
+
+fn in_round(take rest: Pattern, depth: Size) -> Pattern {
+  if rest is :impossible | :empty { rest } else { :in_round(rest, depth) }
 }

@@ -49,26 +49,93 @@ test "what remains doesn't depend on the order in which slots were filled" {
   expect pattern.after_all([0, 1]) == pattern.after_all([1, 0])
 }
 
-// The notation has no way to write an impossible part.
-fn Pattern.has_impossible_part(self) -> Bool {
-  parts: List<Pattern> = match self {
+fn rounds(
+  contents: Pattern,
+  fewest: Size,
+  most: Size?,
+  depth: Size = 0,
+  comma: Size? = none,
+) -> Pattern {
+  :rounds(contents, Rounds { count: Count { min: fewest, max: most }, depth, comma })
+}
+
+// Each word is given as its slot, and the number of rounds that it continues.
+fn Pattern.allows_places(self, places: [(Size, Size)]) -> Bool {
+  var rest = self
+  for (slot, continued) in places { rest = rest.after(Place { slot, continued }) }
+  rest.can_end()
+}
+
+test "a group has as many rounds as its count says, and none is empty" {
+  size = each(0..6)
+  slots = List.filled(size, Size(0))
+  expect rounds(optional(one(0)), 2, 4).allows(slots) == (2 <= size <= 4)
+  expect rounds(optional(one(0)), 0, none).allows(slots)
+}
+
+test "each round fits the group's contents afresh" {
+  pairs = rounds(:then(one(0), one(1)), 1, none)
+  expect pairs.allows_places([(0, 0), (1, 1), (0, 0), (1, 1)])
+  expect not pairs.allows_places([(0, 0), (1, 0)])
+  expect not pairs.allows_places([(0, 0), (1, 1), (0, 1), (1, 1)])
+}
+
+test "a comma stands between each two rounds, and nowhere else" {
+  list = rounds(one(0), 0, none, comma: 1)
+  expect list.allows([]) and list.allows([0]) and list.allows([0, 1, 0])
+  expect not list.allows([0, 0]) and not list.allows([0, 1]) and not list.allows([1, 0])
+  expect not list.allows([0, 1, 1, 0])
+}
+
+test "an inner group is counted afresh in each outer round" {
+  nested = rounds(rounds(one(0), 2, 2, depth: 1), 1, none)
+  expect nested.allows_places([(0, 0), (0, 1), (0, 0), (0, 1)])
+  expect not nested.allows_places([(0, 0), (0, 0)])
+  expect not nested.allows_places([(0, 0), (0, 1), (0, 1)])
+}
+
+fn Pattern.parts(self) -> List<Pattern> {
+  match self {
     :impossible | :empty | :slot(_, _) => []
     :then(first, second) | :either(first, second) => [first, second]
     :all_of(items) | :some_of(items) => items
+    :rounds(inner, _) | :in_round(inner, _) => [inner]
     :shared(inner) => [inner.value]
   }
-
-  parts.any(part => part is :impossible or part.has_impossible_part())
 }
 
-test "the next slots are the ones that leave something possible" (pattern: Pattern) {
+// The notation has no way to write an impossible part.
+fn Pattern.has_impossible_part(self) -> Bool {
+  @parts().any(part => part is :impossible or part.has_impossible_part())
+}
+
+fn Pattern.height(self) -> Int { 1 + (@parts().map(part => part.height()).max() else 0) }
+
+// Gives each group of a drawn pattern the depth that it's really at, as the notation does.
+fn Pattern.at_depth(self, depth: Size) -> Pattern {
+  match self {
+    :impossible | :empty | :slot(_, _) => self
+    :then(first, second) => :then(first.at_depth(depth), second.at_depth(depth))
+    :either(first, second) => :either(first.at_depth(depth), second.at_depth(depth))
+    :all_of(parts) => :all_of(parts.map(part => part.at_depth(depth)))
+    :some_of(parts) => :some_of(parts.map(part => part.at_depth(depth)))
+    :rounds(contents, drawn) => :rounds(contents.at_depth(depth + 1), Rounds { ..drawn, depth })
+    :in_round(rest, _) => :in_round(rest.at_depth(depth + 1), depth)
+    :shared(inner) => :shared(Frozen.of(inner.at_depth(depth)))
+  }
+}
+
+test "the next slots are the ones that leave something possible" (drawn: Pattern) {
+  pattern = drawn.at_depth(0)
   next = pattern.next_slots()
+  height = pattern.height()
   for slot in next + List.filled_by(4, slot => Size(slot)) {
-    rest = pattern.after(Place { slot })
+    rests = List.filled_by(height, continued => pattern.after(Place { slot, continued }))
+    is_possible = rests.any(rest => rest is not :impossible)
     if pattern.has_impossible_part() {
-      expect next.has(slot) or rest is :impossible
+      expect next.has(slot) or not is_possible
     } else {
-      expect next.has(slot) == (rest is not :impossible) and not rest.has_impossible_part()
+      expect next.has(slot) == is_possible and not rests.any(rest => rest.has_impossible_part())
     }
   }
 }
