@@ -29,7 +29,12 @@ pub proof fn more_steps_keep_the_answer(
     first is :gave_up or identical(second, first)
   }
 
-  search.more_steps_change_nothing(definition.grammar.pattern, definition.accepts(words), few, more)
+  search.more_steps_change_nothing(
+    definition.grammar.pattern,
+    definition.candidates(words),
+    few,
+    more,
+  )
 }
 
 pub proof fn more_steps_keep_the_answer_to_text(

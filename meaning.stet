@@ -1,6 +1,7 @@
 // What a pattern means, for the claims to refer to. None of this is compiled, and it's written with
 // no thought for how the search works.
-import ./pattern { Count, Pattern, Place, Rounds }
+import ./pattern { Count, Pattern, Place }
+import ./search { Candidates }
 
 // Whether the words in from..to make up the whole pattern, where `places` has the place of each
 // word.
@@ -143,14 +144,20 @@ pub spec fn starts_among(pattern: Pattern, firsts: [Size]) -> Bool {
   }
 }
 
+// The slot accepts the word at `at`, and is in as many groups as the word continues the rounds of.
+pub spec fn suits(place: Place, candidates: Candidates, at: Int) -> Bool {
+  0 <= at < candidates.accepts.size
+    and place.slot < min(candidates.accepts[at].size, candidates.depths.size)
+    and candidates.accepts[at][place.slot]
+    and place.continued <= candidates.depths[place.slot]
+}
+
 // Whether `places` puts each of the words from `from` on in a slot that accepts it, so that they
-// make up the pattern. `accepts` has a row for each word, which says which slots would take it.
-pub spec fn solves(places: [Place], pattern: Pattern, accepts: [List<Bool>], from: Int) -> Bool {
+// make up the pattern.
+pub spec fn solves(places: [Place], pattern: Pattern, candidates: Candidates, from: Int) -> Bool {
   0 <= from
-    and places.size == accepts.size
-    and (every at in from..places.size {
-      places[at].slot < accepts[at].size and accepts[at][places[at].slot]
-    })
+    and places.size == candidates.accepts.size
+    and (every at in from..places.size { suits(places[at], candidates, at) })
     and fits(pattern, places, from, places.size)
 }
 
@@ -159,31 +166,47 @@ pub spec fn solves(places: [Place], pattern: Pattern, accepts: [List<Bool>], fro
 pub spec fn gets_to(
   places: [Place],
   pattern: Pattern,
-  accepts: [List<Bool>],
+  candidates: Candidates,
   from: Int,
   to: Int,
 ) -> Bool {
-  0 <= from <= to <= min(places.size, accepts.size)
-    and (every at in from..to {
-      places[at].slot < accepts[at].size and accepts[at][places[at].slot]
-    })
+  0 <= from <= to <= min(places.size, candidates.accepts.size)
+    and (every at in from..to { suits(places[at], candidates, at) })
     and fits(pattern, places, from, places.size)
 }
 
-// The tie rule: at the first word that two assignments place differently, `places` has the slot
-// that was declared earlier.
+// The tie rule: at the first word that two assignments give different slots, `places` has the slot
+// that was declared earlier. If there's none, then at the first word that they cut differently,
+// `places` continues more rounds, and so starts fewer.
 pub spec fn wins_tie(places: [Place], other: [Place]) -> Bool {
-  every at in 0..min(places.size, other.size) {
-    if (every earlier in 0..at { places[earlier].slot == other[earlier].slot }) {
-      places[at].slot <= other[at].slot
+  size = min(places.size, other.size)
+  (every at in 0..size {
+    if have_same_slots(places, other, at) { places[at].slot <= other[at].slot }
+  })
+    and every at in 0..size {
+      if have_same_slots(places, other, size)
+          and (every earlier in 0..at { places[earlier] == other[earlier] }) {
+        places[at].continued >= other[at].continued
+      }
     }
-  }
 }
 
-// How many steps it would take to try every slot for each of the words, whatever the earlier ones
+pub spec fn have_same_slots(places: [Place], other: [Place], count: Int) -> Bool {
+  count <= min(places.size, other.size)
+    and every at in 0..count { places[at].slot == other[at].slot }
+}
+
+// How many places a word could have: one for each slot, and one more for each group around it.
+pub spec fn place_count(depths: [Size]) -> Int {
+  claim result >= depths.size
+
+  depths.size + depths.sum()
+}
+
+// How many steps it would take to try every place for each of the words, whatever the earlier ones
 // were given.
-pub spec fn every_try(slots: Int, words: Int) -> Int {
+pub spec fn every_try(places: Int, words: Int) -> Int {
   claim result >= 0
 
-  if words <= 0 or slots <= 0 { 0 } else { slots * (1 + every_try(slots, words - 1)) }
+  if words <= 0 or places <= 0 { 0 } else { places * (1 + every_try(places, words - 1)) }
 }

@@ -12,13 +12,14 @@ part laws, proofs/lookup
 
 import scan
 import ./limits { declares, stays_in_room }
-import ./meaning { every_try, fits, gets_to, solves, wins_tie }
+import ./meaning { every_try, fits, gets_to, place_count, solves, wins_tie }
 import ./notation
 import ./pattern { Place }
 import ./record
-import ./search { NoFit, try_slot }
+import ./search { Candidates, NoFit }
 import ./slot { Slot }
 import ./types
+import ./ways { try_slot }
 import ./wording { is_unclosed_at }
 import ./words { Unclosed, split }
 
@@ -79,7 +80,7 @@ pub fn Definition.parse(self, text: Str, max_steps: Size = default_max_steps) ->
     (if succeeds { @is_answer(result, words) })
       and (if fails Mismatch(mismatch) { @nothing_fits(words) and @is_true_of(mismatch, words) })
       and (if @has_unknown(words) { fails Mismatch })
-      and (if fails OutOfSteps(_) { max_steps < every_try(@grammar.slots.size, words.size) })
+      and (if fails OutOfSteps(_) { max_steps < @steps_to_try_everything(words) })
   }
 
   claim if split(text, @grammar.separators) fails Unclosed(error) {
@@ -103,7 +104,7 @@ pub fn Definition.parse_words(self, words: [Text], max_steps: Size = default_max
   claim if succeeds { @is_answer(result, words) }
   claim if fails Mismatch(mismatch) { @nothing_fits(words) and @is_true_of(mismatch, words) }
   claim if @has_unknown(words) { fails Mismatch }
-  claim if fails OutOfSteps(_) { max_steps < every_try(@grammar.slots.size, words.size) }
+  claim if fails OutOfSteps(_) { max_steps < @steps_to_try_everything(words) }
 
   // The search stops at its budget, and not before.
   claim try_slot.calls.size <= max_steps
@@ -121,21 +122,21 @@ fn Definition.assign(self, words: [Text], max_steps: Size) -> List<Place> {
   claim if succeeds { @is_best(result, words) and @is_within_limits(result) }
   claim if fails Mismatch(mismatch) { @nothing_fits(words) and @is_true_of(mismatch, words) }
   claim if @has_unknown(words) { fails Mismatch }
-  claim if fails OutOfSteps(_) { max_steps < every_try(@grammar.slots.size, words.size) }
+  claim if fails OutOfSteps(_) { max_steps < @steps_to_try_everything(words) }
 
-  accepts = @accepts(words)
+  candidates = @candidates(words)
   prove every places: List<Place> {
-    @is_valid(places, words) == solves(places, @grammar.pattern, accepts, 0)
+    @is_valid(places, words) == solves(places, @grammar.pattern, candidates, 0)
   }
 
-  prove every at, row in accepts { row.has(true) == not @is_unknown(words[at]) }
+  prove every at, row in candidates.accepts { row.has(true) == not @is_unknown(words[at]) }
 
   // A misspelled word is the usual mistake, and takes no search to find.
-  if accepts.find_where(row => not row.has(true)) is some(index) {
+  if candidates.accepts.find_where(row => not row.has(true)) is some(index) {
     fail Mismatch.unknown_word(Word { index, text: words[index] })
   }
 
-  match take search.assign(@grammar.pattern, accepts, max_steps) {
+  match take search.assign(@grammar.pattern, candidates, max_steps) {
     :found(assignment) => {
       prove @is_within_limits(assignment) by {
         prove every index: Size {
@@ -150,7 +151,7 @@ fn Definition.assign(self, words: [Text], max_steps: Size) -> List<Place> {
     :no_fit(no_fit) => {
       prove every places: List<Place> {
         if no_fit.placed < words.size and @could_start(places, words, no_fit.placed + 1) {
-          gets_to(places, @grammar.pattern, accepts, 0, no_fit.placed + 1)
+          gets_to(places, @grammar.pattern, candidates, 0, no_fit.placed + 1)
         }
       }
 
@@ -160,9 +161,11 @@ fn Definition.assign(self, words: [Text], max_steps: Size) -> List<Place> {
   }
 }
 
-// Returns a row for each word, which says which slots would take it.
-fn Definition.accepts(self, words: [Text]) -> List<List<Bool>> {
-  words.map(word => @grammar.slots.map(slot => slot.accepts(word, @grammar.separators)))
+fn Definition.candidates(self, words: [Text]) -> Candidates {
+  Candidates {
+    accepts: words.map(word => @grammar.slots.map(slot => slot.accepts(word, @grammar.separators))),
+    depths: @grammar.slots.map(slot => slot.depth),
+  }
 }
 
 fn Definition.explain(self, words: [Text], no_fit: NoFit) -> Mismatch {
@@ -240,11 +243,17 @@ fn words_in(slot: Size, words: [Text], assignment: [Place]) -> List<Text> {
 // Each word is in a slot that accepts it, and together they make up the definition's pattern.
 spec fn Definition.is_valid(self, assignment: [Place], words: [Text]) -> Bool {
   assignment.size == words.size
-    and (every at, place in assignment {
-      place.slot < @grammar.slots.size
-        and @grammar.slots[place.slot].accepts(words[at], @grammar.separators)
-    })
+    and (every at, place in assignment { @suits(place, words[at]) })
     and fits(@grammar.pattern, assignment, 0, words.size)
+}
+
+spec fn Definition.suits(self, place: Place, word: Str) -> Bool {
+  slot = @grammar.slots.get(place.slot) else return false
+  slot.accepts(word, @grammar.separators) and place.continued <= slot.depth
+}
+
+pub spec fn Definition.steps_to_try_everything(self, words: [Text]) -> Int {
+  every_try(place_count(@grammar.slots.map(slot => slot.depth)), words.size)
 }
 
 pub spec fn Definition.nothing_fits(self, words: [Text]) -> Bool {
@@ -286,10 +295,7 @@ pub spec fn Definition.has_unknown(self, words: [Text]) -> Bool {
 // for a value that goes on in any other way.
 spec fn Definition.could_start(self, assignment: [Place], words: [Text], count: Int) -> Bool {
   count <= min(assignment.size, words.size)
-    and (every at in 0..count {
-      assignment[at].slot < @grammar.slots.size
-        and @grammar.slots[assignment[at].slot].accepts(words[at], @grammar.separators)
-    })
+    and (every at in 0..count { @suits(assignment[at], words[at]) })
     and fits(@grammar.pattern, assignment, 0, assignment.size)
 }
 

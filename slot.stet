@@ -5,8 +5,15 @@ import ./types { Type, Value }
 import ./wording { is_word }
 import ./words { is_one_word }
 
-// A keyword that stands outside any <slot> is a slot with no name.
-pub data Slot { name: Text?, types: List<Type>, count: Count, default: List<Text> = [] }
+// A keyword that stands outside any <slot> is a slot with no name. `depth` is how many named groups
+// are around it.
+pub data Slot {
+  name: Text?,
+  types: List<Type>,
+  count: Count,
+  default: List<Text> = [],
+  depth: Size = 0,
+}
 
 pub spec fn has_distinct_names(slots: [Slot]) -> Bool {
   every index, slot in slots {
