@@ -4,13 +4,15 @@
 //     some_of  = all_of ("||" all_of)*
 //     all_of   = sequence ("&&" sequence)*
 //     sequence = part+
-//     part     = "[" one_of "]" "?"? | (slot | keyword) count?
+//     part     = "[" one_of "]" "?"? | (group | slot | keyword) count?
+//     group    = "[" name ":" one_of "]"
 //     slot     = "<" name (":" type ("|" type)*)? ("=" word+)? ">"
 //     type     = name | keyword
 //     count    = "?" | "*" | "+" | "{" number ("," number?)? "}"
 import scan
 import ./limits { declares, limit_of, room_for, total_room_for }
-import ./pattern { Count, Pattern, optional }
+import ./pattern { Count, Pattern, Rounds, optional }
+import ./scope { NamedGroup, Scope }
 import ./slot { Slot, has_distinct_names, have_labels }
 import ./types { BuiltIn, CustomType, Type }
 import ./words
@@ -18,6 +20,7 @@ import ./words
 // Brackets are read by recursion, so this keeps a definition from overflowing the stack.
 const max_nesting = 64
 
+const expected_a_part = "expected a <slot>, a 'keyword' or a [group]"
 const possible_separators = "/,"
 const digits = ascii_set_where(c => c is '0'..='9')
 const name_bytes = ascii_set_where(c => c is 'a'..='z' | 'A'..='Z' | '0'..='9' | '_' | '-')
@@ -26,6 +29,7 @@ const name_bytes = ascii_set_where(c => c is 'a'..='z' | 'A'..='Z' | '0'..='9' |
 pub type Grammar {
   pub readonly pattern: Pattern,
   pub readonly slots: List<Slot>,
+  pub readonly scope: Scope,
   pub readonly separators: List<u8>,
 }
   claim declares([@pattern], [], @slots)
@@ -37,6 +41,7 @@ type Reader {
   input: scan.Scanner,
   custom_types: [CustomType],
   slots: List<Slot> = [],
+  scope: Scope = Scope {},  // The innermost one that's being read.
   names: Set<Text> = Set(),
   keywords: List<Keyword> = [],
   default_offsets: Map<Size, Size> = Map(),  // The key is the slot's position.
@@ -65,7 +70,7 @@ pub fn read(text: Str, custom_types: [CustomType] = []) -> Grammar fails scan.Pa
 
   separators = reader.separators()
   reader.check_defaults(separators)
-  Grammar { pattern, slots: reader.slots, separators }
+  Grammar { pattern, slots: reader.slots, scope: reader.scope, separators }
 }
 
 // A slash or a comma only splits words if the definition has it as a keyword, so that other
@@ -164,27 +169,64 @@ fn Reader.part(edit self) -> Pattern {
   slot = if @input.eat_token("<") {
     @slot()
   } else {
-    keyword = @keyword() else fail @input.error("expected a <slot>, a 'keyword' or a [group]")
-    Slot { name: none, types: [keyword], count: @count() }
+    keyword = @keyword() else fail @input.error(expected_a_part)
+    Slot { name: none, types: [keyword], count: @count(), depth: @scope.depth }
   }
 
   part = Pattern.slot(@slots.size, slot.count)
-  @slots.push(slot)
+  @add_slot(slot)
   part
+}
+
+fn Reader.add_slot(edit self, take slot: Slot) {
+  if slot.name is not none { @scope.named_slots.push(@slots.size) }
+  @slots.push(slot)
+  @scope.end = @slots.size
 }
 
 fn Reader.group(edit self) -> Pattern {
   claim if succeeds { declares([result], old @slots, @slots) }
 
+  if @input.skip_to_token() is some(first) and name_bytes.has(first) { return @named_group() }
+
   inside = @one_of()
   @input.expect_token("]")
 
-  // A record has one field for each slot, so it couldn't say which round a word belonged to.
+  // A caller would have no name to ask for its rounds by.
   if @input.skip_to_token() is some('*' | '+' | '{') {
-    fail @input.error("only a slot can repeat, and not a group")
+    fail @input.error("to repeat a group, name it, as in [items: <word>]+")
   }
 
   if @input.eat_token("?") { optional(inside) } else { inside }
+}
+
+fn Reader.named_group(edit self) -> Pattern {
+  start = @token_start()
+  name = @input.eat_word(name_bytes)
+
+  // With no colon, it's more likely to be a slot or a keyword that lacks its brackets or quotes.
+  if not @input.eat_token(":") { fail @input.error_at(start, expected_a_part) }
+  @add_name(name, start)
+
+  depth = @scope.depth
+  outside = replace(edit @scope, Scope { first: @slots.size, end: @slots.size, depth: depth + 1 })
+  contents = @one_of()
+  @input.expect_token("]")
+  inside = replace(edit @scope, outside)
+  @scope.end = @slots.size
+
+  count = @count()
+  @scope.groups.push(NamedGroup { name, count, fields_before: @scope.named_slots.size, inside })
+  :rounds(contents, Rounds { count, depth, comma: none })
+}
+
+fn Reader.add_name(edit self, name: Str, start: Size) {
+  if @names.has(name) {
+    owner = if @slots.any(slot => slot.name == name) { "slot" } else { "group" }
+    fail @input.error_at(start, "there's already a {owner} named {name}")
+  }
+
+  @names.add(name)
 }
 
 fn Reader.slot(edit self) -> Slot {
@@ -195,11 +237,7 @@ fn Reader.slot(edit self) -> Slot {
   start = @token_start()
   name = @input.eat_word(name_bytes)
   if name.is_empty() { fail @input.error("expected the slot's name") }
-  if @names.has(name) {
-    fail @input.error_at(start, "there's already a slot named {name}")
-  }
-
-  @names.add(name)
+  @add_name(name, start)
 
   types: List<Type> = if @input.eat_token(":") { @types() } else { [@type_named(name, start)] }
   default_start = @token_start()
@@ -207,7 +245,7 @@ fn Reader.slot(edit self) -> Slot {
   default: List<Text> = if @input.eat("=") { @default(types) } else { [] }
   @input.expect_token(">")
 
-  Slot { name, types, count: @count(), default }
+  Slot { name, types, count: @count(), default, depth: @scope.depth }
 }
 
 // Reads the words up to the ">". They're written just as they would be in a value. Only the slot's

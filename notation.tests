@@ -46,7 +46,7 @@ test "a mistake is reported where it is" {
   expect mistake("<word> <word>") == "9: there's already a slot named word"
   expect mistake("'a") == "1: this quote is never closed"
   expect mistake(each("''", "'a b'", "'f('", "'a/b' '/'")) == "1: a keyword has to be one word"
-  expect mistake("['a' 'b']+") == "10: only a slot can repeat, and not a group"
+  expect mistake("['a' 'b']+") == "10: to repeat a group, name it, as in [items: <word>]+"
   expect mistake(`'a'{3,2}`) == "4: the upper limit has to be at least 3"
   expect mistake(`'a'{0}`) == "4: the upper limit has to be at least 1"
   expect mistake(`'a'{,2}`) == "5: expected a number"
@@ -101,8 +101,9 @@ test "only a keyword that's just a slash or a comma is a separator" {
   expect mistake(each("' a'", "'a '")) == "1: a keyword has to be one word"
 }
 
-test "a group can't have any count but ?" {
-  expect mistake("['a']" + each("*", "+", `{2}`)) == "6: only a slot can repeat, and not a group"
+test "a group with no name can't have any count but ?" {
+  expect mistake("['a']" + each("*", "+", `{2}`))
+    == "6: to repeat a group, name it, as in [items: <word>]+"
 }
 
 test "a count has to be closed" {
@@ -113,4 +114,29 @@ test "a count has to be closed" {
 test "brackets can't be nested 65 deep" {
   expect mistake("[".repeat(65) + "'a'" + "]".repeat(65))
     == "66: brackets can be nested at most 64 deep"
+}
+
+test "a group's name is written as a slot's is, and can't be used twice" {
+  expect read("[ Layer-2_b\n: <a: word> ] [A:'x']").scope.groups.map(group => group.name)
+    == ["Layer-2_b", "A"]
+  expect mistake("[a: <a: word>]+") == "6: there's already a group named a"
+  expect mistake("<a: word> [a: 'x']") == "12: there's already a slot named a"
+  expect mistake("[g: 'x'] | [g: 'y']") == "13: there's already a group named g"
+  expect mistake("[g: [g: 'x']]") == "6: there's already a group named g"
+  expect mistake("[g: <a: word>] [h: <a: word>]") == "21: there's already a slot named a"
+  expect mistake(each("[: 'x']", "[g.h: 'x']", "[é: 'x']", "[solid | dashed]"))
+    == "2: expected a <slot>, a 'keyword' or a [group]"
+}
+
+test "a named group needs contents, and a count that allows a round" {
+  expect mistake("[g:]") == "4: expected a <slot>, a 'keyword' or a [group]"
+  expect mistake(`[g: 'x']{0}`) == "9: the upper limit has to be at least 1"
+}
+
+test "named groups count toward the limit on brackets" {
+  named = each(32, 64)
+  deepest =
+    List.filled_by(named, n => "[g{n}:").join("") + "[".repeat(64 - named) + "'a'" + "]".repeat(64)
+  expect mistake(deepest) == "none"
+  expect mistake("[more: {deepest}]").ends_with(": brackets can be nested at most 64 deep")
 }

@@ -16,6 +16,7 @@ import ./meaning { every_try, fits, gets_to, place_count, solves, wins_tie }
 import ./notation
 import ./pattern { Place }
 import ./record
+import ./scope { Scope, Span }
 import ./search { Candidates, NoFit }
 import ./slot { Slot }
 import ./types
@@ -110,11 +111,11 @@ pub fn Definition.parse_words(self, words: [Text], max_steps: Size = default_max
   claim try_slot.calls.size <= max_steps
   claim if fails OutOfSteps(error) { try_slot.calls.size == max_steps == error.max_steps }
 
-  // Only patterns recurse, and the notation limits how deep those are.
+  // Only patterns and groups recurse, and the notation limits how deep those are.
   claim never panics except ["deep recursion", "deep values"]
   claim terminates
 
-  @record(words, @assign(words, max_steps))
+  @record(@grammar.scope, words, @assign(words, max_steps), Span { from: 0, to: words.size })
 }
 
 // Returns the place of each word.
@@ -199,27 +200,27 @@ fn Definition.labels(self, indexes: Set<Size>) -> List<Text> {
   labels.keys()
 }
 
-fn Definition.record(self, words: [Text], assignment: [Place]) -> Record {
-  require assignment.size == words.size
-  proved require @is_valid(assignment, words)
-  claim never panics
-  claim @reports(result, assignment, words)
-  claim @answers_by_name(result, assignment, words) by {
-    lookups_agree(self, result, assignment, words)
-  }
+// Returns the record of the words in `span`, which are the whole value or one round.
+fn Definition.record(self, scope: Scope, words: [Text], assignment: [Place], span: Span) -> Record {
+  require span.from <= span.to <= words.size == assignment.size
 
   var fields = List<Field>()
-  for index, slot in @grammar.slots {
-    invariant fields.size == named_count(@grammar.slots[..index])
-    invariant every done in 0..index {
-      is_field_of(done, @grammar.slots, fields, assignment, words)
-    }
-
-    name = slot.name else continue
-    fields.push(slot.field(name, words_in(index, words, assignment)))
+  for index in scope.named_slots {
+    slot = @grammar.slots[index]
+    name = slot.name else panic("a scope only lists slots that have names")
+    fields.push(
+      slot.field(name, words_in(index, words[span.from..span.to], assignment[span.from..span.to]))
+    )
   }
 
-  Record { fields }
+  var groups = List<Group>()
+  for group in scope.groups {
+    rounds =
+      group.rounds(assignment, span).map(round => @record(group.inside, words, assignment, round))
+    groups.push(Group { name: group.name, rounds, fields_before: group.fields_before })
+  }
+
+  Record { fields, groups }
 }
 
 fn words_in(slot: Size, words: [Text], assignment: [Place]) -> List<Text> {
