@@ -4,11 +4,12 @@
 //     some_of  = all_of ("||" all_of)*
 //     all_of   = sequence ("&&" sequence)*
 //     sequence = part+
-//     part     = "[" one_of "]" "?"? | (group | slot | keyword) count?
-//     group    = "[" name ":" one_of "]"
+//     part     = "[" one_of "]" "?"? | group | (slot | keyword) count?
+//     group    = "[" name ":" one_of "]" (count | "#" range?)?
 //     slot     = "<" name (":" type ("|" type)*)? ("=" word+)? ">"
 //     type     = name | keyword
-//     count    = "?" | "*" | "+" | "{" number ("," number?)? "}"
+//     count    = "?" | "*" | "+" | range
+//     range    = "{" number ("," number?)? "}"
 import scan
 import ./limits { declares, limit_of, room_for, total_room_for }
 import ./pattern { Count, Pattern, Rounds, optional }
@@ -173,6 +174,10 @@ fn Reader.part(edit self) -> Pattern {
     Slot { name: none, types: [keyword], count: @count(), depth: @scope.depth }
   }
 
+  if @input.skip_to_token() == '#' {
+    fail @input.error("only a named group takes a #, as in [items: <word>]#")
+  }
+
   part = Pattern.slot(@slots.size, slot.count)
   @add_slot(slot)
   part
@@ -193,7 +198,7 @@ fn Reader.group(edit self) -> Pattern {
   @input.expect_token("]")
 
   // A caller would have no name to ask for its rounds by.
-  if @input.skip_to_token() is some('*' | '+' | '{') {
+  if @input.skip_to_token() is some('*' | '+' | '{' | '#') {
     fail @input.error("to repeat a group, name it, as in [items: <word>]+")
   }
 
@@ -215,9 +220,31 @@ fn Reader.named_group(edit self) -> Pattern {
   inside = replace(edit @scope, outside)
   @scope.end = @slots.size
 
-  count = @count()
+  comma = @comma()
+  count = if comma is none or @input.skip_to_token() == '{' {
+    @count()
+  } else {
+    Count { min: 1, max: none }
+  }
+
   @scope.groups.push(NamedGroup { name, count, fields_before: @scope.named_slots.size, inside })
-  :rounds(contents, Rounds { count, depth, comma: none })
+  :rounds(contents, Rounds { count, depth, comma })
+}
+
+// A # declares a bare ',' where it stands. Returns that slot, or none if no # comes next.
+fn Reader.comma(edit self) -> Size? {
+  offset = @token_start()
+  if not @input.eat("#") { return none }
+
+  @keywords.push(Keyword { text: ",", offset })
+  @add_slot(Slot {
+    name: none,
+    types: [:keyword(",")],
+    count: Count { min: 0, max: none },
+    depth: @scope.depth,
+  })
+
+  @slots.size - 1
 }
 
 fn Reader.add_name(edit self, name: Str, start: Size) {

@@ -102,7 +102,7 @@ test "only a keyword that's just a slash or a comma is a separator" {
 }
 
 test "a group with no name can't have any count but ?" {
-  expect mistake("['a']" + each("*", "+", `{2}`))
+  expect mistake("['a']" + each("*", "+", `{2}`, "#"))
     == "6: to repeat a group, name it, as in [items: <word>]+"
 }
 
@@ -139,4 +139,19 @@ test "named groups count toward the limit on brackets" {
     List.filled_by(named, n => "[g{n}:").join("") + "[".repeat(64 - named) + "'a'" + "]".repeat(64)
   expect mistake(deepest) == "none"
   expect mistake("[more: {deepest}]").ends_with(": brackets can be nested at most 64 deep")
+}
+
+test "only a named group takes a #, and only with a count in braces" {
+  expect mistake("<a: word>#") == "10: only a named group takes a #, as in [items: <word>]#"
+  expect mistake("'a'+ #") == "6: only a named group takes a #, as in [items: <word>]#"
+  expect mistake(`[g: 'x']#{0}`) == "10: the upper limit has to be at least 1"
+  expect mistake("[g: 'x']" + each("#+", "#*", "#?", "##", "+#"))
+    == "10: expected an operator, another part or the end"
+}
+
+test "a # makes the comma a separator in keywords and defaults too" {
+  expect read("[g: 'x']#").separators == [','] and read("[g: 'x']+").separators.is_empty()
+  expect mistake("'a,b' [g: 'x']#") == "1: a keyword has to be one word"
+  expect mistake("[g: <a: word = x,y>?]#")
+    == "14: the slot doesn't accept the separator in its default, x,y"
 }

@@ -1,5 +1,5 @@
 // Named groups, as a user sees them.
-import shorthand { Definition, Mismatch, Word }
+import shorthand { Definition, DefinitionError, Mismatch, OutOfSteps, Word }
 
 fn parsed(definition: Str, value: Str) -> Text { "{Definition(definition).parse(value)}" }
 
@@ -64,4 +64,77 @@ test "words that could be cut in very many ways fit in the default budget" {
   expect record.rounds("outer") is [outer]
     and outer.rounds("inner") is [inner]
     and inner.field("w").words.size == 200
+}
+
+const layers = "[layers: <duration = 0s> || <delay: duration = 0s> || <name>]#"
+
+test "a # puts a comma between each two rounds" {
+  record = Definition(layers).parse("fade 1s 2s,3s spin")
+  expect "{record}"
+    == "layers: [duration: 1s; delay: 2s; name: fade], [duration: 3s; delay: 0s (default); name: spin]"
+  expect record.has("layers") and record.is_written("layers") and not record.has("delay")
+  expect Definition(layers).parse_words(["fade", "1s", "2s", ",", "3s", "spin"]) == record
+}
+
+test "a comma needs a round on each side, and two rounds need a comma" {
+  expect parsed(layers, each("a 1s,", "")) fails Mismatch.too_few_words([
+    "duration", "delay", "name",
+  ])
+  expect ["a,,b", ",a", "a b"].map(value => misplaced_at(layers, value)) == [2, 0, 1]
+}
+
+test "one budget covers all of the rounds" {
+  value = List.filled(2000, Text("fade 1s")).join(",")
+  expect Definition(layers).parse(value).rounds("layers").size == 2000
+  expect Definition(layers).parse(value, max_steps: 1000) fails OutOfSteps { max_steps: 1000 }
+}
+
+const font = Definition(
+  "<size: length> ['/' <leading: number = 1.2>]? [families: <quoted: string> | <family: name>+]#"
+)
+
+test "a list can follow other parts, in a definition that's a constant" {
+  record = font.parse(`12px Times New Roman, "A, B", serif`)
+  expect "{record}"
+    == "size: 12px; leading: 1.2 (default); families: [quoted: (unset); family: Times New Roman], "
+      + `[quoted: "A, B"; family: (unset)], [quoted: (unset); family: serif]`
+}
+
+test "the count after a # counts rounds" {
+  stops = `[stops: <color> <at: percentage>?]#{2,3}`
+  expect parsed(stops, "red, #f80 50%")
+    == "stops: [color: red; at: (unset)], [color: #f80; at: 50%]"
+  expect parsed(stops, "red") fails Mismatch.too_few_words(["at", "','"])
+  expect misplaced_at(stops, "red, red, red, red") == 5
+  expect parsed(`[g: <word>]#{0,}`, "") == "g: (unset)"
+}
+
+test "named groups nest" {
+  expect parsed("[paths: <name> [points: <x: number> <y: number>]+]#", "a 1 2 3 4, b 5 6")
+    == "paths: [name: a; points: [x: 1; y: 2], [x: 3; y: 4]], [name: b; points: [x: 5; y: 6]]"
+}
+
+test "the comma of a # is a bare keyword that's declared where the # stands" {
+  expect parsed("[outer: [inner: <w: word>]#]#", "a, b") == "outer: [inner: [w: a], [w: b]]"
+  expect parsed("[g: <w: word | ','>+]#", "a, b") == "g: [w: a , b]"
+  expect parsed("[g: <w: word>]# [',' <last: word>]?", "a, b") == "g: [w: a], [w: b]; last: (unset)"
+  expect parsed("[g: <name> <integer>?]# <color>", "a") fails Mismatch.too_few_words([
+    "integer", "','", "color",
+  ])
+  expect misplaced_at("<word> [g: <integer>]#", "a,b 1") == 1
+}
+
+test "a definition that misuses a group or a # is refused" {
+  text = each(
+    "[<a: word>]+",
+    "[<a: word>]#",
+    "<a: word>#",
+    "[a: <a: word>]+",
+    "[g: <a: word>] [h: <a: word>]",
+    `[g: <a: word>]#{0}`,
+    "[g: <a: word>]#+",
+    "[g:]",
+    "[g: <a: word = x,y>?]#",
+  )
+  expect Definition(text) fails DefinitionError { .. }
 }
