@@ -116,7 +116,14 @@ pub fn ModelSlot.label(self) -> Text {
   "'{keyword}'"
 }
 
-pub type Shape = slot(Int) | optional(Shape) | group(Operator, List<Shape>)
+pub type Shape =
+  | slot(Int)
+  | optional(Shape)
+  | group(Operator, List<Shape>)
+  | named(Shape, ModelGroup)
+
+// `comma` is the slot that a # stands for.
+pub data ModelGroup { name: Text, repeat: Repeat, comma: Int? }
 
 pub data Model {
   shape: Shape,
@@ -169,6 +176,53 @@ pub fn Model.of_anything(edit rng: random.Rng, size: Int) -> Model {
   }
 
   finished(edit rng, slots, vocabulary)
+}
+
+// Puts some of the definition's parts in named groups.
+pub fn Model.with_named_groups(self, edit rng: random.Rng) -> Model {
+  var slots = List<ModelSlot>(), group_count = 0
+  shape = @named_here_and_there(edit rng, @shape, edit slots, edit group_count)
+  if group_count == 0 { return @with_named_groups(edit rng) }
+
+  var vocabulary = @vocabulary
+  if slots.size > @slots.size { vocabulary[1] = "," }
+  Model { ..finished(edit rng, slots, vocabulary), shape }
+}
+
+// The slots are numbered again, since each # declares one.
+fn Model.named_here_and_there(
+  self,
+  edit rng: random.Rng,
+  shape: Shape,
+  edit slots: List<ModelSlot>,
+  edit group_count: Int,
+) -> Shape {
+  var named: Shape = match shape {
+    :slot(index) => {
+      slots.push(ModelSlot { ..@slots[index], default: [] })
+      :slot(slots.size - 1)
+    }
+    :optional(part) =>
+      :optional(@named_here_and_there(edit rng, part, edit slots, edit group_count))
+    :group(operator, parts) => :group(
+      operator,
+      parts.map(part => @named_here_and_there(edit rng, part, edit slots, edit group_count)),
+    )
+    :named(_, _) => panic("the definition has no named groups yet")
+  }
+
+  while group_count < 3 and rng.below(3) == 0 {
+    repeat = Repeat.all[rng.below(Repeat.all.size)]
+    comma: Int? = if rng.below(3) == 0 { slots.size } else { none }
+    if comma is not none {
+      slots.push(ModelSlot { name: none, types: [:keyword(",")], repeat: :once })
+    }
+
+    named = :named(named, ModelGroup { name: "g{group_count}", repeat, comma })
+    group_count += 1
+  }
+
+  named
 }
 
 // Returns up to three of the types, in any order.
@@ -244,6 +298,8 @@ fn Model.tokens(self, edit rng: random.Rng, shape: Shape, parent: Operator? = no
   match shape {
     :slot(index) => @slots[index].tokens(edit rng, @separators)
     :optional(part) => bracketed(@tokens(edit rng, part)) + [Text("?")]
+    :named(contents, group) =>
+      bracketed([group.name, Text(":")] + @tokens(edit rng, contents)) + group.count_tokens()
     :group(operator, parts) => {
       var tokens = List<Text>()
       for at, part in parts {
@@ -253,6 +309,17 @@ fn Model.tokens(self, edit rng: random.Rng, shape: Shape, parent: Operator? = no
 
       if parent is some(outer) and Int(outer) >= Int(operator) { bracketed(tokens) } else { tokens }
     }
+  }
+}
+
+fn ModelGroup.count_tokens(self) -> List<Text> {
+  if @comma is none { return [@repeat.symbol] }
+  match @repeat {
+    :once => ["#", `{1}`]
+    :maybe => ["#", `{0,1}`]
+    :any_number => ["#", `{0,}`]
+    :at_least_one => ["#"]
+    else => ["#", @repeat.symbol]
   }
 }
 

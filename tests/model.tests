@@ -3,25 +3,51 @@
 import random
 import shorthand { Definition, Mismatch, OutOfSteps, Record, Word }
 import ./definitions {
-  Model, ModelSlot, Operator, Shape, TypeName, custom_types, longest, most_words, written,
+  Model, ModelGroup, ModelSlot, Operator, Shape, TypeName, custom_types, longest, most_words,
+  written,
 }
 
-// The slot of each word.
-type Assignment = List<Int>
+// A word's slot, and the groups that it starts a round of.
+data Placement { slot: Int, starts: List<Text> = [] }
+
+type Assignment = List<Placement>
 
 fn allowed(shape: Shape, slots: [ModelSlot]) -> List<Assignment> {
   match shape {
     :slot(index) => {
       repeat = slots[index].repeat
-      List.filled_by(repeat.most - repeat.fewest + 1, n => List.filled(repeat.fewest + n, index))
+      List.filled_by(
+        repeat.most - repeat.fewest + 1,
+        n => List.filled(repeat.fewest + n, Placement { slot: index }),
+      )
     }
     :optional(part) => allowed(part, slots) + [Assignment()]
+    :named(contents, group) => in_rounds(allowed(contents, slots), group)
     :group(operator, parts) => {
       each_part = parts.map(part => allowed(part, slots))
       all = orders(operator, parts.size).flat_map(order => joined(order.map(at => each_part[at])))
       Set.of(all).keys()
     }
   }
+}
+
+fn in_rounds(contents: [Assignment], group: ModelGroup) -> List<Assignment> {
+  var first = contents.filter(round => not round.is_empty())
+  for edit round in first { round[0].starts.push(group.name) }
+
+  comma: Assignment = if group.comma is some(slot) { [Placement { slot }] } else { [] }
+  later = first.map(round => comma + round)
+
+  var all = Set<Assignment>(), so_far: List<Assignment> = [[]]
+  for rounds in 0..=group.repeat.most {
+    if rounds > 0 {
+      so_far = followed_by(so_far, if rounds == 1 { first } else { later })
+    }
+
+    if rounds >= group.repeat.fewest { all.extend(so_far) }
+  }
+
+  all.keys()
 }
 
 // Returns each list of a group's parts that may be written.
@@ -46,18 +72,19 @@ fn arrangements(items: [Int]) -> List<List<Int>> {
 
 fn joined(parts: [List<Assignment>]) -> List<Assignment> {
   var all: List<Assignment> = [[]]
-  for part in parts {
-    all = Set.of(all.flat_map(start => part.map(end => copy (start + end).first_items(longest))))
-      .keys()
-  }
-
+  for part in parts { all = followed_by(all, part) }
   all
+}
+
+fn followed_by(starts: [Assignment], ends: [Assignment]) -> List<Assignment> {
+  cut_to = List.filled_by(longest + 1, size => Set.of(ends.map(end => copy end.first_items(size))))
+  Set.of(starts.flat_map(start => cut_to[longest - start.size].map(end => start + end))).keys()
 }
 
 // Returns how many words the assignment places, before one that doesn't suit it.
 fn placed(assignment: Assignment, words: [Text], slots: [ModelSlot]) -> Int {
   var at = 0
-  while at < min(assignment.size, words.size) and slots[assignment[at]].takes.has(words[at]) {
+  while at < min(assignment.size, words.size) and slots[assignment[at].slot].takes.has(words[at]) {
     at += 1
   }
 
@@ -87,7 +114,7 @@ fn expect_mismatch(
 
   could_follow = assignments
     .filter(assignment => placed(assignment, words, slots) == words.size)
-    .map(assignment => assignment[words.size])
+    .map(assignment => assignment[words.size].slot)
   var labels = List<Text>()
   for slot in could_follow.sorted() { labels.push_unique(slots[slot].label()) }
   expect mismatch == :too_few_words(labels) and labels.size > 0
@@ -107,28 +134,86 @@ fn every_value(vocabulary: [Text]) -> List<List<Text>> {
   all
 }
 
-fn expect_record(record: Record, words: [Text], best: Assignment, slots: [ModelSlot]) {
-  expect record.fields.map(field => field.name) == slots.filter_map(slot => slot.name)
-  for index, slot in slots {
+fn expect_record(
+  record: Record,
+  words: [Text],
+  best: Assignment,
+  shape: Shape,
+  slots: [ModelSlot],
+) {
+  var field_names = List<Text>(), group_names = List<Text>()
+  for member in members(shape) {
+    if member is :named(contents, group) {
+      expect record.groups[group_names.size].fields_before == field_names.size
+      expect_rounds(record, words, best, contents, group, slots)
+      group_names.push(group.name)
+    }
+
+    :slot(index) = member else continue
+    slot = slots[index]
     name = slot.name else continue
+    field_names.push(name)
+
     var given = List<Text>()
     for at, word in words {
-      if best[at] == index { given.push(word) }
+      if best[at].slot == index { given.push(word) }
     }
 
     field = record.field(name)
-    expect field.is_written == best.has(index) and given.size <= slot.repeat.most
-    expect field.words == if best.has(index) { given } else { slot.default }
+    expect field.is_written == (given.size > 0) and given.size <= slot.repeat.most
+    expect field.words == if given.size > 0 { given } else { slot.default }
     expect field.values == field.words.filter_map(word => slot.value_of(word))
     expect record.is_written(name) == field.is_written
     expect record.value(name) == field.values.first()
   }
+
+  expect record.fields.map(field => field.name) == field_names
+  expect record.groups.map(group => group.name) == group_names
+}
+
+fn expect_rounds(
+  record: Record,
+  words: [Text],
+  best: Assignment,
+  contents: Shape,
+  group: ModelGroup,
+  slots: [ModelSlot],
+) {
+  var positions = List<List<Int>>()
+  for at, word in best {
+    if word.starts.has(group.name) { positions.push([]) }
+    if has_slot(contents, word.slot) { positions[positions.size - 1].push(at) }
+  }
+
+  rounds = record.rounds(group.name)
+  expect rounds.size == positions.size and record.is_written(group.name) == (rounds.size > 0)
+  for index, own in positions {
+    expect_record(rounds[index], own.map(at => words[at]), own.map(at => best[at]), contents, slots)
+  }
+}
+
+// Returns the slots and named groups that aren't inside another named group.
+fn members(shape: Shape) -> List<Shape> {
+  match shape {
+    :slot(_) | :named(_, _) => [shape]
+    :optional(part) => members(part)
+    :group(_, parts) => parts.flat_map(part => members(part))
+  }
+}
+
+fn has_slot(shape: Shape, index: Int) -> Bool {
+  members(shape).any(
+    member => member == :slot(index)
+      or (member is :named(contents, _) and has_slot(contents, index))
+  )
 }
 
 fn expect_agreement(edit rng: random.Rng, model: Model) {
   text = model.notation(edit rng)
   definition = Definition(text, custom_types())
-  assignments = allowed(model.shape, model.slots).sorted()
+  assignments = allowed(model.shape, model.slots).sorted_by(
+    assignment => (assignment.map(word => word.slot), assignment.map(word => word.starts.size))
+  )
 
   for words in every_value(model.vocabulary) {
     value = written(edit rng, words, model.separators)
@@ -140,7 +225,7 @@ fn expect_agreement(edit rng: random.Rng, model: Model) {
     }
 
     record = definition.parse(value)
-    expect_record(record, words, best, model.slots)
+    expect_record(record, words, best, model.shape, model.slots)
     expect definition.parse_words(words) == record
 
     // A small budget may stop the search, but can't change its answer.
@@ -162,6 +247,45 @@ test "so is every short value of a definition that may use all of the notation" 
   seed = each(0..1000)
   var rng = random.new(seed)
   expect_agreement(edit rng, Model.of_anything(edit rng, 1 + seed % 6))
+}
+
+fn grouped_model(edit rng: random.Rng, seed: Int) -> Model {
+  size = 1 + seed % 3
+  plain = if seed % 2 == 0 {
+    Model.of_keywords(edit rng, size)
+  } else {
+    Model.of_anything(edit rng, size)
+  }
+
+  plain.with_named_groups(edit rng)
+}
+
+test "so is every short value of a definition with named groups" {
+  set_time_limit(120s)
+  seed = each(0..600)
+  var rng = random.new(seed)
+  expect_agreement(edit rng, grouped_model(edit rng, seed))
+}
+
+test "the random named groups nest, and have every form of count" {
+  var text = ""
+  for seed in 0..600 {
+    var rng = random.new(seed)
+    text.add(grouped_model(edit rng, seed).notation(edit rng))
+  }
+
+  packed = text.words().list().join("")
+  features: List<Text> = [
+    "[g2:[g1:[g0:",
+    "]#]#",
+    "]+]*",
+    `]{2,3}`,
+    `]#{0,}`,
+    `]#{2}`,
+    "]#&&",
+    "]+||",
+  ]
+  expect features.filter(feature => not packed.contains(feature)).is_empty()
 }
 
 test "the random definitions do use all of the notation" {
