@@ -133,6 +133,17 @@ pub spec fn leaves(pattern: Pattern, place: Place, rest: Pattern) -> Bool {
   }
 }
 
+// Whatever fits `other` fits the pattern too.
+pub spec fn includes(pattern: Pattern, other: Pattern) -> Bool {
+  every places: List<Place> {
+    every to in 0..=places.size {
+      every from in 0..=to {
+        if fits(other, places, from, to) { fits(pattern, places, from, to) }
+      }
+    }
+  }
+}
+
 // Whatever fits the pattern gives its first word to one of the slots in `firsts`.
 pub spec fn starts_among(pattern: Pattern, firsts: [Size]) -> Bool {
   every places: List<Place> {

@@ -1,6 +1,6 @@
 // The shape of a definition: which slots may follow which. A slot is known by its position in the
 // definition, and nothing here knows about words or types.
-import ./meaning { fits, fits_in_any_order, fits_starting_with, leaves, starts_among }
+import ./meaning { fits, fits_in_any_order, fits_starting_with, includes, leaves, starts_among }
 
 // How many words a slot takes, or how many rounds a group has. It has no upper limit if max is
 // none.
@@ -103,6 +103,38 @@ pub fn Pattern.after(self, place: Place) -> Pattern {
     }
     :shared(inner) => inner.after(place)
   }
+}
+
+// Whether everything that fits `other` fits this pattern too. It only sees that if the two are the
+// same apart from their counts.
+pub fn Pattern.covers(self, other: Pattern) -> Bool {
+  claim if result { includes(self, other) }
+
+  match self {
+    :slot(slot, count) =>
+      other is :slot(other_slot, other_count) and slot == other_slot and count.covers(other_count)
+    :then(first, second) => other is :then(other_first, other_second)
+      and first.covers(other_first)
+      and second.covers(other_second)
+    :either(first, second) => other is :either(other_first, other_second)
+      and first.covers(other_first)
+      and second.covers(other_second)
+    :rounds(contents, rounds) => other is :rounds(other_contents, other_rounds)
+      and rounds.count.covers(other_rounds.count)
+      and rounds == Rounds { ..other_rounds, count: rounds.count }
+      and contents == other_contents
+    :in_round(rest, depth) => other is :in_round(other_rest, other_depth)
+      and depth == other_depth
+      and rest.covers(other_rest)
+    :shared(inner) => other is :shared(other_inner) and inner.covers(other_inner)
+    :impossible | :empty | :all_of(_) | :some_of(_) => self == other
+  }
+}
+
+fn Count.covers(self, other: Count) -> Bool {
+  if @min > other.min { return false }
+  most = @max else return true
+  other.max is some(other_most) and other_most <= most
 }
 
 fn after_one_word(slot: Size, count: Count) -> Pattern {

@@ -139,3 +139,18 @@ test "the next slots are the ones that leave something possible" (drawn: Pattern
     }
   }
 }
+
+test "a pattern covers one that only has narrower counts" {
+  wide = rounds(one(0), 1, each(5, 9))
+  expect wide.covers(rounds(one(0), each(1, 2), 5)) and rounds(one(0), 1, none).covers(wide)
+  expect not wide.covers(
+    each(
+      rounds(one(0), 0, 5),
+      rounds(one(0), 1, none),
+      rounds(one(1), 1, 5),
+      rounds(one(0), 1, 5, comma: 1),
+    )
+  )
+}
+
+test "every pattern covers itself" (pattern: Pattern) { expect pattern.covers(pattern) }

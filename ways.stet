@@ -1,7 +1,7 @@
 // The same slots can often be cut into rounds in several ways. The search follows all of those
 // together, so that no choice of a cut can cost a later word its slot. A list of ways is kept in
 // the order that the tie rule prefers them. Without named groups, there's only ever one.
-import ./pattern { Pattern, Place }
+import ./pattern { Count, Pattern, Place, Rounds }
 
 // A way of placing the words so far. It's the way at `previous`, among those for one word fewer,
 // and then a word that continues `continued` rounds. The later words have to fit `rest`.
@@ -36,17 +36,33 @@ pub fn try_slot(edit tries: Tries, ways: [Way], slot: Size, depth: Size, is_acce
   }
 }
 
-// A way that leaves the same pattern as an earlier one could never win a tie. If those were kept,
+// A way can never win a tie if an earlier one leaves room for all that it does. If those were kept,
 // the ways could double with each word.
 pub fn contenders(take ways: List<Way>) -> List<Way> {
   if ways.size <= 1 { return ways }
 
-  var kept = List<Way>(), seen = Set<Pattern>()
+  var kept = List<Way>(), by_outline = Map<Pattern, List<Size>>()
   for way in take ways {
-    if seen.has(way.rest) { continue }
-    seen.add(way.rest)
+    edit alike = by_outline.get_or_insert(outline(way.rest), [])
+    if alike.any(index => kept[index].rest.covers(way.rest)) { continue }
+    alike.push(kept.size)
     kept.push(way)
   }
 
   kept
+}
+
+// Leaves out a pattern's upper limits, and the contents of its groups. Only ways with the same
+// outline are compared, since there may be too many to compare each pair.
+fn outline(pattern: Pattern) -> Pattern {
+  match pattern {
+    :slot(slot, count) => :slot(slot, Count { ..count, max: none })
+    :then(first, second) => :then(outline(first), outline(second))
+    :either(first, second) => :either(outline(first), outline(second))
+    :rounds(_, rounds) =>
+      :rounds(:empty, Rounds { ..rounds, count: Count { ..rounds.count, max: none } })
+    :in_round(rest, depth) => :in_round(outline(rest), depth)
+    :shared(inner) => outline(inner)
+    :impossible | :empty | :all_of(_) | :some_of(_) => pattern
+  }
 }

@@ -138,3 +138,21 @@ test "a definition that misuses a group or a # is refused" {
   )
   expect Definition(text) fails DefinitionError { .. }
 }
+
+test "a list takes a few steps a word, even if its counts have large limits" {
+  definition = each(
+    `[g: <w: word>+]{1,5000}`,
+    `[g: <w: word>{1,5000}]+`,
+    `[g: <w: word>{2,3}]{1,5000}`,
+    `[g: <name> || <integer>]{1,5000}`,
+    `[g: [inner: <w: word>{1,20}]{1,20}]{1,20}`,
+  )
+  expect Definition(definition).parse("x 1 ".repeat(2000), max_steps: 40_000).is_written("g")
+}
+
+test "the budget stops a search whose cuts would take years to try" {
+  nested = List.filled_by(20, n => "[g{n}: ").join("") + "<w: word>+" + `]{2} | 'x'`.repeat(20)
+  expect Definition("[{nested}] <integer>").parse("x ".repeat(300)) fails OutOfSteps {
+    max_steps: 100_000,
+  }
+}
