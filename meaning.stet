@@ -144,6 +144,10 @@ pub spec fn includes(pattern: Pattern, other: Pattern) -> Bool {
   }
 }
 
+pub spec fn means_the_same(pattern: Pattern, other: Pattern) -> Bool {
+  includes(pattern, other) and includes(other, pattern)
+}
+
 // Whatever fits the pattern gives its first word to one of the slots in `firsts`.
 pub spec fn starts_among(pattern: Pattern, firsts: [Size]) -> Bool {
   every places: List<Place> {

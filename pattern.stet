@@ -1,6 +1,8 @@
 // The shape of a definition: which slots may follow which. A slot is known by its position in the
 // definition, and nothing here knows about words or types.
-import ./meaning { fits, fits_in_any_order, fits_starting_with, includes, leaves, starts_among }
+import ./meaning {
+  fits, fits_in_any_order, fits_starting_with, includes, leaves, means_the_same, starts_among,
+}
 
 // How many words a slot takes, or how many rounds a group has. It has no upper limit if max is
 // none.
@@ -24,11 +26,26 @@ pub type Pattern =
   | some_of(List<Pattern>)
   | rounds(Pattern, Rounds)
   | in_round(Pattern, Size)  // What's left of a round, of the group at this depth.
-  // This means the same as what it holds. Only `after` makes one, since a definition that had one
-  // couldn't be a constant.
+  // This means the same as what it holds. Only the search makes one, since a definition that had
+  // one couldn't be a constant.
   | shared(Frozen<Pattern>)
 
 pub fn optional(take part: Pattern) -> Pattern { :either(part, :empty) }
+
+// Returns a pattern that means the same. Each round leaves a pattern with the group's contents in
+// it, for the next one, and with this they don't each take a copy.
+pub fn Pattern.with_shared_groups(self) -> Pattern {
+  claim means_the_same(result, self)
+
+  match self {
+    :then(first, second) => :then(first.with_shared_groups(), second.with_shared_groups())
+    :either(first, second) => :either(first.with_shared_groups(), second.with_shared_groups())
+    :all_of(parts) => :all_of(parts.map(part => part.with_shared_groups()))
+    :some_of(parts) => :some_of(parts.map(part => part.with_shared_groups()))
+    :rounds(contents, rounds) => :rounds(:shared(Frozen.of(contents.with_shared_groups())), rounds)
+    :impossible | :empty | :slot(_, _) | :in_round(_, _) | :shared(_) => self
+  }
+}
 
 // Whether the pattern is satisfied with no more words.
 pub fn Pattern.can_end(self) -> Bool {

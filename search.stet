@@ -59,7 +59,7 @@ pub fn assign(pattern: Pattern, candidates: Candidates, max_steps: Size) -> Outc
   claim if result is :out_of_steps { try_slot.calls.size == max_steps }
 
   Candidates { accepts, depths } = candidates
-  var trail = List<Choice>(), ways: List<Way> = [Way { rest: pattern }]
+  var trail = List<Choice>(), ways: List<Way> = [Way { rest: pattern.with_shared_groups() }]
   var slot: Size = 0, tries = Tries {}, steps_left = max_steps, furthest: Size = 0
 
   // Without this, n slots of one type would be tried in each of their n! orders.

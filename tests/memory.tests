@@ -31,3 +31,25 @@ test "a word takes under 1 KB, wherever its slot is among 200 others" {
   )
   expect run_size(Definition(text), "a ".repeat(4000), 4000 << 10) == 4000
 }
+
+// Returns how many rounds the group named "list" got, and fails if that takes too much memory.
+fn list_size(definition: Definition, value: Str, memory: Int) -> Size {
+  tasks.isolated(
+    limits: tasks.Limits { memory },
+    () => definition.parse(value, max_steps: 1 << 30).rounds("list").size,
+  )
+}
+
+test "a plain list takes under 1 KB a word, however long it is" {
+  rounds = each(2000, 20_000)
+  definition =
+    Definition("[list: <duration> || <delay: duration> || <name>]" + each("#", `#{1,99999}`))
+  expect list_size(definition, List.filled(rounds, Text("fade 1s")).join(","), (3 * rounds) << 10)
+    == rounds
+}
+
+test "a round doesn't take a copy of each group that's nested in it" {
+  nested = List.filled_by(63, n => "[g{n}: ").join("") + "<name>" + "]+".repeat(63)
+  expect list_size(Definition("[list: {nested}]#"), List.filled(200, Text("a")).join(","), 12 << 20)
+    == 200
+}
