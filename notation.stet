@@ -228,7 +228,7 @@ fn Reader.named_group(edit self) -> Pattern {
   }
 
   @scope.groups.push(NamedGroup { name, count, fields_before: @scope.named_slots.size, inside })
-  :rounds(contents, Rounds { count, depth, comma })
+  :rounds(contents, Box.of(Rounds { count, depth, comma }))
 }
 
 // A # declares a bare ',' where it stands. Returns that slot, or none if no # comes next.

@@ -24,8 +24,8 @@ pub type Pattern =
   | either(Pattern, Pattern)
   | all_of(List<Pattern>)
   | some_of(List<Pattern>)
-  | rounds(Pattern, Rounds)
-  | in_round(Pattern, Size)  // What's left of a round, of the group at this depth.
+  | rounds(Pattern, Box<Rounds>)  // Without the box, every pattern would be larger.
+  | in_round(Pattern, Size)       // What's left of a round, of the group at this depth.
   // This means the same as what it holds. Only the search makes one, since a definition that had
   // one couldn't be a constant.
   | shared(Frozen<Pattern>)
@@ -138,7 +138,8 @@ pub fn Pattern.covers(self, other: Pattern) -> Bool {
       and second.covers(other_second)
     :rounds(contents, rounds) => other is :rounds(other_contents, other_rounds)
       and rounds.count.covers(other_rounds.count)
-      and rounds == Rounds { ..other_rounds, count: rounds.count }
+      and rounds.depth == other_rounds.depth
+      and rounds.comma == other_rounds.comma
       and contents == other_contents
     :in_round(rest, depth) => other is :in_round(other_rest, other_depth)
       and depth == other_depth
@@ -170,8 +171,11 @@ fn after_one_round(contents: Pattern, rounds: Rounds) -> Pattern {
   if most == 0 and fewest == 0 { return :empty }
 
   // A comma has to have a round after it.
-  var more =
-    Pattern.rounds(contents, Rounds { ..rounds, count: Count { min: max(fewest, 1), max: most } })
+  var more = Pattern.rounds(contents, Box.of(Rounds {
+    ..rounds,
+    count: Count { min: max(fewest, 1), max: most },
+  }))
+
   if rounds.comma is some(comma) { more = :then(:slot(comma, Count { min: 1, max: 1 }), more) }
   if fewest == 0 { optional(more) } else { more }
 }

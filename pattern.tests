@@ -56,7 +56,7 @@ fn rounds(
   depth: Size = 0,
   comma: Size? = none,
 ) -> Pattern {
-  :rounds(contents, Rounds { count: Count { min: fewest, max: most }, depth, comma })
+  :rounds(contents, Box.of(Rounds { count: Count { min: fewest, max: most }, depth, comma }))
 }
 
 // Each word is given as its slot, and the number of rounds that it continues.
@@ -119,7 +119,8 @@ fn Pattern.at_depth(self, depth: Size) -> Pattern {
     :either(first, second) => :either(first.at_depth(depth), second.at_depth(depth))
     :all_of(parts) => :all_of(parts.map(part => part.at_depth(depth)))
     :some_of(parts) => :some_of(parts.map(part => part.at_depth(depth)))
-    :rounds(contents, drawn) => :rounds(contents.at_depth(depth + 1), Rounds { ..drawn, depth })
+    :rounds(contents, drawn) =>
+      :rounds(contents.at_depth(depth + 1), Box.of(Rounds { ..drawn.value, depth }))
     :in_round(rest, _) => :in_round(rest.at_depth(depth + 1), depth)
     :shared(inner) => :shared(Frozen.of(inner.at_depth(depth)))
   }

@@ -63,7 +63,7 @@ test "a long run of words needs no deep recursion" {
 }
 
 fn rounds(contents: Pattern, fewest: Size, most: Size?, depth: Size = 0) -> Pattern {
-  :rounds(contents, Rounds { count: Count { min: fewest, max: most }, depth, comma: none })
+  :rounds(contents, Box.of(Rounds { count: Count { min: fewest, max: most }, depth, comma: none }))
 }
 
 fn run_of(fewest: Size, most: Size?) -> Pattern { :slot(0, Count { min: fewest, max: most }) }

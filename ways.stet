@@ -25,6 +25,8 @@ pub fn try_slot(edit tries: Tries, ways: [Way], slot: Size, depth: Size, is_acce
   continued = depth - tries.new_rounds
   rest = ways[tries.way].rest.after(Place { slot, continued })
   if rest is not :impossible {
+    // The search keeps this list for each word, so the usual single way gets no spare room.
+    if tries.found.is_empty() { tries.found.reserve_exact(1) }
     tries.found.push(Way { rest, previous: tries.way, continued })
   }
 
@@ -60,7 +62,7 @@ fn outline(pattern: Pattern) -> Pattern {
     :then(first, second) => :then(outline(first), outline(second))
     :either(first, second) => :either(outline(first), outline(second))
     :rounds(_, rounds) =>
-      :rounds(:empty, Rounds { ..rounds, count: Count { ..rounds.count, max: none } })
+      :rounds(:empty, Box.of(Rounds { ..rounds.value, count: Count { ..rounds.count, max: none } }))
     :in_round(rest, depth) => :in_round(outline(rest), depth)
     :shared(inner) => outline(inner)
     :impossible | :empty | :all_of(_) | :some_of(_) => pattern
