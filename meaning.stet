@@ -44,22 +44,45 @@ pub spec fn fits_rounds(
   from: Int,
   to: Int,
 ) -> Bool {
+  claim if result { 0 <= number <= to - from }
   decreases (max(to - from, 0), weight(contents), 3)
 
   if not 0 <= from <= to <= places.size { return false }
   if number <= 0 { return number == 0 and from == to }
   any cut in from + 1..=to {
-    places[from].continued <= depth
-      and stays_in_round(depth, places, from + 1, cut)
+    is_round(depth, places, from, cut)
       and fits(contents, places, from, cut)
-      and if number > 1 and comma is some(slot) {
-        cut < to
-          and places[cut].slot == slot
-          and fits_rounds(number - 1, contents, depth, comma, places, cut + 1, to)
-      } else {
-        fits_rounds(number - 1, contents, depth, comma, places, cut, to)
-      }
+      and fits_later_rounds(number - 1, contents, depth, comma, places, cut, to)
   }
+}
+
+// The same, for the rounds that follow another. They start with the comma, if the group has one.
+pub spec fn fits_later_rounds(
+  number: Int,
+  contents: Pattern,
+  depth: Size,
+  comma: Size?,
+  places: [Place],
+  from: Int,
+  to: Int,
+) -> Bool {
+  claim if result { 0 <= number <= to - from }
+  decreases (max(to - from, 0), weight(contents), 4)
+
+  if number > 0 and comma is some(slot) {
+    0 <= from < to <= places.size
+      and places[from].slot == slot
+      and fits_rounds(number, contents, depth, comma, places, from + 1, to)
+  } else {
+    fits_rounds(number, contents, depth, comma, places, from, to)
+  }
+}
+
+// The first word starts a round of the group at this depth, and the others continue it.
+pub spec fn is_round(depth: Size, places: [Place], from: Int, to: Int) -> Bool {
+  0 <= from < to <= places.size
+    and places[from].continued <= depth
+    and stays_in_round(depth, places, from + 1, to)
 }
 
 // Each of the words continues the round of the group at this depth.

@@ -1,7 +1,10 @@
 // The shape of a definition: which slots may follow which. A slot is known by its position in the
 // definition, and nothing here knows about words or types.
+part proofs/sharing
+
 import ./meaning {
-  fits, fits_in_any_order, fits_starting_with, includes, leaves, means_the_same, starts_among,
+  allows, fits, fits_in_any_order, fits_later_rounds, fits_rounds, is_round, fits_starting_with,
+  includes, leaves, means_the_same, starts_among, stays_in_round,
 }
 
 // How many words a slot takes, or how many rounds a group has. It has no upper limit if max is
@@ -35,7 +38,7 @@ pub fn optional(take part: Pattern) -> Pattern { :either(part, :empty) }
 // Returns a pattern that means the same. Each round leaves a pattern with the group's contents in
 // it, for the next one, and with this they don't each take a copy.
 pub fn Pattern.with_shared_groups(self) -> Pattern {
-  claim means_the_same(result, self)
+  claim means_the_same(result, self) by { same_parts_mean_the_same(result, self) }
 
   match self {
     :then(first, second) => :then(first.with_shared_groups(), second.with_shared_groups())
@@ -107,12 +110,7 @@ pub fn Pattern.after(self, place: Place) -> Pattern {
     :either(first, second) => either(first.after(place), second.after(place))
     :all_of(parts) => after_any_part(parts, place, needs_all: true)
     :some_of(parts) => after_any_part(parts, place, needs_all: false)
-    :rounds(contents, rounds) => {
-      if place.continued > rounds.depth or rounds.count.max == 0 { return :impossible }
-      rest = contents.after(place)
-      if rest is :impossible { return :impossible }
-      then(in_round(rest, rounds.depth), after_one_round(contents, rounds))
-    }
+    :rounds(contents, rounds) => after_starting_round(contents, rounds, place)
     :in_round(rest, depth) => if place.continued > depth {
       in_round(rest.after(place), depth)
     } else {
@@ -163,8 +161,39 @@ fn after_one_word(slot: Size, count: Count) -> Pattern {
   :slot(slot, Count { min: fewest, max: most - 1 })
 }
 
+// The round that takes the word has to finish before another one starts.
+fn after_starting_round(contents: Pattern, rounds: Rounds, place: Place) -> Pattern {
+  claim every places: List<Place> {
+    every to in 0..=places.size {
+      every from in 0..to {
+        if places[from] == place {
+          fits(result, places, from + 1, to) == any number in 0..=to - from {
+            allows(rounds.count, number)
+              and fits_rounds(number, contents, rounds.depth, rounds.comma, places, from, to)
+          }
+        }
+      }
+    }
+  }
+
+  if place.continued > rounds.depth or rounds.count.max == 0 { return :impossible }
+  rest = contents.after(place)
+  if rest is :impossible { return :impossible }
+  then(in_round(rest, rounds.depth), after_one_round(contents, rounds))
+}
+
 fn after_one_round(contents: Pattern, rounds: Rounds) -> Pattern {
   require rounds.count.max != 0
+  claim every places: List<Place> {
+    every to in 0..=places.size {
+      every from in 0..=to {
+        fits(result, places, from, to) == any number in 0..=to - from {
+          allows(rounds.count, number + 1)
+            and fits_later_rounds(number, contents, rounds.depth, rounds.comma, places, from, to)
+        }
+      }
+    }
+  }
 
   fewest = max(rounds.count.min - 1, 0)
   most: Size? = if rounds.count.max is some(limit) { limit - 1 } else { none }
@@ -176,8 +205,16 @@ fn after_one_round(contents: Pattern, rounds: Rounds) -> Pattern {
     count: Count { min: max(fewest, 1), max: most },
   }))
 
-  if rounds.comma is some(comma) { more = :then(:slot(comma, Count { min: 1, max: 1 }), more) }
+  if rounds.comma is some(comma) { more = :then(one_word_in(comma), more) }
   if fewest == 0 { optional(more) } else { more }
+}
+
+fn one_word_in(slot: Size) -> Pattern {
+  claim every places: List<Place> {
+    every at, place in places { fits(result, places, at, at + 1) == (place.slot == slot) }
+  }
+
+  :slot(slot, Count { min: 1, max: 1 })
 }
 
 // The part that takes the word has to finish before another one starts.
@@ -255,5 +292,14 @@ fn either(take first: Pattern, take second: Pattern) -> Pattern {
 }
 
 fn in_round(take rest: Pattern, depth: Size) -> Pattern {
+  claim every places: List<Place> {
+    every to in 0..=places.size {
+      every from in 0..=to {
+        fits(result, places, from, to)
+          == (stays_in_round(depth, places, from, to) and fits(old rest, places, from, to))
+      }
+    }
+  }
+
   if rest is :impossible | :empty { rest } else { :in_round(rest, depth) }
 }
