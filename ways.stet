@@ -58,7 +58,7 @@ pub fn try_slot(edit tries: Tries, ways: [Way], slot: Size, depth: Size, is_acce
 // A way can never win a tie if an earlier one leaves room for all that it does. If those were kept,
 // the ways could double with each word.
 pub fn contenders(take ways: List<Way>) -> List<Way> {
-  claim every way in result { (old ways).has(way) }
+  claim result.size <= (old ways).size and every way in result { (old ways).has(way) }
   claim if are_in_order(old ways) {
     are_in_order(result) and every way in old ways { stands_in_for(result, way) }
   }
