@@ -1,110 +1,113 @@
-// The proof that no slot is filled more often than it allows. None of this is compiled. The
-// notation gives each slot as much room in the pattern as its count says, and nothing that fits a
-// pattern takes more room than it has.
-import ./meaning { fits, fits_in_any_order, fits_starting_with, weight }
+// The proof that no slot or group is used more or less often than it allows. None of this is
+// compiled. The notation puts each slot in the pattern once, so all the words of a slot or a group
+// stand together, and fit the part of the pattern that has its count.
+part proofs/cuts, proofs/together
+
+import ./meaning {
+  allows, fits, fits_in_any_order, fits_later_rounds, fits_rounds, is_round, weight,
+}
 import ./pattern { Count, Pattern, Place }
+import ./scope { NamedGroup, Scope, is_unused_or_allowed, uses_of }
 import ./slot { Slot }
 
-// No list is this long.
-const unlimited = 1 << 56
-
-// How many words the slot at `index` was declared to take at most.
-pub spec fn limit_of(index: Size, slots: [Slot]) -> Int {
-  if index < slots.size { slots[index].count.max else unlimited } else { 0 }
-}
-
-// How many words all of a slot's places in the pattern could take together.
-pub spec fn room_for(index: Size, pattern: Pattern) -> Int {
+// How often the pattern has the slot at `index`.
+pub spec fn mentions(index: Size, pattern: Pattern) -> Int {
   claim result >= 0
 
   match pattern {
     :impossible | :empty => 0
-    :slot(own, count) => if own == index { count.max else unlimited } else { 0 }
+    :slot(own, _) => if own == index { 1 } else { 0 }
     :then(first, second) | :either(first, second) =>
-      room_for(index, first) + room_for(index, second)
-    :all_of(parts) | :some_of(parts) => parts.sum(part => room_for(index, part))
-    :rounds(_, _) => unlimited
-    :in_round(rest, _) => room_for(index, rest)
-    :shared(inner) => room_for(index, inner)
+      mentions(index, first) + mentions(index, second)
+    :all_of(parts) | :some_of(parts) => parts.sum(part => mentions(index, part))
+    :rounds(contents, rounds) => mentions(index, contents)
+      + if rounds.comma == index { 1 } else { 0 }
+    :in_round(rest, _) => mentions(index, rest)
+    :shared(inner) => mentions(index, inner)
   }
 }
 
-pub spec fn total_room_for(index: Size, parts: [Pattern]) -> Int {
-  parts.sum(part => room_for(index, part))
+pub spec fn total_mentions(index: Size, parts: [Pattern]) -> Int {
+  parts.sum(part => mentions(index, part))
 }
 
-// The parts have just the room that's declared by the slots that were added to `before`.
-pub spec fn declares(parts: [Pattern], before: [Slot], after: [Slot]) -> Bool {
-  every index: Size {
-    total_room_for(index, parts) == limit_of(index, after) - limit_of(index, before)
+// The parts have each of the slots in first..end once, and no others.
+pub spec fn declares(parts: [Pattern], first: Int, end: Int) -> Bool {
+  first <= end and every index: Size {
+    total_mentions(index, parts) == if first <= index < end { 1 } else { 0 }
   }
 }
 
-pub spec fn uses_of(index: Size, places: [Place], from: Int, to: Int) -> Int {
-  if 0 <= from <= to <= places.size {
-    places[from..to].count(place => place.slot == index)
-  } else {
-    0
-  }
-}
-
-pub proof fn stays_in_room(index: Size, pattern: Pattern, places: List<Place>, from: Int, to: Int) {
-  require places.size <= unlimited, fits(pattern, places, from, to)
-  claim uses_of(index, places, from, to) <= room_for(index, pattern)
-  decreases (max(to - from, 0), weight(pattern), 0)
-
+// The pattern has this slot or named group, outside any other named group.
+pub spec fn has_member(pattern: Pattern, member: Pattern) -> Bool {
   match pattern {
-    :impossible | :empty | :slot(_, _) | :rounds(_, _) => {}
-    :then(first, second) => {
-      prove every cut in from..=to {
-        if fits(first, places, from, cut) and fits(second, places, cut, to) {
-          uses_of(index, places, from, to) <= room_for(index, pattern)
-        }
-      } by {
-        stays_in_room(index, first, places, from, cut)
-        stays_in_room(index, second, places, cut, to)
-      }
-    }
-    :either(first, second) => {
-      stays_in_room(
-        index,
-        if fits(first, places, from, to) { first } else { second },
-        places,
-        from,
-        to,
-      )
-    }
-    :all_of(parts) => parts_stay_in_room(index, parts, true, places, from, to)
-    :some_of(parts) => parts_stay_in_room(index, parts, false, places, from, to)
-    :in_round(rest, _) => stays_in_room(index, rest, places, from, to)
-    :shared(inner) => stays_in_room(index, inner, places, from, to)
+    :slot(_, _) | :rounds(_, _) => pattern == member
+    :then(first, second) | :either(first, second) =>
+      has_member(first, member) or has_member(second, member)
+    :all_of(parts) | :some_of(parts) => any part in parts { has_member(part, member) }
+    :impossible | :empty | :in_round(_, _) | :shared(_) => false
   }
 }
 
-proof fn parts_stay_in_room(
-  index: Size,
-  parts: [Pattern],
-  needs_all: Bool,
+pub proof fn stays_within_limits(
+  scope: Scope,
+  pattern: Pattern,
+  slots: [Slot],
   places: List<Place>,
   from: Int,
   to: Int,
 ) {
-  require 0 <= from <= to <= places.size <= unlimited,
-    fits_in_any_order(parts, needs_all, places, from, to)
-  claim uses_of(index, places, from, to) <= total_room_for(index, parts)
-  decreases (max(to - from, 0), parts.sum(part => weight(part)), 1)
+  require scope.is_sound(slots), scope.describes(pattern), fits(pattern, places, from, to)
+  claim scope.is_within_limits(slots, places, from, to)
 
-  prove every first in 0..parts.size {
-    every cut in from + 1..=to {
-      if fits(parts[first], places, from, cut)
-          and (cut == to or fits_in_any_order(parts.without(first), needs_all, places, cut, to)) {
-        uses_of(index, places, from, to) <= total_room_for(index, parts)
+  prove every index: Size { mentions(index, pattern) <= 1 }
+  prove every index, slot in slots {
+    if scope.owns(index) and scope.members.has(:slot(index, slot.count)) {
+      is_unused_or_allowed(slot.count, uses_of(index, places, from, to))
+    }
+  } by {
+    slot_is_within_limits(index, slot.count, pattern, places, from, to)
+  }
+
+  prove every group in scope.groups { group.is_within_limits(slots, places, from, to) } by {
+    prove group.is_sound(slots)
+    if group.pattern is :rounds(contents, _) {
+      group_is_cut(group, contents, pattern, slots, places, from, to)
+      prove every start in from..to {
+        every end in start..=to {
+          if group.has_round(start, end, places, to) {
+            group.inside.is_within_limits(slots, places, start, end)
+          }
+        }
+      } by {
+        stays_within_limits(group.inside, contents, slots, places, start, end)
+      }
+    }
+  }
+}
+
+proof fn slot_is_within_limits(
+  index: Size,
+  count: Count,
+  pattern: Pattern,
+  places: List<Place>,
+  from: Int,
+  to: Int,
+) {
+  require has_member(pattern, :slot(index, count)), fits(pattern, places, from, to)
+  require every slot: Size { mentions(slot, pattern) <= 1 }
+  claim is_unused_or_allowed(count, uses_of(index, places, from, to))
+
+  stays_together(:slot(index, count), pattern, places, from, to)
+  prove every start in from..=to {
+    every end in start..=to {
+      if takes_just(:slot(index, count), start, end, places, from, to) {
+        uses_of(index, places, from, to) == end - start
       }
     }
   } by {
-    stays_in_room(index, parts[first], places, from, cut)
-    if cut < to {
-      parts_stay_in_room(index, parts.without(first), needs_all, places, cut, to)
-    }
+    prove uses_of(index, places, from, start) == 0
+    prove uses_of(index, places, start, end) == end - start
+    prove uses_of(index, places, end, to) == 0
   }
 }

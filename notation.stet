@@ -11,9 +11,9 @@
 //     count    = "?" | "*" | "+" | range
 //     range    = "{" number ("," number?)? "}"
 import scan
-import ./limits { declares, limit_of, room_for, total_room_for }
+import ./limits { declares, has_member, mentions, total_mentions }
 import ./pattern { Count, Pattern, Rounds, optional }
-import ./scope { NamedGroup, Scope }
+import ./scope { NamedGroup, Scope, later_slots_change_nothing }
 import ./slot { Slot, has_distinct_names, have_labels }
 import ./types { BuiltIn, CustomType, Type }
 import ./words
@@ -33,7 +33,8 @@ pub type Grammar {
   pub readonly scope: Scope,
   pub readonly separators: List<u8>,
 }
-  claim declares([@pattern], [], @slots)
+  claim @scope.first == @scope.depth == 0 and @scope.end == @slots.size
+  claim @scope.is_sound(@slots) and @scope.describes(@pattern)
   claim has_distinct_names(@slots) and have_labels(@slots)
   claim every byte in @separators { byte is '/' | ',' }
   claim every slot in @slots { slot.could_take_default(@separators) }
@@ -51,6 +52,9 @@ type Reader {
   claim every slot in @slots {
     if slot.name is some(name) { @names.has(name) }
   }
+
+  claim @scope.is_sound(@slots) and @scope.end == @slots.size
+  claim every group in @scope.groups { @names.has(group.name) }
 
   // It never moves back, which shows that its loops end.
   claim every method { @input.remaining() <= (old self).input.remaining() }
@@ -107,11 +111,11 @@ fn Reader.check_defaults(self, separators: [u8]) {
 
 fn Reader.one_of(edit self) -> Pattern {
   max_depth max_nesting + 1
-  claim if succeeds { declares([result], old @slots, @slots) }
+  claim if succeeds { @has_read([result], old self) }
 
   var parts: List<Pattern> = [@some_of()]
   while @input.eat_token("|") {
-    invariant declares(parts, old @slots, @slots)
+    invariant @has_read(parts, old self)
 
     parts.push(@some_of())
   }
@@ -120,7 +124,7 @@ fn Reader.one_of(edit self) -> Pattern {
 }
 
 fn Reader.some_of(edit self) -> Pattern {
-  claim if succeeds { declares([result], old @slots, @slots) }
+  claim if succeeds { @has_read([result], old self) }
 
   var parts: List<Pattern> = [@all_of()]
   while @input.eat_token("||") { parts.push(@all_of()) }
@@ -129,7 +133,7 @@ fn Reader.some_of(edit self) -> Pattern {
 }
 
 fn Reader.all_of(edit self) -> Pattern {
-  claim if succeeds { declares([result], old @slots, @slots) }
+  claim if succeeds { @has_read([result], old self) }
 
   var parts: List<Pattern> = [@sequence()]
   while @input.eat_token("&&") { parts.push(@sequence()) }
@@ -138,11 +142,11 @@ fn Reader.all_of(edit self) -> Pattern {
 }
 
 fn Reader.sequence(edit self) -> Pattern {
-  claim if succeeds { declares([result], old @slots, @slots) }
+  claim if succeeds { @has_read([result], old self) }
 
   var parts: List<Pattern> = [@part()]
   while @input.skip_to_token() is some('[' | '<' | '\'' | '"') {
-    invariant declares(parts, old @slots, @slots)
+    invariant @has_read(parts, old self)
 
     parts.push(@part())
   }
@@ -153,7 +157,12 @@ fn Reader.sequence(edit self) -> Pattern {
 // Joins parts in a balanced tree, so that a long list of them doesn't make a deep pattern.
 fn paired_up(parts: [Pattern], is_sequence: Bool) -> Pattern {
   require parts.size >= 1
-  claim every index: Size { room_for(index, result) == total_room_for(index, parts) }
+  claim every index: Size { mentions(index, result) == total_mentions(index, parts) }
+  claim every member: Pattern {
+    every part in parts {
+      if has_member(part, member) { has_member(result, member) }
+    }
+  }
 
   if parts.size == 1 { return parts[0] }
   first = paired_up(parts[..parts.size / 2], is_sequence)
@@ -163,7 +172,7 @@ fn paired_up(parts: [Pattern], is_sequence: Bool) -> Pattern {
 
 fn Reader.part(edit self) -> Pattern {
   claim if succeeds { @input.remaining() < (old self).input.remaining() }
-  claim if succeeds { declares([result], old @slots, @slots) }
+  claim if succeeds { @has_read([result], old self) }
 
   if @input.eat_token("[") { return @group() }
 
@@ -184,13 +193,22 @@ fn Reader.part(edit self) -> Pattern {
 }
 
 fn Reader.add_slot(edit self, take slot: Slot) {
+  proved require @can_add(slot)
+  claim @has_read([:slot((old self).slots.size, (old slot).count)], old self)
+  claim (old slot).count.is_limited() or @scope.members == old @scope.members
+
+  @scope.members = proof_only(
+    @scope.members
+      + if slot.count.is_limited() { [Pattern.slot(@slots.size, slot.count)] } else { [] }
+  )
   if slot.name is not none { @scope.named_slots.push(@slots.size) }
   @slots.push(slot)
+  proof later_slots_change_nothing((old self).scope, (old self).slots, @slots)
   @scope.end = @slots.size
 }
 
 fn Reader.group(edit self) -> Pattern {
-  claim if succeeds { declares([result], old @slots, @slots) }
+  claim if succeeds { @has_read([result], old self) }
 
   if @input.skip_to_token() is some(first) and name_bytes.has(first) { return @named_group() }
 
@@ -206,6 +224,8 @@ fn Reader.group(edit self) -> Pattern {
 }
 
 fn Reader.named_group(edit self) -> Pattern {
+  claim if succeeds { @has_read([result], old self) }
+
   start = @token_start()
   name = @input.eat_word(name_bytes)
 
@@ -217,34 +237,40 @@ fn Reader.named_group(edit self) -> Pattern {
   outside = replace(edit @scope, Scope { first: @slots.size, end: @slots.size, depth: depth + 1 })
   contents = @one_of()
   @input.expect_token("]")
-  inside = replace(edit @scope, outside)
-  @scope.end = @slots.size
 
-  comma = @comma()
-  count = if comma is none or @input.skip_to_token() == '{' {
-    @count()
-  } else {
+  has_commas = @eat_hash()
+  count = if has_commas and @input.skip_to_token() != '{' {
     Count { min: 1, max: none }
+  } else {
+    @count()
   }
 
-  @scope.groups.push(NamedGroup { name, count, fields_before: @scope.named_slots.size, inside })
-  :rounds(contents, Box.of(Rounds { count, depth, comma }))
+  comma: Size? = if has_commas { @slots.size } else { none }
+  pattern = Pattern.rounds(contents, Box.of(Rounds { count, depth, comma }))
+
+  proof later_slots_change_nothing(outside, old @slots, @slots)
+  inside = replace(edit @scope, outside)
+  fields_before = @scope.named_slots.size
+  @scope.add_group(NamedGroup { name, count, fields_before, inside, pattern: proof_only(pattern) })
+
+  // A # declares a bare ',' where it stands.
+  if has_commas {
+    @add_slot(Slot {
+      name: none,
+      types: [:keyword(",")],
+      count: Count { min: 0, max: none },
+      depth,
+    })
+  }
+
+  pattern
 }
 
-// A # declares a bare ',' where it stands. Returns that slot, or none if no # comes next.
-fn Reader.comma(edit self) -> Size? {
+fn Reader.eat_hash(edit self) -> Bool {
   offset = @token_start()
-  if not @input.eat("#") { return none }
-
+  if not @input.eat("#") { return false }
   @keywords.push(Keyword { text: ",", offset })
-  @add_slot(Slot {
-    name: none,
-    types: [:keyword(",")],
-    count: Count { min: 0, max: none },
-    depth: @scope.depth,
-  })
-
-  @slots.size - 1
+  true
 }
 
 fn Reader.add_name(edit self, name: Str, start: Size) {
@@ -258,7 +284,7 @@ fn Reader.add_name(edit self, name: Str, start: Size) {
 
 fn Reader.slot(edit self) -> Slot {
   claim if succeeds {
-    result.name is some(name) and @names.has(name) and every slot in @slots { slot.name != name }
+    @can_add(result) and every name in old @names { @names.has(name) }
   }
 
   start = @token_start()
@@ -377,4 +403,29 @@ fn Reader.eat_bytes(edit self, size: Size) -> Text {
   text = Text(@input.rest[..size])
   _ = @input.eat(text)
   text
+}
+
+// The rest of this file is for the proof.
+
+// It's in the same scope as `before`, and the parts have just what it has declared since then.
+spec fn Reader.has_read(self, parts: [Pattern], before: Reader) -> Bool {
+  @scope.first == before.scope.first
+    and @scope.depth == before.scope.depth
+    and before.slots.is_prefix_of(@slots)
+    and (every name in before.names { @names.has(name) })
+    and declares(parts, before.slots.size, @slots.size)
+    and every member in @scope.members {
+      before.scope.members.has(member) or any part in parts { has_member(part, member) }
+    }
+}
+
+spec fn Reader.can_add(self, slot: Slot) -> Bool {
+  slot.depth == @scope.depth
+    and if slot.name is some(name) {
+      @names.has(name)
+        and (every other in @slots { other.name != name })
+        and every group in @scope.groups { group.name != name }
+    } else {
+      slot.types is [:keyword(_)]
+    }
 }

@@ -11,6 +11,8 @@ import ./meaning {
 // none.
 pub data Count { min: Size, max: Size? }
 
+pub spec fn Count.is_limited(self) -> Bool { @min > 0 or @max is not none }
+
 // How a named group repeats. `depth` is how many named groups are around it, and `comma` is the
 // slot that takes a word between each two rounds.
 pub data Rounds { count: Count, depth: Size, comma: Size? }

@@ -11,7 +11,7 @@ pub module
 part laws, proofs/lookup
 
 import scan
-import ./limits { declares, stays_in_room }
+import ./limits { stays_within_limits }
 import ./meaning { every_try, fits, gets_to, place_count, solves, wins_tie }
 import ./notation
 import ./pattern { Place }
@@ -139,14 +139,14 @@ fn Definition.assign(self, words: [Text], max_steps: Size) -> List<Place> {
 
   match take search.assign(@grammar.pattern, candidates, max_steps) {
     :found(assignment) => {
-      prove @is_within_limits(assignment) by {
-        prove every index: Size {
-          assignment.count(place => place.slot == index) <= limits.room_for(index, @grammar.pattern)
-        } by {
-          stays_in_room(index, @grammar.pattern, assignment, 0, assignment.size)
-        }
-      }
-
+      proof stays_within_limits(
+        @grammar.scope,
+        @grammar.pattern,
+        @grammar.slots,
+        assignment,
+        0,
+        words.size,
+      )
       assignment
     }
     :no_fit(no_fit) => {
@@ -315,12 +315,9 @@ spec fn Definition.is_best(self, assignment: [Place], words: [Text]) -> Bool {
   }
 }
 
-// No slot is filled more often than it allows. This looks at the slots' counts, and not at the
-// pattern.
+// No slot or group is used more or less often than it allows, in the value or in any round.
 spec fn Definition.is_within_limits(self, assignment: [Place]) -> Bool {
-  every index, slot in @grammar.slots {
-    if slot.count.max is some(most) { assignment.count(place => place.slot == index) <= most }
-  }
+  @grammar.scope.is_within_limits(@grammar.slots, assignment, 0, assignment.size)
 }
 
 pub spec fn Definition.is_answer(self, record: Record, words: [Text]) -> Bool {
