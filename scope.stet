@@ -41,9 +41,17 @@ pub fn Scope.add_group(edit self, take group: NamedGroup) {
 // Returns the group's rounds, among the words of the record that has it.
 pub fn NamedGroup.rounds(self, places: [Place], span: Span) -> List<Span> {
   require span.from <= span.to <= places.size
+  proved require @is_unbroken(places, span.from, span.to)
+  claim @has_rounds(result, places, span.from, span.to)
+  claim result.size == @round_count(places, span.from, span.to)
+  claim never panics
 
   var rounds = List<Span>()
   for at in span.from..span.to {
+    invariant @has_rounds(rounds, places, span.from, at)
+    invariant rounds.size == @round_count(places, span.from, at)
+    invariant if at > span.from and @has(places[at - 1]) { rounds.last()?.to == at }
+
     if not @inside.first <= places[at].slot < @inside.end { continue }
     if places[at].continued < @inside.depth {
       rounds.push(Span { from: at, to: at + 1 })
@@ -73,6 +81,27 @@ pub spec fn NamedGroup.has_round(self, start: Int, end: Int, places: [Place], to
     and @is_started_by(places[start])
     and (every at in start + 1..end { @is_continued_by(places[at]) })
     and (end == to or not @is_continued_by(places[end]))
+}
+
+// Each of the group's words in from..to is in just one of these rounds, and they're in order.
+pub spec fn NamedGroup.has_rounds(
+  self,
+  rounds: [Span],
+  places: [Place],
+  from: Int,
+  to: Int,
+) -> Bool {
+  0 <= from <= to <= places.size
+    and (every index, round in rounds {
+      from <= round.from
+        and @has_round(round.from, round.to, places, to)
+        and every earlier in 0..index { rounds[earlier].to <= round.from }
+    })
+    and every at in from..to {
+      if @has(places[at]) {
+        any round in rounds { round.from <= at < round.to }
+      }
+    }
 }
 
 // A word only continues a round if the word before it is in the group.

@@ -16,7 +16,7 @@ import ./meaning { every_try, fits, gets_to, place_count, solves, wins_tie }
 import ./notation
 import ./pattern { Place }
 import ./record
-import ./scope { Scope, Span }
+import ./scope { NamedGroup, Scope, Span, is_unused_or_allowed }
 import ./search { Candidates, NoFit }
 import ./slot { Slot }
 import ./types
@@ -203,24 +203,56 @@ fn Definition.labels(self, indexes: Set<Size>) -> List<Text> {
 // Returns the record of the words in `span`, which are the whole value or one round.
 fn Definition.record(self, scope: Scope, words: [Text], assignment: [Place], span: Span) -> Record {
   require span.from <= span.to <= words.size == assignment.size
-
-  var fields = List<Field>()
-  for index in scope.named_slots {
-    slot = @grammar.slots[index]
-    name = slot.name else panic("a scope only lists slots that have names")
-    fields.push(
-      slot.field(name, words_in(index, words[span.from..span.to], assignment[span.from..span.to]))
-    )
+  proved require scope.is_sound(@grammar.slots), @is_valid(assignment, words)
+  proved require scope.is_within_limits(@grammar.slots, assignment, span.from, span.to)
+  claim never panics except ["deep recursion"]
+  claim @reports(result, scope, assignment, words, span) by {
+    lookups_agree(self, result, scope, assignment[span.from..span.to], words[span.from..span.to])
   }
 
+  fields = @fields(scope, words[span.from..span.to], assignment[span.from..span.to])
   var groups = List<Group>()
-  for group in scope.groups {
-    rounds =
-      group.rounds(assignment, span).map(round => @record(group.inside, words, assignment, round))
-    groups.push(Group { name: group.name, rounds, fields_before: group.fields_before })
+  for at, group in scope.groups {
+    invariant groups.size == at and every done in 0..at {
+      @reports_rounds(groups[done], scope.groups[done], assignment, words, span)
+    }
+
+    groups.push(@group(group, words, assignment, span))
   }
 
   Record { fields, groups }
+}
+
+fn Definition.group(
+  self,
+  group: NamedGroup,
+  words: [Text],
+  assignment: [Place],
+  span: Span,
+) -> Group {
+  require span.from <= span.to <= words.size == assignment.size
+  proved require group.is_sound(@grammar.slots), @is_valid(assignment, words)
+  proved require group.is_within_limits(@grammar.slots, assignment, span.from, span.to)
+  claim never panics except ["deep recursion"]
+  claim @reports_rounds(result, group, assignment, words, span)
+
+  rounds =
+    group.rounds(assignment, span).map(round => @record(group.inside, words, assignment, round))
+  Group { name: group.name, rounds, fields_before: group.fields_before }
+}
+
+fn Definition.fields(self, scope: Scope, words: [Text], assignment: [Place]) -> List<Field> {
+  require assignment.size == words.size
+  proved require scope.lists_its_names(@grammar.slots)
+  proved require every at, place in assignment { @suits(place, words[at]) }
+  claim never panics
+  claim @are_fields_of(scope, result, assignment, words)
+
+  scope.named_slots.map(index => {
+    slot = @grammar.slots[index]
+    name = slot.name else panic("a scope only lists slots that have names")
+    slot.field(name, words_in(index, words, assignment))
+  })
 }
 
 fn words_in(slot: Size, words: [Text], assignment: [Place]) -> List<Text> {
@@ -324,29 +356,71 @@ pub spec fn Definition.is_answer(self, record: Record, words: [Text]) -> Bool {
   any assignment: List<Place> {
     @is_best(assignment, words)
       and @is_within_limits(assignment)
-      and @reports(record, assignment, words)
-      and @answers_by_name(record, assignment, words)
+      and @reports(record, @grammar.scope, assignment, words, Span { from: 0, to: words.size })
   }
 }
 
-// The record has a field for each named slot, in order, and no others.
-spec fn Definition.reports(self, record: Record, assignment: [Place], words: [Text]) -> Bool {
-  record.fields.size == named_count(@grammar.slots) and every index in 0..@grammar.slots.size {
-    is_field_of(index, @grammar.slots, record.fields, assignment, words)
+// The record is that of the words in `span`. It has the scope's own named slots and groups, in
+// order, and no others.
+spec fn Definition.reports(
+  self,
+  record: Record,
+  scope: Scope,
+  assignment: [Place],
+  words: [Text],
+  span: Span,
+) -> Bool {
+  Span { from, to } = span
+  from <= to <= words.size == assignment.size
+    and @are_fields_of(scope, record.fields, assignment[from..to], words[from..to])
+    and @answers_by_name(record, scope, assignment[from..to], words[from..to])
+    and record.groups.size == scope.groups.size
+    and every at, group in scope.groups {
+      @reports_rounds(record.groups[at], group, assignment, words, span)
+    }
+}
+
+// There's a record for each of the group's rounds, which is made from just that round's words.
+spec fn Definition.reports_rounds(
+  self,
+  shown: Group,
+  group: NamedGroup,
+  assignment: [Place],
+  words: [Text],
+  span: Span,
+) -> Bool {
+  shown.name == group.name
+    and is_unused_or_allowed(group.count, shown.rounds.size)
+    and any rounds: List<Span> {
+      group.has_rounds(rounds, assignment, span.from, span.to)
+        and shown.rounds.size == rounds.size
+        and every at, round in rounds {
+          @reports(shown.rounds[at], group.inside, assignment, words, round)
+        }
+    }
+}
+
+spec fn Definition.are_fields_of(
+  self,
+  scope: Scope,
+  fields: [Field],
+  assignment: [Place],
+  words: [Text],
+) -> Bool {
+  fields.size == scope.named_slots.size and every at, index in scope.named_slots {
+    is_field_of(index, @grammar.slots, fields[at], assignment, words)
   }
 }
 
 spec fn is_field_of(
   index: Int,
   slots: [Slot],
-  fields: [Field],
+  field: Field,
   assignment: [Place],
   words: [Text],
 ) -> Bool {
   slot = slots.get(index) else return false
-  name = slot.name else return true
-  field = fields.get(named_count(slots[..index])) else return false
-  field.name == name
+  slot.name == field.name
     and field.is_written == (any place in assignment { place.slot == index })
     and field.words
       == (if field.is_written { given_to(index, assignment, words) } else { slot.default })
@@ -354,28 +428,41 @@ spec fn is_field_of(
     and every at, value in field.values { identical(some(value), slot.read(field.words[at])) }
 }
 
-// The record knows the slots' names and no others, and each name gives what its own slot holds.
+// The record knows the scope's own names and no others, and each gives what its own slot or group
+// holds.
 spec fn Definition.answers_by_name(
   self,
   record: Record,
+  scope: Scope,
   assignment: [Place],
   words: [Text],
 ) -> Bool {
   (every index, slot in @grammar.slots {
-    if slot.name is some(name) {
+    if scope.owns(index) and slot.name is some(name) {
       shows(record, name, slot, given_to(index, assignment, words))
     }
   })
+    and (every group in record.groups { shows_rounds(record, group) })
     and every name: Text {
       if record.has(name) {
-        any slot in @grammar.slots { slot.name == name }
+        (any index, slot in @grammar.slots { scope.owns(index) and slot.name == name })
+          or any group in scope.groups { group.name == name }
       }
     }
 }
 
+// What a caller sees of a group.
+spec fn shows_rounds(record: Record, group: Group) -> Bool {
+  record.has(group.name)
+    and record.has_group(group.name)
+    and not record.has_field(group.name)
+    and identical(record.rounds(group.name), group.rounds)
+    and record.is_written(group.name) == (group.rounds.size > 0)
+}
+
 // What a caller sees of a slot that was given these words.
 spec fn shows(record: Record, name: Str, slot: Slot, written: [Text]) -> Bool {
-  if not record.has_field(name) { return false }
+  if not record.has(name) or not record.has_field(name) or record.has_group(name) { return false }
   field = record.field(name)
   held = if written.size > 0 { written } else { slot.default }
   field.name == name
@@ -386,8 +473,6 @@ spec fn shows(record: Record, name: Str, slot: Slot, written: [Text]) -> Bool {
     and record.is_written(name) == (written.size > 0)
     and identical(record.value(name), if held.size > 0 { slot.read(field.words[0]) } else { none })
 }
-
-spec fn named_count(slots: [Slot]) -> Int { slots.count(slot => slot.name is not none) }
 
 // The words that a slot is given, in the order they were written.
 spec fn given_to(slot: Int, assignment: [Place], words: [Text]) -> [Text] {

@@ -1,53 +1,48 @@
-// The proof that a slot's name finds that slot's field, and no other.
+// The proof that a name finds its own slot's field or its own group's rounds, and no other.
 part of shorthand
 
-proof fn lookups_agree(definition: Definition, record: Record, assignment: [Place], words: [Text]) {
-  require assignment.size == words.size, definition.reports(record, assignment, words)
-  claim definition.answers_by_name(record, assignment, words)
-
-  slots = definition.grammar.slots
-  names_in_order(slots, record.fields, assignment, words, slots.size)
-  prove every index, slot in slots {
-    if slot.name is some(name) {
-      shows(record, name, slot, given_to(index, assignment, words))
-    }
-  } by {
-    finds_its_field(definition, record, assignment, words, index)
-  }
+// The record has the scope's names, in the same order.
+spec fn has_names_of(record: Record, scope: Scope, slots: [Slot]) -> Bool {
+  scope.lists_its_names(slots)
+    and record.fields.size == scope.named_slots.size
+    and (every at, field in record.fields { slots[scope.named_slots[at]].name == field.name })
+    and record.groups.size == scope.groups.size
+    and every at, group in record.groups { scope.groups[at].name == group.name }
 }
 
-proof fn finds_its_field(
+proof fn lookups_agree(
   definition: Definition,
   record: Record,
+  scope: Scope,
   assignment: [Place],
   words: [Text],
-  index: Size,
 ) {
-  require assignment.size == words.size, definition.reports(record, assignment, words)
-  require index < definition.grammar.slots.size
+  require assignment.size == words.size, has_names_of(record, scope, definition.grammar.slots)
+  require definition.are_fields_of(scope, record.fields, assignment, words)
+  claim definition.answers_by_name(record, scope, assignment, words)
 
-  spec slot = definition.grammar.slots[index]
-  claim if slot.name is some(name) {
-    shows(record, name, slot, given_to(index, assignment, words))
+  slots = definition.grammar.slots
+  prove every at, index in scope.named_slots {
+    shows(record, record.fields[at].name, slots[index], given_to(index, assignment, words))
+  } by {
+    finds_its_field(definition, record, scope, at)
   }
 
-  names_in_order(definition.grammar.slots, record.fields, assignment, words, index)
+  prove every at, group in record.groups { shows_rounds(record, group) } by {
+    finds_its_rounds(record, scope, slots, at)
+  }
 }
 
-// The first few slots' fields come first.
-proof fn names_in_order(
-  slots: [Slot],
-  fields: [Field],
-  assignment: [Place],
-  words: [Text],
-  count: Int,
-) {
-  require 0 <= count <= slots.size,
-    every index in 0..count { is_field_of(index, slots, fields, assignment, words) }
-  claim named_count(slots[..count]) <= fields.size
-  claim every at in 0..named_count(slots[..count]) {
-    any index in 0..count { slots[index].name == fields[at].name }
-  }
+proof fn finds_its_field(definition: Definition, record: Record, scope: Scope, at: Int) {
+  require 0 <= at < record.fields.size, has_names_of(record, scope, definition.grammar.slots)
 
-  if count > 0 { names_in_order(slots, fields, assignment, words, count - 1) }
+  spec name = record.fields[at].name
+  claim record.has_field(name)
+    and not record.has_group(name)
+    and identical(record.field(name), record.fields[at])
+}
+
+proof fn finds_its_rounds(record: Record, scope: Scope, slots: [Slot], at: Int) {
+  require 0 <= at < record.groups.size, has_names_of(record, scope, slots)
+  claim shows_rounds(record, record.groups[at])
 }
