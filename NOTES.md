@@ -33,5 +33,6 @@ None.
 - A `/` or `,` that the definition has as a keyword is a separator, as a `,` is if it has a `#`. It only goes to a slot that lists that keyword, or between the rounds of a `#`. Having a `word` or a custom type that could read it isn't enough. This only decides which slot gets it, and not which of that slot's types gives its value.
 - A custom type replaces a built-in one of the same name. If two custom types share a name, the first is used.
 - The first word that no slot accepts is reported before the search starts, so it's a mismatch whatever the budget.
+- A slot that doesn't accept a word takes one step to try. One that does takes a step for each number of rounds that the word could start there, after each way of cutting the earlier words that could still win the tie.
 - Listing the slots that could come next takes no steps of the budget. Labels are compared as they're spelled, so `'to'` and `'TO'` are both listed.
 - A misplaced word is the first one that has no place, however the words before it are placed.

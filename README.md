@@ -24,7 +24,7 @@ fn main() {
 }
 ```
 
-demo/main.stet is a longer example, which also has fonts, animations and a type of its own. Build it with `stet build demo/main.stet -o tmp/demo`, and try `tmp/demo "animation: ease linear 1s"`.
+demo/main.stet is a longer example, which also has fonts, animations, a list of transitions and a type of its own. Build it with `stet build demo/main.stet -o tmp/demo`, and try `tmp/demo "animation: ease linear 1s"`.
 
 ## The notation
 | Write | For |
@@ -37,8 +37,10 @@ demo/main.stet is a longer example, which also has fonts, animations and a type 
 | `A \|\| B` | Any subset of one or more, in any order |
 | `A \| B` | One of |
 | `[A B]` | A group |
+| `[layers: A B]` | A named group, which gets a record for each round |
 | `A?` | An optional slot, keyword or group |
-| `A*`, `A+`, `A{2}`, `A{2,}`, `A{1,4}` | A slot or keyword that takes that many words in a row |
+| `A*`, `A+`, `A{2}`, `A{2,}`, `A{1,4}` | A slot or keyword that takes that many words in a row, or a named group with that many rounds |
+| `G#`, `G#{2}`, `G#{0,}`, `G#{1,4}` | A named group with one or more rounds, or that many, and a comma between each two |
 
 The operators are those of CSS's value definitions, and are listed from the tightest to the loosest. As there, a group's words stay together, so `[A || B] || C` doesn't allow `A C B`.
 
@@ -69,9 +71,31 @@ A duration is an optional sign and then one or more numbers, each with a unit, f
 | Microsecond | `us`, `usec`, `µs` (with a micro sign or a Greek mu) |
 | Nanosecond | `ns` |
 
-Words are split at spaces, except inside quotes or parentheses. A quote, single or double, only opens at the start of a word, directly after an `=` or inside parentheses, so `title="a b"` and `o'clock` are one word each. A word is kept as it was written, and `string` only takes one that's wholly in quotes. A `/` or a `,` is a word by itself if the definition has it as a keyword, as `<length> ['/' <number>]?` does for `12px/1.5`. A default is split in the same way.
+Words are split at spaces, except inside quotes or parentheses. A quote, single or double, only opens at the start of a word, directly after an `=` or inside parentheses, so `title="a b"` and `o'clock` are one word each. A word is kept as it was written, and `string` only takes one that's wholly in quotes. A `/` or a `,` is a word by itself if the definition has it as a keyword, as `<length> ['/' <number>]?` does for `12px/1.5`, and a `,` also is if the definition has a `#`. A default is split in the same way.
 
 When several assignments fit, the earlier declared slot gets the earlier word. So `<name> || <curve: 'ease'>` reads `ease` as a name, but in `ease fade` it's the curve, since `fade` has nowhere else to go.
+
+## Lists
+Name a group to let it repeat. Each time that it's matched is a *round*, which has a full record of its own. The record around the rounds has the group's name, and not the names inside it.
+
+```stet
+import local/shorthand { Definition }
+
+fn main() {
+  transition = Definition("[layers: <duration = 0s> || <name>]#")
+  record = transition.parse("fade 1s, spin")
+
+  // layers: [duration: 1s; name: fade], [duration: 0s (default); name: spin]
+  Console.print("{record}")
+  for layer in record.rounds("layers") {
+    Console.print("{layer.is_written("duration")}")  // true, and then false
+  }
+}
+```
+
+Each round fits the group's contents afresh, and has at least one word. A named group with no count has exactly one round, and one that's left out has none. Named groups nest, and no two slots or groups can share a name.
+
+In a tie, the slots are settled first, over the whole value, and the comma of a `#` counts as a bare `','` declared where the `#` stands. Then each word, from the left, starts as few new rounds as it can. So `[g: <x: number> <y: number>?]+` reads `1 2` as two rounds that each have an `x`, and `[g: <word>{2,3}]+` reads `a b c d e` as `a b c` and `d e`.
 
 ## The calls
 | Call | What it does |
@@ -81,30 +105,37 @@ When several assignments fit, the earlier declared slot gets the earlier word. S
 | `definition.parse(text)` | Returns a `Record` |
 | `definition.parse_words(words)` | The same, for words that are already split |
 | `record.value(name)` | The slot's first value, or none if it was left out and has no default |
-| `record.is_written(name)` | Whether the value gave the slot any words |
+| `record.is_written(name)` | Whether the value gave the slot any words, or the group any rounds |
 | `record.field(name)`, `record.fields` | A `Field`, which has `name`, `is_written`, `words` and `values` |
-| `record.has(name)` | Whether there's such a slot. The other calls panic if there isn't |
+| `record.rounds(name)` | A `Record` for each of the group's rounds, in the order written |
+| `record.groups` | A `Group` for each named group, which has `name`, `rounds` and `fields_before`, its place among the fields |
+| `record.has(name)` | Whether there's such a slot or group. The other calls panic if there isn't |
+| `record.has_field(name)`, `record.has_group(name)` | The same, for just a slot or just a group |
 
 Parsing fails in one of two ways, and both print as a message:
 - **`Mismatch`** means that the value is wrong. It's `:unknown_word`, `:misplaced_word`, `:too_few_words` or `:unclosed`. `:too_few_words` lists every slot that could take the next word, under any way of placing the words that were written, and no other. They're in the order declared, with each label once. A slot's label is its name, and a bare keyword's is the keyword in quotes.
-- **`OutOfSteps`** means that the search gave up, and the value may or may not fit. A step is one try of one word in one slot. The budget is 100,000 unless you pass another, as in `parse(text, max_steps: 500)`.
+- **`OutOfSteps`** means that the search gave up, and the value may or may not fit. A step is one try of one word in one slot. With named groups, a word that the slot accepts takes a step for each way of cutting the rounds that's tried. One budget covers the whole value. The budget is 100,000 unless you pass another, as in `parse(text, max_steps: 500)`.
 
 The border above takes under 2 µs to parse. A step costs more in a larger or more deeply nested definition. Using up the default budget takes about 0.1 s and 40 MB with 20 slots, 4 s and 170 MB with 1,000, and 14 s and 800 MB with 200 slots in brackets that are 64 deep. Slots that accept the same words use it up soonest, and a dozen or so in any order can do that even on a value that fits.
+
+A plain list takes steps, time and memory in proportion to its length. The demo's transition takes 11 steps for each `fade 1s,`, so 2,000 rounds take 3 ms, and 250,000 (2 MB, with a larger budget) take 0.5 s and 320 MB. Each round has a field for every slot in its group, so 50,000 rounds of 200 slots take about 1 GB. Where rounds have no commas and could be cut in many ways, a large lower limit or deep nesting can use up the budget on a value that fits, as `[g: <word>+]{1000}` does. With named groups that are 64 deep, that has taken up to 13 s, and up to 1.1 GB.
 
 Before the search, each word is tested once against each slot, which the budget doesn't count, so limit the length of a value that you don't trust. One of 2 MB takes about 0.3 s and 110 MB with 20 slots, and 9 s and 1 GB with 1,000.
 
 ## What's proved
-These hold for every definition, every value and every budget, unless memory or the stack runs out. They start from the slots and the pattern that the definition's text was read as. The only custom type that they're checked with is the demo's, so one of yours could still panic or never return.
+These hold for every definition, every value and every budget, unless memory or the stack runs out. They start from the slots, the groups and the pattern that the definition's text was read as. The only custom type that they're checked with is the demo's, so one of yours could still panic or never return.
 
 **The record**
 - It comes from an assignment that puts each word in a slot that accepts it, in an arrangement that the definition's operators allow. meaning.stet says what those mean.
-- Of all such assignments, it's the one in which the earlier declared slot gets the earlier word.
-- No slot is given more words than its count allows.
-- It has a field for each named slot. One that was given words has just those, and is marked as written. Any other has its default, and isn't marked.
-- `has` is true of the slots' names and of no others. `field`, `value` and `is_written` give what the slot of that name holds.
+- Of all such assignments, it's the one in which the earlier declared slot gets the earlier word. Of the ways to cut those slots into rounds, it's the one in which each word, from the left, starts the fewest.
+- A slot that has words has as many as its count allows, in each round if it's in a group. A group that has rounds has as many as its count allows. Whether either may be left out is part of the arrangement.
+- Every word that goes to a slot in a group is in exactly one of that group's rounds. The rounds are in order, none is empty, and each one's record is made from its own words alone. The next two rules hold for those records too.
+- It has a field for each named slot that isn't inside one of its groups. One that was given words has just those, and is marked as written. Any other has its default, and isn't marked.
+- `has` is true of the names of its own slots and groups, and of no others. `field`, `value`, `rounds` and `is_written` give what the slot or group of that name holds.
 - A slot accepts a separator just if it lists it as a keyword, and any other word just if one of its types can read it. The first type that can read a word gives its value.
 - Changing the ASCII case of a word never changes whether it's a duration, or how long it is.
-- No two slots share a name, and a default is something that its slot could have been given: each of its words is a single word that the slot accepts, and there are as many as its count allows.
+- No two slots share a name, and a group shares none with anything else in its record.
+- A default is something that its slot could have been given: each of its words is a single word that the slot accepts, and there are as many as its count allows.
 
 **Splitting**
 - The words are the whole value, in order, with only spaces left out. Each is a separator, or ends at the first space or separator outside its quotes and parentheses. wording.stet says this exactly.
@@ -120,7 +151,7 @@ These hold for every definition, every value and every budget, unless memory or 
 **The budget**
 - The search takes at most `max_steps` steps, counting those that it undid, and only fails with `OutOfSteps` once it has taken them all. This limits steps, and not time or memory.
 - A larger budget gives the same record or the same `Mismatch` as any smaller one that was enough.
-- `OutOfSteps` is never the answer if the budget is enough to try every slot for every word, in every combination.
+- `OutOfSteps` is never the answer if the budget is enough to try every slot for every word, with every number of new rounds, in every combination.
 
 **Ending**
 - `parse` and `parse_words` come to an end, and don't panic.
@@ -130,11 +161,11 @@ These hold for every definition, every value and every budget, unless memory or 
 - That a definition's text is read as the tables above say, including which of `/` and `,` it makes separators and where a default is split, and that a wrong one is refused with the right message. The proofs take the reading as it is.
 - Which words each type can read, and as what value, apart from the rule on a duration's case. The proofs take that as it is too.
 - That a `:misplaced_word` is the first with no place, that `:too_few_words` is kept for values whose words can all be placed, and that the slots it lists could all come next, and are in the order declared.
-- That the search needs far fewer steps than the proved bound, and that a long value takes under 1 KB a word with 200 slots that aren't deeply nested.
+- That the search needs far fewer steps than the proved bound, that a plain list takes a few steps and under 1 KB a word, and that a long value takes under 1 KB a word with 200 slots that aren't deeply nested.
 - That no damaged definition causes a panic, and that the deepest definition, or one of 20,000 parts, doesn't overflow the stack.
-- How a record and an error are printed.
+- How a record and an error are printed, and a group's place among the fields.
 
-Besides examples, 1,400 random definitions are compared with a slow model, on every value of up to four words from a set of three. They have up to six slots, and between them use every operator, form of count and built-in type, as well as bare keywords, separators, defaults and a custom type. The model gives the record or the mismatch, without using the package's code.
+Besides examples, 1,400 random definitions are compared with a slow model, on every value of up to four words from a set of three. They have up to six slots, and between them use every operator, form of count and built-in type, as well as bare keywords, separators, defaults and a custom type. Another 600 have up to three slots in up to three named groups, with and without `#`. The model gives the record or the mismatch, without using the package's code.
 
 ## What's checked as it runs
-`field`, `value` and `is_written` panic if the record has no slot of that name.
+`field` and `value` panic if the record has no slot of that name, `rounds` if it has no such group, and `is_written` if it has neither.

@@ -21,11 +21,14 @@ const font = """
     <family: name | string>+
   """
 
+const transition = "[layers: <duration = 0s> || <delay: duration = 0s> || <name>]#"
+
 const sample: List<Text> = [
   "border: red 2px",
   "animation: ease 1s",
   "animation: ease linear 1s 200ms",
   `font: 700 italic 12px/1.5 "Fira Code" monospace`,
+  "transition: fade 1s, 2s 200ms spin",
   "border: 2px dahsed",
   "font: bold 12px",
 ]
@@ -36,6 +39,7 @@ fn main() -> u8 {
   var properties = Map<Text, Definition>()
   properties["border"] = Definition(border)
   properties["animation"] = Definition(animation)
+  properties["transition"] = Definition(transition)
   properties["font"] = Definition(font, [CustomType { name: "weight", accepts: is_weight }])
 
   arguments = Env.args().map(argument => argument.utf8_lossy())

@@ -4,3 +4,9 @@ test "a line is expanded, or its mistake is named" {
   expect expand(properties, "border: 2") == "error: word 1 (2) isn't accepted by any slot"
   expect expand(properties, "margin: 0") == "error: there's no such property"
 }
+
+test "a list is expanded a round at a time" {
+  properties = Map.of_pairs([(Text("transition"), Definition(transition))])
+  expect expand(properties, "transition: fade 1s, 2s 200ms spin")
+    == "layers: [duration: 1s; delay: 0s (default); name: fade], [duration: 2s; delay: 200ms; name: spin]"
+}

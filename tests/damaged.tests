@@ -5,6 +5,11 @@ import shorthand { Definition, Mismatch }
 const definition = `[<a: length | 'é' = 1px>{1,2} ['/' <b: string = "x > \" y">]?] || <color = rgb(0 0 0)> && <word>*`
 const value = `2px é/"a \" é" rgb(1, 2, 3) it's`
 
+const list_definition =
+  `[paths: <name> [points: <x: number> <y: number = 0>?]{1,2} || 'é']#{1,3} && [g: <color>]*`
+
+const list_value = "a 1 2 3 é, b 4,é red"
+
 // Deletes, repeats or moves a few characters.
 fn damaged(edit rng: random.Rng, text: Str) -> Text {
   var chars = text.char_list()
@@ -18,9 +23,10 @@ fn damaged(edit rng: random.Rng, text: Str) -> Text {
 }
 
 test "a damaged definition or value doesn't cause a panic" {
+  (text, words) = each((definition, value), (list_definition, list_value))
   var rng = random.new(1), refused = 0, parsed = 0
   for _ in 0..20_000 {
-    _ = Definition(damaged(edit rng, definition)).parse(damaged(edit rng, value)) catch _ {
+    _ = Definition(damaged(edit rng, text)).parse(damaged(edit rng, words)) catch _ {
       refused += 1
       continue
     }
@@ -52,6 +58,20 @@ test "nor does the deepest definition" {
   deepest = Definition(level.repeat(64) + "<last: 'end'>" + "]? 'b'".repeat(64))
   expect deepest.parse("a ".repeat(64) + "end" + " b x y".repeat(64)).is_written("last")
   expect deepest.parse("a ".repeat(64) + "end") fails Mismatch.too_few_words(["'b'"])
+}
+
+test "nor do the deepest named groups" {
+  levels = List.filled_by(64, n => "'z' | 'y' || 'x'? && 'a'? [g{n}: ").join("")
+  deepest = Definition(levels + "<last: 'end'>" + "]# 'b'?".repeat(64))
+  expect "{deepest.parse("end, end b x y")}".ends_with(
+    "g63: [last: end], [last: end" + "]".repeat(64)
+  )
+  expect deepest.parse("end,") fails Mismatch.too_few_words(["'z'", "'y'", "'x'", "'a'", "last"])
+}
+
+test "nor do very many named groups" {
+  groups = List.filled_by(20_000, n => "[g{n}: 'k{n}']*").join(each(" ", " | ", " || ", " && "))
+  expect Definition(groups).parse("k19999 k19999").rounds("g19999").size == 2
 }
 
 test "nor does a very long definition" {
