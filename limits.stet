@@ -60,7 +60,6 @@ pub proof fn stays_within_limits(
   require scope.is_sound(slots), scope.describes(pattern), fits(pattern, places, from, to)
   claim scope.is_within_limits(slots, places, from, to)
 
-  prove every index: Size { mentions(index, pattern) <= 1 }
   prove every index, slot in slots {
     if scope.owns(index) and scope.members.has(:slot(index, slot.count)) {
       is_unused_or_allowed(slot.count, uses_of(index, places, from, to))
@@ -70,7 +69,6 @@ pub proof fn stays_within_limits(
   }
 
   prove every group in scope.groups { group.is_within_limits(slots, places, from, to) } by {
-    prove group.is_sound(slots)
     if group.pattern is :rounds(contents, _) {
       group_is_cut(group, contents, pattern, slots, places, from, to)
       prove every start in from..to {
@@ -106,8 +104,6 @@ proof fn slot_is_within_limits(
       }
     }
   } by {
-    prove uses_of(index, places, from, start) == 0
     prove uses_of(index, places, start, end) == end - start
-    prove uses_of(index, places, end, to) == 0
   }
 }

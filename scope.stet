@@ -49,8 +49,6 @@ pub fn NamedGroup.rounds(self, places: [Place], span: Span) -> List<Span> {
   var rounds = List<Span>()
   for at in span.from..span.to {
     invariant @has_rounds(rounds, places, span.from, at)
-    invariant rounds.size == @round_count(places, span.from, at)
-    invariant if at > span.from and @has(places[at - 1]) { rounds.last()?.to == at }
 
     if not @inside.first <= places[at].slot < @inside.end { continue }
     if places[at].continued < @inside.depth {
@@ -230,7 +228,6 @@ pub proof fn later_slots_change_nothing(scope: Scope, slots: [Slot], more: [Slot
   claim scope.is_sound(more)
 
   prove every group in scope.groups { group.is_sound(more) } by {
-    prove group.is_sound(slots)
     later_slots_change_nothing(group.inside, slots, more)
   }
 }

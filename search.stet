@@ -71,6 +71,7 @@ pub fn assign(pattern: Pattern, candidates: Candidates, max_steps: Size) -> Outc
 
   proof tries_from_the_start(1, depths, size)
   loop {
+    // The trail leads from the whole pattern to the present ways.
     invariant trail.size <= size and starts_from(pattern, ways_at(trail, ways, 0))
     invariant is_trail(trail, ways, candidates)
     invariant misses_nothing(trail, ways, dead_ends, candidates)
@@ -168,18 +169,11 @@ fn add_dead_ends(edit dead_ends: Set<DeadEnd>, placed: Size, take ways: List<Way
 
 // Returns the places that led to the way at `last`, where `ways` are those of the whole trail.
 fn trace_back(trail: [Choice], ways: [Way], last: Size) -> List<Place> {
-  spec is_linked = last < ways.size and are_linked(trail, ways)
   claim leads_to(last, result, trail, ways)
 
   var places = trail.map(choice => Place { slot: choice.slot }), index = last
   for at in reverse 0..trail.size {
-    invariant places.size == trail.size
-      and every done in 0..trail.size { places[done].slot == trail[done].slot }
     invariant index == index_at(last, trail, ways, at)
-    invariant if is_linked { index < ways_at(trail, ways, at).size }
-    invariant every done in at..trail.size {
-      places[done].continued == way_at(last, trail, ways, done + 1).continued
-    }
 
     way = if at + 1 < trail.size { trail[at + 1].before[index] } else { ways[index] }
     places[at].continued = way.continued
@@ -264,12 +258,6 @@ spec fn are_added(ways: [Way], placed: Size, before: Set<DeadEnd>, after: Set<De
 // The ways of placing the first `count` words, given the choices of slots for them.
 spec fn ways_at(trail: [Choice], ways: [Way], count: Int) -> [Way] {
   if 0 <= count < trail.size { trail[count].before } else { ways }
-}
-
-spec fn are_linked(trail: [Choice], ways: [Way]) -> Bool {
-  every at, choice in trail {
-    every way in ways_at(trail, ways, at + 1) { way.previous < choice.before.size }
-  }
 }
 
 // Which of the ways of placing the first `count` words led to the one at `last`.

@@ -50,9 +50,8 @@ proof fn group_is_cut(
         if group.has(places[at]) { start <= at < end }
       }
 
-      if start == end {
-        no_words_no_rounds(group, contents, places, from, to)
-      } else {
+      if start < end {
+        // The words before the group's add no rounds, and nor do those after them.
         no_words_no_rounds(group, contents, places, from, start)
         no_words_no_rounds(group, contents, places, end, to)
         prove every number in 0..=end - start {
@@ -62,6 +61,8 @@ proof fn group_is_cut(
         } by {
           rounds_are_cut(group, number, contents, rounds.depth, rounds.comma, places, start, end)
           cuts_join(group, 0, number, contents, places, from, start, end)
+
+          // This reaches the last word.
           cuts_join(group, number, 0, contents, places, from, end, to)
         }
       }
@@ -119,9 +120,6 @@ proof fn no_words_no_rounds(
 proof fn one_round(group: NamedGroup, contents: Pattern, places: List<Place>, from: Int, to: Int) {
   require group.has_round(from, to, places, to), fits(contents, places, from, to)
   claim is_cut(group, 1, contents, places, from, to)
-
-  prove group.round_count(places, from + 1, to) == 0
-  prove group.round_count(places, from, from + 1) == 1
 }
 
 proof fn cuts_join(
@@ -137,10 +135,4 @@ proof fn cuts_join(
   require is_cut(group, first, contents, places, from, cut),
     is_cut(group, second, contents, places, cut, to)
   claim is_cut(group, first + second, contents, places, from, to)
-
-  prove every start in from..cut {
-    every end in start..=to {
-      if group.has_round(start, end, places, to) { group.has_round(start, end, places, cut) }
-    }
-  }
 }

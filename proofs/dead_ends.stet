@@ -128,18 +128,6 @@ proof fn goes_back(
     misses_nothing(trail[..trail.size - 1], choice.before, after, candidates)
       and all_recorded_below(choice.slot + 1, after, choice.before, candidates, trail.size - 1)
   }
-
-  prove every places: List<Place> {
-    every at in 0..=places.size {
-      if is_recorded(places, at, before) { is_recorded(places, at, after) }
-    }
-  }
-
-  prove every places: List<Place> {
-    every way in ways {
-      if fits(way.rest, places, trail.size, places.size) { is_recorded(places, trail.size, after) }
-    }
-  }
 }
 
 spec fn is_dead_end(pattern: Pattern, dead_ends: Set<DeadEnd>) -> Bool {
@@ -173,10 +161,6 @@ proof fn nothing_escapes(
       }
     } by {
       stays_recorded(places, 0, to, dead_ends, candidates)
-    }
-
-    prove every places: List<Place> {
-      if solves(places, pattern, candidates, 0) { gets_to(places, pattern, candidates, 0, size) }
     }
   }
 }

@@ -22,24 +22,10 @@ proof fn lookups_agree(
   claim definition.answers_by_name(record, scope, assignment, words)
 
   slots = definition.grammar.slots
-  prove every at, index in scope.named_slots {
-    shows(record, record.fields[at].name, slots[index], given_to(index, assignment, words))
-  } by {
-    finds_its_field(definition, record, scope, at)
-  }
 
   prove every at, group in record.groups { shows_rounds(record, group) } by {
     finds_its_rounds(record, scope, slots, at)
   }
-}
-
-proof fn finds_its_field(definition: Definition, record: Record, scope: Scope, at: Int) {
-  require 0 <= at < record.fields.size, has_names_of(record, scope, definition.grammar.slots)
-
-  spec name = record.fields[at].name
-  claim record.has_field(name)
-    and not record.has_group(name)
-    and identical(record.field(name), record.fields[at])
 }
 
 proof fn finds_its_rounds(record: Record, scope: Scope, slots: [Slot], at: Int) {

@@ -76,11 +76,6 @@ proof fn same_in_any_order(
   } by {
     same_in_any_order(parts.without(first), others.without(first), needs_all, places, cut, to)
   }
-
-  prove every first in 0..parts.size {
-    fits_starting_with(first, parts, needs_all, places, from, to)
-      == fits_starting_with(first, others, needs_all, places, from, to)
-  }
 }
 
 proof fn same_rounds(

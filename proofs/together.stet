@@ -44,17 +44,6 @@ proof fn other_words_change_nothing(
   claim if is_absent(member, places, from, cut) and is_together(member, places, cut, to) {
     is_together(member, places, from, to)
   }
-
-  prove if is_absent(member, places, from, to) { takes_just(member, from, from, places, from, to) }
-  prove every start in from..=to {
-    every end in start..=to {
-      if (takes_just(member, start, end, places, from, cut) and is_absent(member, places, cut, to))
-          or (is_absent(member, places, from, cut)
-            and takes_just(member, start, end, places, cut, to)) {
-        takes_just(member, start, end, places, from, to)
-      }
-    }
-  }
 }
 
 proof fn stays_together(
@@ -70,10 +59,7 @@ proof fn stays_together(
   decreases (max(to - from, 0), weight(pattern), 0)
 
   match pattern {
-    :slot(_, _) | :rounds(_, _) => {
-      uses_its_own_slots(pattern, places, from, to)
-      prove takes_just(member, from, to, places, from, to)
-    }
+    :slot(_, _) | :rounds(_, _) => { uses_its_own_slots(pattern, places, from, to) }
     :then(first, second) => {
       prove every cut in from..=to {
         if fits(first, places, from, cut) and fits(second, places, cut, to) {
@@ -101,7 +87,6 @@ proof fn stays_together(
         stays_together(member, chosen, places, from, to)
       } else {
         stays_away(member, other, chosen, places, from, to)
-        other_words_change_nothing(member, places, from, to, to)
       }
     }
     :all_of(parts) => stays_together_in_parts(member, parts, true, places, from, to)
@@ -124,7 +109,6 @@ proof fn stays_together_in_parts(
   claim is_together(member, places, from, to)
   decreases (max(to - from, 0), parts.sum(part => weight(part)), 1)
 
-  other_words_change_nothing(member, places, from, to, to)
   prove every first in 0..parts.size {
     every cut in from + 1..=to {
       if fits(parts[first], places, from, cut)
@@ -134,9 +118,6 @@ proof fn stays_together_in_parts(
     }
   } by {
     others = parts.without(first)
-    prove every index: Size {
-      mentions(index, parts[first]) + total_mentions(index, others) <= 1
-    }
 
     other_words_change_nothing(member, places, from, cut, to)
     if has_member(parts[first], member) {
@@ -145,10 +126,7 @@ proof fn stays_together_in_parts(
       if cut < to {
         parts_use_their_own_slots(others, needs_all, places, cut, to)
       }
-
-      prove is_absent(member, places, cut, to)
     } else {
-      prove any part in others { has_member(part, member) }
       prove every part in others {
         if has_member(part, member) { is_absent(member, places, from, cut) }
       } by {

@@ -54,9 +54,6 @@ proof fn is_best(
   }
 
   follows_trail(places, places, trail, ways, best, candidates, trail.size)
-  prove every at, place in places { suits(place, candidates, at) } by {
-    is_on_trail(best, trail, ways, candidates, at + 1)
-  }
 
   prove every other: List<Place> {
     if solves(other, pattern, candidates, 0) { wins_tie(places, other) }
@@ -75,8 +72,6 @@ proof fn is_best(
       }
     } by {
       follows_trail(other, places, trail, ways, best, candidates, at)
-      is_on_trail(best, trail, ways, candidates, at)
-      is_on_trail(best, trail, ways, candidates, at + 1)
       stays_recorded(other, at + 1, other.size, dead_ends, candidates)
       has_no_better_way(other, trail, ways, best, dead_ends, candidates, at + 1)
       prove carry_on(ways_at(trail, ways, at + 1), index_at(best, trail, ways, at), other, at)
@@ -113,17 +108,6 @@ proof fn follows_trail(
   is_on_trail(best, trail, ways, candidates, count)
   if count > 0 {
     follows_trail(other, places, trail, ways, best, candidates, count - 1)
-    prove follow(
-      ways_at(trail, ways, count),
-      trail[count - 1].before,
-      trail[count - 1].slot,
-      candidates.depths[trail[count - 1].slot],
-    )
-    prove leaves(
-      way_at(best, trail, ways, count - 1).rest,
-      other[count - 1],
-      way_at(best, trail, ways, count).rest,
-    )
   }
 }
 
@@ -148,14 +132,6 @@ proof fn has_a_way(
   if count > 0 {
     has_a_way(other, trail, ways, best, dead_ends, candidates, count - 1)
     stays_recorded(other, count, other.size, dead_ends, candidates)
-    prove all_handed_on(
-      trail[count - 1].slot,
-      dead_ends,
-      trail[count - 1].before,
-      ways_at(trail, ways, count),
-      candidates,
-      count - 1,
-    )
   }
 }
 
@@ -183,7 +159,6 @@ proof fn has_no_better_way(
 
   if count < trail.size {
     has_no_better_way(other, trail, ways, best, dead_ends, candidates, count + 1)
-    is_on_trail(best, trail, ways, candidates, count + 1)
     stays_recorded(other, count + 1, other.size, dead_ends, candidates)
     prove all_handed_on(
       trail[count].slot,
@@ -193,6 +168,5 @@ proof fn has_no_better_way(
       candidates,
       count,
     )
-    prove are_in_order(ways_at(trail, ways, count + 1))
   }
 }

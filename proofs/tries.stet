@@ -36,9 +36,4 @@ proof fn pays_for_slot(slot: Int, ways: Int, next: Int, depths: [Size], words_le
       + tries_from(0, next, depths, words_left - 1)
       + tries_from(slot + 1, ways, depths, words_left)
     <= tries_from(slot, ways, depths, words_left)
-
-  tries_from_the_start(next, depths, words_left - 1)
-  prove place_count(depths[slot..]) == depths[slot] + 1 + place_count(depths[slot + 1..])
-  later = every_try(place_count(depths), words_left - 1)
-  prove next * later <= ways * (depths[slot] + 1) * later
 }
