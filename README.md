@@ -118,7 +118,7 @@ Parsing fails in one of two ways, and both print as a message:
 
 The border above takes under 2 µs to parse. A step costs more in a larger or more deeply nested definition. Using up the default budget takes about 0.1 s and 40 MB with 20 slots, 4 s and 170 MB with 1,000, and 14 s and 800 MB with 200 slots in brackets that are 64 deep. Slots that accept the same words use it up soonest, and a dozen or so in any order can do that even on a value that fits.
 
-A plain list takes steps, time and memory in proportion to its length. The demo's transition takes 11 steps for each `fade 1s,`, so 2,000 rounds take 3 ms, and 250,000 (2 MB, with a larger budget) take 0.5 s and 320 MB. Each round has a field for every slot in its group, so 50,000 rounds of 200 slots take about 1 GB. Where rounds have no commas and could be cut in many ways, a large lower limit or deep nesting can use up the budget on a value that fits, as `[g: <word>+]{1000}` does. With named groups that are 64 deep, that has taken up to 13 s, and up to 1.1 GB.
+A plain list takes steps, time and memory in proportion to its length. The demo's transition takes 10 steps for each `fade 1s,`, so 2,000 rounds take 3 ms, and 250,000 (2 MB, with a larger budget) take 0.5 s and 320 MB. Each round has a field for every slot in its group, so 50,000 rounds of 200 slots take about 1 GB. Where rounds have no commas and could be cut in many ways, a large lower limit or deep nesting can use up the budget on a value that fits, as `[g: <word>+]{1000}` does. With named groups that are 64 deep, that has taken up to 13 s, and up to 1.1 GB.
 
 Before the search, each word is tested once against each slot, which the budget doesn't count, so limit the length of a value that you don't trust. One of 2 MB takes about 0.3 s and 110 MB with 20 slots, and 9 s and 1 GB with 1,000.
 
