@@ -104,9 +104,15 @@ fn Pattern.parts(self) -> List<Pattern> {
   }
 }
 
-// The notation has no way to write an impossible part.
+// The notation has no way to write an impossible part. Nor can it put a round that's already under
+// way in a group's contents, where one word would have to both start a round and continue it.
 fn Pattern.has_impossible_part(self) -> Bool {
+  if self is :rounds(contents, _) and contents.has_open_round() { return true }
   @parts().any(part => part is :impossible or part.has_impossible_part())
+}
+
+fn Pattern.has_open_round(self) -> Bool {
+  self is :in_round(_, _) or @parts().any(part => part.has_open_round())
 }
 
 fn Pattern.height(self) -> Int { 1 + (@parts().map(part => part.height()).max() else 0) }
