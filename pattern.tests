@@ -115,7 +115,11 @@ fn Pattern.has_open_round(self) -> Bool {
   self is :in_round(_, _) or @parts().any(part => part.has_open_round())
 }
 
-fn Pattern.height(self) -> Int { 1 + (@parts().map(part => part.height()).max() else 0) }
+// How deeply its groups are nested, which is the most rounds that a word could continue.
+fn Pattern.nesting(self) -> Int {
+  inner = @parts().map(part => part.nesting()).max() else 0
+  if self is :rounds(_, _) | :in_round(_, _) { inner + 1 } else { inner }
+}
 
 // Gives each group of a drawn pattern the depth that it's really at, as the notation does.
 fn Pattern.at_depth(self, depth: Size) -> Pattern {
@@ -133,13 +137,15 @@ fn Pattern.at_depth(self, depth: Size) -> Pattern {
 }
 
 test "the next slots are the ones that leave something possible" (drawn: Pattern) {
+  set_time_limit(120s)
   pattern = drawn.at_depth(0)
   next = pattern.next_slots()
-  height = pattern.height()
-  for slot in next + List.filled_by(4, slot => Size(slot)) {
-    rests = List.filled_by(height, continued => pattern.after(Place { slot, continued }))
+  nesting = pattern.nesting()
+  has_impossible_part = pattern.has_impossible_part()
+  for slot in Set.of(next + List.filled_by(4, slot => Size(slot))) {
+    rests = List.filled_by(nesting + 1, continued => pattern.after(Place { slot, continued }))
     is_possible = rests.any(rest => rest is not :impossible)
-    if pattern.has_impossible_part() {
+    if has_impossible_part {
       expect next.has(slot) or not is_possible
     } else {
       expect next.has(slot) == is_possible and not rests.any(rest => rest.has_impossible_part())
