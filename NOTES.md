@@ -1,7 +1,9 @@
 # Notes
 
 ## Open questions about the spec
-None.
+- **What if a slot couldn't take the words of the slot that it follows?** The definition is refused, as `<a: word> <b: length = <a>>?` and `<a: word>+ <b: word = <a>>?` are, even though some values would suit both slots. Otherwise `b` could have a word with no value, or more words than rule 3 allows.
+- **May a default follow a slot in another record?** It may follow one in a record around its own, so that every round can fall back on one slot outside the list. It can't follow one inside a named group that it isn't in, even a group of one round, since in general nothing says which round is meant.
+- **May defaults follow each other in a circle?** They may, so that with `<w: length = <h>>? 'by' <h: length = <w>>?` either gives the other. If none of them is written, they're all unset. A slot that names itself is refused.
 
 ## Rules that must always hold
 1. A value or a list that fits is never called wrong. Either it's parsed, or I'm told that the steps ran out.
@@ -14,6 +16,8 @@ None.
 8. Changing the ASCII case of a word never changes whether it's a duration, or how long it is.
 9. When my value ends too soon, I'm told all the slots that could come next, and only those.
 10. Every word that I write in a group lands in exactly one of its rounds, in order, apart from the commas between them. No round is empty or shows another round's words.
+11. A part that I leave out has the same words as the slot that it follows, and is never marked as written.
+12. Following a slot never changes whether my value fits, which slot each word goes to, or how many steps that takes.
 
 ## Other rules
 - The names of slots and groups are ASCII letters, digits, `_` and `-`. They're case-sensitive, and a definition can't use one twice, even in different alternatives or groups.
@@ -27,7 +31,9 @@ None.
 - `a || b` needs at least one of its parts, so it only takes a blank value if one of them does, as `a? || b` does. To allow none, write `[a || b]?`.
 - Ties are settled word by word, from the left. The first word gets the earliest slot that still lets all the words fit, then the second word does, and so on. Rounds are only cut once every word has its slot, and again from the left: each word starts as few new rounds as still lets all the words fit.
 - A slot that can be left out needn't have a default. The record still has its field, with no values.
-- A default is split into words as a value is, and ends at the first `>` outside quotes and parentheses. It has to be something that its slot could take, in type and in number of words, so it can only have a separator that the slot lists. It doesn't make a required slot optional, and doesn't top up one that was partly written.
+- A default of fixed words is split as a value is, and ends at the first `>` outside quotes and parentheses. It has to be something that its slot could take, in type and in number of words, so it can only have a separator that the slot lists. It doesn't make a required slot optional, and doesn't top up one that was partly written.
+- A default only follows a slot if it's `<`, a name and `>`, with the slot's own `>` next. There may be spaces between those. So `<a: word = <b>?` has the fixed word `<b`.
+- A slot has to allow every number of words, from one up, that the slot it follows does, and list each separator that that one lists. Each of that slot's other types has to be covered by one of its own. A type covers itself, `word` covers every type, `number` covers `integer`, and a type covers a keyword that it can read. But a custom type only covers a keyword with no ASCII letters, since it might refuse one in another case.
 - Every slot that got no words gets its default, even one in an alternative that wasn't chosen.
 - Only ASCII whitespace splits words. Inside a quote, a backslash stands for the next character, and the word goes on after the quote closes.
 - A `/` or `,` that the definition has as a keyword is a separator, as a `,` is if it has a `#`. It only goes to a slot that lists that keyword, or between the rounds of a `#`. Having a `word` or a custom type that could read it isn't enough. This only decides which slot gets it, and not which of that slot's types gives its value.
