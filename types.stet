@@ -45,6 +45,17 @@ pub fn Type.read(self, word: Str) -> Value? {
   }
 }
 
+// Returns whether this type is sure to read every word that the other one does.
+pub fn Type.covers(self, other: Type) -> Bool {
+  match other {
+    // A keyword may be written in any case, and only a custom type could mind which.
+    :keyword(keyword) =>
+      (self is not :custom(_) or keyword.find_in(letters) is none) and @read(keyword) is not none
+    :built_in(:integer) => self is :built_in(:integer | :number | :word)
+    else => self == other or self is :built_in(:word)
+  }
+}
+
 fn BuiltIn.read(self, word: Str) -> Value? {
   match self {
     :integer => :integer(try word.to_int())

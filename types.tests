@@ -120,3 +120,35 @@ test "a keyword is read in either case, and comes back as it was declared" {
 }
 
 test "no word makes a type panic" (built_in: BuiltIn, word: Text) { _ = built_in.read(word) }
+
+fn is_lower_case(word: Str) -> Bool { word == word.lower_ascii() }
+
+fn lower_case() -> Type { :custom(CustomType { name: "word", accepts: is_lower_case }) }
+
+test "a type covers itself, a word covers every type, and a number covers an integer" {
+  wide = each(BuiltIn.all)
+  narrow = each(BuiltIn.all)
+  expect Type.built_in(wide).covers(:built_in(narrow))
+    == (wide == narrow or wide == :word or (wide == :number and narrow == :integer))
+  expect Type.built_in(wide).covers(lower_case()) == (wide == :word)
+  expect lower_case().covers(lower_case()) and not lower_case().covers(:built_in(narrow))
+  expect not Type.keyword("1").covers(:built_in(narrow))
+}
+
+test "a number can read every integer" (integer: Int) {
+  word = each("{integer}", integer.zero_pad(400), "+7", "-0", "{Int.min_value()}")
+  expect BuiltIn.integer.read(word) is not none and BuiltIn.number.read(word) is not none
+}
+
+test "a built-in type covers just the keywords that it can read in any case" {
+  built_in = each(BuiltIn.all)
+  keyword = each("1", "1e3", "1E3%", "2Px", "1M", "Red", "#f80", "rgb(0 0 0)", "é-a", `"a\b"`, "/")
+  word = each(keyword.lower_ascii(), keyword.upper_ascii())
+  expect Type.built_in(built_in).covers(:keyword(keyword)) == (built_in.read(word) is not none)
+}
+
+test "a keyword covers itself in another case, but a custom type only one with no letters" {
+  expect Type.keyword("Auto").covers(:keyword("aUTO"))
+  expect not Type.keyword("auto").covers(:keyword("none"))
+  expect lower_case().covers(:keyword("400")) and not lower_case().covers(:keyword("auto"))
+}
