@@ -6,15 +6,16 @@
 //     sequence = part+
 //     part     = "[" one_of "]" "?"? | group | (slot | keyword) count?
 //     group    = "[" name ":" one_of "]" (count | "#" range?)?
-//     slot     = "<" name (":" type ("|" type)*)? ("=" word+)? ">"
+//     slot     = "<" name (":" type ("|" type)*)? ("=" default)? ">"
+//     default  = word+ | "<" name ">"
 //     type     = name | keyword
 //     count    = "?" | "*" | "+" | range
 //     range    = "{" number ("," number?)? "}"
 import scan
 import ./limits { declares, has_member, mentions, total_mentions }
 import ./pattern { Count, Pattern, Rounds, optional }
-import ./scope { NamedGroup, Scope, later_slots_change_nothing }
-import ./slot { Slot, has_distinct_names, have_labels }
+import ./scope { Address, NamedGroup, Scope, later_slots_change_nothing }
+import ./slot { Default, Slot, has_distinct_names, have_labels }
 import ./types { BuiltIn, CustomType, Type }
 import ./words
 
@@ -45,6 +46,7 @@ type Reader {
   slots: List<Slot> = [],
   scope: Scope = Scope {},  // The innermost one that's being read.
   names: Set<Text> = Set(),
+  addresses: Map<Text, Address> = Map(),
   keywords: List<Keyword> = [],
   default_offsets: Map<Size, Size> = Map(),  // The key is the slot's position.
 }
@@ -75,6 +77,7 @@ pub fn read(text: Str, custom_types: [CustomType] = []) -> Grammar fails scan.Pa
 
   separators = reader.separators()
   reader.check_defaults(separators)
+  reader.check_followers(reader.scope, [], separators)
   Grammar { pattern, slots: reader.slots, scope: reader.scope, separators }
 }
 
@@ -104,9 +107,41 @@ fn Reader.check_defaults(self, separators: [u8]) {
 
   for index, slot in @slots {
     if slot.problem_with_default(separators) is some(problem) {
-      fail @input.error_at(@default_offsets.get(index) else panic("it has a default"), problem)
+      fail @wrong_default(index, problem)
     }
   }
+}
+
+// `around` has the named slots of each scope around this one, from the outermost in.
+fn Reader.check_followers(self, scope: Scope, around: [[Size]], separators: [u8]) {
+  in_reach = around + [scope.named_slots[..]]
+  for index in scope.named_slots {
+    :follows(name) = @slots[index].default else continue
+    leader = @addresses.get(name) else {
+      if @names.has(name) {
+        fail @wrong_default(index, "{name} is a group, and not a slot")
+      }
+
+      fail @wrong_default(index, "there's no slot named {name}")
+    }
+
+    if leader.slot == index { fail @wrong_default(index, "a slot can't follow itself") }
+
+    // From outside a group, nothing would say which of its rounds to follow.
+    if in_reach.get(leader.depth)?.get(leader.field) != leader.slot {
+      fail @wrong_default(index, "{name} is in a named group that this slot isn't in")
+    }
+
+    if @slots[index].problem_with_following(@slots[leader.slot], separators) is some(problem) {
+      fail @wrong_default(index, problem)
+    }
+  }
+
+  for group in scope.groups { @check_followers(group.inside, in_reach, separators) }
+}
+
+fn Reader.wrong_default(self, index: Size, problem: Str) -> scan.ParseError {
+  @input.error_at(@default_offsets.get(index) else panic("it has a default"), problem)
 }
 
 fn Reader.one_of(edit self) -> Pattern {
@@ -201,7 +236,16 @@ fn Reader.add_slot(edit self, take slot: Slot) {
     @scope.members
       + if slot.count.is_limited() { [Pattern.slot(@slots.size, slot.count)] } else { [] }
   )
-  if slot.name is not none { @scope.named_slots.push(@slots.size) }
+  if slot.name is some(name) {
+    @addresses[name] = Address {
+      slot: @slots.size,
+      depth: slot.depth,
+      field: @scope.named_slots.size,
+    }
+
+    @scope.named_slots.push(@slots.size)
+  }
+
   @slots.push(slot)
   proof later_slots_change_nothing((old self).scope, (old self).slots, @slots)
   @scope.end = @slots.size
@@ -295,15 +339,37 @@ fn Reader.slot(edit self) -> Slot {
   types: List<Type> = if @input.eat_token(":") { @types() } else { [@type_named(name, start)] }
   default_start = @token_start()
   @default_offsets[@slots.size] = default_start
-  default: List<Text> = if @input.eat("=") { @default(types) } else { [] }
+  default: Default = if @input.eat("=") { @default(types) } else { :fixed([]) }
   @input.expect_token(">")
+
+  // Neither of these can come after a slot, so that ">" was meant to close a name in the default.
+  if default is :fixed(fixed)
+      and fixed.any(word => word.has('<'))
+      and @input.skip_to_token() is some(next)
+      and (next == '>' or name_bytes.has(next)) {
+    fail @input.error_at(default_start, "to follow a slot, the whole default has to be its <name>")
+  }
 
   Slot { name, types, count: @count(), default, depth: @scope.depth }
 }
 
+// This looks ahead for the second ">", since `<a: word = <b>` has the fixed word "<b".
+fn Reader.default(edit self, types: [Type]) -> Default {
+  var ahead = @input
+  if ahead.eat_token("<") {
+    name = ahead.eat_word(name_bytes)
+    if not name.is_empty() and ahead.eat_token(">") and ahead.skip_to_token() == '>' {
+      @input = ahead
+      return :follows(name)
+    }
+  }
+
+  :fixed(@fixed_words(types))
+}
+
 // Reads the words up to the ">". They're written just as they would be in a value. Only the slot's
 // own separators are known yet, and `check_defaults` refuses a default that has any other.
-fn Reader.default(edit self, types: [Type]) -> List<Text> {
+fn Reader.fixed_words(edit self, types: [Type]) -> List<Text> {
   separators = possible_separators.bytes.filter(byte => types.has(:keyword("{Char(byte)}")))
   stops = concat([separators, ">"])
 

@@ -61,8 +61,8 @@ test "brackets can't be nested deeply enough to overflow the stack" {
 
 test "a default is written as a value is" {
   expect read(`<a: word = "x > y" rgb(0 0 0) z>+`).slots[0].default
-    == [`"x > y"`, "rgb(0 0 0)", "z"]
-  expect read("<color=red>").slots[0].default == ["red"]
+    == :fixed([`"x > y"`, "rgb(0 0 0)", "z"])
+  expect read("<color=red>").slots[0].default == :fixed(["red"])
 }
 
 test "a default has to suit its slot" {
@@ -154,4 +154,64 @@ test "a # makes the comma a separator in keywords and defaults too" {
   expect mistake("'a,b' [g: 'x']#") == "1: a keyword has to be one word"
   expect mistake("[g: <a: word = x,y>?]#")
     == "14: the slot doesn't accept the separator in its default, x,y"
+}
+
+test "a default can name a slot that's declared before or after it" {
+  default = each("<b>", " < b >\n")
+  expect read("<a: word ={default}>? <b: word> <c: word ={default}>").slots
+      .map(slot => slot.default)
+    == [:follows("b"), :fixed([]), :follows("b")]
+}
+
+test "with no second >, a < is part of a fixed word" {
+  expect read("<a: word = <b>? <b: word>").slots[0].default == :fixed(["<b"])
+  expect read("<a: word = < b >* <b: word>").slots[0].default == :fixed(["<", "b"])
+  expect read("<a: word = <b> <b: word>").slots[0].default == :fixed(["<b"])
+  expect read(`<a: word = "<b>" f(<b>)>* <b: word>`).slots[0].default == :fixed([`"<b>"`, "f(<b>)"])
+}
+
+test "a default has to name another slot" {
+  expect mistake("<a: word = <b>>?") == "10: there's no slot named b"
+  expect mistake("<a: word> <b: word = <A>>?") == "20: there's no slot named A"
+  expect mistake("[g: <a: word>] <b: word = <g>>?") == "25: g is a group, and not a slot"
+  expect mistake("<a: word = <a>>?") == "10: a slot can't follow itself"
+}
+
+test "the name is the whole default" {
+  default = each("x <a>", "<a> x", "x<a>", "<a: word>", "<>")
+  expect mistake("<a: word> <b: word = {default}>*")
+    == "20: to follow a slot, the whole default has to be its <name>"
+  expect mistake("<a: word> <c: word> <b: word = <a> {each("<c>", "'x'", "#f80")}>*") != "none"
+}
+
+test "a default can follow a slot out of a named group, but not into one" {
+  expect mistake("[g: [h: <b: word = <a>>]] <a: word>") == "none"
+
+  message = "a is in a named group that this slot isn't in"
+  expect mistake("[g: <a: word>] <b: word = <a>>?") == "25: {message}"
+  expect mistake("[g: <a: word>]+ [h: <b: word = <a>>]") == "30: {message}"
+  expect mistake("[g: <b: word = <a>> [h: <a: word>]#]") == "14: {message}"
+}
+
+test "a slot has to accept all that the one it follows does" {
+  expect mistake("<a: number> <b: integer = <a>>?")
+    == "25: the slot has to accept any number, as a does"
+  expect mistake("<a: length | 'auto'> <b: length = <a>>?")
+    == "33: the slot has to accept 'auto', as a does"
+  expect mistake("<a: integer | 'auto'> <b: {each("number | name", "word")} = <a>>?") == "none"
+}
+
+test "it has to list that slot's separators too" {
+  expect mistake("<a: word | '/'> <b: word = <a>>?") == "26: the slot has to accept '/', as a does"
+  expect mistake(each("<a: '/'> <b: word | '/' = <a>>?", "<a: word> '/' <b: word = <a>>?"))
+    == "none"
+}
+
+test "and it has to allow as many words, and as few" {
+  expect mistake("<b: word = <a>>? <a: word>" + each("+", `{2}`))
+    == "10: the default can have at most 1 word, and a may have more"
+  expect mistake(`<b: word = <a>>{2,} <a: word>` + each("", "*"))
+    == "10: the default needs at least 2 words, and a may have fewer"
+  expect mistake(each("<b: word = <a>> <a: word>?", `<b: word = <a>>{2,4} <a: word>{2,3}`))
+    == "none"
 }

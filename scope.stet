@@ -25,6 +25,9 @@ pub data NamedGroup {
   pattern: ProofOnly<Pattern>,
 }
 
+// Where a named slot's field is: at position `field`, in a record with `depth` records around it.
+pub data Address { slot: Size, depth: Size, field: Size }
+
 // The words in from..to.
 pub data Span { from: Size, to: Size }
 

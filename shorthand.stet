@@ -423,7 +423,7 @@ spec fn is_field_of(
   slot.name == field.name
     and field.is_written == (any place in assignment { place.slot == index })
     and field.words
-      == (if field.is_written { given_to(index, assignment, words) } else { slot.default })
+      == (if field.is_written { given_to(index, assignment, words) } else { slot.fixed_words() })
     and field.values.size == field.words.size
     and every at, value in field.values { identical(some(value), slot.read(field.words[at])) }
 }
@@ -464,7 +464,7 @@ spec fn shows_rounds(record: Record, group: Group) -> Bool {
 spec fn shows(record: Record, name: Str, slot: Slot, written: [Text]) -> Bool {
   if not record.has(name) or not record.has_field(name) or record.has_group(name) { return false }
   field = record.field(name)
-  held = if written.size > 0 { written } else { slot.default }
+  held = if written.size > 0 { written } else { slot.fixed_words() }
   field.name == name
     and field.words == held
     and field.values.size == held.size

@@ -5,13 +5,16 @@ import ./types { Type, Value }
 import ./wording { is_word }
 import ./words { is_one_word }
 
+// A slot with no default has no fixed words.
+pub type Default = fixed(List<Text>) | follows(Text)
+
 // A keyword that stands outside any <slot> is a slot with no name. `depth` is how many named groups
 // are around it.
 pub data Slot {
   name: Text?,
   types: List<Type>,
   count: Count,
-  default: List<Text> = [],
+  default: Default = :fixed([]),
   depth: Size = 0,
 }
 
@@ -56,44 +59,74 @@ pub fn Slot.accepts(self, word: Str, separators: [u8]) -> Bool {
   @read(word) is not none
 }
 
-// A default has to be something that could have been written in the slot.
+pub fn Slot.fixed_words(self) -> [Text] {
+  if @default is :fixed(words) { words } else { [] }
+}
+
+// A fixed default has to be something that could have been written in the slot.
 pub spec fn Slot.could_take_default(self, separators: [u8]) -> Bool {
-  @default.size == 0
-    or ((every word in @default {
+  default = @fixed_words()
+  default.size == 0
+    or ((every word in default {
       is_word(word, separators, 0, word.size) and @accepts(word, separators)
     })
-      and @count.min <= @default.size
-      and if @count.max is some(most) { @default.size <= most })
+      and @count.min <= default.size
+      and if @count.max is some(most) { default.size <= most })
 }
 
 pub fn Slot.problem_with_default(self, separators: [u8]) -> Text? {
   claim (result is none) == @could_take_default(separators)
 
-  if @default.is_empty() { return none }
-  if @default.first_where(word => not is_one_word(word, separators)) is some(word) {
+  default = @fixed_words()
+  if default.is_empty() { return none }
+  if default.first_where(word => not is_one_word(word, separators)) is some(word) {
     return "the slot doesn't accept the separator in its default, {word}"
   }
 
-  if @default.first_where(word => not @accepts(word, separators)) is some(word) {
+  if default.first_where(word => not @accepts(word, separators)) is some(word) {
     return "the slot doesn't accept its default, {word}"
   }
 
-  if @default.size < @count.min { return "the default needs at least {@count.min} words" }
-  if @count.max is some(most) and @default.size > most {
+  if default.size < @count.min { return "the default needs at least {@count.min} words" }
+  if @count.max is some(most) and default.size > most {
     return "the default can have at most {most.with_noun("word", "words")}"
   }
 
   none
 }
 
+// A slot can only follow one whose words it could always take, so that following never has to
+// refuse a value.
+pub fn Slot.problem_with_following(self, leader: Slot, separators: [u8]) -> Text? {
+  if leader.types.first_where(other => not @takes_all_of(other, separators)) is some(missing) {
+    return "the slot has to accept {missing.label()}, as {leader.label()} does"
+  }
+
+  if max(leader.count.min, 1) < @count.min {
+    return "the default needs at least {@count.min} words, and {leader.label()} may have fewer"
+  }
+
+  if @count.max is some(most) and not (leader.count.max is some(limit) and limit <= most) {
+    words = most.with_noun("word", "words")
+    return "the default can have at most {words}, and {leader.label()} may have more"
+  }
+
+  none
+}
+
+fn Slot.takes_all_of(self, other: Type, separators: [u8]) -> Bool {
+  if other is :keyword(keyword) and not @accepts(keyword, separators) { return false }
+  @types.any(own => own.covers(other))
+}
+
 // Returns the slot's field, given the words that were assigned to it.
 pub fn Slot.field(self, name: Str, take written: List<Text>) -> Field {
   proved require every word in written { @read(word) is not none }
-  proved require every word in @default { @read(word) is not none }
+  proved require every word in @fixed_words() { @read(word) is not none }
   claim never panics
 
   is_written = not written.is_empty()
-  words = if is_written { written } else { @default }
+  words = if is_written { written } else { @fixed_words() }
   values = words.map(word => @read(word) else panic("a slot only gets words that it accepts"))
   Field { name, is_written, words, values }
 }

@@ -56,6 +56,15 @@ pub fn Type.covers(self, other: Type) -> Bool {
   }
 }
 
+// Returns what to call the type in a message.
+pub fn Type.label(self) -> Text {
+  match self {
+    :built_in(built_in) => "any {built_in.name}"
+    :custom(custom) => "any {custom.name}"
+    :keyword(keyword) => "'{keyword}'"
+  }
+}
+
 fn BuiltIn.read(self, word: Str) -> Value? {
   match self {
     :integer => :integer(try word.to_int())
