@@ -32,6 +32,7 @@ pub type Grammar {
   pub readonly pattern: Pattern,
   pub readonly slots: List<Slot>,
   pub readonly scope: Scope,
+  pub readonly addresses: Map<Text, Address>,
   pub readonly separators: List<u8>,
 }
   claim @scope.first == @scope.depth == 0 and @scope.end == @slots.size
@@ -78,7 +79,13 @@ pub fn read(text: Str, custom_types: [CustomType] = []) -> Grammar fails scan.Pa
   separators = reader.separators()
   reader.check_defaults(separators)
   reader.check_followers(reader.scope, [], separators)
-  Grammar { pattern, slots: reader.slots, scope: reader.scope, separators }
+  Grammar {
+    pattern,
+    slots: reader.slots,
+    scope: reader.scope,
+    addresses: reader.addresses,
+    separators,
+  }
 }
 
 // A slash or a comma only splits words if the definition has it as a keyword, so that other

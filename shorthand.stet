@@ -11,6 +11,7 @@ pub module
 part laws, proofs/lookup
 
 import scan
+import ./following { fill_followers }
 import ./limits { stays_within_limits }
 import ./meaning { every_try, fits, gets_to, place_count, solves, wins_tie }
 import ./notation
@@ -115,7 +116,7 @@ pub fn Definition.parse_words(self, words: [Text], max_steps: Size = default_max
   claim never panics except ["deep recursion", "deep values"]
   claim terminates
 
-  @record(@grammar.scope, words, @assign(words, max_steps), Span { from: 0, to: words.size })
+  @record(@grammar.scope, words, @assign(words, max_steps), Span { from: 0, to: words.size }, [])
 }
 
 // Returns the place of each word.
@@ -200,8 +201,16 @@ fn Definition.labels(self, indexes: Set<Size>) -> List<Text> {
   labels.keys()
 }
 
-// Returns the record of the words in `span`, which are the whole value or one round.
-fn Definition.record(self, scope: Scope, words: [Text], assignment: [Place], span: Span) -> Record {
+// Returns the record of the words in `span`, which are the whole value or one round. `around` has
+// the fields of each record around it, from the outermost in.
+fn Definition.record(
+  self,
+  scope: Scope,
+  words: [Text],
+  assignment: [Place],
+  span: Span,
+  around: [[Field]],
+) -> Record {
   require span.from <= span.to <= words.size == assignment.size
   proved require scope.is_sound(@grammar.slots), @is_valid(assignment, words)
   proved require scope.is_within_limits(@grammar.slots, assignment, span.from, span.to)
@@ -210,14 +219,16 @@ fn Definition.record(self, scope: Scope, words: [Text], assignment: [Place], spa
     lookups_agree(self, result, scope, assignment[span.from..span.to], words[span.from..span.to])
   }
 
-  fields = @fields(scope, words[span.from..span.to], assignment[span.from..span.to])
+  var fields = @fields(scope, words[span.from..span.to], assignment[span.from..span.to])
+  fill_followers(edit fields, around, scope, @grammar)
+
   var groups = List<Group>()
   for at, group in scope.groups {
     invariant groups.size == at and every done in 0..at {
       @reports_rounds(groups[done], scope.groups[done], assignment, words, span)
     }
 
-    groups.push(@group(group, words, assignment, span))
+    groups.push(@group(group, words, assignment, span, around + [fields[..]]))
   }
 
   Record { fields, groups }
@@ -229,6 +240,7 @@ fn Definition.group(
   words: [Text],
   assignment: [Place],
   span: Span,
+  around: [[Field]],
 ) -> Group {
   require span.from <= span.to <= words.size == assignment.size
   proved require group.is_sound(@grammar.slots), @is_valid(assignment, words)
@@ -236,8 +248,8 @@ fn Definition.group(
   claim never panics except ["deep recursion"]
   claim @reports_rounds(result, group, assignment, words, span)
 
-  rounds =
-    group.rounds(assignment, span).map(round => @record(group.inside, words, assignment, round))
+  rounds = group.rounds(assignment, span)
+    .map(round => @record(group.inside, words, assignment, round, around))
   Group { name: group.name, rounds, fields_before: group.fields_before }
 }
 

@@ -127,8 +127,21 @@ pub fn Slot.field(self, name: Str, take written: List<Text>) -> Field {
 
   is_written = not written.is_empty()
   words = if is_written { written } else { @fixed_words() }
-  values = words.map(word => @read(word) else panic("a slot only gets words that it accepts"))
+  values = @values(words)
   Field { name, is_written, words, values }
+}
+
+// Returns the slot's field when it's left out, and the slot that it follows has these words.
+pub fn Slot.default_field(self, name: Str, words: [Text]) -> Field {
+  proved require every word in words { @read(word) is not none }
+
+  Field { name, is_written: false, words, values: @values(words) }
+}
+
+fn Slot.values(self, words: [Text]) -> List<Value> {
+  proved require every word in words { @read(word) is not none }
+
+  words.map(word => @read(word) else panic("a slot only gets words that it accepts"))
 }
 
 // A slot is called by its name, and a bare keyword by itself in quotes.
