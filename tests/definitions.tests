@@ -104,6 +104,7 @@ pub data ModelSlot {
   repeat: Repeat,
   takes: List<Text> = [],  // The words of the vocabulary that it may be given.
   default: List<Text> = [],
+  follows: Text? = none,
 }
 
 pub fn ModelSlot.value_of(self, word: Str) -> Value? {
@@ -225,6 +226,48 @@ fn Model.named_here_and_there(
   named
 }
 
+// Has some slots follow another in their own record, or in one around it.
+pub fn Model.with_followers(self, edit rng: random.Rng) -> Model {
+  var slots = @slots, links = List<(Int, Int)>()
+  named = List.filled_by(slots.size, at => Int(at)).filter(at => @slots[at].name is not none)
+  for follower in named {
+    own_groups = groups_around(@shape, follower) else panic("every slot is in the shape")
+    leaders = named.filter(
+      leader => leader != follower
+        and groups_around(@shape, leader) is some(groups)
+        and groups.all(group => own_groups.has(group))
+    )
+    if leaders.is_empty() or rng.below(3) == 0 { continue }
+    links.push((follower, leaders[rng.below(leaders.size)]))
+  }
+
+  // A follower has to take all that its leader does, and each pass carries that one link further.
+  for _ in links {
+    for (follower, leader) in links {
+      slots[follower].follows = slots[leader].name
+      for slot_type in copy slots[leader].types { slots[follower].types.push_unique(slot_type) }
+
+      (own, needed) = (slots[follower].repeat, slots[leader].repeat)
+      if own.fewest > max(needed.fewest, 1) or own.most < needed.most {
+        slots[follower].repeat = :any_number
+      }
+    }
+  }
+
+  for edit slot in slots { slot.default = [] }
+  Model { ..finished(edit rng, slots, @vocabulary), shape: @shape }
+}
+
+// Returns none if the slot isn't in the shape.
+fn groups_around(shape: Shape, slot: Int) -> List<Text>? {
+  match shape {
+    :slot(index) => if index == slot { List<Text>() } else { none }
+    :optional(part) => groups_around(part, slot)
+    :group(_, parts) => parts.filter_map(part => groups_around(part, slot)).first()
+    :named(contents, group) => (try groups_around(contents, slot)) + [group.name]
+  }
+}
+
 // Returns up to three of the types, in any order.
 fn some_of(edit rng: random.Rng, types: [ModelType]) -> List<ModelType> {
   var chosen = copy types
@@ -247,6 +290,7 @@ fn finished(edit rng: random.Rng, take slots: List<ModelSlot>, vocabulary: [Text
       slot.value_of(word) is not none
     })
 
+    if slot.follows is not none { continue }
     if slot.name is none or slot.takes.is_empty() or rng.below(2) == 0 { continue }
     for _ in 0..min(max(slot.repeat.fewest, 1) + rng.below(2), slot.repeat.most) {
       slot.default.push(slot.takes[rng.below(slot.takes.size)])
@@ -341,5 +385,6 @@ fn ModelSlot.tokens(self, edit rng: random.Rng, separators: [Text]) -> List<Text
   }
 
   if not @default.is_empty() { tokens += ["=", written(edit rng, @default, separators)] }
+  if @follows is some(leader) { tokens += ["=", "<", leader, ">"] }
   tokens + [">", @repeat.symbol]
 }

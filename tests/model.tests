@@ -134,18 +134,40 @@ fn every_value(vocabulary: [Text]) -> List<List<Text>> {
   all
 }
 
+// The words that each slot was given, in one record and those around it.
+type Given = Map<Text, List<Text>>
+
+// After as many links as there are slots, a chain is going round in a circle.
+fn held_by(name: Str, given: Given, slots: [ModelSlot], links: Int = 0) -> List<Text> {
+  own = given.get(name) else panic("a slot only follows one in reach")
+  if not own.is_empty() or links > slots.size { return own }
+
+  slot = slots.first_where(other => other.name == name) else panic("there's such a slot")
+  if slot.follows is some(leader) { held_by(leader, given, slots, links + 1) } else { slot.default }
+}
+
 fn expect_record(
   record: Record,
   words: [Text],
   best: Assignment,
   shape: Shape,
   slots: [ModelSlot],
+  take in_reach: Given,
 ) {
+  for member in members(shape) {
+    :slot(index) = member else continue
+    name = slots[index].name else continue
+    edit given = in_reach.get_or_insert(name, [])
+    for at, word in words {
+      if best[at].slot == index { given.push(word) }
+    }
+  }
+
   var field_names = List<Text>(), group_names = List<Text>()
   for member in members(shape) {
     if member is :named(contents, group) {
       expect record.groups[group_names.size].fields_before == field_names.size
-      expect_rounds(record, words, best, contents, group, slots)
+      expect_rounds(record, words, best, contents, group, slots, in_reach)
       group_names.push(group.name)
     }
 
@@ -154,14 +176,11 @@ fn expect_record(
     name = slot.name else continue
     field_names.push(name)
 
-    var given = List<Text>()
-    for at, word in words {
-      if best[at].slot == index { given.push(word) }
-    }
-
+    given = in_reach.get(name) else panic("it was added above")
     field = record.field(name)
     expect field.is_written == (given.size > 0) and given.size <= slot.repeat.most
-    expect field.words == if given.size > 0 { given } else { slot.default }
+    expect field.words == held_by(name, in_reach, slots)
+    expect field.values.size == field.words.size <= slot.repeat.most
     expect field.values == field.words.filter_map(word => slot.value_of(word))
     expect record.is_written(name) == field.is_written
     expect record.value(name) == field.values.first()
@@ -178,6 +197,7 @@ fn expect_rounds(
   contents: Shape,
   group: ModelGroup,
   slots: [ModelSlot],
+  in_reach: Given,
 ) {
   var positions = List<List<Int>>()
   for at, word in best {
@@ -188,7 +208,14 @@ fn expect_rounds(
   rounds = record.rounds(group.name)
   expect rounds.size == positions.size and record.is_written(group.name) == (rounds.size > 0)
   for index, own in positions {
-    expect_record(rounds[index], own.map(at => words[at]), own.map(at => best[at]), contents, slots)
+    expect_record(
+      rounds[index],
+      own.map(at => words[at]),
+      own.map(at => best[at]),
+      contents,
+      slots,
+      in_reach,
+    )
   }
 }
 
@@ -225,7 +252,7 @@ fn expect_agreement(edit rng: random.Rng, model: Model) {
     }
 
     record = definition.parse(value)
-    expect_record(record, words, best, model.shape, model.slots)
+    expect_record(record, words, best, model.shape, model.slots, Given())
     expect definition.parse_words(words) == record
 
     // A small budget may stop the search, but can't change its answer.
@@ -265,6 +292,60 @@ test "so is every short value of a definition with named groups" {
   seed = each(0..600)
   var rng = random.new(seed)
   expect_agreement(edit rng, grouped_model(edit rng, seed))
+}
+
+// Half of these have named groups.
+fn following_model(edit rng: random.Rng, seed: Int) -> Model {
+  loop {
+    plain = if seed % 2 == 0 {
+      Model.of_anything(edit rng, 2 + seed % 3)
+    } else {
+      grouped_model(edit rng, rng.below(6))
+    }
+
+    model = plain.with_followers(edit rng)
+    if model.slots.any(slot => slot.follows is not none) { return model }
+  }
+}
+
+test "so is every short value of a definition whose defaults follow other slots" {
+  set_time_limit(120s)
+  seed = each(0..600)
+  var rng = random.new(seed)
+  expect_agreement(edit rng, following_model(edit rng, seed))
+}
+
+fn written_parts(record: Record) -> Text {
+  fields = record.fields.filter(field => field.is_written).map(field => (field.name, field.words))
+  "{fields} {record.groups.map(group => group.rounds.map(round => written_parts(round)))}"
+}
+
+// Returns none if the steps run out.
+fn outcome(definition: Definition, words: [Text], max_steps: Size) -> Text? {
+  written_parts(definition.parse_words(words, max_steps) catch error {
+    return if error is Mismatch(mismatch) { "{mismatch}" } else { none }
+  })
+}
+
+test "following never changes whether a value fits, where its words go or the steps that it takes" {
+  set_time_limit(120s)
+  seed = each(0..200)
+  var rng = random.new(seed)
+  model = following_model(edit rng, seed)
+  plain_model = Model {
+    ..model,
+    slots: model.slots.map(slot => ModelSlot { ..slot, follows: none }),
+  }
+
+  following = Definition(model.notation(edit rng), custom_types())
+  plain = Definition(plain_model.notation(edit rng), custom_types())
+
+  for words in every_value(model.vocabulary) {
+    var needed: Size = 0
+    while outcome(plain, words, needed) is none { needed += 1 }
+    expect outcome(following, words, needed) == outcome(plain, words, needed)
+    expect needed == 0 or outcome(following, words, needed - 1) is none
+  }
 }
 
 test "the random named groups nest, and have every form of count" {
