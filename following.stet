@@ -1,17 +1,38 @@
 // Fills in the defaults that follow another slot, once every word has its place.
-import ./chains { chain_ends }
+import ./chains { Links, after, chain_ends, leads_to }
 import ./notation { Grammar }
 import ./record { Field }
-import ./scope { Address, Scope }
+import ./scope { Scope, leader_of }
+import ./slot { Slot }
 
 // `fields` are one record's, with their written words and fixed defaults. `around` has the finished
 // fields of each record around it, from the outermost in.
 pub fn fill_followers(edit fields: List<Field>, around: [[Field]], scope: Scope, grammar: Grammar) {
+  proved require scope.is_sound(grammar.slots),
+    scope.has_its_leaders(grammar.slots, grammar.addresses)
+  proved require has_outer_leaders(around, scope, grammar), suit_their_slots(fields, scope, grammar)
+  proved require every at, index in scope.named_slots {
+    if is_following(fields[at], grammar.slots[index]) { fields[at].words.size == 0 }
+  }
+
+  claim only_fills_followers(fields, old fields, scope, grammar)
+  claim follow_their_leaders(fields, around, scope, grammar.slots)
+  claim never panics
+
   if not scope.named_slots.any(index => grammar.slots[index].default is :follows(_)) { return }
 
   // A leader in this record may be waiting for its own words, so those are left until last.
   var next = List<Size?>.filled(fields.size, none)
   for at, index in scope.named_slots {
+    invariant only_fills_followers(fields, old fields, scope, grammar) and next.size == fields.size
+    invariant every later in at..fields.size {
+      next[later] is none and identical(fields[later], (old fields)[later])
+    }
+
+    invariant every done in 0..at {
+      is_linked_or_filled(done, next, fields, around, scope, grammar)
+    }
+
     slot = grammar.slots[index]
     if fields[at].is_written { continue }
     :follows(name) = slot.default else continue
@@ -23,10 +44,138 @@ pub fn fill_followers(edit fields: List<Field>, around: [[Field]], scope: Scope,
     }
   }
 
-  for at, end in chain_ends(next) {
+  spec linked = fields
+  prove are_safe(next, scope, grammar)
+  ends = chain_ends(next)
+  for at, end in ends {
+    invariant only_fills_followers(fields, old fields, scope, grammar)
+    invariant every item, field in fields {
+      field.words
+        == linked[if item < at and ends[item] is some(source) { source } else { item }].words
+    }
+
     if end is some(source) and source != at {
       slot = grammar.slots[scope.named_slots[at]]
+      proof can_follow_the_end(next, at, source, scope, grammar)
       fields[at] = slot.default_field(fields[at].name, fields[source].words)
     }
   }
+}
+
+// The rest of this file is for the claims.
+
+pub spec fn is_following(field: Field, slot: Slot) -> Bool {
+  not field.is_written and slot.default is :follows(_)
+}
+
+// A part that's left out has the same words as the slot that it follows, whose field is in the same
+// record or one around it.
+pub spec fn follow_their_leaders(
+  fields: [Field],
+  around: [[Field]],
+  scope: Scope,
+  slots: [Slot],
+) -> Bool {
+  fields.size == scope.named_slots.size and every at, index in scope.named_slots {
+    if not fields[at].is_written and slots.get(index)?.default is some(:follows(name)) {
+      has_field(fields, name, fields[at].words)
+        or any outer in around { has_field(outer, name, fields[at].words) }
+    }
+  }
+}
+
+pub spec fn has_field(fields: [Field], name: Str, words: [Text]) -> Bool {
+  any field in fields { field.name == name and field.words == words }
+}
+
+// The slot could have been given the field's words, and its own types give their values.
+pub spec fn suits_slot(field: Field, index: Int, grammar: Grammar) -> Bool {
+  slot = grammar.slots.get(index) else return false
+  slot.name == field.name
+    and slot.could_hold(field.words, grammar.separators)
+    and field.values.size == field.words.size
+    and every at, value in field.values { identical(some(value), slot.read(field.words[at])) }
+}
+
+pub spec fn suit_their_slots(fields: [Field], scope: Scope, grammar: Grammar) -> Bool {
+  fields.size == scope.named_slots.size
+    and every at, index in scope.named_slots { suits_slot(fields[at], index, grammar) }
+}
+
+// If a slot in the scope follows one outside it, that one's field is at its address.
+pub spec fn has_outer_leaders(around: [[Field]], scope: Scope, grammar: Grammar) -> Bool {
+  around.size == scope.depth and every index, slot in grammar.slots {
+    if scope.first <= index < scope.end
+        and leader_of(slot, grammar.addresses) is some(leader)
+        and leader.depth < scope.depth {
+      around[leader.depth].get(leader.field) is some(field)
+        and suits_slot(field, leader.slot, grammar)
+    }
+  }
+}
+
+pub spec fn only_fills_followers(
+  fields: [Field],
+  before: [Field],
+  scope: Scope,
+  grammar: Grammar,
+) -> Bool {
+  suit_their_slots(fields, scope, grammar)
+    and before.size == fields.size
+    and every at, index in scope.named_slots {
+      fields[at].is_written == before[at].is_written
+        and (is_following(before[at], grammar.slots[index]) or fields[at].words == before[at].words)
+    }
+}
+
+spec fn is_linked_or_filled(
+  at: Int,
+  next: [Size?],
+  fields: [Field],
+  around: [[Field]],
+  scope: Scope,
+  grammar: Grammar,
+) -> Bool {
+  slot = slot_at(at, scope, grammar) else return false
+  field = fields.get(at) else return false
+  link = next.get(at) else return false
+  if field.is_written { return link is none }
+  :follows(name) = slot.default else return link is none
+  to = link else return any outer in around { has_field(outer, name, field.words) }
+  field.words.size == 0
+    and slot_at(to, scope, grammar) is some(leader)
+    and leader.name == name
+    and can_follow(at, to, scope, grammar)
+}
+
+spec fn slot_at(field: Int, scope: Scope, grammar: Grammar) -> Slot? {
+  grammar.slots.get(try scope.named_slots.get(field))
+}
+
+spec fn can_follow(from: Int, to: Int, scope: Scope, grammar: Grammar) -> Bool {
+  slot_at(from, scope, grammar) is some(slot)
+    and slot_at(to, scope, grammar) is some(leader)
+    and slot.can_follow(leader, grammar.separators)
+}
+
+spec fn are_safe(next: [Size?], scope: Scope, grammar: Grammar) -> Bool {
+  every from, link in next { can_follow(from, link else from, scope, grammar) }
+}
+
+proof fn can_follow_the_end(next: [Size?], start: Int, end: Int, scope: Scope, grammar: Grammar) {
+  require are_safe(next, scope, grammar), 0 <= start < next.size, leads_to(next, start, end)
+  claim can_follow(start, end, scope, grammar)
+
+  prove every links: Links {
+    if after(next, start, links.count) == end { can_follow(start, end, scope, grammar) }
+  } by {
+    can_follow_along(next, start, links.count, scope, grammar)
+  }
+}
+
+proof fn can_follow_along(next: [Size?], start: Int, links: Int, scope: Scope, grammar: Grammar) {
+  require are_safe(next, scope, grammar), 0 <= start < next.size
+  claim if after(next, start, links) is some(end) { can_follow(start, end, scope, grammar) }
+
+  if links > 0 { can_follow_along(next, start, links - 1, scope, grammar) }
 }

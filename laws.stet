@@ -53,3 +53,42 @@ pub proof fn more_steps_keep_the_answer_to_text(
     more_steps_keep_the_answer(definition, words, few, more)
   }
 }
+
+// Where a call puts the words, if they fit within its budget.
+type Placing = placed(List<Place>) | refused | gave_up
+
+fn Definition.placing(self, words: [Text], max_steps: Size) -> Placing {
+  :placed(@assign(words, max_steps) catch error {
+    return if error is Mismatch(_) { :refused } else { :gave_up }
+  })
+}
+
+pub spec fn Definition.differs_only_in_defaults(self, other: Definition) -> Bool {
+  identical(@grammar.pattern, other.grammar.pattern)
+    and @grammar.separators == other.grammar.separators
+    and @grammar.slots.size == other.grammar.slots.size
+    and every index, slot in @grammar.slots {
+      identical(slot, Slot { ..other.grammar.slots[index], default: slot.default })
+    }
+}
+
+// Following a slot never changes whether a value fits, or which slot each word goes to. That holds
+// for every budget, so it takes the same number of steps too.
+pub proof fn defaults_never_move_a_word(
+  definition: Definition,
+  other: Definition,
+  words: [Text],
+  max_steps: Size,
+) {
+  require definition.differs_only_in_defaults(other)
+  claim if definition.placing(words, max_steps) returns first
+      and other.placing(words, max_steps) returns second {
+    first == second
+  }
+
+  if definition.candidates(words) returns own and other.candidates(words) returns others {
+    prove every at in 0..words.size { own.accepts[at] == others.accepts[at] }
+    prove own.depths == others.depths
+    prove identical(own, others)
+  }
+}

@@ -14,7 +14,7 @@
 import scan
 import ./limits { declares, has_member, mentions, total_mentions }
 import ./pattern { Count, Pattern, Rounds, optional }
-import ./scope { Address, NamedGroup, Scope, later_slots_change_nothing }
+import ./scope { Address, NamedGroup, Scope, later_slots_change_nothing, leader_of }
 import ./slot { Default, Slot, has_distinct_names, have_labels }
 import ./types { BuiltIn, CustomType, Type }
 import ./words
@@ -40,6 +40,8 @@ pub type Grammar {
   claim has_distinct_names(@slots) and have_labels(@slots)
   claim every byte in @separators { byte is '/' | ',' }
   claim every slot in @slots { slot.could_take_default(@separators) }
+  claim every slot in @slots { follows_safely(slot, @slots, @addresses, @separators) }
+  claim @scope.has_its_leaders(@slots, @addresses)
 
 type Reader {
   input: scan.Scanner,
@@ -53,11 +55,17 @@ type Reader {
 }
   claim has_distinct_names(@slots) and have_labels(@slots)
   claim every slot in @slots {
-    if slot.name is some(name) { @names.has(name) }
+    if slot.name is some(name) { @names.has(name) } else { slot.default is :fixed(_) }
   }
 
   claim @scope.is_sound(@slots) and @scope.end == @slots.size
   claim every group in @scope.groups { @names.has(group.name) }
+  claim every name, address in @addresses {
+    address.slot < @slots.size and @slots[address.slot].name == name
+  }
+  claim every slot in @slots { slot.has_types_from(@custom_types) }
+
+  claim every method { identical(@custom_types, old @custom_types) }
 
   // It never moves back, which shows that its loops end.
   claim every method { @input.remaining() <= (old self).input.remaining() }
@@ -121,30 +129,59 @@ fn Reader.check_defaults(self, separators: [u8]) {
 
 // `around` has the named slots of each scope around this one, from the outermost in.
 fn Reader.check_followers(self, scope: Scope, around: [[Size]], separators: [u8]) {
-  in_reach = around + [scope.named_slots[..]]
-  for index in scope.named_slots {
-    :follows(name) = @slots[index].default else continue
-    leader = @addresses.get(name) else {
-      if @names.has(name) {
-        fail @wrong_default(index, "{name} is a group, and not a slot")
-      }
-
-      fail @wrong_default(index, "there's no slot named {name}")
-    }
-
-    if leader.slot == index { fail @wrong_default(index, "a slot can't follow itself") }
-
-    // From outside a group, nothing would say which of its rounds to follow.
-    if in_reach.get(leader.depth)?.get(leader.field) != leader.slot {
-      fail @wrong_default(index, "{name} is in a named group that this slot isn't in")
-    }
-
-    if @slots[index].problem_with_following(@slots[leader.slot], separators) is some(problem) {
-      fail @wrong_default(index, problem)
-    }
+  proved require scope.is_sound(@slots), around.size == scope.depth
+  claim if succeeds {
+    scope.has_its_leaders(@slots, @addresses)
+      and every index in scope.first..scope.end { @is_checked(index, around, separators) }
   }
 
-  for group in scope.groups { @check_followers(group.inside, in_reach, separators) }
+  in_reach = around + [scope.named_slots[..]]
+  for at, index in scope.named_slots {
+    invariant every done in scope.named_slots[..at] {
+      @is_checked(done, in_reach, separators) and @follows_within(done, in_reach.size)
+    }
+
+    @check_follower(index, in_reach, separators)
+  }
+
+  for at, group in scope.groups {
+    invariant every done in scope.groups[..at] {
+      done.inside.has_its_leaders(@slots, @addresses)
+        and every index in done.inside.first..done.inside.end {
+          @is_checked(index, in_reach, separators)
+        }
+    }
+
+    @check_followers(group.inside, in_reach, separators)
+  }
+
+  prove every index in scope.first..scope.end { @is_checked(index, in_reach, separators) }
+}
+
+fn Reader.check_follower(self, index: Size, in_reach: [[Size]], separators: [u8]) {
+  claim if succeeds {
+    @is_checked(index, in_reach, separators) and @follows_within(index, in_reach.size)
+  }
+
+  :follows(name) = @slots[index].default else return
+  leader = @addresses.get(name) else {
+    if @names.has(name) {
+      fail @wrong_default(index, "{name} is a group, and not a slot")
+    }
+
+    fail @wrong_default(index, "there's no slot named {name}")
+  }
+
+  if leader.slot == index { fail @wrong_default(index, "a slot can't follow itself") }
+
+  // From outside a group, nothing would say which of its rounds to follow.
+  if in_reach.get(leader.depth)?.get(leader.field) != leader.slot {
+    fail @wrong_default(index, "{name} is in a named group that this slot isn't in")
+  }
+
+  if @slots[index].problem_with_following(@slots[leader.slot], separators) is some(problem) {
+    fail @wrong_default(index, problem)
+  }
 }
 
 fn Reader.wrong_default(self, index: Size, problem: Str) -> scan.ParseError {
@@ -344,6 +381,7 @@ fn Reader.slot(edit self) -> Slot {
   @add_name(name, start)
 
   types: List<Type> = if @input.eat_token(":") { @types() } else { [@type_named(name, start)] }
+  prove every slot_type in types { slot_type.is_from(@custom_types) }
   default_start = @token_start()
   @default_offsets[@slots.size] = default_start
   default: Default = if @input.eat("=") { @default(types) } else { :fixed([]) }
@@ -399,12 +437,18 @@ fn Reader.fixed_words(edit self, types: [Type]) -> List<Text> {
 }
 
 fn Reader.types(edit self) -> List<Type> {
+  claim if succeeds {
+    every slot_type in result { slot_type.is_from(@custom_types) }
+  }
+
   var types: List<Type> = [@slot_type()]
   while @input.eat_token("|") { types.push(@slot_type()) }
   types
 }
 
 fn Reader.slot_type(edit self) -> Type {
+  claim if succeeds { result.is_from(@custom_types) }
+
   if @keyword() is some(keyword) { return keyword }
 
   start = @token_start()
@@ -415,6 +459,8 @@ fn Reader.slot_type(edit self) -> Type {
 
 // The caller's types come first, so that a built-in type added later can't change a definition.
 fn Reader.type_named(self, name: Str, start: Size) -> Type {
+  claim if succeeds { result.is_from(@custom_types) }
+
   if @custom_types.first_where(custom => custom.name == name) is some(found) {
     return :custom(found)
   }
@@ -494,11 +540,40 @@ spec fn Reader.has_read(self, parts: [Pattern], before: Reader) -> Bool {
 
 spec fn Reader.can_add(self, slot: Slot) -> Bool {
   slot.depth == @scope.depth
+    and slot.has_types_from(@custom_types)
     and if slot.name is some(name) {
       @names.has(name)
         and (every other in @slots { other.name != name })
         and every group in @scope.groups { group.name != name }
     } else {
-      slot.types is [:keyword(_)]
+      slot.types is [:keyword(_)] and slot.default is :fixed(_)
     }
+}
+
+// If the slot follows a name, that's a slot's, and this one could hold whatever that one could.
+pub spec fn follows_safely(
+  slot: Slot,
+  slots: [Slot],
+  addresses: Map<Text, Address>,
+  separators: [u8],
+) -> Bool {
+  :follows(name) = slot.default else return true
+  addresses.get(name) is some(address)
+    and slots.get(address.slot) is some(leader)
+    and leader.name == name
+    and slot.can_follow(leader, separators)
+}
+
+// If the slot's leader is no deeper than these scopes, it's in one of them.
+spec fn Reader.is_checked(self, index: Int, scopes: [[Size]], separators: [u8]) -> Bool {
+  slot = @slots.get(index) else return false
+  follows_safely(slot, @slots, @addresses, separators)
+    and if leader_of(slot, @addresses) is some(leader) and leader.depth < scopes.size {
+      scopes[leader.depth].get(leader.field) == leader.slot
+    }
+}
+
+spec fn Reader.follows_within(self, index: Int, depth: Int) -> Bool {
+  slot = @slots.get(index) else return false
+  if leader_of(slot, @addresses) is some(leader) { leader.depth < depth } else { true }
 }

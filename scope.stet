@@ -212,6 +212,21 @@ pub spec fn Scope.lists_its_names(self, slots: [Slot]) -> Bool {
     }
 }
 
+// Where the slot that this one follows is.
+pub spec fn leader_of(slot: Slot, addresses: Map<Text, Address>) -> Address? {
+  if slot.default is :follows(name) { addresses.get(name) } else { none }
+}
+
+// Each slot only follows one in its own record or one around it, and has the right address for it.
+pub spec fn Scope.has_its_leaders(self, slots: [Slot], addresses: Map<Text, Address>) -> Bool {
+  (every index, slot in slots {
+    if @first <= index < @end and leader_of(slot, addresses) is some(leader) {
+      (if @owns(index) { leader.depth <= @depth })
+        and if leader.depth == @depth { @named_slots.get(leader.field) == leader.slot }
+    }
+  }) and every group in @groups { group.inside.has_its_leaders(slots, addresses) }
+}
+
 pub spec fn Scope.can_add(self, group: NamedGroup, slots: [Slot]) -> Bool {
   group.is_sound(slots)
     and group.inside.first == @end

@@ -11,7 +11,9 @@ pub module
 part laws, proofs/lookup
 
 import scan
-import ./following { fill_followers }
+import ./following {
+  fill_followers, follow_their_leaders, has_outer_leaders, is_following, suits_slot,
+}
 import ./limits { stays_within_limits }
 import ./meaning { every_try, fits, gets_to, place_count, solves, wins_tie }
 import ./notation
@@ -214,8 +216,10 @@ fn Definition.record(
   require span.from <= span.to <= words.size == assignment.size
   proved require scope.is_sound(@grammar.slots), @is_valid(assignment, words)
   proved require scope.is_within_limits(@grammar.slots, assignment, span.from, span.to)
+  proved require scope.has_its_leaders(@grammar.slots, @grammar.addresses)
+  proved require has_outer_leaders(around, scope, @grammar)
   claim never panics except ["deep recursion"]
-  claim @reports(result, scope, assignment, words, span) by {
+  claim @reports(result, scope, assignment, words, span, around) by {
     lookups_agree(self, result, scope, assignment[span.from..span.to], words[span.from..span.to])
   }
 
@@ -225,7 +229,14 @@ fn Definition.record(
   var groups = List<Group>()
   for at, group in scope.groups {
     invariant groups.size == at and every done in 0..at {
-      @reports_rounds(groups[done], scope.groups[done], assignment, words, span)
+      @reports_rounds(
+        groups[done],
+        scope.groups[done],
+        assignment,
+        words,
+        span,
+        around + [fields[..]],
+      )
     }
 
     groups.push(@group(group, words, assignment, span, around + [fields[..]]))
@@ -245,8 +256,10 @@ fn Definition.group(
   require span.from <= span.to <= words.size == assignment.size
   proved require group.is_sound(@grammar.slots), @is_valid(assignment, words)
   proved require group.is_within_limits(@grammar.slots, assignment, span.from, span.to)
+  proved require group.inside.has_its_leaders(@grammar.slots, @grammar.addresses)
+  proved require has_outer_leaders(around, group.inside, @grammar)
   claim never panics except ["deep recursion"]
-  claim @reports_rounds(result, group, assignment, words, span)
+  claim @reports_rounds(result, group, assignment, words, span, around)
 
   rounds = group.rounds(assignment, span)
     .map(round => @record(group.inside, words, assignment, round, around))
@@ -257,8 +270,18 @@ fn Definition.fields(self, scope: Scope, words: [Text], assignment: [Place]) -> 
   require assignment.size == words.size
   proved require scope.lists_its_names(@grammar.slots)
   proved require every at, place in assignment { @suits(place, words[at]) }
+  proved require every index in scope.named_slots {
+    is_unused_or_allowed(
+      @grammar.slots[index].count,
+      assignment.count(place => place.slot == index),
+    )
+  }
+
   claim never panics
   claim @are_fields_of(scope, result, assignment, words)
+  claim every at, index in scope.named_slots {
+    if is_following(result[at], @grammar.slots[index]) { result[at].words.size == 0 }
+  }
 
   scope.named_slots.map(index => {
     slot = @grammar.slots[index]
@@ -368,7 +391,7 @@ pub spec fn Definition.is_answer(self, record: Record, words: [Text]) -> Bool {
   any assignment: List<Place> {
     @is_best(assignment, words)
       and @is_within_limits(assignment)
-      and @reports(record, @grammar.scope, assignment, words, Span { from: 0, to: words.size })
+      and @reports(record, @grammar.scope, assignment, words, Span { from: 0, to: words.size }, [])
   }
 }
 
@@ -381,14 +404,23 @@ spec fn Definition.reports(
   assignment: [Place],
   words: [Text],
   span: Span,
+  around: [[Field]],
 ) -> Bool {
   Span { from, to } = span
   from <= to <= words.size == assignment.size
     and @are_fields_of(scope, record.fields, assignment[from..to], words[from..to])
+    and follow_their_leaders(record.fields, around, scope, @grammar.slots)
     and @answers_by_name(record, scope, assignment[from..to], words[from..to])
     and record.groups.size == scope.groups.size
     and every at, group in scope.groups {
-      @reports_rounds(record.groups[at], group, assignment, words, span)
+      @reports_rounds(
+        record.groups[at],
+        group,
+        assignment,
+        words,
+        span,
+        around + [record.fields[..]],
+      )
     }
 }
 
@@ -400,6 +432,7 @@ spec fn Definition.reports_rounds(
   assignment: [Place],
   words: [Text],
   span: Span,
+  around: [[Field]],
 ) -> Bool {
   shown.name == group.name
     and is_unused_or_allowed(group.count, shown.rounds.size)
@@ -407,7 +440,7 @@ spec fn Definition.reports_rounds(
       group.has_rounds(rounds, assignment, span.from, span.to)
         and shown.rounds.size == rounds.size
         and every at, round in rounds {
-          @reports(shown.rounds[at], group.inside, assignment, words, round)
+          @reports(shown.rounds[at], group.inside, assignment, words, round, around)
         }
     }
 }
@@ -420,7 +453,8 @@ spec fn Definition.are_fields_of(
   words: [Text],
 ) -> Bool {
   fields.size == scope.named_slots.size and every at, index in scope.named_slots {
-    is_field_of(index, @grammar.slots, fields[at], assignment, words)
+    suits_slot(fields[at], index, @grammar)
+      and is_field_of(index, @grammar.slots, fields[at], assignment, words)
   }
 }
 
@@ -432,12 +466,17 @@ spec fn is_field_of(
   words: [Text],
 ) -> Bool {
   slot = slots.get(index) else return false
-  slot.name == field.name
-    and field.is_written == (any place in assignment { place.slot == index })
-    and field.words
-      == (if field.is_written { given_to(index, assignment, words) } else { slot.fixed_words() })
-    and field.values.size == field.words.size
-    and every at, value in field.values { identical(some(value), slot.read(field.words[at])) }
+  field.is_written == (any place in assignment { place.slot == index })
+    and if field.is_written {
+      field.words == given_to(index, assignment, words)
+    } else {
+      has_default(field, slot)
+    }
+}
+
+// `follow_their_leaders` says which words the other kind of default gives.
+spec fn has_default(field: Field, slot: Slot) -> Bool {
+  if slot.default is :fixed(words) { field.words == words } else { true }
 }
 
 // The record knows the scope's own names and no others, and each gives what its own slot or group
@@ -476,9 +515,12 @@ spec fn shows_rounds(record: Record, group: Group) -> Bool {
 spec fn shows(record: Record, name: Str, slot: Slot, written: [Text]) -> Bool {
   if not record.has(name) or not record.has_field(name) or record.has_group(name) { return false }
   field = record.field(name)
-  held = if written.size > 0 { written } else { slot.fixed_words() }
+  held = field.words
   field.name == name
-    and field.words == held
+    and (if written.size > 0 { held == written } else { has_default(field, slot) })
+    and (every other in record.fields {
+      if other.name == name { identical(other, field) }
+    })
     and field.values.size == held.size
     and (every at, value in field.values { identical(some(value), slot.read(field.words[at])) })
     and field.is_written == (written.size > 0)

@@ -1,7 +1,8 @@
 // A slot, as a definition declares it.
+import ./meaning { allows }
 import ./pattern { Count }
 import ./record { Field }
-import ./types { Type, Value }
+import ./types { CustomType, Type, Value, reads_what_it_covers }
 import ./wording { is_word }
 import ./words { is_one_word }
 
@@ -44,7 +45,7 @@ pub fn Slot.read(self, word: Str) -> Value? {
 
 // A slot only takes a separator that it lists as a keyword. Otherwise a run of words would swallow
 // the comma that ends it. Its value still comes from the first type that can read it.
-pub fn Slot.accepts(self, word: Str, separators: [u8]) -> Bool {
+pub inline fn Slot.accepts(self, word: Str, separators: [u8]) -> Bool {
   claim result
     == if word.size == 1 and separators.has(word[0]) {
       @types.has(:keyword(word))
@@ -95,11 +96,45 @@ pub fn Slot.problem_with_default(self, separators: [u8]) -> Text? {
   none
 }
 
+// The slot could have been given these words, or there are none.
+pub spec fn Slot.could_hold(self, words: [Text], separators: [u8]) -> Bool {
+  (every word in words { @accepts(word, separators) })
+    and (words.size == 0 or allows(@count, words.size))
+}
+
+pub spec fn Slot.can_follow(self, leader: Slot, separators: [u8]) -> Bool {
+  (every word: Text {
+    if leader.accepts(word, separators) { @accepts(word, separators) }
+  })
+    and every size: Int {
+      if size > 0 and allows(leader.count, size) { allows(@count, size) }
+    }
+}
+
+pub spec fn Slot.has_types_from(self, custom_types: [CustomType]) -> Bool {
+  every slot_type in @types { slot_type.is_from(custom_types) }
+}
+
+pub spec fn Slot.agrees_on_types(self, other: Slot) -> Bool {
+  every own in @types {
+    every theirs in other.types { own != theirs or identical(own, theirs) }
+  }
+}
+
 // A slot can only follow one whose words it could always take, so that following never has to
 // refuse a value.
 pub fn Slot.problem_with_following(self, leader: Slot, separators: [u8]) -> Text? {
+  proved require @agrees_on_types(leader)
+  claim if result is none { @can_follow(leader, separators) }
+
   if leader.types.first_where(other => not @takes_all_of(other, separators)) is some(missing) {
     return "the slot has to accept {missing.label()}, as {leader.label()} does"
+  }
+
+  prove every word: Text {
+    if leader.accepts(word, separators) { @accepts(word, separators) }
+  } by {
+    accepts_as_much(self, leader, separators, word)
   }
 
   if max(leader.count.min, 1) < @count.min {
@@ -157,4 +192,19 @@ pub fn Slot.label(self) -> Text {
   if @name is some(name) { return name }
   [:keyword(keyword)] = @types else panic("a slot with no name is one keyword")
   "'{keyword}'"
+}
+
+proof fn accepts_as_much(slot: Slot, leader: Slot, separators: [u8], word: Str) {
+  require slot.agrees_on_types(leader), leader.accepts(word, separators)
+  require every other in leader.types { slot.takes_all_of(other, separators) }
+  claim slot.accepts(word, separators)
+
+  if word.size == 1 and separators.has(word[0]) {
+    prove slot.takes_all_of(:keyword(word), separators)
+  } else if leader.types.first_where(other => other.read(word) is not none) is some(other) {
+    prove slot.takes_all_of(other, separators)
+    if slot.types.first_where(own => own.covers(other)) is some(own) {
+      reads_what_it_covers(own, other, word)
+    }
+  }
 }

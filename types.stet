@@ -38,6 +38,9 @@ const length_units: List<Text> =
 
 // Returns none if the word isn't of this type.
 pub fn Type.read(self, word: Str) -> Value? {
+  claim never panics
+  claim terminates
+
   match self {
     :built_in(built_in) => built_in.read(word)
     :custom(custom) => if custom.accepts(word) { :text(word) } else { none }
@@ -66,17 +69,29 @@ pub fn Type.label(self) -> Text {
 }
 
 fn BuiltIn.read(self, word: Str) -> Value? {
+  claim never panics
+  claim terminates
+
   match self {
     :integer => :integer(try word.to_int())
-    :number => :number(try word.to_float())
+    // Every integer is a float already. Saying so here lets the prover see it.
+    :number => :number(read_float(word) else F64(try word.to_int()))
     :length => read_length(word)
-    :percentage => :percentage(try word.strip_suffix("%")?.to_float())
+    :percentage => :percentage(try read_float(try word.strip_suffix("%")))
     :duration => read_duration(word)
-    :color => :color(try colors.parse(word))
+    :color => :color(try by_lower_case(word, lower => colors.parse(lower)))
     :name => if is_name(word) { :text(word) } else { none }
     :string => :text(try words.unquote(word))
     :word => :text(word)
   }
+}
+
+// `covers` relies on the built-in types taking a word in any case, and this makes sure of it. Most
+// words are in lower case already, and need no copy.
+inline fn by_lower_case<T: Plain>(word: Str, reader: fn(Str) -> T) -> T {
+  if word.bytes.any(byte => byte is 'A'..='Z') { return reader(word.lower_ascii()) }
+  prove word == word.lower_ascii()
+  reader(word)
 }
 
 // Changing the ASCII case of a word never changes whether it's a duration, or how long it is.
@@ -85,14 +100,19 @@ pub proof fn durations_ignore_case(word: Str, other: Str) {
   claim identical(BuiltIn.duration.read(word), BuiltIn.duration.read(other))
 }
 
+fn read_float(text: Str) -> F64? {
+  if text.get(0) is not some('0'..='9' | '+' | '-' | '.') { return none }  // This saves a copy.
+  by_lower_case(text, lower => lower.to_float())
+}
+
 // Zero is the same in every unit, so it needs none.
-fn is_zero(word: Str) -> Bool { word.to_float() == 0.0 }
+fn is_zero(word: Str) -> Bool { read_float(word) == 0.0 }
 
 fn read_length(word: Str) -> Value? {
   if is_zero(word) { return :length(0.0, "px") }
 
   digits = word.trim_end_chars(letters)
-  amount = try digits.to_float()
+  amount = try read_float(digits)
   unit = word[digits.size..].lower_ascii()
   if length_units.has(unit) { :length(amount, unit) } else { none }
 }
@@ -106,8 +126,9 @@ fn read_duration(word: Str) -> Value? {
 
 // A name is like a CSS identifier. It can't start as a number does.
 fn is_name(word: Str) -> Bool {
-  start = word.trim_start_chars("-").chars.first() else return false
-  (start == '_' or unicode.is_letter(start)) and word.chars.all(is_name_char)
+  start = word.trim_start_chars("-").chars.first()?.lower_ascii() else return false
+  (start == '_' or unicode.is_letter(start))
+    and word.chars.all(char => is_name_char(char.lower_ascii()))
 }
 
 fn is_name_char(char: Char) -> Bool {
@@ -115,4 +136,81 @@ fn is_name_char(char: Char) -> Bool {
     or unicode.is_letter(char)
     or unicode.is_digit(char)
     or unicode.category(char).label.starts_with("M")  // A mark, such as an accent.
+}
+
+// The rest of this file is for the proof.
+
+// Equal functions may hold arguments that behave differently, such as 0.0 and -0.0. So it matters
+// that a definition only has one custom type of each name.
+pub spec fn Type.is_from(self, custom_types: [CustomType]) -> Bool {
+  :custom(custom) = self else return true
+  custom_types.first_where(other => other.name == custom.name) is some(first)
+    and identical(first, custom)
+}
+
+pub proof fn reads_what_it_covers(wide: Type, narrow: Type, word: Str) {
+  require if wide == narrow { identical(wide, narrow) }
+  require wide.covers(narrow), narrow.read(word) is not none
+  claim wide.read(word) is not none
+
+  if narrow is :keyword(keyword) and wide is :built_in(built_in) {
+    reads_in_any_case(built_in, keyword, word)
+  }
+}
+
+proof fn reads_in_any_case(built_in: BuiltIn, word: Str, other: Str) {
+  require word.equals_no_case_ascii(other)
+  claim (built_in.read(word) is none) == (built_in.read(other) is none) by { cases built_in }
+
+  prove word.lower_ascii() == other.lower_ascii()
+
+  words.quotes_ignore_case(word, other)
+  lengths_ignore_case(word, other)
+  names_ignore_case(word, other)
+  numbers_ignore_case(word, other)
+}
+
+proof fn numbers_ignore_case(word: Str, other: Str) {
+  require word.lower_ascii() == other.lower_ascii()
+  claim word.to_int() == other.to_int() and identical(read_float(word), read_float(other))
+  claim identical(BuiltIn.percentage.read(word), BuiltIn.percentage.read(other))
+
+  if word.strip_suffix("%") is some(digits) and other.strip_suffix("%") is some(other_digits) {
+    prove digits.lower_ascii() == other_digits.lower_ascii()
+  }
+}
+
+proof fn lengths_ignore_case(word: Str, other: Str) {
+  require word.lower_ascii() == other.lower_ascii()
+  claim identical(read_length(word), read_length(other))
+
+  digits = word.trim_end_chars(letters)
+  other_digits = other.trim_end_chars(letters)
+  prove every at in 0..word.size { letters.has(word[at]) == letters.has(other[at]) }
+  prove digits.size == other_digits.size
+  prove digits.lower_ascii() == other_digits.lower_ascii()
+  prove word[digits.size..].lower_ascii() == other[digits.size..].lower_ascii()
+}
+
+proof fn names_ignore_case(word: Str, other: Str) {
+  require word.lower_ascii() == other.lower_ascii()
+  claim is_name(word) == is_name(other)
+
+  chars_are_lowered(word)
+  chars_are_lowered(other)
+  rest = word.trim_start_chars("-")
+  other_rest = other.trim_start_chars("-")
+  prove every at in 0..word.size { (word[at] == '-') == (other[at] == '-') }
+  prove rest.size == other_rest.size
+  prove rest.lower_ascii() == other_rest.lower_ascii()
+  chars_are_lowered(rest)
+  chars_are_lowered(other_rest)
+  prove rest.chars.first()?.lower_ascii() == other_rest.chars.first()?.lower_ascii()
+  prove word.char_list().size == other.char_list().size and every at, char in word.char_list() {
+    char.lower_ascii() == other.char_list()[at].lower_ascii()
+  }
+}
+
+proof fn chars_are_lowered(word: Str) {
+  claim word.lower_ascii().char_list() == word.char_list().map(char => char.lower_ascii())
 }

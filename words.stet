@@ -93,6 +93,8 @@ pub fn unquote(word: Str) -> Text? {
 
   var inside = "", is_escaped = false
   for char in word[1..word.size - 1].chars {
+    invariant inside.size + _rest.size <= word.size
+
     is_escaped = char == '\\' and not is_escaped
     if not is_escaped { inside.push_char(char) }
   }
@@ -141,4 +143,25 @@ pub spec fn opens_quote(text: [u8], word_start: Int, at: Int) -> Bool {
 
 pub spec fn stays_quoted(text: [u8], word_start: Int, after: Int, to: Int) -> Bool {
   every at in after + 1..to { open_at(text, word_start, at).quote is not none }
+}
+
+pub proof fn quotes_ignore_case(word: Str, other: Str) {
+  require word.lower_ascii() == other.lower_ascii()
+  claim (unquote(word) is none) == (unquote(other) is none)
+
+  prove every at in 0..=word.size { open_at(word, 0, at) == open_at(other, 0, at) } by {
+    same_is_open(word, other, at)
+  }
+}
+
+proof fn same_is_open(word: Str, other: Str, at: Int) {
+  require word.lower_ascii() == other.lower_ascii(), 0 <= at <= word.size
+  claim open_at(word, 0, at) == open_at(other, 0, at)
+  claim if open_at(word, 0, at).quote is some(quote) { is_quote(quote) }
+
+  if at > 0 {
+    same_is_open(word, other, at - 1)
+    prove word[at - 1].lower_ascii() == other[at - 1].lower_ascii()
+    prove at == 1 or word[at - 2].lower_ascii() == other[at - 2].lower_ascii()
+  }
 }
