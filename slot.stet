@@ -161,7 +161,7 @@ pub fn Slot.field(self, name: Str, take written: List<Text>) -> Field {
   claim never panics
 
   is_written = not written.is_empty()
-  words = if is_written { written } else { @fixed_words() }
+  words = if is_written { written } else { copy @fixed_words() }
   values = @values(words)
   Field { name, is_written, words, values }
 }
