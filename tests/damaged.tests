@@ -10,6 +10,10 @@ const list_definition =
 
 const list_value = "a 1 2 3 é, b 4,é red"
 
+const following_definition = `<a: integer | 'é' = <b>>? [g: <c: word = <d>>+ <d: number | name = <a>>?]# '/' <b: 'é' | integer>?`
+
+const following_value = "x 1, y / é"
+
 // Deletes, repeats or moves a few characters.
 fn damaged(edit rng: random.Rng, text: Str) -> Text {
   var chars = text.char_list()
@@ -23,7 +27,11 @@ fn damaged(edit rng: random.Rng, text: Str) -> Text {
 }
 
 test "a damaged definition or value doesn't cause a panic" {
-  (text, words) = each((definition, value), (list_definition, list_value))
+  (text, words) = each(
+    (definition, value),
+    (list_definition, list_value),
+    (following_definition, following_value),
+  )
   var rng = random.new(1), refused = 0, parsed = 0
   for _ in 0..20_000 {
     _ = Definition(damaged(edit rng, text)).parse(damaged(edit rng, words)) catch _ {
@@ -78,6 +86,16 @@ test "nor does a very long definition" {
   operator = each(" ", " | ", " || ", " && ")
   long = Definition("'a'?{operator}".repeat(20_000) + "<last: 'end'>")
   expect long.parse("end").is_written("last")
+}
+
+// Following the chain afresh from each slot would run past the test's time limit.
+test "nor does a very long circle of defaults" {
+  size = 200_000
+  step = each(1, size - 1)
+  slots = List.filled_by(size, n => "<n{n}: word = <n{(n + step) % size}>>")
+  circle = Definition("[{slots.join(" | ")}]?")
+  expect circle.parse("x", max_steps: size).fields.all(field => field.words == ["x"])
+  expect circle.parse("").fields.all(field => field.words.is_empty())
 }
 
 // Trying each of this many slots in turn would run past the test's time limit.

@@ -53,3 +53,9 @@ test "a round doesn't take a copy of each group that's nested in it" {
   expect list_size(Definition("[list: {nested}]#"), List.filled(200, Text("a")).join(","), 12 << 20)
     == 200
 }
+
+test "a round doesn't take a copy of the words outside it that it doesn't follow" {
+  definition = Definition("<run: name>+ <gap: length> [list: <integer> <at: length = <gap>>?]#")
+  value = "a ".repeat(20_000) + "1px " + List.filled(20_000, Text("1")).join(",")
+  expect list_size(definition, value, 60_000 << 10) == 20_000
+}
