@@ -2,7 +2,7 @@
 
 ## Open questions about the spec
 - **What if a slot couldn't take the words of the slot that it follows?** The definition is refused, as `<a: word> <b: length = <a>>?` and `<a: word>+ <b: word = <a>>?` are, even though some values would suit both slots. Otherwise `b` could have a word with no value, or more words than rule 3 allows.
-- **May a default follow a slot in another record?** It may follow one in a record around its own, so that every round can fall back on one slot outside the list. It can't follow one inside a named group that it isn't in, even a group of one round, since in general nothing says which round is meant.
+- **May a default follow a slot in another record?** It may follow one in a record around its own, so that every round can fall back on one slot outside the list. A nested round may follow the round that it's in, which takes rule 10 to be about the rounds of one group. A default can't follow one inside a named group that it isn't in, even a group of one round, since in general nothing says which round is meant.
 - **May defaults follow each other in a circle?** They may, so that with `<w: length = <h>>? 'by' <h: length = <w>>?` either gives the other. If none of them is written, they're all unset. A slot that names itself is refused.
 
 ## Rules that must always hold

@@ -24,12 +24,13 @@ fn main() {
 }
 ```
 
-demo/main.stet is a longer example, which also has fonts, animations, a list of transitions and a type of its own. Build it with `stet build demo/main.stet -o tmp/demo`, and try `tmp/demo "animation: ease linear 1s"`.
+demo/main.stet is a longer example, which also has margins, fonts, animations, a list of transitions and a type of its own. Build it with `stet build demo/main.stet -o tmp/demo`, and try `tmp/demo "animation: ease linear 1s"`.
 
 ## The notation
 | Write | For |
 |-|-|
 | `<width: length \| 'thin' = 1px>` | A slot, with its name, the types and quoted keywords that it accepts, and a default if it has one |
+| `<right: length = <top>>` | A slot whose default follows another slot |
 | `<color>` | Short for `<color: color>` |
 | `'/'` | A keyword that has to be there, but gets no field in the record |
 | `A B` | In sequence |
@@ -97,6 +98,31 @@ Each round fits the group's contents afresh, and has at least one word. A named 
 
 In a tie, the slots are settled first, over the whole value, and the comma of a `#` counts as a bare `','` declared where the `#` stands. Then each word, from the left, starts as few new rounds as it can. So `[g: <x: number> <y: number>?]+` reads `1 2` as two rounds that each have an `x`, and `[g: <word>{2,3}]+` reads `a b c d e` as `a b c` and `d e`.
 
+## Defaults that follow another slot
+A default can be the name of another slot, in angle brackets and with no other words. That slot may be declared before or after it.
+
+```stet
+import local/shorthand { Definition }
+
+fn main() {
+  margin = Definition("""
+    <top: length | 'auto'> [
+      <right: length | 'auto' = <top>>
+      [<bottom: length | 'auto' = <top>> <left: length | 'auto' = <right>>?]?
+    ]?
+    """)
+
+  // top: 0; right: auto; bottom: 0 (default); left: auto (default)
+  Console.print("{margin.parse("0 auto")}")
+}
+```
+
+When such a slot gets no words, it has those of the slot that it follows, whether they were written or are that slot's own default, and it's unset if that slot is. Its own types give the values, and it isn't marked as written. Slots may follow each other in a circle, and are all unset if none of them is written.
+
+In a list, this works round by round, as in `[sizes: <w: length> <h: length = <w>>?]#`. A slot can also follow one outside its group, but not one in a named group that it isn't in itself.
+
+A slot has to be able to take whatever the one that it follows could hold, in type and in number of words, or the definition is refused. So a `number` can follow an `integer`, but a `length` can't follow a `length | 'auto'`, nor can a slot of one word follow a slot with a `+`.
+
 ## The calls
 | Call | What it does |
 |-|-|
@@ -120,6 +146,8 @@ The border above takes under 2 µs to parse. A step costs more in a larger or mo
 
 A plain list takes steps, time and memory in proportion to its length. The demo's transition takes 10 steps for each `fade 1s,`, so 2,000 rounds take 3 ms, and 250,000 (2 MB, with a larger budget) take 0.5 s and 320 MB. Each round has a field for every slot in its group, so 50,000 rounds of 200 slots take about 1 GB. Where rounds have no commas and could be cut in many ways, a large lower limit or deep nesting can use up the budget on a value that fits, as `[g: <word>+]{1000}` does. With named groups that are 64 deep, that has taken up to 13 s, and up to 1.1 GB.
 
+A slot that follows another has its own copy of the words. So if every round follows a slot outside the list that has no upper limit, memory grows with the square of the value's length: 2,000 rounds that each follow 2,000 words (8 KB) take 370 MB. Give that slot an upper limit if you don't trust the value.
+
 Before the search, each word is tested once against each slot, which the budget doesn't count, so limit the length of a value that you don't trust. One of 2 MB takes about 0.3 s and 110 MB with 20 slots, and 9 s and 1 GB with 1,000.
 
 ## What's proved
@@ -129,13 +157,14 @@ These hold for every definition, every value and every budget, unless memory or 
 - It comes from an assignment that puts each word in a slot that accepts it, in an arrangement that the definition's operators allow. meaning.stet says what those mean.
 - Of all such assignments, it's the one in which the earlier declared slot gets the earlier word. Of the ways to cut those slots into rounds, it's the one in which each word, from the left, starts the fewest.
 - A slot that has words has as many as its count allows, in each round if it's in a group. A group that has rounds has as many as its count allows. Whether either may be left out is part of the arrangement.
-- Every word that goes to a slot in a group is in exactly one of that group's rounds. The rounds are in order, none is empty, and each one's record is made from its own words alone. The next two rules hold for those records too.
+- Every word that goes to a slot in a group is in exactly one of that group's rounds. The rounds are in order, none is empty, and each one's record is made from its own words alone, apart from a default that follows a slot outside the round. The next two rules hold for those records too.
 - It has a field for each named slot that isn't inside one of its groups. One that was given words has just those, and is marked as written. Any other has its default, and isn't marked.
+- A slot that's left out and follows another has the same words as that one does, in the same record or one around it. Its values come from its own types.
 - `has` is true of the names of its own slots and groups, and of no others. `field`, `value`, `rounds` and `is_written` give what the slot or group of that name holds.
 - A slot accepts a separator just if it lists it as a keyword, and any other word just if one of its types can read it. The first type that can read a word gives its value.
 - Changing the ASCII case of a word never changes whether it's a duration, or how long it is.
 - No two slots share a name, and a group shares none with anything else in its record.
-- A default is something that its slot could have been given: each of its words is a single word that the slot accepts, and there are as many as its count allows.
+- A default, fixed or followed, is something that its slot could have been given: the slot accepts each of its words, and there are as many as its count allows. Each word of a fixed default is a single word.
 
 **Splitting**
 - The words are the whole value, in order, with only spaces left out. Each is a separator, or ends at the first space or separator outside its quotes and parentheses. wording.stet says this exactly.
@@ -151,6 +180,7 @@ These hold for every definition, every value and every budget, unless memory or 
 **The budget**
 - The search takes at most `max_steps` steps, counting those that it undid, and only fails with `OutOfSteps` once it has taken them all. This limits steps, and not time or memory.
 - A larger budget gives the same record or the same `Mismatch` as any smaller one that was enough.
+- Two definitions that differ only in their defaults take the same words, put each in the same slot and run out of steps on the same budgets. So following a slot changes none of those.
 - `OutOfSteps` is never the answer if the budget is enough to try every slot for every word, with every number of new rounds, in every combination.
 
 **Ending**
@@ -159,13 +189,14 @@ These hold for every definition, every value and every budget, unless memory or 
 
 ## What's only tested
 - That a definition's text is read as the tables above say, including which of `/` and `,` it makes separators and where a default is split, and that a wrong one is refused with the right message. The proofs take the reading as it is.
-- Which words each type can read, and as what value, apart from the rule on a duration's case. The proofs take that as it is too.
+- That a definition whose defaults can safely follow is accepted, that a circle of defaults is unset when none of its slots is written, and that a chain of 200,000 is filled quickly.
+- Which words each type can read, and as what value, apart from the rules on a duration's case and on a followed default. The proofs take that as it is too.
 - That a `:misplaced_word` is the first with no place, that `:too_few_words` is kept for values whose words can all be placed, and that the slots it lists could all come next, and are in the order declared.
 - That the search needs far fewer steps than the proved bound, that a plain list takes a few steps and under 1 KB a word, and that a long value takes under 1 KB a word with 200 slots that aren't deeply nested.
 - That no damaged definition causes a panic, and that the deepest definition, or one of 20,000 parts, doesn't overflow the stack.
 - How a record and an error are printed, and a group's place among the fields.
 
-Besides examples, 1,400 random definitions are compared with a slow model, on every value of up to four words from a set of three. They have up to six slots, and between them use every operator, form of count and built-in type, as well as bare keywords, separators, defaults and a custom type. Another 600 have up to three slots in up to three named groups, with and without `#`. The model gives the record or the mismatch, without using the package's code.
+Besides examples, 1,400 random definitions are compared with a slow model, on every value of up to four words from a set of three. They have up to six slots, and between them use every operator, form of count and built-in type, as well as bare keywords, separators, defaults and a custom type. Another 600 have up to three slots in up to three named groups, with and without `#`, and 600 more have defaults that follow other slots. The model gives the record or the mismatch, without using the package's code.
 
 ## What's checked as it runs
 `field` and `value` panic if the record has no slot of that name, `rounds` if it has no such group, and `is_written` if it has neither.

@@ -86,8 +86,8 @@ fn BuiltIn.read(self, word: Str) -> Value? {
   }
 }
 
-// `covers` relies on the built-in types taking a word in any case, and this makes sure of it. Most
-// words are in lower case already, and need no copy.
+// `covers` relies on the built-in types taking a word in any case, and this lets that be proved.
+// Most words are in lower case already, and need no copy.
 inline fn by_lower_case<T: Plain>(word: Str, reader: fn(Str) -> T) -> T {
   if word.bytes.any(byte => byte is 'A'..='Z') { return reader(word.lower_ascii()) }
   prove word == word.lower_ascii()
@@ -124,7 +124,8 @@ fn read_duration(word: Str) -> Value? {
   :duration(if is_zero(lower) { 0s } else { try time.parse_duration(lower) })
 }
 
-// A name is like a CSS identifier. It can't start as a number does.
+// A name is like a CSS identifier. It can't start as a number does. Going by lower case spares the
+// proof of `names_ignore_case` from looking in Unicode's tables.
 fn is_name(word: Str) -> Bool {
   start = word.trim_start_chars("-").chars.first()?.lower_ascii() else return false
   (start == '_' or unicode.is_letter(start))

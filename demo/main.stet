@@ -8,6 +8,13 @@ const border = """
     || <color = black>
   """
 
+const margin = """
+  <top: length | 'auto'> [
+    <right: length | 'auto' = <top>>
+    [<bottom: length | 'auto' = <top>> <left: length | 'auto' = <right>>?]?
+  ]?
+  """
+
 const animation = """
   <duration = 0s>
     || <curve: 'linear' | 'ease' = ease>
@@ -25,6 +32,7 @@ const transition = "[layers: <duration = 0s> || <delay: duration = 0s> || <name>
 
 const sample: List<Text> = [
   "border: red 2px",
+  "margin: 0 auto",
   "animation: ease 1s",
   "animation: ease linear 1s 200ms",
   `font: 700 italic 12px/1.5 "Fira Code" monospace`,
@@ -38,6 +46,7 @@ fn is_weight(word: Str) -> Bool { word.to_int() is some(weight) and 1 <= weight 
 fn main() -> u8 {
   var properties = Map<Text, Definition>()
   properties["border"] = Definition(border)
+  properties["margin"] = Definition(margin)
   properties["animation"] = Definition(animation)
   properties["transition"] = Definition(transition)
   properties["font"] = Definition(font, [CustomType { name: "weight", accepts: is_weight }])

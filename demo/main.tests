@@ -10,3 +10,9 @@ test "a list is expanded a round at a time" {
   expect expand(properties, "transition: fade 1s, 2s 200ms spin")
     == "layers: [duration: 1s; delay: 0s (default); name: fade], [duration: 2s; delay: 200ms; name: spin]"
 }
+
+test "a margin's missing sides follow the others" {
+  properties = Map.of_pairs([(Text("margin"), Definition(margin))])
+  expect expand(properties, "margin: 0 auto")
+    == "top: 0; right: auto; bottom: 0 (default); left: auto (default)"
+}
