@@ -180,7 +180,7 @@ These hold for every definition, every value and every budget, unless memory or 
 **The budget**
 - The search takes at most `max_steps` steps, counting those that it undid, and only fails with `OutOfSteps` once it has taken them all. This limits steps, and not time or memory.
 - A larger budget gives the same record or the same `Mismatch` as any smaller one that was enough.
-- Two definitions that differ only in their defaults take the same words, put each in the same slot and run out of steps on the same budgets. So following a slot changes none of those.
+- Two definitions that differ only in their defaults take the same words, put each in the same slot and run out of steps on the same budgets. That writing a default changes nothing else in how the text is read is only tested.
 - `OutOfSteps` is never the answer if the budget is enough to try every slot for every word, with every number of new rounds, in every combination.
 
 **Ending**

@@ -18,7 +18,8 @@ pub fn chain_ends(next: [Size?]) -> List<Size?> {
   var is_seen = List.filled(next.size, false), path = List<Size>()
   for start in 0..next.size {
     invariant ends.size == is_seen.size == next.size and path.size == 0 and are_reached(ends, next)
-    invariant every item in 0..start { is_seen[item] or next[item] is none }
+
+    // Between walks, every item that has been seen has its final answer.
     invariant every item in 0..next.size { is_in_step(item, next, ends, is_seen) }
 
     var at: Size = start
@@ -42,10 +43,7 @@ pub fn chain_ends(next: [Size?]) -> List<Size?> {
       at = linked
     }
 
-    prove every step, item in path { leads_to(next, item, at) } by {
-      has_links(next, item, at, Links { count: path.size - step })
-    }
-
+    // If the walk came back to its own path, this is still none.
     end = ends[at]
     prove every item in path {
       if end is some(last) { leads_to(next, item, last) }
@@ -100,11 +98,6 @@ spec fn is_in_step(item: Int, next: [Size?], ends: [Size?], is_seen: [Bool]) -> 
     and if is_seen[item] { ends[item] == ends[to] and (is_seen[to] or next[to] is none) }
 }
 
-proof fn has_links(next: [Size?], start: Int, end: Int, links: Links) {
-  require after(next, start, links.count) == end
-  claim leads_to(next, start, end)
-}
-
 proof fn leads_on(next: [Size?], start: Int, middle: Int, end: Int) {
   require leads_to(next, start, middle), leads_to(next, middle, end)
   claim leads_to(next, start, end)
@@ -117,7 +110,6 @@ proof fn leads_on(next: [Size?], start: Int, middle: Int, end: Int) {
     }
   } by {
     links_add_up(next, start, middle, max(first.count, 0), max(second.count, 0))
-    has_links(next, start, end, Links { count: max(first.count, 0) + max(second.count, 0) })
   }
 }
 

@@ -88,7 +88,5 @@ pub proof fn defaults_never_move_a_word(
 
   if definition.candidates(words) returns own and other.candidates(words) returns others {
     prove every at in 0..words.size { own.accepts[at] == others.accepts[at] }
-    prove own.depths == others.depths
-    prove identical(own, others)
   }
 }

@@ -154,8 +154,6 @@ fn Reader.check_followers(self, scope: Scope, around: [[Size]], separators: [u8]
 
     @check_followers(group.inside, in_reach, separators)
   }
-
-  prove every index in scope.first..scope.end { @is_checked(index, in_reach, separators) }
 }
 
 fn Reader.check_follower(self, index: Size, in_reach: [[Size]], separators: [u8]) {

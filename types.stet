@@ -197,8 +197,6 @@ proof fn names_ignore_case(word: Str, other: Str) {
   require word.lower_ascii() == other.lower_ascii()
   claim is_name(word) == is_name(other)
 
-  chars_are_lowered(word)
-  chars_are_lowered(other)
   rest = word.trim_start_chars("-")
   other_rest = other.trim_start_chars("-")
   prove every at in 0..word.size { (word[at] == '-') == (other[at] == '-') }

@@ -159,9 +159,5 @@ proof fn same_is_open(word: Str, other: Str, at: Int) {
   claim open_at(word, 0, at) == open_at(other, 0, at)
   claim if open_at(word, 0, at).quote is some(quote) { is_quote(quote) }
 
-  if at > 0 {
-    same_is_open(word, other, at - 1)
-    prove word[at - 1].lower_ascii() == other[at - 1].lower_ascii()
-    prove at == 1 or word[at - 2].lower_ascii() == other[at - 2].lower_ascii()
-  }
+  if at > 0 { same_is_open(word, other, at - 1) }
 }

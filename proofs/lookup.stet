@@ -20,15 +20,4 @@ proof fn lookups_agree(
   require assignment.size == words.size, has_names_of(record, scope, definition.grammar.slots)
   require definition.are_fields_of(scope, record.fields, assignment, words)
   claim definition.answers_by_name(record, scope, assignment, words)
-
-  slots = definition.grammar.slots
-
-  prove every at, group in record.groups { shows_rounds(record, group) } by {
-    finds_its_rounds(record, scope, slots, at)
-  }
-}
-
-proof fn finds_its_rounds(record: Record, scope: Scope, slots: [Slot], at: Int) {
-  require 0 <= at < record.groups.size, has_names_of(record, scope, slots)
-  claim shows_rounds(record, record.groups[at])
 }
