@@ -151,46 +151,46 @@ A slot that follows another has its own copy of the words. So if every round fol
 Before the search, each word is tested once against each slot, which the budget doesn't count, so limit the length of a value that you don't trust. One of 2 MB takes about 0.3 s and 110 MB with 20 slots, and 9 s and 1 GB with 1,000.
 
 ## What's proved
-These hold for every definition, every value and every budget, unless memory or the stack runs out. They start from the slots, the groups and the pattern that the definition's text was read as. The only custom type that they're checked with is the demo's, so one of yours could still panic or never return.
+These hold for every definition, every value and every budget, unless memory or the stack runs out. They all rest on two jobs that are only tested: reading the definition's text, and reading a word as a type. The only custom type that they're proved with is the demo's, so one of yours could still panic or never return.
 
 **The record**
 - It comes from an assignment that puts each word in a slot that accepts it, in an arrangement that the definition's operators allow. meaning.stet says what those mean.
 - Of all such assignments, it's the one in which the earlier declared slot gets the earlier word. Of the ways to cut those slots into rounds, it's the one in which each word, from the left, starts the fewest.
-- A slot that has words has as many as its count allows, in each round if it's in a group. A group that has rounds has as many as its count allows. Whether either may be left out is part of the arrangement.
-- Every word that goes to a slot in a group is in exactly one of that group's rounds. The rounds are in order, none is empty, and each one's record is made from its own words alone, apart from a default that follows a slot outside the round. The next two rules hold for those records too.
+- No slot has too many or too few words, in each round if it's in a group, and no group has too many or too few rounds. Either is only left out where the definition allows that.
+- Every word that goes to a slot in a group is in exactly one of that group's rounds. The rounds are in order, none is empty, and each one's record is made from its own words alone, apart from a default that follows a slot outside the round. The rules below hold for a round's record too.
 - It has a field for each named slot that isn't inside one of its groups. One that was given words has just those, and is marked as written. Any other has its default, and isn't marked.
-- A slot that's left out and follows another has the same words as that one does, in the same record or one around it. Its values come from its own types.
+- A slot that's left out and follows another has the same words as that one does, in the same record or one around it. Its values come from its own types. In a circle where none is written, the slots are proved to agree, but that they're unset is only tested.
 - `has` is true of the names of its own slots and groups, and of no others. `field`, `value`, `rounds` and `is_written` give what the slot or group of that name holds.
-- A slot accepts a separator just if it lists it as a keyword, and any other word just if one of its types can read it. The first type that can read a word gives its value.
+- A slot accepts the words that its types can read, and no others, except that it has to list a separator (`/` or `,`) as a keyword to accept it. The first type that can read a word gives its value.
 - Changing the ASCII case of a word never changes whether it's a duration, or how long it is.
 - No two slots share a name, and a group shares none with anything else in its record.
-- A default, fixed or followed, is something that its slot could have been given: the slot accepts each of its words, and there are as many as its count allows. Each word of a fixed default is a single word.
+- A default, fixed or followed, is something that its slot could have been given: the slot accepts each of its words, and there aren't too many or too few. No word of a fixed default would be split if it were written in a value.
 
 **Splitting**
 - The words are the whole value, in order, with only spaces left out. Each is a separator, or ends at the first space or separator outside its quotes and parentheses. wording.stet says this exactly.
-- A value that can't be split is refused as `:unclosed`, and no other is. A word starts at that offset, and is still open when the value ends.
+- A value that can't be split is refused as `:unclosed`, and no other is. The error's offset is the start of a word whose quote or parenthesis never closes.
 
 **Mismatches**
 - Words are only refused as a `Mismatch` if no assignment fits them.
 - A word that a `Mismatch` names is the one at that index.
 - If there are words that no slot accepts, the first is reported as an `:unknown_word`, whatever the budget. No other word ever is.
-- A `:misplaced_word` has no place, however the words before it are placed and whatever comes after it.
+- A `:misplaced_word` has no place, however the words before it are placed and whatever comes after it. That it's the first such word is only tested.
 - `:too_few_words` lists every slot that could take the next word, however the words are placed, and has no label twice. That it lists no others is only tested.
 
 **The budget**
 - The search takes at most `max_steps` steps, counting those that it undid, and only fails with `OutOfSteps` once it has taken them all. This limits steps, and not time or memory.
 - A larger budget gives the same record or the same `Mismatch` as any smaller one that was enough.
-- Two definitions that differ only in their defaults take the same words, put each in the same slot and run out of steps on the same budgets. That writing a default changes nothing else in how the text is read is only tested.
-- `OutOfSteps` is never the answer if the budget is enough to try every slot for every word, with every number of new rounds, in every combination.
+- A default never changes whether a value fits, which slot each word goes to, or how many steps that takes.
+- `OutOfSteps` is never the answer if the budget is enough to try every way of putting the words in slots and rounds. That only covers short values: on the default budget, five words of the demo's transition, counting commas. That longer values are parsed within the budget is only tested.
 
 **Ending**
 - `parse` and `parse_words` come to an end, and don't panic.
 - Reading a definition comes to an end.
 
 ## What's only tested
-- That a definition's text is read as the tables above say, including which of `/` and `,` it makes separators and where a default is split, and that a wrong one is refused with the right message. The proofs take the reading as it is.
+- That a definition's text is read as the tables above say, including which of `/` and `,` it makes separators and where a default is split, that writing a default changes nothing else in how it's read, and that a wrong definition is refused with the right message.
 - That a definition whose defaults can safely follow is accepted, that a circle of defaults is unset when none of its slots is written, and that a chain of 200,000 is filled quickly.
-- Which words each type can read, and as what value, apart from the rules on a duration's case and on a followed default. The proofs take that as it is too.
+- Which words each type can read, and as what value, apart from the rules on a duration's case and on a followed default.
 - That a `:misplaced_word` is the first with no place, that `:too_few_words` is kept for values whose words can all be placed, and that the slots it lists could all come next, and are in the order declared.
 - That the search needs far fewer steps than the proved bound, that a plain list takes a few steps and under 1 KB a word, and that a long value takes under 1 KB a word with 200 slots that aren't deeply nested.
 - That no damaged definition causes a panic, and that the deepest definition, or one of 20,000 parts, doesn't overflow the stack.
