@@ -181,7 +181,7 @@ These hold for every definition, every value and every budget, unless memory or 
 - The search takes at most `max_steps` steps, counting those that it undid, and only fails with `OutOfSteps` once it has taken them all. This limits steps, and not time or memory.
 - A larger budget gives the same record or the same `Mismatch` as any smaller one that was enough.
 - A default never changes whether a value fits, which slot each word goes to, or how many steps that takes.
-- `OutOfSteps` is never the answer if the budget is enough to try every way of putting the words in slots and rounds. That only covers short values: on the default budget, five words of the demo's transition, counting commas. That longer values are parsed within the budget is only tested.
+- `OutOfSteps` is never the answer if the budget is enough to try every way of putting the words in slots and rounds. That only covers short values: on the default budget, five words of the demo's transition, counting commas. A longer value that fits can run out of steps, and that ordinary ones don't is only tested.
 
 **Ending**
 - `parse` and `parse_words` come to an end, and don't panic.
