@@ -1,9 +1,7 @@
 # Notes
 
 ## Open questions about the spec
-- **What if a slot couldn't take the words of the slot that it follows?** The definition is refused, as `<a: word> <b: length = <a>>?` and `<a: word>+ <b: word = <a>>?` are, even though some values would suit both slots. Otherwise `b` could have a word with no value, or more words than rule 3 allows.
-- **May a default follow a slot in another record?** It may follow one in a record around its own, so that every round can fall back on one slot outside the list. A nested round may follow the round that it's in, which takes rule 10 to be about the rounds of one group. A default can't follow one inside a named group that it isn't in, even a group of one round, since in general nothing says which round is meant.
-- **May defaults follow each other in a circle?** They may, so that with `<w: length = <h>>? 'by' <h: length = <w>>?` either gives the other. If none of them is written, they're all unset. A slot that names itself is refused.
+None.
 
 ## Rules that must always hold
 1. A value or a list that fits is never called wrong. Either it's parsed, or I'm told that the steps ran out.
@@ -33,7 +31,8 @@
 - A slot that can be left out needn't have a default. The record still has its field, with no values.
 - A default of fixed words is split as a value is, and ends at the first `>` outside quotes and parentheses. It has to be something that its slot could take, in type and in number of words, so it can only have a separator that the slot lists. It doesn't make a required slot optional, and doesn't top up one that was partly written.
 - A default only follows a slot if it's `<`, a name and `>`, with the slot's own `>` next. There may be spaces between those. So `<a: word = <b>?` has the fixed word `<b`.
-- A slot has to allow every number of words, from one up, that the slot it follows does, and list each separator that that one lists. Each of that slot's other types has to be covered by one of its own. A type covers itself, `word` covers every type, `number` covers `integer`, and a type covers a keyword that it can read. But a custom type only covers a keyword with no ASCII letters, since it might refuse one in another case.
+- A slot may follow one in a record around its own, so a nested round may follow the round that it's in. It can't follow one inside a named group that it isn't in, even a group of one round. Slots may follow each other in a circle, but one that names itself is refused.
+- A slot that couldn't take all the words of the one that it follows is refused, even if some values would suit both. It has to allow every number of words, from one up, that the slot it follows does, and list each separator that that one lists. Each of that slot's other types has to be covered by one of its own. A type covers itself, `word` covers every type, `number` covers `integer`, and a type covers a keyword that it can read. But a custom type only covers a keyword with no ASCII letters, since it might refuse one in another case.
 - Every slot that got no words gets its default, even one in an alternative that wasn't chosen.
 - Only ASCII whitespace splits words. Inside a quote, a backslash stands for the next character, and the word goes on after the quote closes.
 - A `/` or `,` that the definition has as a keyword is a separator, as a `,` is if it has a `#`. It only goes to a slot that lists that keyword, or between the rounds of a `#`. Having a `word` or a custom type that could read it isn't enough. This only decides which slot gets it, and not which of that slot's types gives its value.
