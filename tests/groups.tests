@@ -1,5 +1,5 @@
 // Named groups, as a user sees them.
-import shorthand { Definition, DefinitionError, Mismatch, OutOfSteps, Word }
+import shorthand { Definition, DefinitionError, Mismatch, OutOfSteps, Record, Word }
 
 fn parsed(definition: Str, value: Str) -> Text { "{Definition(definition).parse(value)}" }
 
@@ -155,4 +155,12 @@ test "the budget stops a search whose cuts would take years to try" {
   expect Definition("[{nested}] <integer>").parse("x ".repeat(300)) fails OutOfSteps {
     max_steps: 100_000,
   }
+}
+
+test "a record still prints when only its written fields are kept" {
+  record = Definition("<mode: 'fast' | 'slow' = fast>? [layers: <duration = 0s> || <name>]#")
+    .parse("fade 1s, spin")
+  rounds = "layers: [duration: 1s; name: fade], [duration: 0s (default); name: spin]"
+  expect "{record}" == "mode: fast (default); {rounds}"
+  expect "{Record { ..record, fields: record.fields.filter(field => field.is_written) }}" == rounds
 }
