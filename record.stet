@@ -70,6 +70,8 @@ pub fn Record.is_written(self, name: Str) -> Bool {
 // This prints as "width: 2px; style: solid (default); color: (unset); stops: [at: 0%], [at: 50%]".
 pub Record is Shown {
   fn text(self) -> Text {
+    claim never panics except ["deep recursion"]
+
     var entries = @fields.map(field => "{field.name}: {field.contents()}")
     for groups_before, group in @groups {
       entries.insert(group.fields_before + groups_before, "{group.name}: {group.contents()}")

@@ -46,3 +46,37 @@ test "asking for a slot's rounds or a group's value panics, as an unknown name d
   expect tasks.isolated(() => record.field(not_slot).is_written) fails tasks.StopReport { .. }
   expect tasks.isolated(() => record.is_written("name")) fails tasks.StopReport { .. }
 }
+
+test "any record prints each field and group once, and each group in its place" (
+  field_count: u8,
+  places: List<Size>,
+) {
+  fields = List.filled_by(field_count % 5, at => written("f{at}", "x"))
+  groups = List.filled_by(places.size, at => Group {
+    name: "g{at}",
+    rounds: [layer("y")],
+    fields_before: places[at],
+  })
+
+  text = "{Record { fields, groups }}"
+  entries = text.split_text("; ").filter(entry => not entry.is_empty()).map(entry => Text(entry))
+  expect entries.size == fields.size + groups.size
+  expect entries.filter(entry => entry.starts_with("f")) == fields.map(field => "{field.name}: x")
+
+  for group in groups {
+    at = entries.find("{group.name}: [name: y]") else panic("{group.name} wasn't printed")
+    expect entries[..at].count(entry => entry.starts_with("f"))
+      == min(group.fields_before, fields.size)
+  }
+}
+
+test "groups that share a place print by `fields_before`, and then as they're listed" {
+  groups = [("a", 9), ("b", 1), ("c", 0), ("d", 1), ("e", 0)].map(((name, place)) => Group {
+    name,
+    rounds: [],
+    fields_before: place,
+  })
+
+  expect "{Record { fields: [written("f", "x")], groups }}"
+    == "c: (unset); e: (unset); f: x; b: (unset); d: (unset); a: (unset)"
+}
