@@ -138,6 +138,8 @@ A slot has to be able to take whatever the one that it follows could hold, in ty
 | `record.has(name)` | Whether there's such a slot or group. The other calls panic if there isn't |
 | `record.has_field(name)`, `record.has_group(name)` | The same, for just a slot or just a group |
 
+You can also build or edit a record, and it still prints, with each field and group once. The fields keep their order. Each group comes after as many fields as its `fields_before` says, or after them all if there are fewer. Groups that come together are in order of `fields_before`, and then as they're listed. So a group keeps its number, and not its neighbors, when you take a field out.
+
 Parsing fails in one of two ways, and both print as a message:
 - **`Mismatch`** means that the value is wrong. It's `:unknown_word`, `:misplaced_word`, `:too_few_words` or `:unclosed`. `:too_few_words` lists every slot that could take the next word, under any way of placing the words that were written, and no other. They're in the order declared, with each label once. A slot's label is its name, and a bare keyword's is the keyword in quotes.
 - **`OutOfSteps`** means that the search gave up, and the value may or may not fit. A step is one try of one word in one slot. With named groups, a word that the slot accepts takes a step for each way of cutting the rounds that's tried. One budget covers the whole value. The budget is 100,000 unless you pass another, as in `parse(text, max_steps: 500)`.
@@ -186,6 +188,7 @@ These hold for every definition, every value and every budget, unless memory or 
 **Ending**
 - `parse` and `parse_words` come to an end, and don't panic.
 - Reading a definition comes to an end.
+- Printing a record doesn't panic, even if you built or edited it.
 
 ## What's only tested
 - That a definition's text is read as the tables above say, including which of `/` and `,` it makes separators and where a default is split, that writing a default changes nothing else in how it's read, and that a wrong definition is refused with the right message.

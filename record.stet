@@ -72,12 +72,11 @@ pub Record is Shown {
   fn text(self) -> Text {
     claim never panics except ["deep recursion"]
 
-    var entries = @fields.map(field => "{field.name}: {field.contents()}")
-    for groups_before, group in @groups {
-      entries.insert(group.fields_before + groups_before, "{group.name}: {group.contents()}")
-    }
-
-    entries.join("; ")
+    // The sort is stable, so a group comes just before the field at its place, if there is one.
+    var entries = @groups.map(group => (group.fields_before, "{group.name}: {group.contents()}"))
+    for at, field in @fields { entries.push((at, "{field.name}: {field.contents()}")) }
+    entries.sort_by(entry => entry.0)
+    entries.map(entry => entry.1[..]).join("; ")
   }
 }
 
