@@ -215,3 +215,11 @@ test "and it has to allow as many words, and as few" {
   expect mistake(each("<b: word = <a>> <a: word>?", `<b: word = <a>>{2,4} <a: word>{2,3}`))
     == "none"
 }
+
+test "a default with a < of its own is refused, since a > may have been forgotten" {
+  missing = "a > may be missing, since the default has a < in"
+  expect mistake("<title: word> <label: word = <title>?") == "28: {missing} <title"
+  expect mistake("<mode: word = fast || <flags: word>*") == "13: {missing} <flags:"
+  expect mistake("<mode: word = fast||<flags: word>*") == "13: {missing} fast||<flags:"
+  expect mistake("<a: word = a<b>?") == "10: {missing} a<b"
+}

@@ -279,3 +279,10 @@ test "listing what could come next takes no steps" {
   expect Definition(box).parse(value, max_steps: steps) fails Mismatch.too_few_words(_)
   expect Definition(box).parse(value, max_steps: steps - 1) fails OutOfSteps { .. }
 }
+
+test "a default can have a < in a keyword, in quotes or in parentheses, or to follow a slot" {
+  expect parsed("<op: '<' | '<=' = <=>?", "") == "op: <= (default)"
+  expect parsed(`<a: word = "<b>" f(<b>)>*`, "") == `a: "<b>" f(<b>) (default)`
+  expect parsed("<title: word> <label: word = <title>>?", "Home")
+    == "title: Home; label: Home (default)"
+}
