@@ -223,3 +223,41 @@ test "a default with a < of its own is refused, since a > may have been forgotte
   expect mistake("<mode: word = fast||<flags: word>*") == "13: {missing} fast||<flags:"
   expect mistake("<a: word = a<b>?") == "10: {missing} a<b"
 }
+
+test "a < in a default is refused just if it's outside quotes, parentheses and the slot's keywords" {
+  (word, is_bare) = each(
+    ("<", true),
+    ("<=", true),
+    ("é<b", true),
+    ("f(x)<", true),
+    (`"x"<`, true),
+    (`o'<'`, true),
+    (")<(x)", true),
+    ("'<'", false),
+    (`k="\"<"`, false),
+    ("f((x) <)", false),
+    ("f(')' <)", false),
+  )
+
+  default = each("{word}", "x {word}", "{word} x", "x/{word}")
+  is_keyword = each(false, true)
+  keyword = word.upper_ascii().replace(`\`, `\\`).replace("'", `\'`)
+  (own, other) = if is_keyword { (keyword, Text("y")) } else { (Text("y"), keyword) }
+
+  problem = mistake("<a: word | '/' | '{own}' = {default}>* '{other}'")
+  if is_bare and not is_keyword {
+    expect problem.ends_with(": a > may be missing, since the default has a < in {word}")
+  } else {
+    expect problem == "none"
+  }
+}
+
+test "a forgotten > is reported before the mistakes that it leads to" {
+  text = each(
+    "<a: word = x [<b: word>]",
+    "<a: word = x <b: word = <c>>? <c: word>",
+    "<a: name = <b>? <b: name>",
+    "<a: word = <b>> <b: word = <a> | <c: word>",
+  )
+  expect mistake(text).contains(": a > may be missing")
+}

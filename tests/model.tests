@@ -1,7 +1,7 @@
 // Compares the package with a slow model that's written from the spec. The model lists every
 // assignment that a definition allows, and takes the least one that suits the words.
 import random
-import shorthand { Definition, Mismatch, OutOfSteps, Record, Word }
+import shorthand { Definition, DefinitionError, Mismatch, OutOfSteps, Record, Word }
 import ./definitions {
   Model, ModelGroup, ModelSlot, Operator, Shape, TypeName, custom_types, longest, most_words,
   written,
@@ -345,6 +345,23 @@ test "following never changes whether a value fits, where its words go or the st
     while outcome(plain, words, needed) is none { needed += 1 }
     expect outcome(following, words, needed) == outcome(plain, words, needed)
     expect needed == 0 or outcome(following, words, needed - 1) is none
+  }
+}
+
+// The vocabulary has a > in quotes, which is just part of a word.
+test "a random definition is refused if any one of its > is left out" {
+  seed = each(0..1000)
+  var rng = random.new(seed)
+  model = if seed % 2 == 0 {
+    Model.of_anything(edit rng, 1 + seed % 5)
+  } else {
+    following_model(edit rng, seed / 2)
+  }
+
+  text = model.notation(edit rng)
+  for at, byte in text.bytes {
+    if byte != '>' or text[at..].starts_with(`> y/"`) { continue }
+    expect Definition(text[..at] + text[at + 1..], custom_types()) fails DefinitionError { .. }
   }
 }
 
