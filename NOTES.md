@@ -30,7 +30,7 @@ None.
 - Ties are settled word by word, from the left. The first word gets the earliest slot that still lets all the words fit, then the second word does, and so on. Rounds are only cut once every word has its slot, and again from the left: each word starts as few new rounds as still lets all the words fit.
 - A slot that can be left out needn't have a default. The record still has its field, with no values.
 - A default of fixed words is split as a value is, and ends at the first `>` outside quotes and parentheses. It has to be something that its slot could take, in type and in number of words, so it can only have a separator that the slot lists. It doesn't make a required slot optional, and doesn't top up one that was partly written.
-- A default only follows a slot if it's `<`, a name and `>`, with the slot's own `>` next. There may be spaces between those. So `<a: word = <b>?` has the fixed word `<b`.
+- A default only follows a slot if it's `<`, a name and `>`, with the slot's own `>` next. There may be spaces between those. Any other `<` in a default has to be inside quotes or parentheses, or in a word that's one of the slot's own keywords, in any ASCII case. So `<a: word = <b>?` is refused, with the place of its `=`.
 - A slot may follow one in a record around its own, so a nested round may follow the round that it's in. It can't follow one inside a named group that it isn't in, even a group of one round. Slots may follow each other in a circle, but one that names itself is refused.
 - A slot that couldn't take all the words of the one that it follows is refused, even if some values would suit both. It has to allow every number of words, from one up, that the slot it follows does, and list each separator that that one lists. Each of that slot's other types has to be covered by one of its own. A type covers itself, `word` covers every type, `number` covers `integer`, and a type covers a keyword that it can read. But a custom type only covers a keyword with no ASCII letters, since it might refuse one in another case.
 - Every slot that got no words gets its default, even one in an alternative that wasn't chosen.

@@ -74,6 +74,8 @@ A duration is an optional sign and then one or more numbers, each with a unit, f
 
 Words are split at spaces, except inside quotes or parentheses. A quote, single or double, only opens at the start of a word, directly after an `=` or inside parentheses, so `title="a b"` and `o'clock` are one word each. A word is kept as it was written, and `string` only takes one that's wholly in quotes. A `/` or a `,` is a word by itself if the definition has it as a keyword, as `<length> ['/' <number>]?` does for `12px/1.5`, and a `,` also is if the definition has a `#`. A default is split in the same way.
 
+A default of fixed words can only have a `<` inside quotes or parentheses, or in one of its slot's keywords, as in `<op: '<' | '<=' = <=>`. Any other is refused, since it's likely that a `>` was forgotten.
+
 When several assignments fit, the earlier declared slot gets the earlier word. So `<name> || <curve: 'ease'>` reads `ease` as a name, but in `ease fade` it's the curve, since `fade` has nowhere else to go.
 
 ## Lists

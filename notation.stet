@@ -385,18 +385,32 @@ fn Reader.slot(edit self) -> Slot {
   default: Default = if @input.eat("=") { @default(types) } else { :fixed([]) }
   @input.expect_token(">")
 
-  // Neither of these can come after a slot, so that ">" was meant to close a name in the default.
   if default is :fixed(fixed)
-      and fixed.any(word => word.has('<'))
-      and @input.skip_to_token() is some(next)
-      and (next == '>' or name_bytes.has(next)) {
-    fail @input.error_at(default_start, "to follow a slot, the whole default has to be its <name>")
+      and problem_with_brackets(fixed, types, @input.skip_to_token()) is some(problem) {
+    fail @input.error_at(default_start, problem)
   }
 
   Slot { name, types, count: @count(), default, depth: @scope.depth }
 }
 
-// This looks ahead for the second ">", since `<a: word = <b>` has the fixed word "<b".
+// `next` is what comes after the ">" that ended the default.
+fn problem_with_brackets(default: [Text], types: [Type], next: u8?) -> Text? {
+  if not default.any(word => word.has('<')) { return none }
+
+  opened = default.filter(
+    word => words.has_bare(word, '<')
+      and not types.any(own => own is :keyword(keyword) and word.equals_no_case_ascii(keyword))
+  )
+
+  // Neither of these can come after a slot, so that ">" was meant to close a name in the default.
+  if opened.size <= 1 and next is some(byte) and (byte == '>' or name_bytes.has(byte)) {
+    return "to follow a slot, the whole default has to be its <name>"
+  }
+
+  "a > may be missing, since the default has a < in {try opened.first()}"
+}
+
+// This looks ahead for the second ">", since a fixed default may be a keyword such as "<b".
 fn Reader.default(edit self, types: [Type]) -> Default {
   var ahead = @input
   if ahead.eat_token("<") {

@@ -163,10 +163,12 @@ test "a default can name a slot that's declared before or after it" {
     == [:follows("b"), :fixed([]), :follows("b")]
 }
 
-test "with no second >, a < is part of a fixed word" {
-  expect read("<a: word = <b>? <b: word>").slots[0].default == :fixed(["<b"])
-  expect read("<a: word = < b >* <b: word>").slots[0].default == :fixed(["<", "b"])
-  expect read("<a: word = <b> <b: word>").slots[0].default == :fixed(["<b"])
+test "with no second >, a < is part of a fixed word, if the slot has that keyword" {
+  expect read("<a: word | '<b' = <b>? <b: word>").slots[0].default == :fixed(["<b"])
+  expect read("<a: word | '<' = < b >* <b: word>").slots[0].default == :fixed(["<", "b"])
+  expect read("<a: word | '<b' = <b> <b: word>").slots[0].default == :fixed(["<b"])
+  expect mistake("<a: word = {each("<b>?", "< b >*", "<b>")} <b: word>")
+    .starts_with("10: a > may be missing")
   expect read(`<a: word = "<b>" f(<b>)>* <b: word>`).slots[0].default == :fixed([`"<b>"`, "f(<b>)"])
 }
 

@@ -38,6 +38,12 @@ pub fn is_one_word(text: Str, separators: [u8]) -> Bool {
   end == text.size
 }
 
+// Returns whether a whole word has this byte outside its quotes and parentheses.
+pub fn has_bare(word: Str, byte: u8) -> Bool {
+  end = word_end(word, 0, [byte]) catch _ { return false }
+  end < word.size
+}
+
 // Returns where the word at `start` ends, which is at the first space or one of the `stops` that's
 // outside quotes and parentheses.
 pub fn word_end(text: Str, start: Size, stops: [u8]) -> Size fails Unclosed {
