@@ -286,3 +286,18 @@ test "a default can have a < in a keyword, in quotes or in parentheses, or to fo
   expect parsed("<title: word> <label: word = <title>>?", "Home")
     == "title: Home; label: Home (default)"
 }
+
+test "a duration's numbers can have exponents" {
+  record = Definition("<duration = 0s> || <label: word>").parse("2e3ms")
+  expect "{record}" == "duration: 2e3ms; label: (unset)"
+  expect record.value("duration") == :duration(2s)
+
+  (word, length) =
+    each(("-2E+3MS", -2s), ("1.5e-3s", 1500us), ("1h3e1m", 90m), ("1e-999999999s", 0s))
+  expect Definition("<duration>").parse(word).value("duration") == :duration(length)
+}
+
+test "but they still need units, and have to be in range" {
+  word = each("2e3", "2es", "1e30s", "1e999999999s")
+  expect parsed("<duration>", word) fails Mismatch.unknown_word(Word { index: 0, text: word })
+}
