@@ -80,6 +80,75 @@ test "a duration is the sum of its parts, in any case" (amounts: [u8?; 9], capit
     == :duration(1us * (factor * total).floor_div(1000))
 }
 
+// Moves the point one place at a time.
+fn in_full(number: Str, exponent: Int) -> Text {
+  (before, after) = number.cut('.')
+  var whole = Text(before), fraction = Text(after else "")
+  for _ in 0..exponent {
+    fraction.add("0")
+    whole.add(fraction[..1])
+    fraction = fraction[1..]
+  }
+
+  for _ in exponent..0 {
+    whole = "0{whole}"
+    fraction = "{whole[whole.size - 1..]}{fraction}"
+    whole.truncate(whole.size - 1)
+  }
+
+  "{whole}.{fraction}"
+}
+
+test "a number with an exponent makes the same duration as it does in full" {
+  number =
+    each("0", "0.0", "1", "1.", ".5", "0012.50", "18446744073709551615", "0.{"0".repeat(50)}317")
+  (start, end) = each(("", "ns"), ("-", "y"), ("+", "S"), ("-1h", "m1us"), ("2 days ", " µs"))
+  for exponent in -90..=90 {
+    expected = BuiltIn.duration.read(start + in_full(number, exponent) + end)
+    sign = if exponent < 0 { "-" } else { "+" }
+    for written in ["e{exponent}", "E{sign}{exponent.abs().zero_pad(30)}"] {
+      expect BuiltIn.duration.read(start + number + written + end) == expected
+    }
+  }
+}
+
+test "each of a duration's numbers can have one" (parts: [(u16, i8)?; 9], capitals: u64) {
+  var word = "", written_out = ""
+  for at, (spellings, _) in duration_units {
+    (amount, exponent) = parts[at] else continue
+    units = spellings.words().list()
+    unit = units[amount % units.size]
+    word.add("{amount}e{exponent % 5}{unit}")
+    written_out.add(in_full("{amount}", exponent % 5) + unit)
+  }
+
+  expect BuiltIn.duration.read(in_mixed_case(word, capitals)) == BuiltIn.duration.read(written_out)
+}
+
+test "what comes before a unit has to be a number, as `number` reads one" {
+  var starts: List<Text> = [""]
+  for _ in 0..6 {
+    starts = starts.flat_map(start => "1.e+-".char_list().map(char => "{start}{char}"))
+    for start in starts {
+      is_in_range = start.to_float() is some(number) and number.abs() < 1e19
+      expect (BuiltIn.duration.read("{start}ns") is not none) == is_in_range
+    }
+  }
+}
+
+// Writing any of these out in full would use up the test's time or memory.
+test "a huge exponent is answered promptly" {
+  huge = each("999999999", "9223372036854775807", "9223372036854775808", "9".repeat(100_000))
+  expect BuiltIn.duration.read("1e{huge}ns") is none
+  expect BuiltIn.duration.read(each("0e#y", "9e-#y", "-9e-#y").replace("#", huge)) == :duration(0s)
+  expect BuiltIn.duration.read("1e{huge}s".repeat(1_000_000 / huge.size)) is none
+}
+
+test "and it can make up for as many zeros" {
+  zeros = "0".repeat(100_000)
+  expect BuiltIn.duration.read(each("2{zeros}e-100000s", ".{zeros}2e100001s")) == :duration(2s)
+}
+
 test "no form of ISO 8601 is a duration, in any case" (amount: u16, capitals: u64) {
   form = each("P#W", "P#D", "PT#H", "PT#M", "PT#S", "PT#.5S", "P#DT#H#M#S", "P#Y", "P#M")
   word = each("", "+", "-") + form.replace("#", "{amount}")
