@@ -51,14 +51,14 @@ The operators are those of CSS's value definitions, and are listed from the tigh
 | `number` | `1.5`, `2e3` | `:number(1.5)` |
 | `length` | `2px`, `1.5em`, `0` | `:length(2.0, "px")` |
 | `percentage` | `50%` | `:percentage(50.0)` |
-| `duration` | `200ms`, `1.5s`, `1h30m` | `:duration(200ms)` |
+| `duration` | `200ms`, `1.5s`, `1h30m`, `2e3ms` | `:duration(200ms)` |
 | `color` | `red`, `#f80`, `rgb(0 128 255)` | `:color(c)`, with a `colors.Color` |
 | `name` | `fade-in` | `:text("fade-in")` |
 | `string` | `"Fira Code"` | `:text("Fira Code")` |
 | `word` | Any word | `:text(word)` |
 | `'solid'` | `solid`, `SOLID` | `:keyword("solid")` |
 
-A duration is an optional sign and then one or more numbers, each with a unit, from the largest unit to the smallest. The units ignore ASCII case, so `1M` is one minute. The forms of ISO 8601, such as `P2D`, aren't durations.
+A duration is an optional sign and then one or more numbers, each with a unit, from the largest unit to the smallest. A number may have an exponent, and means just what it would written out in full. The units ignore ASCII case, so `1M` is one minute. The forms of ISO 8601, such as `P2D`, aren't durations.
 
 | Unit | Spellings |
 |-|-|

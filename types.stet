@@ -2,6 +2,7 @@
 import colors
 import time
 import unicode
+import ./exponents
 import ./words
 
 pub table BuiltIn {
@@ -121,7 +122,10 @@ fn read_length(word: Str) -> Value? {
 // out forms such as P2D, which are names.
 fn read_duration(word: Str) -> Value? {
   lower = word.lower_ascii()
-  :duration(if is_zero(lower) { 0s } else { try time.parse_duration(lower) })
+  if is_zero(lower) { return :duration(0s) }
+  :duration(
+    time.parse_duration(lower) else try time.parse_duration(try exponents.written_out(lower))
+  )
 }
 
 // A name is like a CSS identifier. It can't start as a number does. Going by lower case spares the
