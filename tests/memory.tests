@@ -59,3 +59,31 @@ test "a round doesn't take a copy of the words outside it that it doesn't follow
   value = "a ".repeat(20_000) + "1px " + List.filled(20_000, Text("1")).join(",")
   expect list_size(definition, value, 60_000 << 10) == 20_000
 }
+
+fn ones(count: Size) -> Text { List.filled(count, Text("1")).join(",") }
+
+test "rounds that follow one long word don't each take a copy of it" {
+  definition = Definition("<base: name> [items: <n: integer> <label: name = <base>>?]#")
+  base = "b".repeat(80_000)
+  rounds = tasks.isolated(
+    limits: tasks.Limits { memory: 24 << 20 },
+    () => definition.parse("{base} {ones(8000)}")
+      .rounds("items")
+      .count(round => round.field("label").words == [base] and not round.is_written("label")),
+  )
+
+  expect rounds == 8000
+}
+
+test "nor do rounds that follow many short words" {
+  definition = Definition("<a: name>+ '/' [g: <n: integer> <b: name = <a>>*]#")
+  rounds = tasks.isolated(
+    limits: tasks.Limits { memory: 12 << 20 },
+    () => definition.parse("a ".repeat(4000) + "/" + ones(4000)).rounds("g").count(round => {
+      b = round.field("b")
+      b.words.size == b.values.size == 4000 and not b.is_written
+    }),
+  )
+
+  expect rounds == 4000
+}
