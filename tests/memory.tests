@@ -1,5 +1,5 @@
 // A value mustn't be able to use up the memory of the program that parses it.
-import shorthand { Definition }
+import shorthand { Definition, Record }
 import tasks
 
 // Returns how many words the slot named "run" got, and fails if that takes too much memory.
@@ -86,4 +86,61 @@ test "nor do rounds that follow many short words" {
   )
 
   expect rounds == 4000
+}
+
+// Returns how many fields named "last" have at least this many bytes of words, at any depth.
+fn long_fields(record: Record, size: Int) -> Int {
+  own = record.fields.count(
+    field => field.name == "last"
+      and field.words.size > 0
+      and field.words.size * field.words[0].size >= size
+  )
+  own + record.groups.sum(group => group.rounds.sum(round => long_fields(round, size)))
+}
+
+// `last` follows `near`, which follows `mid`, which follows `long`. Each is in one of four records
+// that are nested in each other, and never further out than the slot that it follows. The rounds
+// take turns to write `near`, `mid` or neither, so that no round is like the one before it.
+test "a word takes under 2 KB, by whatever route the rounds follow a long slot" {
+  set_time_limit(120s)
+  long_depth = each(0..3)
+  last_depth = each(long_depth + 1..4)
+  mid_depth = each(long_depth..=last_depth)
+  near_depth = each(mid_depth..=last_depth)
+  repeated_depth = each(long_depth + 1..=last_depth)
+
+  var text = ""
+  for depth in 0..4 {
+    if depth > 0 { text.add("[g{depth}: ") }
+    text.add("'{depth}' ")
+    if depth == last_depth { text.add("['!' <last: name = <near>>+]? ") }
+    if depth == near_depth { text.add("['?' <near: name = <mid>>+]? ") }
+    if depth == mid_depth { text.add("['=' <mid: name = <long>>+]? ") }
+    if depth == long_depth { text.add("<long: name>+ ") }
+  }
+
+  long = each("a ".repeat(1000), "a".repeat(20_000) + " ")
+  var value = ""
+  for depth in 0..repeated_depth {
+    value.add("{depth} " + if depth == long_depth { long } else { "" })
+  }
+
+  turns = 400
+  for _ in 0..turns {
+    for written in ["", "? b ", "= c "] {
+      for depth in repeated_depth..=last_depth {
+        value.add("{depth} ")
+        if depth == if written == "? b " { near_depth } else { mid_depth } { value.add(written) }
+      }
+    }
+  }
+
+  definition = Definition(text + "]*".repeat(3))
+  followed = tasks.isolated(
+    limits: tasks.Limits { memory: value.words().count() << 11 },
+    () => long_fields(definition.parse(value, max_steps: 1 << 30), 1000),
+  )
+
+  // A slot that's outside the repeated rounds is never written, and so can't break the route.
+  expect followed == turns * (1 + [near_depth, mid_depth].count(depth => depth < repeated_depth))
 }
