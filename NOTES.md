@@ -16,6 +16,8 @@ None.
 10. Every word that I write in a group lands in exactly one of its rounds, in order, apart from the commas between them. No round is empty or shows another round's words.
 11. A part that I leave out has the same words as the slot that it follows, and is never marked as written.
 12. Following a slot never changes whether my value fits, which slot each word goes to, or how many steps that takes.
+13. Following a slot never makes memory grow with the square of my value's length.
+14. Any record that I build or edit prints, with each of its fields and groups once.
 
 ## Other rules
 - The names of slots and groups are ASCII letters, digits, `_` and `-`. They're case-sensitive, and a definition can't use one twice, even in different alternatives or groups.

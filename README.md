@@ -134,13 +134,22 @@ A slot has to be able to take whatever the one that it follows could hold, in ty
 | `definition.parse_words(words)` | The same, for words that are already split |
 | `record.value(name)` | The slot's first value, or none if it was left out and has no default |
 | `record.is_written(name)` | Whether the value gave the slot any words, or the group any rounds |
-| `record.field(name)`, `record.fields` | A `Field`, which has `name`, `is_written`, `words` and `values` |
+| `record.field(name)`, `record.fields` | A `Field`, which has `name`, `is_written`, `words` and `values`. In `fields`, each is in a `Frozen` |
 | `record.rounds(name)` | A `Record` for each of the group's rounds, in the order written |
 | `record.groups` | A `Group` for each named group, which has `name`, `rounds` and `fields_before`, its place among the fields |
 | `record.has(name)` | Whether there's such a slot or group. The other calls panic if there isn't |
 | `record.has_field(name)`, `record.has_group(name)` | The same, for just a slot or just a group |
 
-You can also build or edit a record, and it still prints, with each field and group once. The fields keep their order. Each group comes after as many fields as its `fields_before` says, or after them all if there are fewer. Groups that come together are in order of `fields_before`, and then as they're listed. So a group keeps its number, and not its neighbors, when you take a field out.
+Rounds can share a field, so `record.fields` is a `List<Frozen<Field>>`. You read straight through a `Frozen`, but need it to make or change a field, and a `const` can't hold a parsed record that has one.
+
+```stet
+words = record.fields[0].words
+is_same = record.fields[0].value == record.field("width")
+record.fields.push(Frozen.of(Field { name: "note", is_written: false, words: [], values: [] }))
+record.fields[0].edit_value(field => field.is_written = false)  // This changes no other round.
+```
+
+A record that you build or edit still prints, with each field and group once. The fields keep their order. Each group comes after as many fields as its `fields_before` says, or after them all if there are fewer. Groups that come together are in order of `fields_before`, and then as they're listed. So a group keeps its number, and not its neighbors, when you take a field out.
 
 Parsing fails in one of two ways, and both print as a message:
 - **`Mismatch`** means that the value is wrong. It's `:unknown_word`, `:misplaced_word`, `:too_few_words` or `:unclosed`. `:too_few_words` lists every slot that could take the next word, under any way of placing the words that were written, and no other. They're in the order declared, with each label once. A slot's label is its name, and a bare keyword's is the keyword in quotes.
@@ -148,9 +157,9 @@ Parsing fails in one of two ways, and both print as a message:
 
 The border above takes under 2 µs to parse. A step costs more in a larger or more deeply nested definition. Using up the default budget takes about 0.1 s and 40 MB with 20 slots, 4 s and 170 MB with 1,000, and 14 s and 800 MB with 200 slots in brackets that are 64 deep. Slots that accept the same words use it up soonest, and a dozen or so in any order can do that even on a value that fits.
 
-A plain list takes steps, time and memory in proportion to its length. The demo's transition takes 10 steps for each `fade 1s,`, so 2,000 rounds take 3 ms, and 250,000 (2 MB, with a larger budget) take 0.5 s and 320 MB. Each round has a field for every slot in its group, so 50,000 rounds of 200 slots take about 1 GB. Where rounds have no commas and could be cut in many ways, a large lower limit or deep nesting can use up the budget on a value that fits, as `[g: <word>+]{1000}` does. With named groups that are 64 deep, that has taken up to 13 s, and up to 1.1 GB.
+A plain list takes steps, time and memory in proportion to its length. The demo's transition takes 10 steps for each `fade 1s,`, so 2,000 rounds take 3 ms, and 250,000 (2 MB, with a larger budget) take 0.5 s and 320 MB. Each round has a field for every slot in its group, so 50,000 rounds of 200 slots take about 1.2 GB. Where rounds have no commas and could be cut in many ways, a large lower limit or deep nesting can use up the budget on a value that fits, as `[g: <word>+]{1000}` does. With named groups that are 64 deep, that has taken up to 13 s, and up to 1.1 GB.
 
-A slot that follows another has its own copy of the words. So if every round follows a slot outside the list that has no upper limit, memory grows with the square of the value's length: 2,000 rounds that each follow 2,000 words (8 KB) take 370 MB. Give that slot an upper limit if you don't trust the value.
+The rounds that follow a slot outside their list share one field, so following takes time and memory in proportion to the value's length, however long that slot is: 4,000 rounds that each follow 4,000 words take under 15 MB. Printing such a record still writes the words out for each round.
 
 Before the search, each word is tested once against each slot, which the budget doesn't count, so limit the length of a value that you don't trust. One of 2 MB takes about 0.3 s and 110 MB with 20 slots, and 9 s and 1 GB with 1,000.
 

@@ -2,64 +2,88 @@
 import ./chains { Links, after, chain_ends, leads_to }
 import ./notation { Grammar }
 import ./record { Field }
-import ./scope { Scope, leader_of }
+import ./scope { Address, Scope, leader_of }
 import ./slot { Slot }
 
+// What a record shares with the rounds inside it. If each round had its own copy of the words that
+// it follows, memory would grow with the square of the value's length.
+pub data Shared {
+  // Where each field's words first came from, if that's a record further out.
+  sources: List<Address?>,
+  // The fields that rounds have made from this record's words, by the position of the field that
+  // has those, and the slot that follows it.
+  followers: Map<(Size, Size), Frozen<Field>> = Map(),
+}
+
 // `fields` are one record's, with their written words and fixed defaults. `around` has the finished
-// fields of each record around it, from the outermost in.
-pub fn fill_followers(edit fields: List<Field>, around: [[Field]], scope: Scope, grammar: Grammar) {
+// fields of each record around it, from the outermost in. Returns the record's `sources`.
+pub fn fill_followers(
+  edit fields: List<Frozen<Field>>,
+  around: [[Frozen<Field>]],
+  edit shared: List<Shared>,
+  scope: Scope,
+  grammar: Grammar,
+) -> List<Address?> {
   proved require scope.is_sound(grammar.slots),
     scope.has_its_leaders(grammar.slots, grammar.addresses)
   proved require has_outer_leaders(around, scope, grammar), suit_their_slots(fields, scope, grammar)
+  proved require are_shared_from(around, shared, grammar)
   proved require every at, index in scope.named_slots {
     if is_following(fields[at], grammar.slots[index]) { fields[at].words.size == 0 }
   }
 
   claim only_fills_followers(fields, old fields, scope, grammar)
   claim follow_their_leaders(fields, around, scope, grammar.slots)
+  claim are_shared_from(around, shared, grammar) and are_sources_of(fields, result, around)
   claim never panics
 
-  if not scope.named_slots.any(index => grammar.slots[index].default is :follows(_)) { return }
+  if not scope.named_slots.any(index => grammar.slots[index].default is :follows(_)) { return [] }
 
-  // A leader in this record may be waiting for its own words, so those are left until last.
   var next = List<Size?>.filled(fields.size, none)
+  var sources = List<Address?>.filled(fields.size, none)
   for at, index in scope.named_slots {
-    invariant only_fills_followers(fields, old fields, scope, grammar) and next.size == fields.size
-    invariant every later in at..fields.size {
-      next[later] is none and identical(fields[later], (old fields)[later])
-    }
-
-    invariant every done in 0..at {
-      is_linked_or_filled(done, next, fields, around, scope, grammar)
-    }
-
-    slot = grammar.slots[index]
     if fields[at].is_written { continue }
-    :follows(name) = slot.default else continue
+    :follows(name) = grammar.slots[index].default else continue
     leader = grammar.addresses.get(name) else panic("a default only follows a slot")
     if leader.depth == around.size {
       next[at] = leader.field
     } else {
-      fields[at] = slot.default_field(fields[at].name, around[leader.depth][leader.field].words)
+      sources[at] = shared[leader.depth].source_of(leader)
     }
   }
 
-  spec linked = fields
-  prove are_safe(next, scope, grammar)
-  ends = chain_ends(next)
-  for at, end in ends {
-    invariant only_fills_followers(fields, old fields, scope, grammar)
-    invariant every item, field in fields {
-      field.words
-        == linked[if item < at and ends[item] is some(source) { source } else { item }].words
-    }
-
-    if end is some(source) and source != at {
-      slot = grammar.slots[scope.named_slots[at]]
-      proof can_follow_the_end(next, at, source, scope, grammar)
-      fields[at] = slot.default_field(fields[at].name, fields[source].words)
+  // A leader in this record may be waiting for its own words, so each field goes to its chain's
+  // end.
+  for at, end in chain_ends(next) {
+    last = end else continue
+    index = scope.named_slots[at]
+    if sources[last] is some(source) {
+      sources[at] = source
+      fields[at] = shared_follower(index, source, around, edit shared, grammar)
+    } else if last != at {
+      fields[at] = Frozen.of(grammar.slots[index].default_field(fields[last].words))
     }
   }
+
+  sources
+}
+
+fn Shared.source_of(self, field: Address) -> Address {
+  if @sources.get(field.field) is some(some(source)) { source } else { field }
+}
+
+// Returns the field of the slot at `index`, when it has the words of the one at `source`.
+fn shared_follower(
+  index: Size,
+  source: Address,
+  around: [[Frozen<Field>]],
+  edit shared: List<Shared>,
+  grammar: Grammar,
+) -> Frozen<Field> {
+  shared[source.depth].followers.get_or_insert_by(
+    (source.field, index),
+    () => Frozen.of(grammar.slots[index].default_field(around[source.depth][source.field].words)),
+  )
 }
 
 // The rest of this file is for the claims.
@@ -71,8 +95,8 @@ pub spec fn is_following(field: Field, slot: Slot) -> Bool {
 // A part that's left out has the same words as the slot that it follows, whose field is in the same
 // record or one around it.
 pub spec fn follow_their_leaders(
-  fields: [Field],
-  around: [[Field]],
+  fields: [Frozen<Field>],
+  around: [[Frozen<Field>]],
   scope: Scope,
   slots: [Slot],
 ) -> Bool {
@@ -84,7 +108,7 @@ pub spec fn follow_their_leaders(
   }
 }
 
-pub spec fn has_field(fields: [Field], name: Str, words: [Text]) -> Bool {
+pub spec fn has_field(fields: [Frozen<Field>], name: Str, words: [Text]) -> Bool {
   any field in fields { field.name == name and field.words == words }
 }
 
@@ -97,13 +121,13 @@ pub spec fn suits_slot(field: Field, index: Int, grammar: Grammar) -> Bool {
     and every at, value in field.values { identical(some(value), slot.read(field.words[at])) }
 }
 
-pub spec fn suit_their_slots(fields: [Field], scope: Scope, grammar: Grammar) -> Bool {
+pub spec fn suit_their_slots(fields: [Frozen<Field>], scope: Scope, grammar: Grammar) -> Bool {
   fields.size == scope.named_slots.size
     and every at, index in scope.named_slots { suits_slot(fields[at], index, grammar) }
 }
 
 // If a slot in the scope follows one outside it, that one's field is at its address.
-pub spec fn has_outer_leaders(around: [[Field]], scope: Scope, grammar: Grammar) -> Bool {
+pub spec fn has_outer_leaders(around: [[Frozen<Field>]], scope: Scope, grammar: Grammar) -> Bool {
   around.size == scope.depth and every index, slot in grammar.slots {
     if scope.first <= index < scope.end
         and leader_of(slot, grammar.addresses) is some(leader)
@@ -114,9 +138,40 @@ pub spec fn has_outer_leaders(around: [[Field]], scope: Scope, grammar: Grammar)
   }
 }
 
+spec fn words_at(address: Address, around: [[Frozen<Field>]]) -> [Text]? {
+  (try (try around.get(address.depth)).get(address.field)).words
+}
+
+// Each field that has a source has the same words as that.
+pub spec fn are_sources_of(
+  fields: [Frozen<Field>],
+  sources: [Address?],
+  around: [[Frozen<Field>]],
+) -> Bool {
+  sources.size <= fields.size and every at, source in sources {
+    if source is some(address) {
+      words_at(address, around) is some(words) and words == fields[at].words
+    }
+  }
+}
+
+// What each record shares is what a round would have made for itself.
+pub spec fn are_shared_from(around: [[Frozen<Field>]], shared: [Shared], grammar: Grammar) -> Bool {
+  shared.size == around.size and every depth, own in shared {
+    are_sources_of(around[depth], own.sources, around[..depth])
+      and every (at, index), field in own.followers {
+        at < around[depth].size and is_follower_of(around[depth][at].words, field, index, grammar)
+      }
+  }
+}
+
+spec fn is_follower_of(words: [Text], field: Field, index: Int, grammar: Grammar) -> Bool {
+  not field.is_written and field.words == words and suits_slot(field, index, grammar)
+}
+
 pub spec fn only_fills_followers(
-  fields: [Field],
-  before: [Field],
+  fields: [Frozen<Field>],
+  before: [Frozen<Field>],
   scope: Scope,
   grammar: Grammar,
 ) -> Bool {
@@ -131,8 +186,8 @@ pub spec fn only_fills_followers(
 spec fn is_linked_or_filled(
   at: Int,
   next: [Size?],
-  fields: [Field],
-  around: [[Field]],
+  fields: [Frozen<Field>],
+  around: [[Frozen<Field>]],
   scope: Scope,
   grammar: Grammar,
 ) -> Bool {

@@ -10,8 +10,9 @@ pub data Field { name: Text, is_written: Bool, words: List<Text>, values: List<V
 pub data Group { name: Text, rounds: List<Record>, fields_before: Size }
 
 // There's a field for each named slot and a group for each named group, in the order they were
-// declared. Those inside a named group are only in the records of its rounds.
-pub data Record { fields: List<Field>, groups: List<Group> = [] }
+// declared. Those inside a named group are only in the records of its rounds. A field is frozen so
+// that the rounds that follow the same words can share it.
+pub data Record { fields: List<Frozen<Field>>, groups: List<Group> = [] }
 
 pub fn Record.has(self, name: Str) -> Bool {
   claim result
@@ -37,7 +38,7 @@ pub fn Record.has_group(self, name: Str) -> Bool {
 // isn't taken for a part that was left out.
 pub fn Record.field(self, name: Str) -> read Field {
   require @has_field(name)
-  claim result.name == name and any field in @fields { identical(field, result) }
+  claim result.name == name and any field in @fields { identical(field.value, result) }
   claim never panics
 
   @fields.first_where(field => field.name == name) else panic("`has_field` found the field")

@@ -1,8 +1,8 @@
 import sim
 import tasks
 
-fn written(name: Str, word: Str) -> Field {
-  Field { name, is_written: true, words: [word], values: [:text(word)] }
+fn written(name: Str, word: Str) -> Frozen<Field> {
+  Frozen.of(Field { name, is_written: true, words: [word], values: [:text(word)] })
 }
 
 fn layer(name: Str) -> Record { Record { fields: [written("name", name)] } }

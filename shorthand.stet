@@ -12,7 +12,8 @@ part laws, proofs/lookup
 
 import scan
 import ./following {
-  fill_followers, follow_their_leaders, has_outer_leaders, is_following, suits_slot,
+  Shared, are_shared_from, fill_followers, follow_their_leaders, has_outer_leaders, is_following,
+  suits_slot,
 }
 import ./limits { stays_within_limits }
 import ./meaning { every_try, fits, gets_to, place_count, solves, wins_tie }
@@ -118,7 +119,9 @@ pub fn Definition.parse_words(self, words: [Text], max_steps: Size = default_max
   claim never panics except ["deep recursion", "deep values"]
   claim terminates
 
-  @record(@grammar.scope, words, @assign(words, max_steps), Span { from: 0, to: words.size }, [])
+  var shared = List<Shared>()
+  assignment = @assign(words, max_steps)
+  @record(@grammar.scope, words, assignment, Span { from: 0, to: words.size }, [], edit shared)
 }
 
 // Returns the place of each word.
@@ -204,30 +207,36 @@ fn Definition.labels(self, indexes: Set<Size>) -> List<Text> {
 }
 
 // Returns the record of the words in `span`, which are the whole value or one round. `around` has
-// the fields of each record around it, from the outermost in.
+// the fields of each record around it, from the outermost in, and `shared` has what
+// each of those shares with its rounds.
 fn Definition.record(
   self,
   scope: Scope,
   words: [Text],
   assignment: [Place],
   span: Span,
-  around: [[Field]],
+  around: [[Frozen<Field>]],
+  edit shared: List<Shared>,
 ) -> Record {
   require span.from <= span.to <= words.size == assignment.size
   proved require scope.is_sound(@grammar.slots), @is_valid(assignment, words)
   proved require scope.is_within_limits(@grammar.slots, assignment, span.from, span.to)
   proved require scope.has_its_leaders(@grammar.slots, @grammar.addresses)
-  proved require has_outer_leaders(around, scope, @grammar)
+  proved require has_outer_leaders(around, scope, @grammar),
+    are_shared_from(around, shared, @grammar)
+  claim are_shared_from(around, shared, @grammar)
   claim never panics except ["deep recursion"]
   claim @reports(result, scope, assignment, words, span, around) by {
     lookups_agree(self, result, scope, assignment[span.from..span.to], words[span.from..span.to])
   }
 
   var fields = @fields(scope, words[span.from..span.to], assignment[span.from..span.to])
-  fill_followers(edit fields, around, scope, @grammar)
+  sources = fill_followers(edit fields, around, edit shared, scope, @grammar)
 
+  shared.push(Shared { sources })
   var groups = List<Group>()
   for at, group in scope.groups {
+    invariant are_shared_from(around + [fields[..]], shared, @grammar)
     invariant groups.size == at and every done in 0..at {
       @reports_rounds(
         groups[done],
@@ -239,9 +248,10 @@ fn Definition.record(
       )
     }
 
-    groups.push(@group(group, words, assignment, span, around + [fields[..]]))
+    groups.push(@group(group, words, assignment, span, around + [fields[..]], edit shared))
   }
 
+  _ = shared.pop()
   Record { fields, groups }
 }
 
@@ -251,22 +261,34 @@ fn Definition.group(
   words: [Text],
   assignment: [Place],
   span: Span,
-  around: [[Field]],
+  around: [[Frozen<Field>]],
+  edit shared: List<Shared>,
 ) -> Group {
   require span.from <= span.to <= words.size == assignment.size
   proved require group.is_sound(@grammar.slots), @is_valid(assignment, words)
   proved require group.is_within_limits(@grammar.slots, assignment, span.from, span.to)
   proved require group.inside.has_its_leaders(@grammar.slots, @grammar.addresses)
-  proved require has_outer_leaders(around, group.inside, @grammar)
+  proved require has_outer_leaders(around, group.inside, @grammar),
+    are_shared_from(around, shared, @grammar)
+  claim are_shared_from(around, shared, @grammar)
   claim never panics except ["deep recursion"]
   claim @reports_rounds(result, group, assignment, words, span, around)
 
-  rounds = group.rounds(assignment, span)
-    .map(round => @record(group.inside, words, assignment, round, around))
+  rounds = group.rounds(assignment, span).map(round => {
+    invariant are_shared_from(around, shared, @grammar)
+
+    @record(group.inside, words, assignment, round, around, edit shared)
+  })
+
   Group { name: group.name, rounds, fields_before: group.fields_before }
 }
 
-fn Definition.fields(self, scope: Scope, words: [Text], assignment: [Place]) -> List<Field> {
+fn Definition.fields(
+  self,
+  scope: Scope,
+  words: [Text],
+  assignment: [Place],
+) -> List<Frozen<Field>> {
   require assignment.size == words.size
   proved require scope.lists_its_names(@grammar.slots)
   proved require every at, place in assignment { @suits(place, words[at]) }
@@ -286,7 +308,7 @@ fn Definition.fields(self, scope: Scope, words: [Text], assignment: [Place]) -> 
   scope.named_slots.map(index => {
     slot = @grammar.slots[index]
     name = slot.name else panic("a scope only lists slots that have names")
-    slot.field(name, words_in(index, words, assignment))
+    Frozen.of(slot.field(name, words_in(index, words, assignment)))
   })
 }
 
@@ -404,7 +426,7 @@ spec fn Definition.reports(
   assignment: [Place],
   words: [Text],
   span: Span,
-  around: [[Field]],
+  around: [[Frozen<Field>]],
 ) -> Bool {
   Span { from, to } = span
   from <= to <= words.size == assignment.size
@@ -432,7 +454,7 @@ spec fn Definition.reports_rounds(
   assignment: [Place],
   words: [Text],
   span: Span,
-  around: [[Field]],
+  around: [[Frozen<Field>]],
 ) -> Bool {
   shown.name == group.name
     and is_unused_or_allowed(group.count, shown.rounds.size)
@@ -448,7 +470,7 @@ spec fn Definition.reports_rounds(
 spec fn Definition.are_fields_of(
   self,
   scope: Scope,
-  fields: [Field],
+  fields: [Frozen<Field>],
   assignment: [Place],
   words: [Text],
 ) -> Bool {
@@ -519,7 +541,7 @@ spec fn shows(record: Record, name: Str, slot: Slot, written: [Text]) -> Bool {
   field.name == name
     and (if written.size > 0 { held == written } else { has_default(field, slot) })
     and (every other in record.fields {
-      if other.name == name { identical(other, field) }
+      if other.name == name { identical(other.value, field) }
     })
     and field.values.size == held.size
     and (every at, value in field.values { identical(some(value), slot.read(field.words[at])) })

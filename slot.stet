@@ -167,9 +167,10 @@ pub fn Slot.field(self, name: Str, take written: List<Text>) -> Field {
 }
 
 // Returns the slot's field when it's left out, and the slot that it follows has these words.
-pub fn Slot.default_field(self, name: Str, words: [Text]) -> Field {
-  proved require every word in words { @read(word) is not none }
+pub fn Slot.default_field(self, words: [Text]) -> Field {
+  proved require @name is not none, every word in words { @read(word) is not none }
 
+  name = @name else panic("a slot with a default has a name")
   Field { name, is_written: false, words, values: @values(words) }
 }
 

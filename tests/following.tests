@@ -1,5 +1,5 @@
 // Defaults that follow another slot, as a user sees them.
-import shorthand { Definition, DefinitionError, Mismatch }
+import shorthand { Definition, DefinitionError, Field, Mismatch, Value }
 
 fn parsed(definition: Str, value: Str) -> Text { "{Definition(definition).parse(value)}" }
 
@@ -81,4 +81,22 @@ test "every round can follow a slot outside its list" {
 test "a nested round follows the round that it's in" {
   expect parsed("[rows: <a: integer>? [cells: 'x' <b: integer = <a>>?]+]#", "1 x x 2, x, 3 x")
     == "rows: [a: 1; cells: [b: 1 (default)], [b: 2]], [a: (unset); cells: [b: (unset)]], [a: 3; cells: [b: 3 (default)]]"
+}
+
+test "each round follows the words of its own outer round, with its own types" {
+  record = Definition("[rows: <a: integer> [cells: 'x' <b: number = <a>>? <c: word = <b>>?]+]#")
+    .parse("1 x x 5 x, 2 x")
+  cells = record.rounds("rows").flat_map(row => copy row.rounds("cells"))
+  expect cells.map(cell => cell.value("b")) == [1.0, 5.0, 1.0, 2.0].map(n => some(Value.number(n)))
+  expect cells.map(cell => cell.value("c")) == ["1", "5", "1", "2"].map(n => some(Value.text(n)))
+}
+
+test "editing one round's field leaves the rounds that shared it alone" {
+  var record = Definition("<a: name> [g: 'x' <b: name = <a>>?]#").parse("y x, x")
+  edit first = record.groups[0].rounds[0]
+  expect first.fields[0].value == first.field("b")
+
+  first.fields[0].edit_value(field => field.words = ["z"])
+  first.fields.push(Frozen.of(Field { name: "c", is_written: false, words: [], values: [] }))
+  expect "{record}" == "a: y; g: [b: z (default); c: (unset)], [b: y (default)]"
 }
