@@ -9,8 +9,14 @@ const furthest = 20
 
 // Turns "1h2.5e3ms" into "1h2500.0ms". Returns none if the word has no exponent, or a damaged one.
 pub fn written_out(word: [u8]) -> Text? {
+  // No machine has a word this long, of 32 TB. Without the test, every claim about a word's type
+  // would have to assume that `full` fits in a list.
+  if word.size > Size.max_items() / 8 { return none }
+
   var full = List<u8>(), copied: Size = 0, at: Size = 0
   while word[at..].find_in(number_bytes) is some(gap) {
+    invariant copied <= at <= word.size and full.size <= 8 * copied
+
     start = at + gap
     end = word.skip(start, number_bytes)
     at = end
@@ -33,8 +39,8 @@ fn with_point_moved(number: [u8], places: [u8], is_leftward: Bool) -> List<u8>? 
   if number == "." or places.is_empty() or places.has('.') { return none }
 
   most = number.size + furthest
-  zeros =
-    List.filled(if places.to_int() is some(count) and count < most { count } else { most }, u8('0'))
+  count = if places.to_int() is some(given) and 0 <= given < most { given } else { most }
+  zeros = List.filled(count, u8('0'))
   (whole, fraction) = number.cut('.')
   digits = concat([whole, fraction else ""])
 
