@@ -1,4 +1,6 @@
 // Fills in the defaults that follow another slot, once every word has its place.
+part proofs/followers
+
 import ./chains { Links, after, chain_ends, leads_to }
 import ./notation { Grammar }
 import ./record { Field }
@@ -39,33 +41,84 @@ pub fn fill_followers(
 
   if not scope.named_slots.any(index => grammar.slots[index].default is :follows(_)) { return [] }
 
+  var (next, sources) = links(fields, around, shared, scope, grammar)
+  spec linked = sources
+  prove are_safe(next, scope, grammar)
+
+  // A leader in this record may be waiting for its own words, so each field goes to its chain's
+  // end.
+  ends = chain_ends(next)
+  for at, end in ends {
+    invariant only_fills_followers(fields, old fields, scope, grammar)
+    invariant are_shared_from(around, shared, grammar) and sources.size == fields.size
+    invariant every item, field in fields {
+      if item < at and ends[item] is some(last) {
+        sources[item] == linked[last] and field.words == words_of(last, linked, old fields, around)
+      } else {
+        sources[item] == linked[item] and field.words == (old fields)[item].words
+      }
+    }
+
+    last = end else continue
+    index = scope.named_slots[at]
+    proof takes_the_words_of_its_end(at, last, next, linked, old fields, around, scope, grammar)
+    prove sources[last] == linked[last]
+    if sources[last] is some(source) {
+      sources[at] = source
+      fields[at] = shared_follower(index, source, around, edit shared, grammar)
+    } else if last != at {
+      prove fields[last].words == (old fields)[last].words
+      fields[at] = Frozen.of(grammar.slots[index].default_field(fields[last].words))
+    }
+  }
+
+  proof ends_give_the_leaders_words(fields, ends, next, linked, old fields, around, scope, grammar)
+  sources
+}
+
+// For each field that follows another, returns either that one's position in this record, or where
+// its words first came from in a record around it.
+fn links(
+  fields: [Frozen<Field>],
+  around: [[Frozen<Field>]],
+  shared: [Shared],
+  scope: Scope,
+  grammar: Grammar,
+) -> (List<Size?>, List<Address?>) {
+  proved require scope.is_sound(grammar.slots),
+    scope.has_its_leaders(grammar.slots, grammar.addresses)
+  proved require has_outer_leaders(around, scope, grammar), are_shared_from(around, shared, grammar)
+  proved require fields.size == scope.named_slots.size
+  claim are_links(result.0, result.1, fields, around, scope, grammar)
+  claim never panics
+
   var next = List<Size?>.filled(fields.size, none)
   var sources = List<Address?>.filled(fields.size, none)
   for at, index in scope.named_slots {
+    invariant next.size == sources.size == fields.size
+    invariant every later in at..fields.size { next[later] is none and sources[later] is none }
+    invariant every done in 0..at {
+      is_link(next[done], sources[done], done, fields[done], around, scope, grammar)
+    }
+
     if fields[at].is_written { continue }
     :follows(name) = grammar.slots[index].default else continue
     leader = grammar.addresses.get(name) else panic("a default only follows a slot")
     if leader.depth == around.size {
       next[at] = leader.field
     } else {
-      sources[at] = shared[leader.depth].source_of(leader)
-    }
-  }
-
-  // A leader in this record may be waiting for its own words, so each field goes to its chain's
-  // end.
-  for at, end in chain_ends(next) {
-    last = end else continue
-    index = scope.named_slots[at]
-    if sources[last] is some(source) {
+      source = shared[leader.depth].source_of(leader)
+      spec words = around[leader.depth][leader.field].words
+      prove field_at(source, around) is some(first) and first.words == words
+      prove has_field(around[leader.depth], name, words)
+      prove grammar.slots[index].can_follow(grammar.slots[leader.slot], grammar.separators)
+      prove grammar.slots[leader.slot].could_hold(words, grammar.separators)
+      prove grammar.slots[index].could_hold(words, grammar.separators)
       sources[at] = source
-      fields[at] = shared_follower(index, source, around, edit shared, grammar)
-    } else if last != at {
-      fields[at] = Frozen.of(grammar.slots[index].default_field(fields[last].words))
     }
   }
 
-  sources
+  (next, sources)
 }
 
 fn Shared.source_of(self, field: Address) -> Address {
@@ -80,6 +133,12 @@ fn shared_follower(
   edit shared: List<Shared>,
   grammar: Grammar,
 ) -> Frozen<Field> {
+  proved require are_shared_from(around, shared, grammar)
+  proved require field_at(source, around) is some(first) and could_take(index, first, grammar)
+  claim field_at(source, around) is some(first) and is_follower_of(first, result, index, grammar)
+  claim are_shared_from(around, shared, grammar)
+  claim never panics
+
   shared[source.depth].followers.get_or_insert_by(
     (source.field, index),
     () => Frozen.of(grammar.slots[index].default_field(around[source.depth][source.field].words)),
@@ -117,8 +176,7 @@ pub spec fn suits_slot(field: Field, index: Int, grammar: Grammar) -> Bool {
   slot = grammar.slots.get(index) else return false
   slot.name == field.name
     and slot.could_hold(field.words, grammar.separators)
-    and field.values.size == field.words.size
-    and every at, value in field.values { identical(some(value), slot.read(field.words[at])) }
+    and slot.reads_as(field.words, field.values)
 }
 
 pub spec fn suit_their_slots(fields: [Frozen<Field>], scope: Scope, grammar: Grammar) -> Bool {
@@ -138,8 +196,8 @@ pub spec fn has_outer_leaders(around: [[Frozen<Field>]], scope: Scope, grammar: 
   }
 }
 
-spec fn words_at(address: Address, around: [[Frozen<Field>]]) -> [Text]? {
-  (try (try around.get(address.depth)).get(address.field)).words
+spec fn field_at(address: Address, around: [[Frozen<Field>]]) -> Frozen<Field>? {
+  (try around.get(address.depth)).get(address.field)
 }
 
 // Each field that has a source has the same words as that.
@@ -150,23 +208,25 @@ pub spec fn are_sources_of(
 ) -> Bool {
   sources.size <= fields.size and every at, source in sources {
     if source is some(address) {
-      words_at(address, around) is some(words) and words == fields[at].words
+      field_at(address, around) is some(first) and first.words == fields[at].words
     }
   }
 }
 
 // What each record shares is what a round would have made for itself.
 pub spec fn are_shared_from(around: [[Frozen<Field>]], shared: [Shared], grammar: Grammar) -> Bool {
+  opaque
+
   shared.size == around.size and every depth, own in shared {
     are_sources_of(around[depth], own.sources, around[..depth])
       and every (at, index), field in own.followers {
-        at < around[depth].size and is_follower_of(around[depth][at].words, field, index, grammar)
+        at < around[depth].size and is_follower_of(around[depth][at], field, index, grammar)
       }
   }
 }
 
-spec fn is_follower_of(words: [Text], field: Field, index: Int, grammar: Grammar) -> Bool {
-  not field.is_written and field.words == words and suits_slot(field, index, grammar)
+spec fn is_follower_of(leader: Field, field: Field, index: Int, grammar: Grammar) -> Bool {
+  not field.is_written and field.words == leader.words and suits_slot(field, index, grammar)
 }
 
 pub spec fn only_fills_followers(
@@ -183,24 +243,65 @@ pub spec fn only_fills_followers(
     }
 }
 
-spec fn is_linked_or_filled(
-  at: Int,
+spec fn could_take(index: Int, leader: Field, grammar: Grammar) -> Bool {
+  grammar.slots.get(index) is some(slot)
+    and slot.name is not none
+    and slot.could_hold(leader.words, grammar.separators)
+}
+
+spec fn are_links(
   next: [Size?],
+  sources: [Address?],
   fields: [Frozen<Field>],
   around: [[Frozen<Field>]],
   scope: Scope,
   grammar: Grammar,
 ) -> Bool {
+  next.size == sources.size == fields.size == scope.named_slots.size and every at, link in next {
+    is_link(link, sources[at], at, fields[at], around, scope, grammar)
+  }
+}
+
+// A field that follows has a link or a source, and any other has neither.
+spec fn is_link(
+  link: Size?,
+  source: Address?,
+  at: Int,
+  field: Field,
+  around: [[Frozen<Field>]],
+  scope: Scope,
+  grammar: Grammar,
+) -> Bool {
   slot = slot_at(at, scope, grammar) else return false
-  field = fields.get(at) else return false
-  link = next.get(at) else return false
-  if field.is_written { return link is none }
-  :follows(name) = slot.default else return link is none
-  to = link else return any outer in around { has_field(outer, name, field.words) }
-  field.words.size == 0
-    and slot_at(to, scope, grammar) is some(leader)
-    and leader.name == name
-    and can_follow(at, to, scope, grammar)
+  if field.is_written { return link is none and source is none }
+  :follows(name) = slot.default else return link is none and source is none
+  if link is some(to) {
+    return source is none
+      and slot_at(to, scope, grammar) is some(leader)
+      and leader.name == name
+      and can_follow(at, to, scope, grammar)
+  }
+
+  source is some(address)
+    and field_at(address, around) is some(first)
+    and slot.could_hold(first.words, grammar.separators)
+    and any outer in around { has_field(outer, name, first.words) }
+}
+
+// The words that a chain gets from its last field.
+spec fn words_of(
+  last: Int,
+  sources: [Address?],
+  fields: [Frozen<Field>],
+  around: [[Frozen<Field>]],
+) -> [Text] {
+  if not 0 <= last < min(sources.size, fields.size) { return [] }
+  if sources[last] is some(source) {
+    first = field_at(source, around) else return []
+    first.words
+  } else {
+    fields[last].words
+  }
 }
 
 spec fn slot_at(field: Int, scope: Scope, grammar: Grammar) -> Slot? {
@@ -215,22 +316,4 @@ spec fn can_follow(from: Int, to: Int, scope: Scope, grammar: Grammar) -> Bool {
 
 spec fn are_safe(next: [Size?], scope: Scope, grammar: Grammar) -> Bool {
   every from, link in next { can_follow(from, link else from, scope, grammar) }
-}
-
-proof fn can_follow_the_end(next: [Size?], start: Int, end: Int, scope: Scope, grammar: Grammar) {
-  require are_safe(next, scope, grammar), 0 <= start < next.size, leads_to(next, start, end)
-  claim can_follow(start, end, scope, grammar)
-
-  prove every links: Links {
-    if after(next, start, links.count) == end { can_follow(start, end, scope, grammar) }
-  } by {
-    can_follow_along(next, start, links.count, scope, grammar)
-  }
-}
-
-proof fn can_follow_along(next: [Size?], start: Int, links: Int, scope: Scope, grammar: Grammar) {
-  require are_safe(next, scope, grammar), 0 <= start < next.size
-  claim if after(next, start, links) is some(end) { can_follow(start, end, scope, grammar) }
-
-  if links > 0 { can_follow_along(next, start, links - 1, scope, grammar) }
 }

@@ -13,7 +13,7 @@ part laws, proofs/lookup
 import scan
 import ./following {
   Shared, are_shared_from, fill_followers, follow_their_leaders, has_outer_leaders, is_following,
-  suits_slot,
+  outer_records_still_share, reaches_its_groups, starts_sharing, suits_slot,
 }
 import ./limits { stays_within_limits }
 import ./meaning { every_try, fits, gets_to, place_count, solves, wins_tie }
@@ -207,8 +207,8 @@ fn Definition.labels(self, indexes: Set<Size>) -> List<Text> {
 }
 
 // Returns the record of the words in `span`, which are the whole value or one round. `around` has
-// the fields of each record around it, from the outermost in, and `shared` has what
-// each of those shares with its rounds.
+// the fields of each record around it, from the outermost in, and `shared` has what each of those
+// shares with its rounds.
 fn Definition.record(
   self,
   scope: Scope,
@@ -227,30 +227,31 @@ fn Definition.record(
   claim are_shared_from(around, shared, @grammar)
   claim never panics except ["deep recursion"]
   claim @reports(result, scope, assignment, words, span, around) by {
-    lookups_agree(self, result, scope, assignment[span.from..span.to], words[span.from..span.to])
+    is_reported(self, result, scope, assignment, words, span, around)
   }
 
   var fields = @fields(scope, words[span.from..span.to], assignment[span.from..span.to])
   sources = fill_followers(edit fields, around, edit shared, scope, @grammar)
+  prove @are_fields_of(scope, fields, assignment[span.from..span.to], words[span.from..span.to])
+  if scope.groups.is_empty() { return Record { fields } }
 
+  inside = around + [fields[..]]
+  prove identical(inside, around + [fields[..]])
+  proof starts_sharing(fields, sources, around, inside, shared, @grammar)
   shared.push(Shared { sources })
+  proof reaches_its_groups(fields, around, inside, scope, @grammar)
+
   var groups = List<Group>()
   for at, group in scope.groups {
-    invariant are_shared_from(around + [fields[..]], shared, @grammar)
+    invariant are_shared_from(inside, shared, @grammar)
     invariant groups.size == at and every done in 0..at {
-      @reports_rounds(
-        groups[done],
-        scope.groups[done],
-        assignment,
-        words,
-        span,
-        around + [fields[..]],
-      )
+      @reports_rounds(groups[done], scope.groups[done], assignment, words, span, inside)
     }
 
-    groups.push(@group(group, words, assignment, span, around + [fields[..]], edit shared))
+    groups.push(@group(group, words, assignment, span, inside, edit shared))
   }
 
+  proof outer_records_still_share(around, inside, shared, @grammar)
   _ = shared.pop()
   Record { fields, groups }
 }
@@ -305,10 +306,19 @@ fn Definition.fields(
     if is_following(result[at], @grammar.slots[index]) { result[at].words.size == 0 }
   }
 
+  prove every at, place in assignment {
+    @grammar.slots[place.slot].accepts(words[at], @grammar.separators)
+  }
+
   scope.named_slots.map(index => {
     slot = @grammar.slots[index]
     name = slot.name else panic("a scope only lists slots that have names")
-    Frozen.of(slot.field(name, words_in(index, words, assignment)))
+    written = words_in(index, words, assignment)
+    prove slot.could_hold(written, @grammar.separators)
+    field = slot.field(name, written)
+    prove suits_slot(field, index, @grammar)
+    prove is_field_of(index, @grammar.slots, field, assignment, words)
+    Frozen.of(field)
   })
 }
 
@@ -543,11 +553,10 @@ spec fn shows(record: Record, name: Str, slot: Slot, written: [Text]) -> Bool {
     and (every other in record.fields {
       if other.name == name { identical(other.value, field) }
     })
-    and field.values.size == held.size
-    and (every at, value in field.values { identical(some(value), slot.read(field.words[at])) })
+    and slot.reads_as(held, field.values)
     and field.is_written == (written.size > 0)
     and record.is_written(name) == (written.size > 0)
-    and identical(record.value(name), if held.size > 0 { slot.read(field.words[0]) } else { none })
+    and identical(record.value(name), if held.size > 0 { some(field.values[0]) } else { none })
 }
 
 // The words that a slot is given, in the order they were written.

@@ -174,6 +174,12 @@ pub fn Slot.default_field(self, words: [Text]) -> Field {
   Field { name, is_written: false, words, values: @values(words) }
 }
 
+pub spec fn Slot.reads_as(self, words: [Text], values: [Value]) -> Bool {
+  values.size == words.size and every at, value in values {
+    @read(words[at]) returns _ and identical(some(value), @read(words[at]))
+  }
+}
+
 fn Slot.values(self, words: [Text]) -> List<Value> {
   proved require every word in words { @read(word) is not none }
 

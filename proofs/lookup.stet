@@ -21,3 +21,47 @@ proof fn lookups_agree(
   require definition.are_fields_of(scope, record.fields, assignment, words)
   claim definition.answers_by_name(record, scope, assignment, words)
 }
+
+proof fn is_reported(
+  definition: Definition,
+  record: Record,
+  scope: Scope,
+  assignment: [Place],
+  words: [Text],
+  span: Span,
+  around: [[Frozen<Field>]],
+) {
+  require span.from <= span.to <= words.size == assignment.size,
+    scope.lists_its_names(definition.grammar.slots)
+  require definition.are_fields_of(
+    scope,
+    record.fields,
+    assignment[span.from..span.to],
+    words[span.from..span.to],
+  )
+  require follow_their_leaders(record.fields, around, scope, definition.grammar.slots)
+  require record.groups.size == scope.groups.size and every at, group in scope.groups {
+    definition.reports_rounds(
+      record.groups[at],
+      group,
+      assignment,
+      words,
+      span,
+      around + [record.fields[..]],
+    )
+  }
+
+  claim definition.reports(record, scope, assignment, words, span, around) by {
+    unfold definition.reports(record, scope, assignment, words, span, around)
+  }
+
+  prove has_names_of(record, scope, definition.grammar.slots)
+
+  lookups_agree(
+    definition,
+    record,
+    scope,
+    assignment[span.from..span.to],
+    words[span.from..span.to],
+  )
+}
