@@ -1,0 +1,40 @@
+#!/bin/sh
+# A program whose own claims rely on the package's can be released too. Its release proves the
+# package's claims again, with less to go on: lemmas have to hold for lists of any length, and the
+# program may have no custom type at all, or one that could panic.
+set -eu
+
+package=$PWD
+work=$(mktemp -d)
+trap 'rm -rf "$work"' EXIT
+
+stet new "$work/app" tool empty >/dev/null
+cd "$work/app"
+stet add "$package" local/shorthand >/dev/null
+
+# Takes the program's custom types.
+releases() {
+  cat >src/main.stet <<STET
+import local/shorthand { CustomType, Definition, Mismatch, Record }
+
+pub fn is_tag(word: Str) -> Bool { word[0] == '@' }
+
+fn parsed(definition: Definition, words: [Text]) -> Record {
+  claim if succeeds { definition.is_answer(result, words) }
+  claim if fails Mismatch(_) { definition.nothing_fits(words) }
+
+  definition.parse_words(words)
+}
+
+fn main() {
+  custom_types: List<CustomType> = [$1]
+  definition = Definition("<a: word> [g: 'x' <b: word = <a>>?]#", custom_types)
+  Console.print("{parsed(definition, ["@", "x"])}")
+}
+STET
+  stet release
+  test "$(out/main)" = 'a: @; g: [b: @ (default)]'
+}
+
+releases ''
+releases 'CustomType { name: "word", accepts: is_tag }'
