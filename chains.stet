@@ -2,7 +2,7 @@
 
 // Returns the last item of the chain from each item, or none if the chain runs into a circle. Each
 // link is only followed once, however many chains share it.
-pub fn chain_ends(next: [Size?]) -> List<Size?> {
+internal fn chain_ends(next: [Size?]) -> List<Size?> {
   proved require every link in next {
     if link is some(to) { to < next.size }
   }

@@ -19,7 +19,7 @@ pub data Shared {
 
 // `fields` are one record's, with their written words and fixed defaults. `around` has the finished
 // fields of each record around it, from the outermost in. Returns the record's `sources`.
-pub fn fill_followers(
+internal fn fill_followers(
   edit fields: List<Frozen<Field>>,
   around: [[Frozen<Field>]],
   edit shared: List<Shared>,

@@ -42,7 +42,7 @@ pub fn Scope.add_group(edit self, take group: NamedGroup) {
 }
 
 // Returns the group's rounds, among the words of the record that has it.
-pub fn NamedGroup.rounds(self, places: [Place], span: Span) -> List<Span> {
+internal fn NamedGroup.rounds(self, places: [Place], span: Span) -> List<Span> {
   require span.from <= span.to <= places.size
   proved require @is_unbroken(places, span.from, span.to)
   claim @has_rounds(result, places, span.from, span.to)

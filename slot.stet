@@ -123,7 +123,7 @@ pub spec fn Slot.agrees_on_types(self, other: Slot) -> Bool {
 
 // A slot can only follow one whose words it could always take, so that following never has to
 // refuse a value.
-pub fn Slot.problem_with_following(self, leader: Slot, separators: [u8]) -> Text? {
+internal fn Slot.problem_with_following(self, leader: Slot, separators: [u8]) -> Text? {
   proved require @agrees_on_types(leader)
   claim if result is none { @can_follow(leader, separators) }
 
@@ -155,7 +155,7 @@ fn Slot.takes_all_of(self, other: Type, separators: [u8]) -> Bool {
 }
 
 // Returns the slot's field, given the words that were assigned to it.
-pub fn Slot.field(self, name: Str, take written: List<Text>) -> Field {
+internal fn Slot.field(self, name: Str, take written: List<Text>) -> Field {
   proved require every word in written { @read(word) is not none }
   proved require every word in @fixed_words() { @read(word) is not none }
   claim never panics
@@ -167,7 +167,7 @@ pub fn Slot.field(self, name: Str, take written: List<Text>) -> Field {
 }
 
 // Returns the slot's field when it's left out, and the slot that it follows has these words.
-pub fn Slot.default_field(self, words: [Text]) -> Field {
+internal fn Slot.default_field(self, words: [Text]) -> Field {
   proved require @name is not none, every word in words { @read(word) is not none }
 
   name = @name else panic("a slot with a default has a name")

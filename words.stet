@@ -8,7 +8,7 @@ const spaces = ascii_set(" \t\n\r\u{c}")
 pub data Unclosed { offset: Size }
 
 // Each of the `separators` is a word by itself, even with no spaces around it.
-pub fn split(text: Str, separators: [u8]) -> List<Text> fails Unclosed {
+internal fn split(text: Str, separators: [u8]) -> List<Text> fails Unclosed {
   proved require every byte in separators { byte < 128 }
   claim never panics
   claim if succeeds { has_words(text, separators, result, text.size) }
