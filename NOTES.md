@@ -18,6 +18,7 @@ None.
 12. Following a slot never changes whether my value fits, which slot each word goes to, or how many steps that takes.
 13. Following a slot never makes memory grow with the square of my value's length.
 14. Any record that I build or edit prints, with each of its fields and groups once.
+15. A program that imports the package can be released.
 
 ## Other rules
 - The names of slots and groups are ASCII letters, digits, `_` and `-`. They're case-sensitive, and a definition can't use one twice, even in different alternatives or groups.

@@ -22,7 +22,7 @@ import ./pattern { Place }
 import ./record
 import ./scope { NamedGroup, Scope, Span, is_unused_or_allowed }
 import ./search { Candidates, NoFit }
-import ./slot { Slot }
+import ./slot { Slot, holds_its_default }
 import ./types
 import ./ways { try_slot }
 import ./wording { is_unclosed_at }
@@ -307,11 +307,12 @@ fn Definition.fields(
   }
 
   prove every at, place in assignment {
-    @grammar.slots[place.slot].accepts(words[at], @grammar.separators)
+    @grammar.slots[place.slot].has_type_for(words[at], @grammar.separators)
   }
 
   scope.named_slots.map(index => {
     slot = @grammar.slots[index]
+    proof holds_its_default(slot, @grammar.separators)
     name = slot.name else panic("a scope only lists slots that have names")
     written = words_in(index, words, assignment)
     prove slot.could_hold(written, @grammar.separators)
@@ -349,7 +350,7 @@ spec fn Definition.is_valid(self, assignment: [Place], words: [Text]) -> Bool {
 
 spec fn Definition.suits(self, place: Place, word: Str) -> Bool {
   slot = @grammar.slots.get(place.slot) else return false
-  slot.accepts(word, @grammar.separators) and place.continued <= slot.depth
+  slot.has_type_for(word, @grammar.separators) and place.continued <= slot.depth
 }
 
 pub spec fn Definition.steps_to_try_everything(self, words: [Text]) -> Int {
@@ -384,7 +385,7 @@ spec fn is_among(word: Word, words: [Text]) -> Bool {
 }
 
 spec fn Definition.is_unknown(self, word: Str) -> Bool {
-  every slot in @grammar.slots { not slot.accepts(word, @grammar.separators) }
+  every slot in @grammar.slots { not slot.has_type_for(word, @grammar.separators) }
 }
 
 pub spec fn Definition.has_unknown(self, words: [Text]) -> Bool {

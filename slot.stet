@@ -53,11 +53,28 @@ pub inline fn Slot.accepts(self, word: Str, separators: [u8]) -> Bool {
       any slot_type in @types { slot_type.read(word) is not none }
     }
 
+  claim result == @has_type_for(word, separators)
+
   if word.bytes is [byte] and separators.has(byte) and not @types.has(:keyword(word)) {
     return false
   }
 
   @read(word) is not none
+}
+
+// This asks each type by itself. So unlike `accepts`, it has an answer even where a caller's own
+// type would panic on the word, and what's proved with it holds in every program.
+pub spec fn Slot.has_type_for(self, word: Str, separators: [u8]) -> Bool {
+  @can_read(word)
+    and if word.size == 1 and separators.has(word[0]) {
+      any slot_type in @types { slot_type is :keyword(keyword) and keyword == word }
+    }
+}
+
+pub spec fn Slot.can_read(self, word: Str) -> Bool {
+  any slot_type in @types {
+    slot_type.read(word) returns _ and slot_type.read(word) is not none
+  }
 }
 
 pub fn Slot.fixed_words(self) -> [Text] {
@@ -69,7 +86,7 @@ pub spec fn Slot.could_take_default(self, separators: [u8]) -> Bool {
   default = @fixed_words()
   default.size == 0
     or ((every word in default {
-      is_word(word, separators, 0, word.size) and @accepts(word, separators)
+      is_word(word, separators, 0, word.size) and @has_type_for(word, separators)
     })
       and @count.min <= default.size
       and if @count.max is some(most) { default.size <= most })
@@ -98,13 +115,18 @@ pub fn Slot.problem_with_default(self, separators: [u8]) -> Text? {
 
 // The slot could have been given these words, or there are none.
 pub spec fn Slot.could_hold(self, words: [Text], separators: [u8]) -> Bool {
-  (every word in words { @accepts(word, separators) })
+  (every word in words { @has_type_for(word, separators) })
     and (words.size == 0 or allows(@count, words.size))
+}
+
+pub proof fn holds_its_default(slot: Slot, separators: [u8]) {
+  require slot.could_take_default(separators)
+  claim slot.could_hold(slot.fixed_words(), separators)
 }
 
 pub spec fn Slot.can_follow(self, leader: Slot, separators: [u8]) -> Bool {
   (every word: Text {
-    if leader.accepts(word, separators) { @accepts(word, separators) }
+    if leader.has_type_for(word, separators) { @has_type_for(word, separators) }
   })
     and every size: Int {
       if size > 0 and allows(leader.count, size) { allows(@count, size) }
@@ -132,7 +154,7 @@ internal fn Slot.problem_with_following(self, leader: Slot, separators: [u8]) ->
   }
 
   prove every word: Text {
-    if leader.accepts(word, separators) { @accepts(word, separators) }
+    if leader.has_type_for(word, separators) { @has_type_for(word, separators) }
   } by {
     accepts_as_much(self, leader, separators, word)
   }
@@ -156,8 +178,9 @@ fn Slot.takes_all_of(self, other: Type, separators: [u8]) -> Bool {
 
 // Returns the slot's field, given the words that were assigned to it.
 internal fn Slot.field(self, name: Str, take written: List<Text>) -> Field {
-  proved require every word in written { @read(word) is not none }
-  proved require every word in @fixed_words() { @read(word) is not none }
+  proved require every word in written { @can_read(word) }
+  proved require every word in @fixed_words() { @can_read(word) }
+  claim @reads_as(result.words, result.values)
   claim never panics
 
   is_written = not written.is_empty()
@@ -168,7 +191,7 @@ internal fn Slot.field(self, name: Str, take written: List<Text>) -> Field {
 
 // Returns the slot's field when it's left out, and the slot that it follows has these words.
 internal fn Slot.default_field(self, words: [Text]) -> Field {
-  proved require @name is not none, every word in words { @read(word) is not none }
+  proved require @name is not none, every word in words { @can_read(word) }
 
   name = @name else panic("a slot with a default has a name")
   Field { name, is_written: false, words, values: @values(words) }
@@ -181,7 +204,8 @@ pub spec fn Slot.reads_as(self, words: [Text], values: [Value]) -> Bool {
 }
 
 fn Slot.values(self, words: [Text]) -> List<Value> {
-  proved require every word in words { @read(word) is not none }
+  proved require every word in words { @can_read(word) }
+  claim @reads_as(words, result)
 
   words.map(word => @read(word) else panic("a slot only gets words that it accepts"))
 }
@@ -202,9 +226,9 @@ pub fn Slot.label(self) -> Text {
 }
 
 proof fn accepts_as_much(slot: Slot, leader: Slot, separators: [u8], word: Str) {
-  require slot.agrees_on_types(leader), leader.accepts(word, separators)
+  require slot.agrees_on_types(leader), leader.has_type_for(word, separators)
   require every other in leader.types { slot.takes_all_of(other, separators) }
-  claim slot.accepts(word, separators)
+  claim slot.has_type_for(word, separators)
 
   if word.size == 1 and separators.has(word[0]) {
     prove slot.takes_all_of(:keyword(word), separators)

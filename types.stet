@@ -156,7 +156,7 @@ pub spec fn Type.is_from(self, custom_types: [CustomType]) -> Bool {
 pub proof fn reads_what_it_covers(wide: Type, narrow: Type, word: Str) {
   require if wide == narrow { identical(wide, narrow) }
   require wide.covers(narrow), narrow.read(word) is not none
-  claim wide.read(word) is not none
+  claim wide.read(word) returns _ and wide.read(word) is not none
 
   if narrow is :keyword(keyword) and wide is :built_in(built_in) {
     reads_in_any_case(built_in, keyword, word)
@@ -164,7 +164,7 @@ pub proof fn reads_what_it_covers(wide: Type, narrow: Type, word: Str) {
 }
 
 proof fn reads_in_any_case(built_in: BuiltIn, word: Str, other: Str) {
-  require word.equals_no_case_ascii(other)
+  require word.equals_no_case_ascii(other), word.size <= Size.max_items()
   claim (built_in.read(word) is none) == (built_in.read(other) is none) by { cases built_in }
 
   prove word.lower_ascii() == other.lower_ascii()
@@ -176,7 +176,7 @@ proof fn reads_in_any_case(built_in: BuiltIn, word: Str, other: Str) {
 }
 
 proof fn numbers_ignore_case(word: Str, other: Str) {
-  require word.lower_ascii() == other.lower_ascii()
+  require word.lower_ascii() == other.lower_ascii(), word.size <= Size.max_items()
   claim word.to_int() == other.to_int() and identical(read_float(word), read_float(other))
   claim identical(BuiltIn.percentage.read(word), BuiltIn.percentage.read(other))
 
@@ -186,7 +186,7 @@ proof fn numbers_ignore_case(word: Str, other: Str) {
 }
 
 proof fn lengths_ignore_case(word: Str, other: Str) {
-  require word.lower_ascii() == other.lower_ascii()
+  require word.lower_ascii() == other.lower_ascii(), word.size <= Size.max_items()
   claim identical(read_length(word), read_length(other))
 
   digits = word.trim_end_chars(letters)
@@ -198,7 +198,7 @@ proof fn lengths_ignore_case(word: Str, other: Str) {
 }
 
 proof fn names_ignore_case(word: Str, other: Str) {
-  require word.lower_ascii() == other.lower_ascii()
+  require word.lower_ascii() == other.lower_ascii(), word.size <= Size.max_items()
   claim is_name(word) == is_name(other)
 
   rest = word.trim_start_chars("-")
@@ -212,8 +212,12 @@ proof fn names_ignore_case(word: Str, other: Str) {
   prove word.char_list().size == other.char_list().size and every at, char in word.char_list() {
     char.lower_ascii() == other.char_list()[at].lower_ascii()
   }
+
+  prove word.chars.all(char => is_name_char(char.lower_ascii()))
+    == other.chars.all(char => is_name_char(char.lower_ascii()))
 }
 
 proof fn chars_are_lowered(word: Str) {
+  require word.size <= Size.max_items()
   claim word.lower_ascii().char_list() == word.char_list().map(char => char.lower_ascii())
 }

@@ -110,7 +110,10 @@ pub fn unquote(word: Str) -> Text? {
 
 // Returns the offset just past the quote that closes the one at `start`.
 pub fn quote_end(text: Str, start: Size) -> Size? {
-  claim if result is some(end) { start + 2 <= end <= text.size }
+  claim if result is some(end) {
+    start + 2 <= end <= text.size and text[end - 1] == text[start]
+  }
+
   claim every word_start in 0..=start {
     if opens_quote(text, word_start, start) {
       stays_quoted(text, word_start, start, result else text.size + 1)
@@ -152,7 +155,7 @@ pub spec fn stays_quoted(text: [u8], word_start: Int, after: Int, to: Int) -> Bo
 }
 
 pub proof fn quotes_ignore_case(word: Str, other: Str) {
-  require word.lower_ascii() == other.lower_ascii()
+  require word.lower_ascii() == other.lower_ascii(), word.size <= Size.max_items()
   claim (unquote(word) is none) == (unquote(other) is none)
 
   prove every at in 0..=word.size { open_at(word, 0, at) == open_at(other, 0, at) } by {

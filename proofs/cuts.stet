@@ -97,6 +97,8 @@ proof fn rounds_are_cut(
     } by {
       next = if number > 1 and comma is not none { cut + 1 } else { cut }
       uses_its_own_slots(contents, places, from, cut)
+      prove every at in from..cut { group.has(places[at]) }
+      prove group.has_round(from, cut, places, cut)
       one_round(group, contents, places, from, cut)
       no_words_no_rounds(group, contents, places, cut, next)
       rounds_are_cut(group, number - 1, contents, depth, comma, places, next, to)

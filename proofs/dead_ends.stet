@@ -172,7 +172,7 @@ proof fn stays_recorded(
   dead_ends: Set<DeadEnd>,
   candidates: Candidates,
 ) {
-  require 0 <= from <= to <= places.size, are_dead(dead_ends, candidates)
+  require 0 <= from <= to <= places.size <= Size.max_items(), are_dead(dead_ends, candidates)
   require every at in from..to { suits(places[at], candidates, at) }
   claim if is_recorded(places, from, dead_ends) {
     is_recorded(places, to, dead_ends) and not to == places.size == candidates.accepts.size

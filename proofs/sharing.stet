@@ -63,7 +63,7 @@ proof fn same_in_any_order(
   from: Int,
   to: Int,
 ) {
-  require 0 <= from <= to <= places.size, are_alike(parts, others)
+  require 0 <= from <= to <= places.size <= Size.max_items(), are_alike(parts, others)
   claim fits_in_any_order(parts, needs_all, places, from, to)
     == fits_in_any_order(others, needs_all, places, from, to)
   decreases to - from
@@ -87,7 +87,7 @@ proof fn same_rounds(
   from: Int,
   to: Int,
 ) {
-  require means_the_same(contents, other)
+  require means_the_same(contents, other), places.size <= Size.max_items()
   claim fits_rounds(number, contents, rounds.depth, rounds.comma, places, from, to)
     == fits_rounds(number, other, rounds.depth, rounds.comma, places, from, to)
   decreases max(number, 0)
