@@ -45,7 +45,7 @@ internal fn fill_followers(
   spec linked = sources
   prove are_safe(next, scope, grammar)
 
-  // A leader in this record may be waiting for its own words, so each field goes to its chain's
+  // A leader in this record may be waiting for its own words, so each chain is followed to its
   // end.
   ends = chain_ends(next)
   for at, end in ends {

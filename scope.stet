@@ -51,6 +51,7 @@ internal fn NamedGroup.rounds(self, places: [Place], span: Span) -> List<Span> {
 
   var rounds = List<Span>()
   for at in span.from..span.to {
+    // The rounds so far are those of the words so far.
     invariant @has_rounds(rounds, places, span.from, at)
 
     if not @inside.first <= places[at].slot < @inside.end { continue }

@@ -22,7 +22,7 @@ import ./pattern { Place }
 import ./record
 import ./scope { NamedGroup, Scope, Span, is_unused_or_allowed }
 import ./search { Candidates, NoFit }
-import ./slot { Slot, holds_its_default }
+import ./slot { Slot }
 import ./types
 import ./ways { try_slot }
 import ./wording { is_unclosed_at }
@@ -232,11 +232,9 @@ fn Definition.record(
 
   var fields = @fields(scope, words[span.from..span.to], assignment[span.from..span.to])
   sources = fill_followers(edit fields, around, edit shared, scope, @grammar)
-  prove @are_fields_of(scope, fields, assignment[span.from..span.to], words[span.from..span.to])
   if scope.groups.is_empty() { return Record { fields } }
 
   inside = around + [fields[..]]
-  prove identical(inside, around + [fields[..]])
   proof starts_sharing(fields, sources, around, inside, shared, @grammar)
   shared.push(Shared { sources })
   proof reaches_its_groups(fields, around, inside, scope, @grammar)
@@ -275,12 +273,8 @@ fn Definition.group(
   claim never panics except ["deep recursion"]
   claim @reports_rounds(result, group, assignment, words, span, around)
 
-  rounds = group.rounds(assignment, span).map(round => {
-    invariant are_shared_from(around, shared, @grammar)
-
-    @record(group.inside, words, assignment, round, around, edit shared)
-  })
-
+  rounds = group.rounds(assignment, span)
+    .map(round => @record(group.inside, words, assignment, round, around, edit shared))
   Group { name: group.name, rounds, fields_before: group.fields_before }
 }
 
@@ -312,7 +306,6 @@ fn Definition.fields(
 
   scope.named_slots.map(index => {
     slot = @grammar.slots[index]
-    proof holds_its_default(slot, @grammar.separators)
     name = slot.name else panic("a scope only lists slots that have names")
     written = words_in(index, words, assignment)
     prove slot.could_hold(written, @grammar.separators)

@@ -119,11 +119,6 @@ pub spec fn Slot.could_hold(self, words: [Text], separators: [u8]) -> Bool {
     and (words.size == 0 or allows(@count, words.size))
 }
 
-pub proof fn holds_its_default(slot: Slot, separators: [u8]) {
-  require slot.could_take_default(separators)
-  claim slot.could_hold(slot.fixed_words(), separators)
-}
-
 pub spec fn Slot.can_follow(self, leader: Slot, separators: [u8]) -> Bool {
   (every word: Text {
     if leader.has_type_for(word, separators) { @has_type_for(word, separators) }
@@ -231,8 +226,10 @@ proof fn accepts_as_much(slot: Slot, leader: Slot, separators: [u8], word: Str) 
   claim slot.has_type_for(word, separators)
 
   if word.size == 1 and separators.has(word[0]) {
+    // The leader lists this separator, so the slot does too.
     prove slot.takes_all_of(:keyword(word), separators)
   } else if leader.types.first_where(other => other.read(word) is not none) is some(other) {
+    // One of the slot's types covers the one that reads the word.
     prove slot.takes_all_of(other, separators)
     if slot.types.first_where(own => own.covers(other)) is some(own) {
       reads_what_it_covers(own, other, word)

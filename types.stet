@@ -191,6 +191,8 @@ proof fn lengths_ignore_case(word: Str, other: Str) {
 
   digits = word.trim_end_chars(letters)
   other_digits = other.trim_end_chars(letters)
+
+  // So the units start at the same place.
   prove every at in 0..word.size { letters.has(word[at]) == letters.has(other[at]) }
   prove digits.size == other_digits.size
   prove digits.lower_ascii() == other_digits.lower_ascii()
@@ -208,6 +210,8 @@ proof fn names_ignore_case(word: Str, other: Str) {
   prove rest.lower_ascii() == other_rest.lower_ascii()
   chars_are_lowered(rest)
   chars_are_lowered(other_rest)
+
+  // The two start alike, and are alike in each character.
   prove rest.chars.first()?.lower_ascii() == other_rest.chars.first()?.lower_ascii()
   prove word.char_list().size == other.char_list().size and every at, char in word.char_list() {
     char.lower_ascii() == other.char_list()[at].lower_ascii()

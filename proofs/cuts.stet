@@ -60,6 +60,8 @@ proof fn group_is_cut(
           }
         } by {
           rounds_are_cut(group, number, contents, rounds.depth, rounds.comma, places, start, end)
+
+          // This takes in the words before the group's.
           cuts_join(group, 0, number, contents, places, from, start, end)
 
           // This reaches the last word.
@@ -98,11 +100,14 @@ proof fn rounds_are_cut(
       next = if number > 1 and comma is not none { cut + 1 } else { cut }
       uses_its_own_slots(contents, places, from, cut)
       prove every at in from..cut { group.has(places[at]) }
-      prove group.has_round(from, cut, places, cut)
       one_round(group, contents, places, from, cut)
       no_words_no_rounds(group, contents, places, cut, next)
       rounds_are_cut(group, number - 1, contents, depth, comma, places, next, to)
+
+      // The first round joins the comma after it.
       cuts_join(group, 1, 0, contents, places, from, cut, next)
+
+      // Those join the later rounds.
       cuts_join(group, 1, number - 1, contents, places, from, next, to)
     }
   }

@@ -49,10 +49,6 @@ proof fn ends_give_the_leaders_words(
   }
 
   claim follow_their_leaders(filled, around, scope, grammar.slots)
-
-  prove every at, link in next {
-    if link is some(to) { has_field(filled, filled[to].name, filled[at].words) }
-  }
 }
 
 proof fn can_follow_the_end(next: [Size?], start: Int, end: Int, scope: Scope, grammar: Grammar) {

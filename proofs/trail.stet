@@ -160,6 +160,8 @@ proof fn has_no_better_way(
   if count < trail.size {
     has_no_better_way(other, trail, ways, best, dead_ends, candidates, count + 1)
     stays_recorded(other, count + 1, other.size, dead_ends, candidates)
+
+    // A way that takes this slot is either a dead end or carried on.
     prove all_handed_on(
       trail[count].slot,
       dead_ends,
