@@ -57,6 +57,7 @@ const all_words: List<Text> = [
   "50%",
   "1s",
   "1M",
+  "2e3ms",
   "P2D",
   "red",
   quoted,
@@ -88,6 +89,7 @@ fn ModelType.value_of(self, word: Str) -> Value? {
       (:percentage, "50%") => :percentage(50.0)
       (:duration, "0") => :duration(0s)
       (:duration, "1s") => :duration(1s)
+      (:duration, "2e3ms") => :duration(2s)
       (:duration, "1M") => :duration(60s)
       (:color, "red") => :color(colors.rgb(255, 0, 0))
       (:string, `"x, y/"`) => :text("x, y/")
