@@ -1,7 +1,7 @@
 # shorthand
 A Stet package that parses shorthand values whose parts may come in any order, like `2px dashed red`. You write a definition made of typed slots. The parser assigns each word to a slot, going back when an early choice would leave a later word homeless. It returns a record with the defaults filled in, which marks the parts that were written.
 
-Add it to your project with `stet add PATH-TO-THIS-FOLDER local/shorthand`.
+Add it to your project with `stet add PATH-TO-THIS-FOLDER local/shorthand`. Your program's `stet release` needs nothing more.
 
 ```stet
 import local/shorthand { Definition }
@@ -140,9 +140,10 @@ A slot has to be able to take whatever the one that it follows could hold, in ty
 | `record.has(name)` | Whether there's such a slot or group. The other calls panic if there isn't |
 | `record.has_field(name)`, `record.has_group(name)` | The same, for just a slot or just a group |
 
-Rounds can share a field, so `record.fields` is a `List<Frozen<Field>>`. You read straight through a `Frozen`, but need it to make or change a field, and a `const` can't hold a parsed record that has one.
+Rounds can share a field, so `record.fields` is a `List<Frozen<Field>>`. You read straight through a `Frozen`, but have to name it to compare, make or change one of those fields. A `const` can hold a definition, but not a record that has fields.
 
 ```stet
+var record = border.parse("red 2px")
 words = record.fields[0].words
 is_same = record.fields[0].value == record.field("width")
 record.fields.push(Frozen.of(Field { name: "note", is_written: false, words: [], values: [] }))
@@ -172,7 +173,7 @@ These hold for every definition, every value and every budget, unless memory or 
 - No slot has too many or too few words, in each round if it's in a group, and no group has too many or too few rounds. Either is only left out where the definition allows that.
 - Every word that goes to a slot in a group is in exactly one of that group's rounds. The rounds are in order, none is empty, and each one's record is made from its own words alone, apart from a default that follows a slot outside the round. The rules below hold for a round's record too.
 - It has a field for each named slot that isn't inside one of its groups. One that was given words has just those, and is marked as written. Any other has its default, and isn't marked.
-- A slot that's left out and follows another has the same words as that one does, in the same record or one around it. Its values come from its own types. In a circle where none is written, the slots are proved to agree, but that they're unset is only tested.
+- A slot that's left out and follows another has the same words as that one does, in the same record or one around it. Its values come from its own types. That holds too where rounds share a field. In a circle where none is written, the slots are proved to agree, but that they're unset is only tested.
 - `has` is true of the names of its own slots and groups, and of no others. `field`, `value`, `rounds` and `is_written` give what the slot or group of that name holds.
 - A slot accepts the words that its types can read, and no others, except that it has to list a separator (`/` or `,`) as a keyword to accept it. The first type that can read a word gives its value.
 - Changing the ASCII case of a word never changes whether it's a duration, or how long it is.
@@ -202,13 +203,15 @@ These hold for every definition, every value and every budget, unless memory or 
 - Printing a record doesn't panic, even if you built or edited it.
 
 ## What's only tested
-- That a definition's text is read as the tables above say, including which of `/` and `,` it makes separators and where a default is split, that writing a default changes nothing else in how it's read, and that a wrong definition is refused with the right message.
+- That a definition's text is read as the tables above say, including which of `/` and `,` it makes separators and where a default is split, that writing a default changes nothing else in how it's read, and that a wrong definition, such as one that lacks a `>`, is refused with the right message.
 - That a definition whose defaults can safely follow is accepted, that a circle of defaults is unset when none of its slots is written, and that a chain of 200,000 is filled quickly.
-- Which words each type can read, and as what value, apart from the rules on a duration's case and on a followed default.
+- Which words each type can read, and as what value, apart from the rules on a duration's case and on a followed default. That includes that an exponent gives the same duration as the number in full, and that a huge one is answered promptly.
 - That a `:misplaced_word` is the first with no place, that `:too_few_words` is kept for values whose words can all be placed, and that the slots it lists could all come next, and are in the order declared.
 - That the search needs far fewer steps than the proved bound, that a plain list takes a few steps and under 1 KB a word, and that a long value takes under 1 KB a word with 200 slots that aren't deeply nested.
+- That rounds that follow a long slot take memory in proportion to the value's length, by any route through up to four records.
 - That no damaged definition causes a panic, and that the deepest definition, or one of 20,000 parts, doesn't overflow the stack.
-- How a record and an error are printed, and a group's place among the fields.
+- How a record and an error are printed, that a record prints each field and group once, and a group's place among the fields.
+- That a program that imports the package can be released. The scripts in test/ release each example above, and a program whose own claims rely on the package's. Such a release proves the package's claims again, which takes about 40 s the first time.
 
 Besides examples, 1,400 random definitions are compared with a slow model, on every value of up to four words from a set of three. They have up to six slots, and between them use every operator, form of count and built-in type, as well as bare keywords, separators, defaults and a custom type. Another 600 have up to three slots in up to three named groups, with and without `#`, and 600 more have defaults that follow other slots. The model gives the record or the mismatch, without using the package's code.
 

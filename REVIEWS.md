@@ -1,4 +1,5 @@
 # Reviews
+The four bugs below have since been fixed, and a forgotten `>` is now refused. The owner wants no change for the other questions.
 
 ## 2027-01-07, a second review, at 74784f2
 Three bugs, of which the first matters most. The code hasn't changed since the review below, so its bug is still open too.
