@@ -1,4 +1,4 @@
-fn one(slot: Size) -> Pattern { :slot(slot, Count { min: 1, max: 1 }) }
+import ./pattern_helpers { one }
 
 // Returns the column and the message of a definition's first mistake.
 fn mistake(text: Str) -> Text {

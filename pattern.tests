@@ -1,4 +1,4 @@
-fn one(slot: Size) -> Pattern { :slot(slot, Count { min: 1, max: 1 }) }
+import ./pattern_helpers { one, rounds }
 
 fn Pattern.after_all(self, slots: [Size]) -> Pattern {
   var rest = self
@@ -47,16 +47,6 @@ test "a slot takes as many words as its count says" {
 test "what remains doesn't depend on the order in which slots were filled" {
   pattern = Pattern.some_of([one(0), one(1), one(2)])
   expect pattern.after_all([0, 1]) == pattern.after_all([1, 0])
-}
-
-fn rounds(
-  contents: Pattern,
-  fewest: Size,
-  most: Size?,
-  depth: Size = 0,
-  comma: Size? = none,
-) -> Pattern {
-  :rounds(contents, Box.of(Rounds { count: Count { min: fewest, max: most }, depth, comma }))
 }
 
 // Each word is given as its slot, and the number of rounds that it continues.

@@ -1,6 +1,5 @@
-import ./pattern { Count, Rounds, optional }
-
-fn one(slot: Size) -> Pattern { :slot(slot, Count { min: 1, max: 1 }) }
+import ./pattern { Count, optional }
+import ./pattern_helpers { one, rounds }
 
 fn any_subset(slots: Size) -> Pattern { :some_of(List.filled_by(slots, slot => one(slot))) }
 
@@ -60,10 +59,6 @@ test "each subset of like slots is tried once, and not in every order" {
 test "a long run of words needs no deep recursion" {
   outcome = assign_flat(:slot(0, Count { min: 0, max: none }), all_accepted(200_000, 1), 200_000)
   expect outcome == found(List.filled(200_000, Size(0)))
-}
-
-fn rounds(contents: Pattern, fewest: Size, most: Size?, depth: Size = 0) -> Pattern {
-  :rounds(contents, Box.of(Rounds { count: Count { min: fewest, max: most }, depth, comma: none }))
 }
 
 fn run_of(fewest: Size, most: Size?) -> Pattern { :slot(0, Count { min: fewest, max: most }) }

@@ -1,7 +1,6 @@
 // Defaults that follow another slot, as a user sees them.
 import shorthand { Definition, DefinitionError, Field, Mismatch, Value }
-
-fn parsed(definition: Str, value: Str) -> Text { "{Definition(definition).parse(value)}" }
+import ./helpers { parsed }
 
 const margin = """
   <top: length | 'auto'> [<right: length | 'auto' = <top>>

@@ -1,7 +1,6 @@
 // Named groups, as a user sees them.
 import shorthand { Definition, DefinitionError, Mismatch, OutOfSteps, Record, Word }
-
-fn parsed(definition: Str, value: Str) -> Text { "{Definition(definition).parse(value)}" }
+import ./helpers { parsed }
 
 fn misplaced_at(definition: Str, value: Str) -> Size? {
   _ = parsed(definition, value) catch Mismatch(:misplaced_word(word)) { return word.index }

@@ -1,10 +1,9 @@
 // These tests see the package as a user does.
 import colors
 import shorthand { CustomType, Definition, Mismatch, OutOfSteps, Word }
+import ./helpers { parsed }
 
 const border = "<width: length | 'thin'> || <style: 'solid' | 'dashed'> || <color>"
-
-fn parsed(definition: Str, value: Str) -> Text { "{Definition(definition).parse(value)}" }
 
 fn message(definition: Str, value: Str) -> Text {
   parsed(definition, value) catch error { "{error}" }
