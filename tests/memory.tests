@@ -1,19 +1,28 @@
 // A value mustn't be able to use up the memory of the program that parses it.
-import shorthand { Definition, Record }
+import shorthand { Definition, Record, default_max_steps }
 import tasks
 
-// Returns how many words the slot named "run" got, and fails if that takes too much memory.
-fn run_size(definition: Definition, value: Str, memory: Int) -> Size {
-  tasks.isolated(
-    limits: tasks.Limits { memory },
-    () => definition.parse(value, max_steps: 1 << 30).field("run").words.size,
-  )
+// Parses the value and counts something in its record. Fails if that takes over `memory` bytes.
+fn count_within(
+  memory: Int,
+  definition: Definition,
+  value: Str,
+  count: concurrent fn(Record) -> Int,
+  max_steps: Size = 1 << 30,
+) -> Int {
+  tasks.isolated(limits: tasks.Limits { memory }, () => count(definition.parse(value, max_steps)))
 }
+
+fn words_in_run(record: Record) -> Int { record.field("run").words.size }
+
+fn rounds_in_list(record: Record) -> Int { record.rounds("list").size }
+
+fn ones(count: Size) -> Text { List.filled(count, Text("1")).join(",") }
 
 test "a long list of words doesn't take a copy of the definition for each word" {
   flags = List.filled_by(100, n => "<flag{n}: 'flag{n}'>").join(" || ")
   definition = Definition("<run: name>+ || {flags}")
-  expect run_size(definition, "a ".repeat(50_000), 48 << 20) == 50_000
+  expect count_within(48 << 20, definition, "a ".repeat(50_000), words_in_run) == 50_000
 }
 
 // A word takes a byte for each slot, which leaves most of its kilobyte for the search and the
@@ -29,47 +38,39 @@ test "a word takes under 1 KB, wherever its slot is among 200 others" {
     "{others} {operator} {run}",
     "[{run} 'y'?] {operator} {others}",
   )
-  expect run_size(Definition(text), "a ".repeat(4000), 4000 << 10) == 4000
-}
-
-// Returns how many rounds the group named "list" got, and fails if that takes too much memory.
-fn list_size(definition: Definition, value: Str, memory: Int) -> Size {
-  tasks.isolated(
-    limits: tasks.Limits { memory },
-    () => definition.parse(value, max_steps: 1 << 30).rounds("list").size,
-  )
+  expect count_within(4000 << 10, Definition(text), "a ".repeat(4000), words_in_run) == 4000
 }
 
 test "a plain list takes under 1 KB a word, however long it is" {
   rounds = each(2000, 20_000)
   definition =
     Definition("[list: <duration> || <delay: duration> || <name>]" + each("#", `#{1,99999}`))
-  expect list_size(definition, List.filled(rounds, Text("fade 1s")).join(","), (3 * rounds) << 10)
-    == rounds
+  value = List.filled(rounds, Text("fade 1s")).join(",")
+  expect count_within((3 * rounds) << 10, definition, value, rounds_in_list) == rounds
 }
 
 test "a round doesn't take a copy of each group that's nested in it" {
   nested = List.filled_by(63, n => "[g{n}: ").join("") + "<name>" + "]+".repeat(63)
-  expect list_size(Definition("[list: {nested}]#"), List.filled(200, Text("a")).join(","), 12 << 20)
-    == 200
+  value = List.filled(200, Text("a")).join(",")
+  expect count_within(12 << 20, Definition("[list: {nested}]#"), value, rounds_in_list) == 200
 }
 
 test "a round doesn't take a copy of the words outside it that it doesn't follow" {
   definition = Definition("<run: name>+ <gap: length> [list: <integer> <at: length = <gap>>?]#")
-  value = "a ".repeat(20_000) + "1px " + List.filled(20_000, Text("1")).join(",")
-  expect list_size(definition, value, 60_000 << 10) == 20_000
+  value = "a ".repeat(20_000) + "1px " + ones(20_000)
+  expect count_within(60_000 << 10, definition, value, rounds_in_list) == 20_000
 }
-
-fn ones(count: Size) -> Text { List.filled(count, Text("1")).join(",") }
 
 test "rounds that follow one long word don't each take a copy of it" {
   definition = Definition("<base: name> [items: <n: integer> <label: name = <base>>?]#")
   base = "b".repeat(80_000)
-  rounds = tasks.isolated(
-    limits: tasks.Limits { memory: 24 << 20 },
-    () => definition.parse("{base} {ones(8000)}")
-      .rounds("items")
+  rounds = count_within(
+    24 << 20,
+    definition,
+    "{base} {ones(8000)}",
+    record => record.rounds("items")
       .count(round => round.field("label").words == [base] and not round.is_written("label")),
+    max_steps: default_max_steps,
   )
 
   expect rounds == 8000
@@ -77,12 +78,15 @@ test "rounds that follow one long word don't each take a copy of it" {
 
 test "nor do rounds that follow many short words" {
   definition = Definition("<a: name>+ '/' [g: <n: integer> <b: name = <a>>*]#")
-  rounds = tasks.isolated(
-    limits: tasks.Limits { memory: 12 << 20 },
-    () => definition.parse("a ".repeat(4000) + "/" + ones(4000)).rounds("g").count(round => {
+  rounds = count_within(
+    12 << 20,
+    definition,
+    "a ".repeat(4000) + "/" + ones(4000),
+    record => record.rounds("g").count(round => {
       b = round.field("b")
       b.words.size == b.values.size == 4000 and not b.is_written
     }),
+    max_steps: default_max_steps,
   )
 
   expect rounds == 4000
@@ -136,10 +140,8 @@ test "a word takes under 2 KB, by whatever route the rounds follow a long slot" 
   }
 
   definition = Definition(text + "]*".repeat(3))
-  followed = tasks.isolated(
-    limits: tasks.Limits { memory: value.words().count() << 11 },
-    () => long_fields(definition.parse(value, max_steps: 1 << 30), 1000),
-  )
+  memory = value.words().count() << 11
+  followed = count_within(memory, definition, value, record => long_fields(record, 1000))
 
   // A slot that's outside the repeated rounds is never written, and so can't break the route.
   expect followed == turns * (1 + [near_depth, mid_depth].count(depth => depth < repeated_depth))
