@@ -1,7 +1,27 @@
-// What's in quotes after an equals sign stays in one word, or the value is refused as unclosed.
-// Each option is built from its parts, so where it ends is known without splitting it.
-import shorthand { Definition, Mismatch }
+// Quotes in a value. What's in quotes after an equals sign stays in one word, or the value is
+// refused as unclosed.
+import shorthand { Definition, Mismatch, Word }
+import ./helpers { parsed }
 
+test "a quote opens directly after an equals sign, and nowhere else in the middle of a word" {
+  plain = Definition("<option: word>+")
+  expect plain.parse(`title="a b" wide`).field("option").words == [`title="a b"`, "wide"]
+  expect plain.parse("k='x (y'z o'clock don't").field("option").words
+    == ["k='x (y'z", "o'clock", "don't"]
+  expect plain.parse(`t="a\" b"`).field("option").words == [`t="a\" b"`]
+  expect plain.parse(`wide title="a b`) fails Mismatch.unclosed(5)
+}
+
+test "a quoted option keeps its separators, and isn't a string" {
+  expect parsed("<option: word> [',' <more: word>]?", `title="a,b",c`)
+    == `option: title="a,b"; more: c`
+  expect parsed("<string>", `title="a b"`) fails Mismatch.unknown_word(Word {
+    index: 0,
+    text: `title="a b"`,
+  })
+}
+
+// Each option below is built from its parts, so where it ends is known without splitting it.
 const options = Definition("<option: word>+ ['/' ',']?")
 
 // What may come before the equals sign, and after the closing quote.
