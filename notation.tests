@@ -30,7 +30,7 @@ test "a word is read by the first type that can" {
   expect slot.read("1.5") == :text("1.5")
 }
 
-test "counts" {
+test "each form of count gives its lower and upper limit" {
   counts = read(`'a' 'a'? 'a'* 'a'+ 'a'{2} 'a'{2,} 'a'{ 0, 4 }`).slots.map(slot => slot.count)
   expect counts.map(count => count.min) == [1, 0, 0, 1, 2, 2, 0]
   expect counts.map(count => count.max) == [1, 1, none, none, 2, none, 4]
@@ -179,7 +179,7 @@ test "a default has to name another slot" {
   expect mistake("<a: word = <a>>?") == "10: a slot can't follow itself"
 }
 
-test "the name is the whole default" {
+test "a default that follows a slot can have nothing but that slot's name" {
   default = each("x <a>", "<a> x", "x<a>", "<a: word>", "<>")
   expect mistake("<a: word> <b: word = {default}>*")
     == "20: to follow a slot, the whole default has to be its <name>"
@@ -203,13 +203,13 @@ test "a slot has to accept all that the one it follows does" {
   expect mistake("<a: integer | 'auto'> <b: {each("number | name", "word")} = <a>>?") == "none"
 }
 
-test "it has to list that slot's separators too" {
+test "a slot has to list the separators of the one that it follows" {
   expect mistake("<a: word | '/'> <b: word = <a>>?") == "26: the slot has to accept '/', as a does"
   expect mistake(each("<a: '/'> <b: word | '/' = <a>>?", "<a: word> '/' <b: word = <a>>?"))
     == "none"
 }
 
-test "and it has to allow as many words, and as few" {
+test "a slot has to allow as many words as the one that it follows, and as few" {
   expect mistake("<b: word = <a>>? <a: word>" + each("+", `{2}`))
     == "10: the default can have at most 1 word, and a may have more"
   expect mistake(`<b: word = <a>>{2,} <a: word>` + each("", "*"))

@@ -89,7 +89,7 @@ test "no choice of a cut costs a later word its slot" {
   expect assign(pattern, in_groups(3, [1, 1]), 100) == cut_as([0, 0, 0])
 }
 
-test "each cut that's tried is a step, and cuts that leave the same pattern are followed once" {
+test "each cut that's tried is a step, and only one is kept of those that leave the same pattern" {
   pattern = rounds(rounds(run_of(1, none), 1, none, depth: 1), 1, none)
   expect assign(pattern, in_groups(200, [2]), 600) is :found(_)
   expect assign(pattern, in_groups(200, [2]), 599) == :out_of_steps

@@ -1,4 +1,4 @@
-test "numbers" {
+test "an integer, a number and a percentage each read just their own words" {
   expect BuiltIn.integer.read("-12") == :integer(-12)
   expect BuiltIn.integer.read(each("1.5", "1px", "", "9223372036854775808")) is none
   expect BuiltIn.number.read("-.5") == :number(-0.5) and BuiltIn.number.read("3") == :number(3.0)
@@ -15,7 +15,7 @@ test "a length needs a known unit, unless it's zero" {
   expect BuiltIn.length.read(each("-2", "2", "px", "2pz", "0s", "2%", "2é")) is none
 }
 
-test "the length units are the ones that the notes list" {
+test "the length units are the ones that are documented" {
   listed = "px em rem ex ch lh vw vh vmin vmax cm mm q in pt pc".words().map(unit => Text(unit))
   expect length_units.sorted() == listed.sorted()
   for unit in listed {
@@ -23,7 +23,7 @@ test "the length units are the ones that the notes list" {
   }
 }
 
-test "durations" {
+test "a duration needs a known unit, unless it's zero, and has to be in range" {
   expect BuiltIn.duration.read("0") == :duration(0s)
   expect BuiltIn.duration.read("200ms") == :duration(200ms)
   expect BuiltIn.duration.read(each(".5s", "0.5s")) == :duration(500ms)
@@ -112,7 +112,7 @@ test "a number with an exponent makes the same duration as it does in full" {
   }
 }
 
-test "each of a duration's numbers can have one" (parts: [(u16, i8)?; 9], capitals: u64) {
+test "each of a duration's numbers can have an exponent" (parts: [(u16, i8)?; 9], capitals: u64) {
   var word = "", written_out = ""
   for at, (spellings, _) in duration_units {
     (amount, exponent) = parts[at] else continue
@@ -125,7 +125,7 @@ test "each of a duration's numbers can have one" (parts: [(u16, i8)?; 9], capita
   expect BuiltIn.duration.read(in_mixed_case(word, capitals)) == BuiltIn.duration.read(written_out)
 }
 
-test "what comes before a unit has to be a number, as `number` reads one" {
+test "what comes before a duration's unit has to be a number, as `number` reads one" {
   var starts: List<Text> = [""]
   for _ in 0..6 {
     starts = starts.flat_map(start => "1.e+-".char_list().map(char => "{start}{char}"))
@@ -144,7 +144,7 @@ test "a huge exponent is answered promptly" {
   expect BuiltIn.duration.read("1e{huge}s".repeat(1_000_000 / huge.size)) is none
 }
 
-test "and it can make up for as many zeros" {
+test "a huge exponent can make up for as many zeros" {
   zeros = "0".repeat(100_000)
   expect BuiltIn.duration.read(each("2{zeros}e-100000s", ".{zeros}2e100001s")) == :duration(2s)
 }
@@ -169,12 +169,12 @@ test "a bare number is a length and a duration just if it's zero, however it's s
   }
 }
 
-test "colors" {
+test "a color is a name, a hex code or a function" {
   expect BuiltIn.color.read(each("Red", "#f00", "rgb(255 0 0)")) == :color(colors.rgb(255, 0, 0))
   expect BuiltIn.color.read(each("dashed", "#ff", "f00")) is none
 }
 
-test "names, strings and words" {
+test "a name is like an identifier, a string loses its quotes and a word keeps them" {
   name = each("fade-in", "--x", "_1", "café", "हिंदी")
   expect BuiltIn.name.read(name) == :text(name)
   expect BuiltIn.name.read(each("", "-", "-1", "2px", "a/b", `"a"`)) is none

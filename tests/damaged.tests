@@ -45,7 +45,7 @@ test "a damaged definition or value doesn't cause a panic" {
   expect refused > 1000 and parsed > 1000
 }
 
-test "nor does any other text" (text: Text) {
+test "no text causes a panic, as a definition or as a value" (text: Text) {
   _ = Definition(definition).parse(text) catch _ {}
   _ = Definition(text) catch error {
     expect error.offset <= text.size
@@ -53,7 +53,7 @@ test "nor does any other text" (text: Text) {
   }
 }
 
-test "nor does a huge word" {
+test "a huge word doesn't cause a panic" {
   word = each("rgb(", "(", "9", "1s", "-", "é").repeat(100_000)
   types = "<a: integer | number | length | percentage | duration | color | name | string | word>"
   closed = word + ")".repeat(word.count("("))
@@ -61,14 +61,14 @@ test "nor does a huge word" {
 }
 
 // The proofs leave out running out of stack, which depends on how deep a pattern gets.
-test "nor does the deepest definition" {
+test "the deepest definition doesn't overflow the stack" {
   level = "'z' | 'y' || 'x'? && 'a' ["
   deepest = Definition(level.repeat(64) + "<last: 'end'>" + "]? 'b'".repeat(64))
   expect deepest.parse("a ".repeat(64) + "end" + " b x y".repeat(64)).is_written("last")
   expect deepest.parse("a ".repeat(64) + "end") fails Mismatch.too_few_words(["'b'"])
 }
 
-test "nor do the deepest named groups" {
+test "the deepest named groups don't overflow the stack" {
   levels = List.filled_by(64, n => "'z' | 'y' || 'x'? && 'a'? [g{n}: ").join("")
   deepest = Definition(levels + "<last: 'end'>" + "]# 'b'?".repeat(64))
   expect "{deepest.parse("end, end b x y")}".ends_with(
@@ -77,19 +77,19 @@ test "nor do the deepest named groups" {
   expect deepest.parse("end,") fails Mismatch.too_few_words(["'z'", "'y'", "'x'", "'a'", "last"])
 }
 
-test "nor do very many named groups" {
+test "very many named groups don't overflow the stack" {
   groups = List.filled_by(20_000, n => "[g{n}: 'k{n}']*").join(each(" ", " | ", " || ", " && "))
   expect Definition(groups).parse("k19999 k19999").rounds("g19999").size == 2
 }
 
-test "nor does a very long definition" {
+test "a very long definition doesn't overflow the stack" {
   operator = each(" ", " | ", " || ", " && ")
   long = Definition("'a'?{operator}".repeat(20_000) + "<last: 'end'>")
   expect long.parse("end").is_written("last")
 }
 
 // Following the chain afresh from each slot would run past the test's time limit.
-test "nor does a very long circle of defaults" {
+test "a very long circle of defaults is filled quickly" {
   size = 200_000
   step = each(1, size - 1)
   slots = List.filled_by(size, n => "<n{n}: word = <n{(n + step) % size}>>")

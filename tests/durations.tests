@@ -35,7 +35,7 @@ test "a duration's numbers can have exponents" {
   expect Definition("<duration>").parse(word).value("duration") == :duration(length)
 }
 
-test "but they still need units, and have to be in range" {
+test "a duration with an exponent still needs a unit, and has to be in range" {
   word = each("2e3", "2es", "1e30s", "1e999999999s")
   expect parsed("<duration>", word) fails Mismatch.unknown_word(Word { index: 0, text: word })
 }

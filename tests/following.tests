@@ -15,27 +15,27 @@ test "a part that's left out has the words of the slot that it follows" {
   expect parsed(margin, "1px 2px 1px") == "top: 1px; right: 2px; bottom: 1px; left: 2px (default)"
 }
 
-test "so it does when the words are already split" {
+test "a default follows its slot when the words are already split" {
   expect Definition(margin).parse_words(["0", "auto"]) == Definition(margin).parse("0 auto")
 
   record = Definition("<a: word> <b: word = <a>>? '/'?").parse_words([`x "y/`])
   expect record.field("b").words == [`x "y/`] and not record.is_written("b")
 }
 
-test "the slot that it follows may come later, and have a default of its own" {
+test "a slot may follow one that comes later, and has a default of its own" {
   paint = "<outline: color = <fill>>? 'on' <fill: color = #f80>?"
   expect parsed(paint, "on red") == "outline: red (default); fill: red"
   expect parsed(paint, "on") == "outline: #f80 (default); fill: #f80 (default)"
   expect parsed(paint, "red on") == "outline: red; fill: #f80 (default)"
 }
 
-test "it's unset if the slot that it follows is" {
+test "a slot that's left out is unset if the one that it follows is" {
   gap = "<row: length>? <column: length = <row>>?"
   expect parsed(gap, "2px") == "row: 2px; column: 2px (default)"
   expect parsed(gap, "") == "row: (unset); column: (unset)"
 }
 
-test "it gets all of the words, or none if it has one of its own" {
+test "a slot gets all the words of the one that it follows, or none if it has one of its own" {
   fonts = "<body: name>+ ['/' <heading: name = <body>>+]?"
   expect parsed(fonts, "Times New Roman")
     == "body: Times New Roman; heading: Times New Roman (default)"
@@ -49,7 +49,7 @@ test "a list follows round by round" {
     == "g: [a: 1; b: 1 (default)], [a: (unset); b: (unset)]"
 }
 
-test "the values come from the slot's own types" {
+test "the values of a followed default come from the slot's own types" {
   record = Definition("<a: integer> <b: number | integer = <a>>?").parse("2")
   expect record.value("a") == :integer(2) and record.value("b") == :number(2.0)
   expect Definition("<a: 'auto'> <b: name = <a>>?").parse("AUTO").value("b") == :text("AUTO")

@@ -49,7 +49,7 @@ test "slots are settled first, even if that starts more rounds" {
     == "g: [x: 1; y: (unset)], [x: 2; y: 3]"
 }
 
-test "then each word starts as few rounds as it can" {
+test "once the slots are settled, each word starts as few rounds as it can" {
   expect parsed(`[g: <w: word>{2,3}]+`, "a b c d e") == "g: [w: a b c], [w: d e]"
   expect parsed(`[g: <w: word>{2,3}]+`, "a b c d") == "g: [w: a b], [w: c d]"
   expect parsed("[g: <name> || <n: integer>]+", "a 1 2 b") == "g: [name: a; n: 1], [name: b; n: 2]"
@@ -92,7 +92,7 @@ const font = Definition(
   "<size: length> ['/' <leading: number = 1.2>]? [families: <quoted: string> | <family: name>+]#"
 )
 
-test "a list can follow other parts, in a definition that's a constant" {
+test "a list can come after other parts, in a definition that's a constant" {
   record = font.parse(`12px Times New Roman, "A, B", serif`)
   expect "{record}"
     == "size: 12px; leading: 1.2 (default); families: [quoted: (unset); family: Times New Roman], "

@@ -76,7 +76,7 @@ test "rounds that follow one long word don't each take a copy of it" {
   expect rounds == 8000
 }
 
-test "nor do rounds that follow many short words" {
+test "rounds that follow many short words don't each take a copy of them" {
   definition = Definition("<a: name>+ '/' [g: <n: integer> <b: name = <a>>*]#")
   rounds = count_within(
     12 << 20,

@@ -48,7 +48,7 @@ test "a value that ends too soon is told what could come next, however its words
   expect message(box, "1px") == `the value ends too soon, and could go on with "radius or color"`
 }
 
-test "it's told each label once, and nothing that needs its words to be different" {
+test "the next slots have each label once, and none that needs the words to be different" {
   definition = "<a: name> '/' <x: integer> | <b: name> '/' <y: color> | <c: integer> <z: length>"
   expect parsed(definition, "k") fails Mismatch.too_few_words(["'/'"])
   expect parsed(definition, "k /") fails Mismatch.too_few_words(["x", "y"])

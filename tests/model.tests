@@ -269,7 +269,7 @@ test "every short value of a random definition of keywords is parsed as the mode
   expect_agreement(edit rng, Model.of_keywords(edit rng, 1 + seed % 6))
 }
 
-test "so is every short value of a definition that may use all of the notation" {
+test "every short value of a definition that may use all of the notation is parsed as the model says" {
   set_time_limit(120s)
   seed = each(0..1000)
   var rng = random.new(seed)
@@ -287,7 +287,7 @@ fn grouped_model(edit rng: random.Rng, seed: Int) -> Model {
   plain.with_named_groups(edit rng)
 }
 
-test "so is every short value of a definition with named groups" {
+test "every short value of a definition with named groups is parsed as the model says" {
   set_time_limit(120s)
   seed = each(0..600)
   var rng = random.new(seed)
@@ -308,7 +308,7 @@ fn following_model(edit rng: random.Rng, seed: Int) -> Model {
   }
 }
 
-test "so is every short value of a definition whose defaults follow other slots" {
+test "every short value of a definition whose defaults follow slots is parsed as the model says" {
   set_time_limit(120s)
   seed = each(0..600)
   var rng = random.new(seed)
