@@ -2,8 +2,8 @@
 // assignment that a definition allows, and takes the least one that suits the words.
 import random
 import shorthand { Definition, DefinitionError, Mismatch, OutOfSteps, Record, Word }
-import ./definitions {
-  Model, ModelGroup, ModelSlot, Operator, Shape, TypeName, custom_types, longest, most_words,
+import ./random_definitions {
+  Model, ModelGroup, ModelSlot, Operator, Shape, custom_types, longest, most_words, separators_of,
   written,
 }
 
@@ -243,7 +243,7 @@ fn expect_agreement(edit rng: random.Rng, model: Model) {
   )
 
   for words in every_value(model.vocabulary) {
-    value = written(edit rng, words, model.separators)
+    value = written(edit rng, words, separators_of(model.slots))
     best = assignments.first_where(assignment => suits(assignment, words, model.slots)) else {
       mismatch = mismatch_of(definition, value)
       expect_mismatch(mismatch, words, assignments, model.slots)
@@ -276,43 +276,18 @@ test "every short value of a definition that may use all of the notation is pars
   expect_agreement(edit rng, Model.of_anything(edit rng, 1 + seed % 6))
 }
 
-fn grouped_model(edit rng: random.Rng, seed: Int) -> Model {
-  size = 1 + seed % 3
-  plain = if seed % 2 == 0 {
-    Model.of_keywords(edit rng, size)
-  } else {
-    Model.of_anything(edit rng, size)
-  }
-
-  plain.with_named_groups(edit rng)
-}
-
 test "every short value of a definition with named groups is parsed as the model says" {
   set_time_limit(120s)
   seed = each(0..600)
   var rng = random.new(seed)
-  expect_agreement(edit rng, grouped_model(edit rng, seed))
-}
-
-// Half of these have named groups.
-fn following_model(edit rng: random.Rng, seed: Int) -> Model {
-  loop {
-    plain = if seed % 2 == 0 {
-      Model.of_anything(edit rng, 2 + seed % 3)
-    } else {
-      grouped_model(edit rng, rng.below(6))
-    }
-
-    model = plain.with_followers(edit rng)
-    if model.slots.any(slot => slot.follows is not none) { return model }
-  }
+  expect_agreement(edit rng, Model.of_named_groups(edit rng, seed))
 }
 
 test "every short value of a definition whose defaults follow slots is parsed as the model says" {
   set_time_limit(120s)
   seed = each(0..600)
   var rng = random.new(seed)
-  expect_agreement(edit rng, following_model(edit rng, seed))
+  expect_agreement(edit rng, Model.of_followers(edit rng, seed))
 }
 
 fn written_parts(record: Record) -> Text {
@@ -331,7 +306,7 @@ test "following never changes whether a value fits, where its words go or the st
   set_time_limit(120s)
   seed = each(0..200)
   var rng = random.new(seed)
-  model = following_model(edit rng, seed)
+  model = Model.of_followers(edit rng, seed)
   plain_model = Model {
     ..model,
     slots: model.slots.map(slot => ModelSlot { ..slot, follows: none }),
@@ -355,7 +330,7 @@ test "a random definition is refused if any one of its > is left out" {
   model = if seed % 2 == 0 {
     Model.of_anything(edit rng, 1 + seed % 5)
   } else {
-    following_model(edit rng, seed / 2)
+    Model.of_followers(edit rng, seed / 2)
   }
 
   text = model.notation(edit rng)
@@ -363,49 +338,4 @@ test "a random definition is refused if any one of its > is left out" {
     if byte != '>' or text[at..].starts_with(`> y/"`) { continue }
     expect Definition(text[..at] + text[at + 1..], custom_types()) fails DefinitionError { .. }
   }
-}
-
-test "the random named groups nest, and have every form of count" {
-  var text = ""
-  for seed in 0..600 {
-    var rng = random.new(seed)
-    text.add(grouped_model(edit rng, seed).notation(edit rng))
-  }
-
-  packed = text.words().list().join("")
-  features: List<Text> = [
-    "[g2:[g1:[g0:",
-    "]#]#",
-    "]+]*",
-    `]{2,3}`,
-    `]#{0,}`,
-    `]#{2}`,
-    "]#&&",
-    "]+||",
-  ]
-  expect features.filter(feature => not packed.contains(feature)).is_empty()
-}
-
-test "the random definitions do use all of the notation" {
-  var text = ""
-  for seed in 0..1000 {
-    var rng = random.new(seed)
-    text.add(Model.of_anything(edit rng, 1 + seed % 6).notation(edit rng))
-  }
-
-  packed = text.words().list().join("")
-  features: List<Text> = [
-    `{2}`,
-    `{2,}`,
-    "'/'",
-    "','",
-    `"a"`,
-    "]?",
-    "<color>",
-    "=/",
-    "'a'*",
-    "|short",
-  ]
-  expect features.filter(feature => not packed.contains(feature)).is_empty()
-  expect TypeName.all.filter(kind => not packed.contains(":{kind.name}")).is_empty()
 }

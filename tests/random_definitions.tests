@@ -29,7 +29,7 @@ pub table Repeat | symbol: Str | fewest: Int | most: Int {
 }
 
 // The last is a custom type.
-pub type TypeName =
+type TypeName =
   | integer
   | number
   | length
@@ -128,12 +128,7 @@ pub type Shape =
 // `comma` is the slot that a # stands for.
 pub data ModelGroup { name: Text, repeat: Repeat, comma: Int? }
 
-pub data Model {
-  shape: Shape,
-  slots: List<ModelSlot>,
-  vocabulary: List<Text>,
-  separators: List<Text>,
-}
+pub data Model { shape: Shape, slots: List<ModelSlot>, vocabulary: List<Text> }
 
 pub fn Model.of_keywords(edit rng: random.Rng, size: Int) -> Model {
   vocabulary: List<Text> = ["a", "b", "c"]
@@ -147,7 +142,8 @@ pub fn Model.of_keywords(edit rng: random.Rng, size: Int) -> Model {
     })
   }
 
-  finished(edit rng, slots, vocabulary)
+  finish_slots(edit rng, edit slots, vocabulary)
+  Model { shape: random_shape(edit rng, 0, size), slots, vocabulary }
 }
 
 pub fn Model.of_anything(edit rng: random.Rng, size: Int) -> Model {
@@ -178,18 +174,45 @@ pub fn Model.of_anything(edit rng: random.Rng, size: Int) -> Model {
     slots.push(ModelSlot { name, types, repeat })
   }
 
-  finished(edit rng, slots, vocabulary)
+  finish_slots(edit rng, edit slots, vocabulary)
+  Model { shape: random_shape(edit rng, 0, size), slots, vocabulary }
+}
+
+pub fn Model.of_named_groups(edit rng: random.Rng, seed: Int) -> Model {
+  size = 1 + seed % 3
+  plain = if seed % 2 == 0 {
+    Model.of_keywords(edit rng, size)
+  } else {
+    Model.of_anything(edit rng, size)
+  }
+
+  plain.with_named_groups(edit rng)
+}
+
+// Half of these have named groups.
+pub fn Model.of_followers(edit rng: random.Rng, seed: Int) -> Model {
+  loop {
+    plain = if seed % 2 == 0 {
+      Model.of_anything(edit rng, 2 + seed % 3)
+    } else {
+      Model.of_named_groups(edit rng, rng.below(6))
+    }
+
+    model = plain.with_followers(edit rng)
+    if model.slots.any(slot => slot.follows is not none) { return model }
+  }
 }
 
 // Puts some of the definition's parts in named groups.
-pub fn Model.with_named_groups(self, edit rng: random.Rng) -> Model {
+fn Model.with_named_groups(self, edit rng: random.Rng) -> Model {
   var slots = List<ModelSlot>(), group_count = 0
   shape = @named_here_and_there(edit rng, @shape, edit slots, edit group_count)
   if group_count == 0 { return @with_named_groups(edit rng) }
 
   var vocabulary = @vocabulary
   if slots.size > @slots.size { vocabulary[1] = "," }
-  Model { ..finished(edit rng, slots, vocabulary), shape }
+  finish_slots(edit rng, edit slots, vocabulary)
+  Model { shape, slots, vocabulary }
 }
 
 // The slots are numbered again, since each # declares one.
@@ -229,7 +252,7 @@ fn Model.named_here_and_there(
 }
 
 // Has some slots follow another in their own record, or in one around it.
-pub fn Model.with_followers(self, edit rng: random.Rng) -> Model {
+fn Model.with_followers(self, edit rng: random.Rng) -> Model {
   var slots = @slots, links = List<(Int, Int)>()
   named = List.filled_by(slots.size, at => Int(at)).filter(at => @slots[at].name is not none)
   for follower in named {
@@ -257,7 +280,8 @@ pub fn Model.with_followers(self, edit rng: random.Rng) -> Model {
   }
 
   for edit slot in slots { slot.default = [] }
-  Model { ..finished(edit rng, slots, @vocabulary), shape: @shape }
+  finish_slots(edit rng, edit slots, @vocabulary)
+  Model { ..self, slots }
 }
 
 // Returns none if the slot isn't in the shape.
@@ -282,9 +306,14 @@ fn random_repeat(edit rng: random.Rng) -> Repeat {
   if rng.below(2) == 0 { :once } else { Repeat.all[rng.below(Repeat.all.size)] }
 }
 
-// What a slot may be given depends on the separators, which depend on all of the slots.
-fn finished(edit rng: random.Rng, take slots: List<ModelSlot>, vocabulary: [Text]) -> Model {
-  separators = possible_separators.filter(word => slots.any(slot => slot.types.has(:keyword(word))))
+pub fn separators_of(slots: [ModelSlot]) -> List<Text> {
+  possible_separators.filter(word => slots.any(slot => slot.types.has(:keyword(word))))
+}
+
+// Works out what each slot may be given, and draws its default. That depends on the separators,
+// which depend on all of the slots.
+fn finish_slots(edit rng: random.Rng, edit slots: List<ModelSlot>, vocabulary: [Text]) {
+  separators = separators_of(slots)
   for edit slot in slots {
     slot.takes = vocabulary.filter(word => if separators.has(word) {
       slot.types.has(:keyword(word))
@@ -298,8 +327,6 @@ fn finished(edit rng: random.Rng, take slots: List<ModelSlot>, vocabulary: [Text
       slot.default.push(slot.takes[rng.below(slot.takes.size)])
     }
   }
-
-  Model { shape: random_shape(edit rng, 0, slots.size), slots, vocabulary, separators }
 }
 
 // Arranges `size` slots, from the one at `first` on.
@@ -342,7 +369,7 @@ pub fn Model.notation(self, edit rng: random.Rng) -> Text {
 // Writes only the brackets that are needed, so that precedence is tested too.
 fn Model.tokens(self, edit rng: random.Rng, shape: Shape, parent: Operator? = none) -> List<Text> {
   match shape {
-    :slot(index) => @slots[index].tokens(edit rng, @separators)
+    :slot(index) => @slots[index].tokens(edit rng, separators_of(@slots))
     :optional(part) => bracketed(@tokens(edit rng, part)) + [Text("?")]
     :named(contents, group) =>
       bracketed([group.name, Text(":")] + @tokens(edit rng, contents)) + group.count_tokens()
@@ -389,4 +416,49 @@ fn ModelSlot.tokens(self, edit rng: random.Rng, separators: [Text]) -> List<Text
   if not @default.is_empty() { tokens += ["=", written(edit rng, @default, separators)] }
   if @follows is some(leader) { tokens += ["=", "<", leader, ">"] }
   tokens + [">", @repeat.symbol]
+}
+
+test "the random named groups nest, and have every form of count" {
+  var text = ""
+  for seed in 0..600 {
+    var rng = random.new(seed)
+    text.add(Model.of_named_groups(edit rng, seed).notation(edit rng))
+  }
+
+  packed = text.words().list().join("")
+  features: List<Text> = [
+    "[g2:[g1:[g0:",
+    "]#]#",
+    "]+]*",
+    `]{2,3}`,
+    `]#{0,}`,
+    `]#{2}`,
+    "]#&&",
+    "]+||",
+  ]
+  expect features.filter(feature => not packed.contains(feature)).is_empty()
+}
+
+test "the random definitions do use all of the notation" {
+  var text = ""
+  for seed in 0..1000 {
+    var rng = random.new(seed)
+    text.add(Model.of_anything(edit rng, 1 + seed % 6).notation(edit rng))
+  }
+
+  packed = text.words().list().join("")
+  features: List<Text> = [
+    `{2}`,
+    `{2,}`,
+    "'/'",
+    "','",
+    `"a"`,
+    "]?",
+    "<color>",
+    "=/",
+    "'a'*",
+    "|short",
+  ]
+  expect features.filter(feature => not packed.contains(feature)).is_empty()
+  expect TypeName.all.filter(kind => not packed.contains(":{kind.name}")).is_empty()
 }
