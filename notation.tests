@@ -186,6 +186,15 @@ test "a default that follows a slot can have nothing but that slot's name" {
   expect mistake("<a: word> <c: word> <b: word = <a> {each("<c>", "'x'", "#f80")}>*") != "none"
 }
 
+test "a > or a name after a slot suggests a default that meant to follow, unless it has two bare <" {
+  whole_default = "10: to follow a slot, the whole default has to be its <name>"
+  expect mistake(each("<a: word = x <b>>", `<a: word = "<b">>`, "<a: word = f(<b)> x"))
+    == whole_default
+  expect mistake("<a: word = x <b: word = <c>>")
+    == "10: a > may be missing, since the default has a < in <b:"
+  expect mistake("<a: word = x>>") == "14: expected an operator, another part or the end"
+}
+
 test "a default can follow a slot out of a named group, but not into one" {
   expect mistake("[g: [h: <b: word = <a>>]] <a: word>") == "none"
 

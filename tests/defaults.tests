@@ -39,3 +39,15 @@ test "a default can have a < in a keyword, in quotes or in parentheses, or to fo
   expect parsed("<title: word> <label: word = <title>>?", "Home")
     == "title: Home; label: Home (default)"
 }
+
+test "a forgotten > is reported at the line and column of the default's =" {
+  expect Definition("<title: word>\n  <label: word = <title>?") fails error
+    and (error.line, error.column) == (2, 16)
+    and error.message == "a > may be missing, since the default has a < in <title"
+}
+
+test "a wrong fixed default is reported before an earlier one that follows no slot" {
+  expect Definition("<b: word = <nope>>? <a: integer = x>?") fails error
+    and error.column == 33
+    and error.message == "the slot doesn't accept its default, x"
+}

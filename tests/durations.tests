@@ -39,3 +39,9 @@ test "a duration with an exponent still needs a unit, and has to be in range" {
   word = each("2e3", "2es", "1e30s", "1e999999999s")
   expect parsed("<duration>", word) fails Mismatch.unknown_word(Word { index: 0, text: word })
 }
+
+test "a default can have an exponent, and be followed" {
+  record = Definition("<a: duration = 2e3ms>? '/' <b: duration = <a>>?").parse("/")
+  expect "{record}" == "a: 2e3ms (default); b: 2e3ms (default)"
+  expect record.value("a") == :duration(2s) and record.value("b") == :duration(2s)
+}

@@ -99,3 +99,17 @@ test "editing one round's field leaves the rounds that shared it alone" {
   first.fields.push(Frozen.of(Field { name: "c", is_written: false, words: [], values: [] }))
   expect "{record}" == "a: y; g: [b: z (default); c: (unset)], [b: y (default)]"
 }
+
+test "two lists can follow one slot, each with its own types" {
+  record = Definition("<a: integer> [g: 'x' <b: number = <a>>?]+ [h: 'y' <c: word = <a>>?]+")
+    .parse("2 x x 5 y")
+  expect "{record}" == "a: 2; g: [b: 2 (default)], [b: 5]; h: [c: 2 (default)]"
+  expect record.rounds("g")[0].value("b") == :number(2.0)
+  expect record.rounds("h")[0].value("c") == :text("2")
+}
+
+test "a list can follow a slot that's in a circle" {
+  circle = "<a: word = <b>>? '/' <b: word = <a>>? '/' [g: 'x' <c: word = <a>>?]+"
+  expect parsed(circle, "//x") == "a: (unset); b: (unset); g: [c: (unset)]"
+  expect parsed(circle, "/k/x x") == "a: k (default); b: k; g: [c: k (default)], [c: k (default)]"
+}

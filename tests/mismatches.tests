@@ -64,3 +64,10 @@ test "listing what could come next takes no steps" {
   expect Definition(box).parse(value, max_steps: steps) fails Mismatch.too_few_words(_)
   expect Definition(box).parse(value, max_steps: steps - 1) fails OutOfSteps { .. }
 }
+
+test "a long list of next slots is whole in the error, and cut in its message" {
+  labels = List.filled_by(100, n => "'option-{n}'")
+  definition = "'set' [{labels.join(" | ")}]"
+  expect parsed(definition, "set") fails Mismatch.too_few_words(labels)
+  expect message(definition, "set").ends_with(`'option-66' or 'opti..."`)
+}

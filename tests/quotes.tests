@@ -21,6 +21,27 @@ test "a quoted option keeps its separators, and isn't a string" {
   })
 }
 
+fn words_of(value: Str) -> List<Text> {
+  Definition("<option: word>+").parse(value).field("option").words
+}
+
+test "a backslash in a quote stands for the next character, even in a Windows path" {
+  expect Definition("<string>").parse(`"C:\new"`).value("string") == :text("C:new")
+  expect words_of(`from="C:\a\" to="D:\my files"`) == [`from="C:\a\" to="D:\my`, `files"`]
+}
+
+test "a quote doesn't open after a colon, or after a comma that isn't a separator" {
+  expect words_of(`k:"a b"`) == [`k:"a`, `b"`]
+  expect words_of(`x,"a b"`) == [`x,"a`, `b"`]
+}
+
+test "an apostrophe inside parentheses opens a quote" {
+  layers = Definition("[layers: <image: word>]#")
+  both = "url(bob's.png), url(ann's.png)"
+  expect layers.parse(both).rounds("layers") is [only] and only.field("image").words == [both]
+  expect layers.parse("url(bob's.png)") fails Mismatch.unclosed(0)
+}
+
 // Each option below is built from its parts, so where it ends is known without splitting it.
 const options = Definition("<option: word>+ ['/' ',']?")
 
