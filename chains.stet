@@ -1,7 +1,7 @@
 // Finds where chains of links end. Item `at` links to item `next[at]`, if that isn't none.
 
 // Returns the last item of the chain from each item, or none if the chain runs into a circle. Each
-// link is only followed once, however many chains share it.
+// link is only walked once, however many chains share it.
 internal fn chain_ends(next: [Size?]) -> List<Size?> {
   proved require every link in next {
     if link is some(to) { to < next.size }

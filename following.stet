@@ -45,8 +45,7 @@ internal fn fill_followers(
   spec linked = sources
   prove are_safe(next, scope, grammar)
 
-  // A leader in this record may be waiting for its own words, so each chain is followed to its
-  // end.
+  // A leader in this record may be waiting for its own words, so each chain is walked to its end.
   ends = chain_ends(next)
   for at, end in ends {
     invariant only_fills_followers(fields, old fields, scope, grammar)
@@ -110,7 +109,7 @@ fn links(
       source = shared[leader.depth].source_of(leader)
       spec words = around[leader.depth][leader.field].words
       prove field_at(source, around) is some(first) and first.words == words
-      prove has_field(around[leader.depth], name, words)
+      prove has_field_with_words(around[leader.depth], name, words)
       prove grammar.slots[index].can_follow(grammar.slots[leader.slot], grammar.separators)
       prove grammar.slots[leader.slot].could_hold(words, grammar.separators)
       prove grammar.slots[index].could_hold(words, grammar.separators)
@@ -161,13 +160,13 @@ pub spec fn follow_their_leaders(
 ) -> Bool {
   fields.size == scope.named_slots.size and every at, index in scope.named_slots {
     if not fields[at].is_written and slots.get(index)?.default is some(:follows(name)) {
-      has_field(fields, name, fields[at].words)
-        or any outer in around { has_field(outer, name, fields[at].words) }
+      has_field_with_words(fields, name, fields[at].words)
+        or any outer in around { has_field_with_words(outer, name, fields[at].words) }
     }
   }
 }
 
-pub spec fn has_field(fields: [Frozen<Field>], name: Str, words: [Text]) -> Bool {
+pub spec fn has_field_with_words(fields: [Frozen<Field>], name: Str, words: [Text]) -> Bool {
   any field in fields { field.name == name and field.words == words }
 }
 
@@ -285,7 +284,7 @@ spec fn is_link(
   source is some(address)
     and field_at(address, around) is some(first)
     and slot.could_hold(first.words, grammar.separators)
-    and any outer in around { has_field(outer, name, first.words) }
+    and any outer in around { has_field_with_words(outer, name, first.words) }
 }
 
 // The words that a chain gets from its last field.

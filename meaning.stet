@@ -56,7 +56,7 @@ pub spec fn fits_rounds(
   }
 }
 
-// The same, for the rounds that follow another. They start with the comma, if the group has one.
+// The same, for the rounds after the first. They start with the comma, if the group has one.
 pub spec fn fits_later_rounds(
   number: Int,
   contents: Pattern,

@@ -4,7 +4,8 @@
 //     some_of  = all_of ("||" all_of)*
 //     all_of   = sequence ("&&" sequence)*
 //     sequence = part+
-//     part     = "[" one_of "]" "?"? | group | (slot | keyword) count?
+//     part     = bracket | (slot | keyword) count?
+//     bracket  = "[" one_of "]" "?"? | group
 //     group    = "[" name ":" one_of "]" (count | "#" range?)?
 //     slot     = "<" name (":" type ("|" type)*)? ("=" default)? ">"
 //     default  = word+ | "<" name ">"
@@ -251,7 +252,7 @@ fn Reader.part(edit self) -> Pattern {
   claim if succeeds { @input.remaining() < (old self).input.remaining() }
   claim if succeeds { @has_read([result], old self) }
 
-  if @input.eat_token("[") { return @group() }
+  if @input.eat_token("[") { return @bracket() }
 
   slot = if @input.eat_token("<") {
     @slot()
@@ -293,7 +294,8 @@ fn Reader.add_slot(edit self, take slot: Slot) {
   @scope.end = @slots.size
 }
 
-fn Reader.group(edit self) -> Pattern {
+// Reads what comes after a "[", which may or may not be a named group.
+fn Reader.bracket(edit self) -> Pattern {
   claim if succeeds { @has_read([result], old self) }
 
   if @input.skip_to_token() is some(first) and name_bytes.has(first) { return @named_group() }

@@ -1,5 +1,5 @@
-// The shape of a definition: which slots may follow which. A slot is known by its position in the
-// definition, and nothing here knows about words or types.
+// The shape of a definition: which slots may come after which. A slot is known by its position in
+// the definition, and nothing here knows about words or types.
 part proofs/sharing
 
 import ./meaning {

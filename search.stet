@@ -8,7 +8,7 @@ import ./meaning {
   starts_among, suits, wins_tie,
 }
 import ./pattern { Pattern, Place }
-import ./ways { Tries, Way, are_in_order, carry_on, contenders, follow, try_slot }
+import ./ways { Tries, Way, are_in_order, carry_on, contenders, are_one_word_on, try_slot }
 
 // Where the words could go. `accepts` has a row for each word, which says which slots would take
 // it, and `depths` says how many named groups are around each slot.
@@ -119,7 +119,7 @@ pub fn assign(pattern: Pattern, candidates: Candidates, max_steps: Size) -> Outc
       if tries.way < ways.size { continue }
 
       spec finished = tries
-      next = worth_following(replace(edit tries, Tries {}).found, placed + 1, dead_ends)
+      next = worth_trying(replace(edit tries, Tries {}).found, placed + 1, dead_ends)
       proof hands_on(finished, ways, slot, next, dead_ends, candidates, placed)
       proof pays_for_slot(slot, ways.size, next.size, depths, size - placed)
       if next.is_empty() {
@@ -148,9 +148,9 @@ pub fn assign(pattern: Pattern, candidates: Candidates, max_steps: Size) -> Outc
   }
 }
 
-fn worth_following(take found: List<Way>, placed: Size, dead_ends: Set<DeadEnd>) -> List<Way> {
+fn worth_trying(take found: List<Way>, placed: Size, dead_ends: Set<DeadEnd>) -> List<Way> {
   claim result.size <= (old found).size
-  claim are_worth_following(result, old found, placed, dead_ends)
+  claim are_worth_trying(result, old found, placed, dead_ends)
 
   var next = contenders(found)
   next.retain(way => not dead_ends.has(DeadEnd { placed, rest: way.rest }))
@@ -169,7 +169,7 @@ fn add_dead_ends(edit dead_ends: Set<DeadEnd>, placed: Size, take ways: List<Way
 
 // Returns the places that led to the way at `last`, where `ways` are those of the whole trail.
 fn trace_back(trail: [Choice], ways: [Way], last: Size) -> List<Place> {
-  claim leads_to(last, result, trail, ways)
+  claim is_traced_back(last, result, trail, ways)
 
   var places = trail.map(choice => Place { slot: choice.slot }), index = last
   for at in reverse 0..trail.size {
@@ -224,12 +224,7 @@ spec fn is_recorded(places: [Place], placed: Int, dead_ends: Set<DeadEnd>) -> Bo
 
 // `next` has some of the ways that were found, in order. What fits any of the others fits one of
 // those that's no worse in a tie, or a dead end.
-spec fn are_worth_following(
-  next: [Way],
-  found: [Way],
-  placed: Int,
-  dead_ends: Set<DeadEnd>,
-) -> Bool {
+spec fn are_worth_trying(next: [Way], found: [Way], placed: Int, dead_ends: Set<DeadEnd>) -> Bool {
   (every way in next { found.has(way) })
     and if are_in_order(found) {
       are_in_order(next) and every places: List<Place> {
@@ -272,7 +267,7 @@ spec fn way_at(last: Size, trail: [Choice], ways: [Way], count: Int) -> Way {
   ways_at(trail, ways, count).get(index_at(last, trail, ways, count)) else Way { rest: :impossible }
 }
 
-spec fn leads_to(last: Size, places: [Place], trail: [Choice], ways: [Way]) -> Bool {
+spec fn is_traced_back(last: Size, places: [Place], trail: [Choice], ways: [Way]) -> Bool {
   places.size == trail.size and every at, place in places {
     place.slot == trail[at].slot and place.continued == way_at(last, trail, ways, at + 1).continued
   }

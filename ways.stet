@@ -1,4 +1,4 @@
-// The same slots can often be cut into rounds in several ways. The search follows all of those
+// The same slots can often be cut into rounds in several ways. The search keeps all of those
 // together, so that no choice of a cut can cost a later word its slot. A list of ways is kept in
 // the order that the tie rule prefers them. Without named groups, there's only ever one.
 import ./meaning { fits, includes, leaves }
@@ -126,7 +126,7 @@ pub spec fn stands_in_for(ways: [Way], way: Way) -> Bool {
 }
 
 // Each of the ways gives one more word to the slot, after one of those `before`.
-pub spec fn follow(ways: [Way], before: [Way], slot: Size, depth: Size) -> Bool {
+pub spec fn are_one_word_on(ways: [Way], before: [Way], slot: Size, depth: Size) -> Bool {
   are_in_order(ways) and every way in ways {
     way.previous < before.size
       and way.continued <= depth
@@ -150,7 +150,7 @@ spec fn Tries.has_made(self, previous: Int, new_rounds: Int) -> Bool {
 
 // What was found comes from the tries so far.
 pub spec fn Tries.is_sound(self, ways: [Way], slot: Size, depth: Size) -> Bool {
-  follow(@found, ways, slot, depth)
+  are_one_word_on(@found, ways, slot, depth)
     and every way in @found { @has_made(way.previous, depth - way.continued) }
 }
 

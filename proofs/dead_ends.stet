@@ -93,7 +93,7 @@ proof fn hands_on(
   require at < candidates.accepts.size,
     slot < candidates.depths.size,
     slot < candidates.accepts[at].size
-  require tries.way == ways.size, are_worth_following(next, tries.found, at + 1, dead_ends)
+  require tries.way == ways.size, are_worth_trying(next, tries.found, at + 1, dead_ends)
   require if candidates.accepts[at][slot] {
     tries.is_sound(ways, slot, candidates.depths[slot])
       and tries.is_complete(ways, slot, candidates.depths[slot])
@@ -101,7 +101,7 @@ proof fn hands_on(
     tries.found.size == 0
   }
 
-  claim follow(next, ways, slot, candidates.depths[slot])
+  claim are_one_word_on(next, ways, slot, candidates.depths[slot])
   claim all_handed_on(slot, dead_ends, ways, next, candidates, at)
 }
 

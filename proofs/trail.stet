@@ -8,7 +8,7 @@ spec fn starts_from(pattern: Pattern, ways: [Way]) -> Bool {
 spec fn is_trail(trail: [Choice], ways: [Way], candidates: Candidates) -> Bool {
   every at, choice in trail {
     suits(Place { slot: choice.slot }, candidates, at)
-      and follow(
+      and are_one_word_on(
         ways_at(trail, ways, at + 1),
         choice.before,
         choice.slot,
@@ -47,13 +47,13 @@ proof fn is_best(
   candidates: Candidates,
 ) {
   require is_finished(trail, ways, best, dead_ends, candidates)
-  require starts_from(pattern, ways_at(trail, ways, 0)), leads_to(best, places, trail, ways)
+  require starts_from(pattern, ways_at(trail, ways, 0)), is_traced_back(best, places, trail, ways)
   claim solves(places, pattern, candidates, 0)
   claim every other: List<Place> {
     if solves(other, pattern, candidates, 0) { wins_tie(places, other) }
   }
 
-  follows_trail(places, places, trail, ways, best, candidates, trail.size)
+  fits_along_trail(places, places, trail, ways, best, candidates, trail.size)
 
   prove every other: List<Place> {
     if solves(other, pattern, candidates, 0) { wins_tie(places, other) }
@@ -71,7 +71,7 @@ proof fn is_best(
         places[at].continued >= other[at].continued
       }
     } by {
-      follows_trail(other, places, trail, ways, best, candidates, at)
+      fits_along_trail(other, places, trail, ways, best, candidates, at)
       stays_recorded(other, at + 1, other.size, dead_ends, candidates)
       has_no_better_way(other, trail, ways, best, dead_ends, candidates, at + 1)
       prove carry_on(ways_at(trail, ways, at + 1), index_at(best, trail, ways, at), other, at)
@@ -89,7 +89,7 @@ proof fn is_on_trail(best: Size, trail: [Choice], ways: [Way], candidates: Candi
 
 // An assignment that starts with the first few of the places that were found fits just if its other
 // words fit what those leave.
-proof fn follows_trail(
+proof fn fits_along_trail(
   other: List<Place>,
   places: List<Place>,
   trail: [Choice],
@@ -99,7 +99,7 @@ proof fn follows_trail(
   count: Int,
 ) {
   require 0 <= count <= trail.size == other.size, best < ways.size
-  require is_trail(trail, ways, candidates), leads_to(best, places, trail, ways)
+  require is_trail(trail, ways, candidates), is_traced_back(best, places, trail, ways)
   require every at in 0..count { other[at] == places[at] }
   claim fits(way_at(best, trail, ways, 0).rest, other, 0, other.size)
     == fits(way_at(best, trail, ways, count).rest, other, count, other.size)
@@ -107,7 +107,7 @@ proof fn follows_trail(
 
   is_on_trail(best, trail, ways, candidates, count)
   if count > 0 {
-    follows_trail(other, places, trail, ways, best, candidates, count - 1)
+    fits_along_trail(other, places, trail, ways, best, candidates, count - 1)
   }
 }
 

@@ -26,8 +26,8 @@ proof fn tries_from_the_start(ways: Int, depths: [Size], words_left: Int) {
   claim tries_from(0, ways, depths, words_left) == ways * every_try(place_count(depths), words_left)
 }
 
-// A slot's share of the steps covers its own tries, and all that follows the `next` ways that they
-// found.
+// A slot's share of the steps covers its own tries, and all that comes after the `next` ways that
+// they found.
 proof fn pays_for_slot(slot: Int, ways: Int, next: Int, depths: [Size], words_left: Int) {
   require 0 <= slot < depths.size, ways >= 1, words_left >= 1
   require 0 <= next <= ways * (depths[slot] + 1)

@@ -41,7 +41,7 @@ fn in_rounds(contents: [Assignment], group: ModelGroup) -> List<Assignment> {
   var all = Set<Assignment>(), so_far: List<Assignment> = [[]]
   for rounds in 0..=group.repeat.most {
     if rounds > 0 {
-      so_far = followed_by(so_far, if rounds == 1 { first } else { later })
+      so_far = each_then_each(so_far, if rounds == 1 { first } else { later })
     }
 
     if rounds >= group.repeat.fewest { all.extend(so_far) }
@@ -72,11 +72,11 @@ fn arrangements(items: [Int]) -> List<List<Int>> {
 
 fn joined(parts: [List<Assignment>]) -> List<Assignment> {
   var all: List<Assignment> = [[]]
-  for part in parts { all = followed_by(all, part) }
+  for part in parts { all = each_then_each(all, part) }
   all
 }
 
-fn followed_by(starts: [Assignment], ends: [Assignment]) -> List<Assignment> {
+fn each_then_each(starts: [Assignment], ends: [Assignment]) -> List<Assignment> {
   cut_to = List.filled_by(longest + 1, size => Set.of(ends.map(end => copy end.first_items(size))))
   Set.of(starts.flat_map(start => cut_to[longest - start.size].map(end => start + end))).keys()
 }
@@ -112,11 +112,11 @@ fn expect_mismatch(
     return
   }
 
-  could_follow = assignments
+  next_slots = assignments
     .filter(assignment => placed(assignment, words, slots) == words.size)
     .map(assignment => assignment[words.size].slot)
   var labels = List<Text>()
-  for slot in could_follow.sorted() { labels.push_unique(slots[slot].label()) }
+  for slot in next_slots.sorted() { labels.push_unique(slots[slot].label()) }
   expect mismatch == :too_few_words(labels) and labels.size > 0
 }
 
