@@ -13,7 +13,7 @@
 //     count    = "?" | "*" | "+" | range
 //     range    = "{" number ("," number?)? "}"
 import scan
-import ./limits { declares, has_member, mentions, total_mentions }
+import ./proofs/limits { declares, has_member, mentions, total_mentions }
 import ./pattern { Count, Pattern, Rounds, optional }
 import ./scope { Address, NamedGroup, Scope, later_slots_change_nothing, leader_of }
 import ./slot { Default, Slot, has_distinct_names, have_labels }

@@ -1,5 +1,5 @@
 // Which slots and groups belong to which record.
-import ./limits { declares, has_member }
+import ./proofs/limits { declares, has_member }
 import ./meaning { allows }
 import ./pattern { Count, Pattern, Place }
 import ./slot { Slot }

@@ -8,14 +8,14 @@
 
 pub module
 
-part laws, proofs/lookup
+part proofs/laws, proofs/lookup
 
 import scan
 import ./following {
   Shared, are_shared_from, fill_followers, follow_their_leaders, has_outer_leaders, is_following,
   outer_records_still_share, reaches_its_groups, starts_sharing, suits_slot,
 }
-import ./limits { stays_within_limits }
+import ./proofs/limits { stays_within_limits }
 import ./meaning { every_try, fits, gets_to, place_count, solves, wins_tie }
 import ./notation
 import ./pattern { Place }

@@ -1,14 +1,14 @@
 // The proof that no slot or group is used more or less often than it allows. None of this is
 // compiled. The notation puts each slot in the pattern once, so all the words of a slot or a group
 // stand together, and fit the part of the pattern that has its count.
-part proofs/cuts, proofs/together
+part cuts, together
 
-import ./meaning {
+import ../meaning {
   allows, fits, fits_in_any_order, fits_later_rounds, fits_rounds, is_round, weight,
 }
-import ./pattern { Count, Pattern, Place }
-import ./scope { NamedGroup, Scope, is_unused_or_allowed, uses_of }
-import ./slot { Slot }
+import ../pattern { Count, Pattern, Place }
+import ../scope { NamedGroup, Scope, is_unused_or_allowed, uses_of }
+import ../slot { Slot }
 
 // How often the pattern has the slot at `index`.
 pub spec fn mentions(index: Size, pattern: Pattern) -> Int {
