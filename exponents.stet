@@ -7,15 +7,20 @@ const number_bytes = ascii_set("0123456789.")
 // this far from all of a number's digits, moving it further changes no duration.
 const furthest = 20
 
+// Writing out a number makes it at most this many times as long. The worst is one like "1e99",
+// whose 4 bytes become 23: its digit, a point and `furthest` + 1 zeros. This is that, rounded up to
+// a power of two.
+const most_growth = 8
+
 // Turns "1h2.5e3ms" into "1h2500.0ms". Returns none if the word has no exponent, or a damaged one.
 pub fn written_out(word: [u8]) -> Text? {
   // No machine has a word this long, of 32 TB. Without the test, every claim about a word's type
   // would have to assume that `full` fits in a list.
-  if word.size > Size.max_items() / 8 { return none }
+  if word.size > Size.max_items() / most_growth { return none }
 
   var full = List<u8>(), copied: Size = 0, at: Size = 0
   while word[at..].find_in(number_bytes) is some(gap) {
-    invariant copied <= at <= word.size and full.size <= 8 * copied
+    invariant copied <= at <= word.size and full.size <= most_growth * copied
 
     start = at + gap
     end = word.skip(start, number_bytes)
