@@ -301,7 +301,7 @@ fn Definition.fields(
   }
 
   prove every at, place in assignment {
-    @grammar.slots[place.slot].has_type_for(words[at], @grammar.separators)
+    @grammar.slots[place.slot].should_accept(words[at], @grammar.separators)
   }
 
   scope.named_slots.map(index => {
@@ -343,7 +343,7 @@ spec fn Definition.is_valid(self, assignment: [Place], words: [Text]) -> Bool {
 
 spec fn Definition.suits(self, place: Place, word: Str) -> Bool {
   slot = @grammar.slots.get(place.slot) else return false
-  slot.has_type_for(word, @grammar.separators) and place.continued <= slot.depth
+  slot.should_accept(word, @grammar.separators) and place.continued <= slot.depth
 }
 
 pub spec fn Definition.steps_to_try_everything(self, words: [Text]) -> Int {
@@ -378,7 +378,7 @@ spec fn is_among(word: Word, words: [Text]) -> Bool {
 }
 
 spec fn Definition.is_unknown(self, word: Str) -> Bool {
-  every slot in @grammar.slots { not slot.has_type_for(word, @grammar.separators) }
+  every slot in @grammar.slots { not slot.should_accept(word, @grammar.separators) }
 }
 
 pub spec fn Definition.has_unknown(self, words: [Text]) -> Bool {

@@ -43,17 +43,11 @@ pub fn Slot.read(self, word: Str) -> Value? {
   none
 }
 
-// A slot only takes a separator that it lists as a keyword. Otherwise a run of words would swallow
-// the comma that ends it. Its value still comes from the first type that can read it.
+// A slot accepts a word that it can read, but a separator only if it lists that as a keyword.
+// Otherwise a run of words would swallow the comma that ends it. A separator's value still comes
+// from the first type that can read it.
 pub inline fn Slot.accepts(self, word: Str, separators: [u8]) -> Bool {
-  claim result
-    == if word.size == 1 and separators.has(word[0]) {
-      @types.has(:keyword(word))
-    } else {
-      any slot_type in @types { slot_type.read(word) is not none }
-    }
-
-  claim result == @has_type_for(word, separators)
+  claim result == @should_accept(word, separators)
 
   if word.bytes is [byte] and separators.has(byte) and not @types.has(:keyword(word)) {
     return false
@@ -62,16 +56,20 @@ pub inline fn Slot.accepts(self, word: Str, separators: [u8]) -> Bool {
   @read(word) is not none
 }
 
-// This asks each type by itself. So unlike `accepts`, it has an answer even where a caller's own
-// type would panic on the word, and what's proved with it holds in every program.
-pub spec fn Slot.has_type_for(self, word: Str, separators: [u8]) -> Bool {
-  @can_read(word)
-    and if word.size == 1 and separators.has(word[0]) {
-      any slot_type in @types { slot_type is :keyword(keyword) and keyword == word }
-    }
+// The rule for `accepts`. This asks each type by itself, so it has an answer even where a caller's
+// own type would panic on the word, and what's proved with it holds in every program.
+pub spec fn Slot.should_accept(self, word: Str, separators: [u8]) -> Bool {
+  claim if result { @any_type_reads(word) }
+
+  if word.size == 1 and separators.has(word[0]) {
+    any slot_type in @types { slot_type is :keyword(keyword) and keyword == word }
+  } else {
+    @any_type_reads(word)
+  }
 }
 
-pub spec fn Slot.can_read(self, word: Str) -> Bool {
+// This only asks the types, and so is true of a separator that the slot may not accept.
+pub spec fn Slot.any_type_reads(self, word: Str) -> Bool {
   any slot_type in @types {
     slot_type.read(word) returns _ and slot_type.read(word) is not none
   }
@@ -86,7 +84,7 @@ pub spec fn Slot.could_take_default(self, separators: [u8]) -> Bool {
   default = @fixed_words()
   default.size == 0
     or ((every word in default {
-      is_word(word, separators, 0, word.size) and @has_type_for(word, separators)
+      is_word(word, separators, 0, word.size) and @should_accept(word, separators)
     })
       and @count.min <= default.size
       and if @count.max is some(most) { default.size <= most })
@@ -115,13 +113,13 @@ pub fn Slot.problem_with_default(self, separators: [u8]) -> Text? {
 
 // The slot could have been given these words, or there are none.
 pub spec fn Slot.could_hold(self, words: [Text], separators: [u8]) -> Bool {
-  (every word in words { @has_type_for(word, separators) })
+  (every word in words { @should_accept(word, separators) })
     and (words.size == 0 or allows(@count, words.size))
 }
 
 pub spec fn Slot.can_follow(self, leader: Slot, separators: [u8]) -> Bool {
   (every word: Text {
-    if leader.has_type_for(word, separators) { @has_type_for(word, separators) }
+    if leader.should_accept(word, separators) { @should_accept(word, separators) }
   })
     and every size: Int {
       if size > 0 and allows(leader.count, size) { allows(@count, size) }
@@ -149,7 +147,7 @@ internal fn Slot.problem_with_following(self, leader: Slot, separators: [u8]) ->
   }
 
   prove every word: Text {
-    if leader.has_type_for(word, separators) { @has_type_for(word, separators) }
+    if leader.should_accept(word, separators) { @should_accept(word, separators) }
   } by {
     accepts_as_much(self, leader, separators, word)
   }
@@ -173,8 +171,8 @@ fn Slot.takes_all_of(self, other: Type, separators: [u8]) -> Bool {
 
 // Returns the slot's field, given the words that were assigned to it.
 internal fn Slot.field(self, name: Str, take written: List<Text>) -> Field {
-  proved require every word in written { @can_read(word) }
-  proved require every word in @fixed_words() { @can_read(word) }
+  proved require every word in written { @any_type_reads(word) }
+  proved require every word in @fixed_words() { @any_type_reads(word) }
   claim @reads_as(result.words, result.values)
   claim never panics
 
@@ -186,7 +184,7 @@ internal fn Slot.field(self, name: Str, take written: List<Text>) -> Field {
 
 // Returns the slot's field when it's left out, and the slot that it follows has these words.
 internal fn Slot.default_field(self, words: [Text]) -> Field {
-  proved require @name is not none, every word in words { @can_read(word) }
+  proved require @name is not none, every word in words { @any_type_reads(word) }
 
   name = @name else panic("a slot with a default has a name")
   Field { name, is_written: false, words, values: @values(words) }
@@ -199,7 +197,7 @@ pub spec fn Slot.reads_as(self, words: [Text], values: [Value]) -> Bool {
 }
 
 fn Slot.values(self, words: [Text]) -> List<Value> {
-  proved require every word in words { @can_read(word) }
+  proved require every word in words { @any_type_reads(word) }
   claim @reads_as(words, result)
 
   words.map(word => @read(word) else panic("a slot only gets words that it accepts"))
@@ -221,9 +219,9 @@ pub fn Slot.label(self) -> Text {
 }
 
 proof fn accepts_as_much(slot: Slot, leader: Slot, separators: [u8], word: Str) {
-  require slot.agrees_on_types(leader), leader.has_type_for(word, separators)
+  require slot.agrees_on_types(leader), leader.should_accept(word, separators)
   require every other in leader.types { slot.takes_all_of(other, separators) }
-  claim slot.has_type_for(word, separators)
+  claim slot.should_accept(word, separators)
 
   if word.size == 1 and separators.has(word[0]) {
     // The leader lists this separator, so the slot does too.
