@@ -39,7 +39,9 @@ internal fn fill_followers(
   claim are_shared_from(around, shared, grammar) and are_sources_of(fields, result, around)
   claim never panics
 
-  if not scope.named_slots.any(index => grammar.slots[index].default is :follows(_)) { return [] }
+  if not scope.named_slots.any(index => grammar.slots[index].default is some(:follows(_))) {
+    return []
+  }
 
   var (next, sources) = links(fields, around, shared, scope, grammar)
   spec linked = sources
@@ -101,7 +103,7 @@ fn links(
     }
 
     if fields[at].is_written { continue }
-    :follows(name) = grammar.slots[index].default else continue
+    some(:follows(name)) = grammar.slots[index].default else continue
     leader = grammar.addresses.get(name) else panic("a default only follows a slot")
     if leader.depth == around.size {
       next[at] = leader.field
@@ -147,7 +149,7 @@ fn shared_follower(
 // The rest of this file is for the claims.
 
 pub spec fn is_following(field: Field, slot: Slot) -> Bool {
-  not field.is_written and slot.default is :follows(_)
+  not field.is_written and slot.default is some(:follows(_))
 }
 
 // A part that's left out has the same words as the slot that it follows, whose field is in the same
@@ -273,7 +275,7 @@ spec fn is_link(
 ) -> Bool {
   slot = slot_at(at, scope, grammar) else return false
   if field.is_written { return link is none and source is none }
-  :follows(name) = slot.default else return link is none and source is none
+  some(:follows(name)) = slot.default else return link is none and source is none
   if link is some(to) {
     return source is none
       and slot_at(to, scope, grammar) is some(leader)

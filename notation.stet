@@ -16,7 +16,7 @@ import scan
 import ./proofs/limits { declares, has_member, mentions, total_mentions }
 import ./pattern { Count, Pattern, Rounds, optional }
 import ./scope { Address, NamedGroup, Scope, later_slots_change_nothing, leader_of }
-import ./slot { Default, Slot, has_distinct_names, have_labels }
+import ./slot { Default, FixedWords, Slot, has_distinct_names, have_labels }
 import ./types { BuiltIn, CustomType, Type }
 import ./words
 
@@ -56,7 +56,7 @@ type Reader {
 }
   claim has_distinct_names(@slots) and have_labels(@slots)
   claim every slot in @slots {
-    if slot.name is some(name) { @names.has(name) } else { slot.default is :fixed(_) }
+    if slot.name is some(name) { @names.has(name) } else { slot.default is none }
   }
 
   claim @scope.is_sound(@slots) and @scope.end == @slots.size
@@ -162,7 +162,7 @@ fn Reader.check_follower(self, index: Size, in_reach: [[Size]], separators: [u8]
     @is_checked(index, in_reach, separators) and @follows_within(index, in_reach.size)
   }
 
-  :follows(name) = @slots[index].default else return
+  some(:follows(name)) = @slots[index].default else return
   leader = @addresses.get(name) else {
     if @names.has(name) {
       fail @wrong_default(index, "{name} is a group, and not a slot")
@@ -384,10 +384,10 @@ fn Reader.slot(edit self) -> Slot {
   prove every slot_type in types { slot_type.is_from(@custom_types) }
   default_start = @token_start()
   @default_offsets[@slots.size] = default_start
-  default: Default = if @input.eat("=") { @default(types) } else { :fixed([]) }
+  default: Default? = if @input.eat("=") { @default(types) } else { none }
   @input.expect_token(">")
 
-  if default is :fixed(fixed)
+  if default is some(:fixed(fixed))
       and problem_with_brackets(fixed, types, @input.skip_to_token()) is some(problem) {
     fail @input.error_at(default_start, problem)
   }
@@ -428,7 +428,7 @@ fn Reader.default(edit self, types: [Type]) -> Default {
 
 // Reads the words up to the ">". They're written just as they would be in a value. Only the slot's
 // own separators are known yet, and `check_defaults` refuses a default that has any other.
-fn Reader.fixed_words(edit self, types: [Type]) -> List<Text> {
+fn Reader.fixed_words(edit self, types: [Type]) -> FixedWords {
   separators = possible_separators.bytes.filter(byte => types.has(:keyword("{Char(byte)}")))
   stops = concat([separators, ">"])
 
@@ -560,7 +560,7 @@ spec fn Reader.can_add(self, slot: Slot) -> Bool {
         and (every other in @slots { other.name != name })
         and every group in @scope.groups { group.name != name }
     } else {
-      slot.types is [:keyword(_)] and slot.default is :fixed(_)
+      slot.types is [:keyword(_)] and slot.default is none
     }
 }
 
@@ -571,7 +571,7 @@ pub spec fn follows_safely(
   addresses: Map<Text, Address>,
   separators: [u8],
 ) -> Bool {
-  :follows(name) = slot.default else return true
+  some(:follows(name)) = slot.default else return true
   addresses.get(name) is some(address)
     and slots.get(address.slot) is some(leader)
     and leader.name == name

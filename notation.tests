@@ -160,7 +160,7 @@ test "a default can name a slot that's declared before or after it" {
   default = each("<b>", " < b >\n")
   expect read("<a: word ={default}>? <b: word> <c: word ={default}>").slots
       .map(slot => slot.default)
-    == [:follows("b"), :fixed([]), :follows("b")]
+    == [:follows("b"), none, :follows("b")]
 }
 
 test "with no second >, a < is part of a fixed word, if the slot has that keyword" {

@@ -215,7 +215,7 @@ pub spec fn Scope.lists_its_names(self, slots: [Slot]) -> Bool {
 
 // Where the slot that this one follows is.
 pub spec fn leader_of(slot: Slot, addresses: Map<Text, Address>) -> Address? {
-  if slot.default is :follows(name) { addresses.get(name) } else { none }
+  if slot.default is some(:follows(name)) { addresses.get(name) } else { none }
 }
 
 // Each slot only follows one in its own record or one around it, and has the right address for it.

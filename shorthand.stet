@@ -502,7 +502,11 @@ spec fn is_field_of(
 
 // `follow_their_leaders` says which words the other kind of default gives.
 spec fn has_default(field: Field, slot: Slot) -> Bool {
-  if slot.default is :fixed(words) { field.words == words } else { true }
+  match slot.default {
+    none => field.words.size == 0
+    some(:fixed(words)) => field.words == words
+    some(:follows(_)) => true
+  }
 }
 
 // The record knows the scope's own names and no others, and each gives what its own slot or group

@@ -6,8 +6,9 @@ import ./types { CustomType, Type, Value, reads_what_it_covers }
 import ./wording { is_word }
 import ./words { is_one_word }
 
-// A slot with no default has no fixed words.
-pub type Default = fixed(List<Text>) | follows(Text)
+pub type FixedWords = List<Text> where it.size > 0
+
+pub type Default = fixed(FixedWords) | follows(Text)
 
 // A keyword that stands outside any <slot> is a slot with no name. `depth` is how many named groups
 // are around it.
@@ -15,7 +16,7 @@ pub data Slot {
   name: Text?,
   types: List<Type>,
   count: Count,
-  default: Default = :fixed([]),
+  default: Default? = none,
   depth: Size = 0,
 }
 
@@ -75,26 +76,25 @@ pub spec fn Slot.any_type_reads(self, word: Str) -> Bool {
   }
 }
 
-pub fn Slot.fixed_words(self) -> [Text] {
-  if @default is :fixed(words) { words } else { [] }
+// Returns the words that the slot has when it's left out, unless it follows another.
+fn Slot.fixed_words(self) -> [Text] {
+  if @default is some(:fixed(words)) { words } else { [] }
 }
 
 // A fixed default has to be something that could have been written in the slot.
 pub spec fn Slot.could_take_default(self, separators: [u8]) -> Bool {
-  default = @fixed_words()
-  default.size == 0
-    or ((every word in default {
-      is_word(word, separators, 0, word.size) and @should_accept(word, separators)
-    })
-      and @count.min <= default.size
-      and if @count.max is some(most) { default.size <= most })
+  some(:fixed(default)) = @default else return true
+  (every word in default {
+    is_word(word, separators, 0, word.size) and @should_accept(word, separators)
+  })
+    and @count.min <= default.size
+    and if @count.max is some(most) { default.size <= most }
 }
 
 pub fn Slot.problem_with_default(self, separators: [u8]) -> Text? {
   claim (result is none) == @could_take_default(separators)
 
-  default = @fixed_words()
-  if default.is_empty() { return none }
+  some(:fixed(default)) = @default else return none
   if default.first_where(word => not is_one_word(word, separators)) is some(word) {
     return "the slot doesn't accept the separator in its default, {word}"
   }
