@@ -8,19 +8,18 @@
 
 pub module
 
-part proofs/laws, proofs/lookup
+part proofs/laws
 
 import scan
-import ./following {
-  Shared, are_shared_from, fill_followers, follow_their_leaders, has_outer_leaders, is_following,
-  outer_records_still_share, reaches_its_groups, starts_sharing, suits_slot,
-}
+import ./building { build_record }
+import ./following { Shared }
 import ./proofs/limits { stays_within_limits }
 import ./meaning { every_try, fits, gets_to, place_count, solves, wins_tie }
 import ./notation
 import ./pattern { Place }
 import ./record
-import ./scope { NamedGroup, Scope, Span, is_unused_or_allowed }
+import ./reporting { reports }
+import ./scope { Span }
 import ./search { Candidates, NoFit }
 import ./slot { Slot }
 import ./types
@@ -121,7 +120,15 @@ pub fn Definition.parse_words(self, words: [Text], max_steps: Size = default_max
 
   var shared = List<Shared>()
   assignment = @assign(words, max_steps)
-  @record(@grammar.scope, words, assignment, Span { from: 0, to: words.size }, [], edit shared)
+  build_record(
+    @grammar,
+    @grammar.scope,
+    words,
+    assignment,
+    Span { from: 0, to: words.size },
+    [],
+    edit shared,
+  )
 }
 
 // Returns the place of each word.
@@ -204,131 +211,6 @@ fn Definition.labels(self, indexes: Set<Size>) -> List<Text> {
   }
 
   labels.keys()
-}
-
-// Returns the record of the words in `span`, which are the whole value or one round. `around` has
-// the fields of each record around it, from the outermost in, and `shared` has what each of those
-// shares with its rounds.
-fn Definition.record(
-  self,
-  scope: Scope,
-  words: [Text],
-  assignment: [Place],
-  span: Span,
-  around: [[Frozen<Field>]],
-  edit shared: List<Shared>,
-) -> Record {
-  require span.from <= span.to <= words.size == assignment.size
-  proved require scope.is_sound(@grammar.slots), @is_valid(assignment, words)
-  proved require scope.is_within_limits(@grammar.slots, assignment, span.from, span.to)
-  proved require scope.has_its_leaders(@grammar.slots, @grammar.addresses)
-  proved require has_outer_leaders(around, scope, @grammar),
-    are_shared_from(around, shared, @grammar)
-  claim are_shared_from(around, shared, @grammar)
-  claim never panics except ["deep recursion"]
-  claim @reports(result, scope, assignment, words, span, around) by {
-    is_reported(self, result, scope, assignment, words, span, around)
-  }
-
-  var fields = @fields(scope, words[span.from..span.to], assignment[span.from..span.to])
-  sources = fill_followers(edit fields, around, edit shared, scope, @grammar)
-  if scope.groups.is_empty() { return Record { fields } }
-
-  inside = around + [fields[..]]
-  proof starts_sharing(fields, sources, around, inside, shared, @grammar)
-  shared.push(Shared { sources })
-  proof reaches_its_groups(fields, around, inside, scope, @grammar)
-
-  var groups = List<Group>()
-  for at, group in scope.groups {
-    invariant are_shared_from(inside, shared, @grammar)
-    invariant groups.size == at and every done in 0..at {
-      @reports_rounds(groups[done], scope.groups[done], assignment, words, span, inside)
-    }
-
-    groups.push(@group(group, words, assignment, span, inside, edit shared))
-  }
-
-  proof outer_records_still_share(around, inside, shared, @grammar)
-  _ = shared.pop()
-  Record { fields, groups }
-}
-
-fn Definition.group(
-  self,
-  group: NamedGroup,
-  words: [Text],
-  assignment: [Place],
-  span: Span,
-  around: [[Frozen<Field>]],
-  edit shared: List<Shared>,
-) -> Group {
-  require span.from <= span.to <= words.size == assignment.size
-  proved require group.is_sound(@grammar.slots), @is_valid(assignment, words)
-  proved require group.is_within_limits(@grammar.slots, assignment, span.from, span.to)
-  proved require group.inside.has_its_leaders(@grammar.slots, @grammar.addresses)
-  proved require has_outer_leaders(around, group.inside, @grammar),
-    are_shared_from(around, shared, @grammar)
-  claim are_shared_from(around, shared, @grammar)
-  claim never panics except ["deep recursion"]
-  claim @reports_rounds(result, group, assignment, words, span, around)
-
-  rounds = group.rounds(assignment, span)
-    .map(round => @record(group.inside, words, assignment, round, around, edit shared))
-  Group { name: group.name, rounds, fields_before: group.fields_before }
-}
-
-fn Definition.fields(
-  self,
-  scope: Scope,
-  words: [Text],
-  assignment: [Place],
-) -> List<Frozen<Field>> {
-  require assignment.size == words.size
-  proved require scope.lists_its_names(@grammar.slots)
-  proved require every at, place in assignment { @suits(place, words[at]) }
-  proved require every index in scope.named_slots {
-    is_unused_or_allowed(
-      @grammar.slots[index].count,
-      assignment.count(place => place.slot == index),
-    )
-  }
-
-  claim never panics
-  claim @are_fields_of(scope, result, assignment, words)
-  claim every at, index in scope.named_slots {
-    if is_following(result[at], @grammar.slots[index]) { result[at].words.size == 0 }
-  }
-
-  prove every at, place in assignment {
-    @grammar.slots[place.slot].should_accept(words[at], @grammar.separators)
-  }
-
-  scope.named_slots.map(index => {
-    slot = @grammar.slots[index]
-    name = slot.name else panic("a scope only lists slots that have names")
-    written = words_in(index, words, assignment)
-    prove slot.could_hold(written, @grammar.separators)
-    field = slot.field(name, written)
-    prove suits_slot(field, index, @grammar)
-    prove is_field_of(index, @grammar.slots, field, assignment, words)
-    Frozen.of(field)
-  })
-}
-
-fn words_in(slot: Size, words: [Text], assignment: [Place]) -> List<Text> {
-  require assignment.size == words.size
-  claim result == given_to(slot, assignment, words)
-  claim every word in result {
-    any at in 0..words.size { assignment[at].slot == slot and words[at] == word }
-  }
-
-  var found = List<Text>()
-  for at, word in words {
-    if assignment[at].slot == slot { found.push(word) }
-  }
-
-  found
 }
 
 // The claims above are written in terms of these definitions, which are never compiled. An
@@ -417,157 +299,14 @@ pub spec fn Definition.is_answer(self, record: Record, words: [Text]) -> Bool {
   any assignment: List<Place> {
     @is_best(assignment, words)
       and @is_within_limits(assignment)
-      and @reports(record, @grammar.scope, assignment, words, Span { from: 0, to: words.size }, [])
-  }
-}
-
-// The record is that of the words in `span`. It has the scope's own named slots and groups, in
-// order, and no others.
-spec fn Definition.reports(
-  self,
-  record: Record,
-  scope: Scope,
-  assignment: [Place],
-  words: [Text],
-  span: Span,
-  around: [[Frozen<Field>]],
-) -> Bool {
-  Span { from, to } = span
-  from <= to <= words.size == assignment.size
-    and @are_fields_of(scope, record.fields, assignment[from..to], words[from..to])
-    and follow_their_leaders(record.fields, around, scope, @grammar.slots)
-    and @answers_by_name(record, scope, assignment[from..to], words[from..to])
-    and record.groups.size == scope.groups.size
-    and every at, group in scope.groups {
-      @reports_rounds(
-        record.groups[at],
-        group,
+      and reports(
+        @grammar,
+        record,
+        @grammar.scope,
         assignment,
         words,
-        span,
-        around + [record.fields[..]],
+        Span { from: 0, to: words.size },
+        [],
       )
-    }
-}
-
-// There's a record for each of the group's rounds, which is made from just that round's words.
-spec fn Definition.reports_rounds(
-  self,
-  shown: Group,
-  group: NamedGroup,
-  assignment: [Place],
-  words: [Text],
-  span: Span,
-  around: [[Frozen<Field>]],
-) -> Bool {
-  shown.name == group.name
-    and is_unused_or_allowed(group.count, shown.rounds.size)
-    and any rounds: List<Span> {
-      group.has_rounds(rounds, assignment, span.from, span.to)
-        and shown.rounds.size == rounds.size
-        and every at, round in rounds {
-          @reports(shown.rounds[at], group.inside, assignment, words, round, around)
-        }
-    }
-}
-
-spec fn Definition.are_fields_of(
-  self,
-  scope: Scope,
-  fields: [Frozen<Field>],
-  assignment: [Place],
-  words: [Text],
-) -> Bool {
-  fields.size == scope.named_slots.size and every at, index in scope.named_slots {
-    suits_slot(fields[at], index, @grammar)
-      and is_field_of(index, @grammar.slots, fields[at], assignment, words)
-  }
-}
-
-spec fn is_field_of(
-  index: Int,
-  slots: [Slot],
-  field: Field,
-  assignment: [Place],
-  words: [Text],
-) -> Bool {
-  slot = slots.get(index) else return false
-  field.is_written == (any place in assignment { place.slot == index })
-    and if field.is_written {
-      field.words == given_to(index, assignment, words)
-    } else {
-      has_default(field, slot)
-    }
-}
-
-// `follow_their_leaders` says which words the other kind of default gives.
-spec fn has_default(field: Field, slot: Slot) -> Bool {
-  match slot.default {
-    none => field.words.size == 0
-    some(:fixed(words)) => field.words == words
-    some(:follows(_)) => true
-  }
-}
-
-// The record knows the scope's own names and no others, and each gives what its own slot or group
-// holds.
-spec fn Definition.answers_by_name(
-  self,
-  record: Record,
-  scope: Scope,
-  assignment: [Place],
-  words: [Text],
-) -> Bool {
-  (every index, slot in @grammar.slots {
-    if scope.owns(index) and slot.name is some(name) {
-      shows(record, name, slot, given_to(index, assignment, words))
-    }
-  })
-    and (every group in record.groups { shows_rounds(record, group) })
-    and every name: Text {
-      if record.has(name) {
-        (any index, slot in @grammar.slots { scope.owns(index) and slot.name == name })
-          or any group in scope.groups { group.name == name }
-      }
-    }
-}
-
-// What a caller sees of a group.
-spec fn shows_rounds(record: Record, group: Group) -> Bool {
-  record.has(group.name)
-    and record.has_group(group.name)
-    and not record.has_field(group.name)
-    and identical(record.rounds(group.name), group.rounds)
-    and record.is_written(group.name) == (group.rounds.size > 0)
-}
-
-// What a caller sees of a slot that was given these words.
-spec fn shows(record: Record, name: Str, slot: Slot, written: [Text]) -> Bool {
-  if not record.has(name) or not record.has_field(name) or record.has_group(name) { return false }
-  field = record.field(name)
-  held = field.words
-  field.name == name
-    and (if written.size > 0 { held == written } else { has_default(field, slot) })
-    and (every other in record.fields {
-      if other.name == name { identical(other.value, field) }
-    })
-    and slot.reads_as(held, field.values)
-    and field.is_written == (written.size > 0)
-    and record.is_written(name) == (written.size > 0)
-    and identical(record.value(name), if held.size > 0 { some(field.values[0]) } else { none })
-}
-
-// The words that a slot is given, in the order they were written.
-spec fn given_to(slot: Int, assignment: [Place], words: [Text]) -> [Text] {
-  claim if assignment.size == words.size {
-    result.size == assignment.count(place => place.slot == slot)
-  }
-
-  if assignment.size == 0 or words.size == 0 { return [] }
-  earlier = given_to(slot, assignment[..assignment.size - 1], words[..words.size - 1])
-  if assignment[assignment.size - 1].slot == slot {
-    earlier + [words[words.size - 1]]
-  } else {
-    earlier
   }
 }

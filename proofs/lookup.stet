@@ -1,5 +1,5 @@
 // The proof that a name finds its own slot's field or its own group's rounds, and no other.
-part of shorthand
+part of building
 
 // The record has the scope's names, in the same order.
 spec fn has_names_of(record: Record, scope: Scope, slots: [Slot]) -> Bool {
@@ -11,19 +11,19 @@ spec fn has_names_of(record: Record, scope: Scope, slots: [Slot]) -> Bool {
 }
 
 proof fn lookups_agree(
-  definition: Definition,
+  grammar: Grammar,
   record: Record,
   scope: Scope,
   assignment: [Place],
   words: [Text],
 ) {
-  require assignment.size == words.size, has_names_of(record, scope, definition.grammar.slots)
-  require definition.are_fields_of(scope, record.fields, assignment, words)
-  claim definition.answers_by_name(record, scope, assignment, words)
+  require assignment.size == words.size, has_names_of(record, scope, grammar.slots)
+  require are_fields_of(grammar, scope, record.fields, assignment, words)
+  claim answers_by_name(grammar, record, scope, assignment, words)
 }
 
 proof fn is_reported(
-  definition: Definition,
+  grammar: Grammar,
   record: Record,
   scope: Scope,
   assignment: [Place],
@@ -32,16 +32,18 @@ proof fn is_reported(
   around: [[Frozen<Field>]],
 ) {
   require span.from <= span.to <= words.size == assignment.size,
-    scope.lists_its_names(definition.grammar.slots)
-  require definition.are_fields_of(
+    scope.lists_its_names(grammar.slots)
+  require are_fields_of(
+    grammar,
     scope,
     record.fields,
     assignment[span.from..span.to],
     words[span.from..span.to],
   )
-  require follow_their_leaders(record.fields, around, scope, definition.grammar.slots)
+  require follow_their_leaders(record.fields, around, scope, grammar.slots)
   require record.groups.size == scope.groups.size and every at, group in scope.groups {
-    definition.reports_rounds(
+    reports_rounds(
+      grammar,
       record.groups[at],
       group,
       assignment,
@@ -51,17 +53,11 @@ proof fn is_reported(
     )
   }
 
-  claim definition.reports(record, scope, assignment, words, span, around) by {
-    unfold definition.reports(record, scope, assignment, words, span, around)
+  claim reports(grammar, record, scope, assignment, words, span, around) by {
+    unfold reports(grammar, record, scope, assignment, words, span, around)
   }
 
-  prove has_names_of(record, scope, definition.grammar.slots)
+  prove has_names_of(record, scope, grammar.slots)
 
-  lookups_agree(
-    definition,
-    record,
-    scope,
-    assignment[span.from..span.to],
-    words[span.from..span.to],
-  )
+  lookups_agree(grammar, record, scope, assignment[span.from..span.to], words[span.from..span.to])
 }
