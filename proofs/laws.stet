@@ -1,6 +1,8 @@
 // Rules that take more than one call to state. Only the prover uses this file.
 part of shorthand
 
+import ../slot { Slot }
+
 // How a call ends, as a value, so that two calls can be compared.
 type Answer = parsed(Record) | refused(Mismatch) | gave_up
 
