@@ -5,6 +5,7 @@ part of shorthand
 import ./meaning { every_try, fits, place_count, wins_tie }
 import ./pattern { Place }
 import ./reporting { reports }
+import ./scope { Span }
 
 // Each word is in a slot that accepts it, and together they make up the definition's pattern.
 spec fn Definition.is_valid(self, assignment: [Place], words: [Text]) -> Bool {

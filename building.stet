@@ -2,8 +2,9 @@
 part proofs/lookup
 
 import ./following {
-  Shared, are_shared_from, fill_followers, follow_their_leaders, has_outer_leaders, is_following,
-  outer_records_still_share, reaches_its_groups, starts_sharing, suits_slot,
+  Enclosing, fields_of, share_rightly, still_enclose, fill_followers, follow_their_leaders,
+  has_outer_leaders, is_following, outer_records_still_share, reaches_its_groups, starts_sharing,
+  suits_slot,
 }
 import ./notation { Grammar }
 import ./pattern { Place }
@@ -14,24 +15,51 @@ import ./reporting {
 import ./scope { NamedGroup, Scope, Span, is_unused_or_allowed }
 import ./slot { Slot }
 
-// Returns the record of the words in `span`, which are the whole value or one round. `around` has
-// the fields of each record around it, from the outermost in, and `shared` has what each of those
-// shares with its rounds.
-internal fn build_record(
+// Returns the record of the whole value.
+internal fn build(grammar: Grammar, words: [Text], assignment: [Place]) -> Record {
+  proved require are_accepted(grammar, assignment, words)
+  proved require grammar.scope.is_within_limits(grammar.slots, assignment, 0, words.size)
+  claim never panics except ["deep recursion"]
+  claim reports(
+    grammar,
+    result,
+    grammar.scope,
+    assignment,
+    words,
+    Span { from: 0, to: words.size },
+    [],
+  )
+
+  var enclosing = List<Enclosing>()
+  build_record(
+    grammar,
+    grammar.scope,
+    words,
+    assignment,
+    Span { from: 0, to: words.size },
+    edit enclosing,
+  )
+}
+
+// Returns the record of the words in `span`, which are the whole value or one round. `enclosing`
+// has the records around it, from the outermost in.
+fn build_record(
   grammar: Grammar,
   scope: Scope,
   words: [Text],
   assignment: [Place],
   span: Span,
-  around: [[Frozen<Field>]],
-  edit shared: List<Shared>,
+  edit enclosing: List<Enclosing>,
 ) -> Record {
   require span.from <= span.to <= words.size == assignment.size
   proved require scope.is_sound(grammar.slots), are_accepted(grammar, assignment, words)
   proved require scope.is_within_limits(grammar.slots, assignment, span.from, span.to)
   proved require scope.has_its_leaders(grammar.slots, grammar.addresses)
-  proved require has_outer_leaders(around, scope, grammar), are_shared_from(around, shared, grammar)
-  claim are_shared_from(around, shared, grammar)
+  proved require has_outer_leaders(fields_of(enclosing), scope, grammar),
+    share_rightly(enclosing, grammar)
+
+  spec around = fields_of(old enclosing)
+  claim still_enclose(enclosing, around, grammar)
   claim never panics except ["deep recursion"]
   claim reports(grammar, result, scope, assignment, words, span, around) by {
     is_reported(grammar, result, scope, assignment, words, span, around)
@@ -39,27 +67,29 @@ internal fn build_record(
 
   var fields =
     build_fields(grammar, scope, words[span.from..span.to], assignment[span.from..span.to])
-  sources = fill_followers(edit fields, around, edit shared, scope, grammar)
+  sources = fill_followers(edit fields, edit enclosing, scope, grammar)
   if scope.groups.is_empty() { return Record { fields } }
 
-  inside = around + [fields[..]]
-  proof starts_sharing(fields, sources, around, inside, shared, grammar)
-  shared.push(Shared { sources })
+  spec own = fields
+  spec inside = around + [fields[..]]
   proof reaches_its_groups(fields, around, inside, scope, grammar)
+  record = Enclosing { fields, sources }
+  proof starts_sharing(record, enclosing, grammar)
+  enclosing.push(record)
 
   var groups = List<Group>()
   for at, group in scope.groups {
-    invariant are_shared_from(inside, shared, grammar)
+    invariant still_enclose(enclosing, inside, grammar)
     invariant groups.size == at and every done in 0..at {
       reports_rounds(grammar, groups[done], scope.groups[done], assignment, words, span, inside)
     }
 
-    groups.push(build_group(grammar, group, words, assignment, span, inside, edit shared))
+    groups.push(build_group(grammar, group, words, assignment, span, edit enclosing))
   }
 
-  proof outer_records_still_share(around, inside, shared, grammar)
-  _ = shared.pop()
-  Record { fields, groups }
+  proof outer_records_still_share(enclosing, around, own, grammar)
+  finished = enclosing.pop() else panic("it was pushed above")
+  Record { fields: finished.fields, groups }
 }
 
 fn build_group(
@@ -68,22 +98,22 @@ fn build_group(
   words: [Text],
   assignment: [Place],
   span: Span,
-  around: [[Frozen<Field>]],
-  edit shared: List<Shared>,
+  edit enclosing: List<Enclosing>,
 ) -> Group {
   require span.from <= span.to <= words.size == assignment.size
   proved require group.is_sound(grammar.slots), are_accepted(grammar, assignment, words)
   proved require group.is_within_limits(grammar.slots, assignment, span.from, span.to)
   proved require group.inside.has_its_leaders(grammar.slots, grammar.addresses)
-  proved require has_outer_leaders(around, group.inside, grammar),
-    are_shared_from(around, shared, grammar)
-  claim are_shared_from(around, shared, grammar)
+  proved require has_outer_leaders(fields_of(enclosing), group.inside, grammar),
+    share_rightly(enclosing, grammar)
+
+  spec around = fields_of(old enclosing)
+  claim still_enclose(enclosing, around, grammar)
   claim never panics except ["deep recursion"]
   claim reports_rounds(grammar, result, group, assignment, words, span, around)
 
-  rounds = group.rounds(assignment, span).map(
-    round => build_record(grammar, group.inside, words, assignment, round, around, edit shared)
-  )
+  rounds = group.rounds(assignment, span)
+    .map(round => build_record(grammar, group.inside, words, assignment, round, edit enclosing))
   Group { name: group.name, rounds, fields_before: group.fields_before }
 }
 

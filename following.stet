@@ -7,9 +7,10 @@ import ./record { Field }
 import ./scope { Address, Scope, leader_of }
 import ./slot { Slot }
 
-// What a record shares with the rounds inside it. If each round had its own copy of the words that
-// it follows, memory would grow with the square of the value's length.
-pub data Shared {
+// A record whose rounds are being built, and what it shares with them. If each round had its own
+// copy of the words that it follows, memory would grow with the square of the value's length.
+pub data Enclosing {
+  fields: List<Frozen<Field>>,
   // Where each field's words first came from, if that's a record further out.
   sources: List<Address?>,
   // The fields that rounds have made from this record's words, by the position of the field that
@@ -17,33 +18,34 @@ pub data Shared {
   followers: Map<(Size, Size), Frozen<Field>> = Map(),
 }
 
-// `fields` are one record's, with their written words and fixed defaults. `around` has the finished
-// fields of each record around it, from the outermost in. Returns the record's `sources`.
+// `fields` are one record's, with their written words and fixed defaults. `enclosing` has the
+// records around it, from the outermost in. Returns the record's `sources`.
 internal fn fill_followers(
   edit fields: List<Frozen<Field>>,
-  around: [[Frozen<Field>]],
-  edit shared: List<Shared>,
+  edit enclosing: List<Enclosing>,
   scope: Scope,
   grammar: Grammar,
 ) -> List<Address?> {
   proved require scope.is_sound(grammar.slots),
     scope.has_its_leaders(grammar.slots, grammar.addresses)
-  proved require has_outer_leaders(around, scope, grammar), suit_their_slots(fields, scope, grammar)
-  proved require are_shared_from(around, shared, grammar)
+  proved require has_outer_leaders(fields_of(enclosing), scope, grammar),
+    suit_their_slots(fields, scope, grammar)
+  proved require share_rightly(enclosing, grammar)
   proved require every at, index in scope.named_slots {
     if is_following(fields[at], grammar.slots[index]) { fields[at].words.size == 0 }
   }
 
+  spec around = fields_of(old enclosing)
   claim only_fills_followers(fields, old fields, scope, grammar)
   claim follow_their_leaders(fields, around, scope, grammar.slots)
-  claim are_shared_from(around, shared, grammar) and are_sources_of(fields, result, around)
+  claim still_enclose(enclosing, around, grammar) and are_sources_of(fields, result, around)
   claim never panics
 
   if not scope.named_slots.any(index => grammar.slots[index].default is some(:follows(_))) {
     return []
   }
 
-  var (next, sources) = links(fields, around, shared, scope, grammar)
+  var (next, sources) = links(fields, enclosing, scope, grammar)
   spec linked = sources
   prove are_safe(next, scope, grammar)
 
@@ -51,7 +53,7 @@ internal fn fill_followers(
   ends = chain_ends(next)
   for at, end in ends {
     invariant only_fills_followers(fields, old fields, scope, grammar)
-    invariant are_shared_from(around, shared, grammar) and sources.size == fields.size
+    invariant still_enclose(enclosing, around, grammar) and sources.size == fields.size
     invariant every item, field in fields {
       if item < at and ends[item] is some(last) {
         sources[item] == linked[last] and field.words == words_of(last, linked, old fields, around)
@@ -66,7 +68,7 @@ internal fn fill_followers(
     prove sources[last] == linked[last]
     if sources[last] is some(source) {
       sources[at] = source
-      fields[at] = shared_follower(index, source, around, edit shared, grammar)
+      fields[at] = shared_follower(index, source, edit enclosing, grammar)
     } else if last != at {
       prove fields[last].words == (old fields)[last].words
       fields[at] = Frozen.of(grammar.slots[index].default_field(fields[last].words))
@@ -81,14 +83,15 @@ internal fn fill_followers(
 // its words first came from in a record around it.
 fn links(
   fields: [Frozen<Field>],
-  around: [[Frozen<Field>]],
-  shared: [Shared],
+  enclosing: [Enclosing],
   scope: Scope,
   grammar: Grammar,
 ) -> (List<Size?>, List<Address?>) {
+  spec around = fields_of(enclosing)
+
   proved require scope.is_sound(grammar.slots),
     scope.has_its_leaders(grammar.slots, grammar.addresses)
-  proved require has_outer_leaders(around, scope, grammar), are_shared_from(around, shared, grammar)
+  proved require has_outer_leaders(around, scope, grammar), share_rightly(enclosing, grammar)
   proved require fields.size == scope.named_slots.size
   claim are_links(result.0, result.1, fields, around, scope, grammar)
   claim never panics
@@ -105,10 +108,10 @@ fn links(
     if fields[at].is_written { continue }
     some(:follows(name)) = grammar.slots[index].default else continue
     leader = grammar.addresses.get(name) else panic("a default only follows a slot")
-    if leader.depth == around.size {
+    if leader.depth == enclosing.size {
       next[at] = leader.field
     } else {
-      source = shared[leader.depth].source_of(leader)
+      source = enclosing[leader.depth].source_of(leader)
       spec words = around[leader.depth][leader.field].words
       prove field_at(source, around) is some(first) and first.words == words
       prove has_field_with_words(around[leader.depth], name, words)
@@ -122,7 +125,7 @@ fn links(
   (next, sources)
 }
 
-fn Shared.source_of(self, field: Address) -> Address {
+fn Enclosing.source_of(self, field: Address) -> Address {
   if @sources.get(field.field) is some(some(source)) { source } else { field }
 }
 
@@ -130,19 +133,22 @@ fn Shared.source_of(self, field: Address) -> Address {
 fn shared_follower(
   index: Size,
   source: Address,
-  around: [[Frozen<Field>]],
-  edit shared: List<Shared>,
+  edit enclosing: List<Enclosing>,
   grammar: Grammar,
 ) -> Frozen<Field> {
-  proved require are_shared_from(around, shared, grammar)
-  proved require field_at(source, around) is some(first) and could_take(index, first, grammar)
+  proved require share_rightly(enclosing, grammar)
+  proved require field_at(source, fields_of(enclosing)) is some(first)
+    and could_take(index, first, grammar)
+
+  spec around = fields_of(old enclosing)
   claim field_at(source, around) is some(first) and is_follower_of(first, result, index, grammar)
-  claim are_shared_from(around, shared, grammar)
+  claim still_enclose(enclosing, around, grammar)
   claim never panics
 
-  shared[source.depth].followers.get_or_insert_by(
+  edit outer = enclosing[source.depth]
+  outer.followers.get_or_insert_by(
     (source.field, index),
-    () => Frozen.of(grammar.slots[index].default_field(around[source.depth][source.field].words)),
+    () => Frozen.of(grammar.slots[index].default_field(outer.fields[source.field].words)),
   )
 }
 
@@ -214,16 +220,29 @@ pub spec fn are_sources_of(
   }
 }
 
+pub spec fn fields_of(enclosing: [Enclosing]) -> [[Frozen<Field>]] {
+  enclosing.map(record => record.fields[..])
+}
+
 // What each record shares is what a round would have made for itself.
-pub spec fn are_shared_from(around: [[Frozen<Field>]], shared: [Shared], grammar: Grammar) -> Bool {
+pub spec fn share_rightly(enclosing: [Enclosing], grammar: Grammar) -> Bool {
   opaque
 
-  shared.size == around.size and every depth, own in shared {
-    are_sources_of(around[depth], own.sources, around[..depth])
+  every depth, own in enclosing {
+    are_sources_of(own.fields, own.sources, fields_of(enclosing)[..depth])
       and every (at, index), field in own.followers {
-        at < around[depth].size and is_follower_of(around[depth][at], field, index, grammar)
+        at < own.fields.size and is_follower_of(own.fields[at], field, index, grammar)
       }
   }
+}
+
+// The records may have come to share more, but they have the fields that they had.
+pub spec fn still_enclose(
+  enclosing: [Enclosing],
+  around: [[Frozen<Field>]],
+  grammar: Grammar,
+) -> Bool {
+  identical(fields_of(enclosing), around) and share_rightly(enclosing, grammar)
 }
 
 spec fn is_follower_of(leader: Field, field: Field, index: Int, grammar: Grammar) -> Bool {

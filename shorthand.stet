@@ -11,11 +11,9 @@ pub module
 part answers, assigning, proofs/laws
 
 import scan
-import ./building { build_record }
-import ./following { Shared }
+import ./building
 import ./notation
 import ./record
-import ./scope { Span }
 import ./types
 import ./ways { try_slot }
 import ./wording { is_unclosed_at }
@@ -112,15 +110,5 @@ pub fn Definition.parse_words(self, words: [Text], max_steps: Size = default_max
   claim never panics except ["deep recursion", "deep values"]
   claim terminates
 
-  var shared = List<Shared>()
-  assignment = @assign(words, max_steps)
-  build_record(
-    @grammar,
-    @grammar.scope,
-    words,
-    assignment,
-    Span { from: 0, to: words.size },
-    [],
-    edit shared,
-  )
+  building.build(@grammar, words, @assign(words, max_steps))
 }

@@ -83,26 +83,19 @@ pub proof fn reaches_its_groups(
   claim every group in scope.groups { has_outer_leaders(inside, group.inside, grammar) }
 }
 
-pub proof fn starts_sharing(
-  fields: [Frozen<Field>],
-  sources: List<Address?>,
-  around: [[Frozen<Field>]],
-  inside: [[Frozen<Field>]],
-  shared: [Shared],
-  grammar: Grammar,
-) {
-  require identical(inside, around + [fields]), sources.size <= Size.max_items()
-  require are_shared_from(around, shared, grammar), are_sources_of(fields, sources, around)
-  claim are_shared_from(inside, shared + [Shared { sources }], grammar)
+pub proof fn starts_sharing(record: Enclosing, enclosing: [Enclosing], grammar: Grammar) {
+  require share_rightly(enclosing, grammar), record.followers.size == 0
+  require are_sources_of(record.fields, record.sources, fields_of(enclosing))
+  claim still_enclose(enclosing + [record], fields_of(enclosing) + [record.fields[..]], grammar)
 }
 
 pub proof fn outer_records_still_share(
+  enclosing: [Enclosing],
   around: [[Frozen<Field>]],
-  inside: [[Frozen<Field>]],
-  shared: [Shared],
+  fields: [Frozen<Field>],
   grammar: Grammar,
 ) {
-  require inside.size == around.size + 1 and identical(inside[..around.size], around)
-  require are_shared_from(inside, shared, grammar)
-  claim shared.size == inside.size and are_shared_from(around, shared[..around.size], grammar)
+  require still_enclose(enclosing, around + [fields], grammar)
+  claim enclosing.size == around.size + 1 and identical(enclosing[around.size].fields[..], fields)
+  claim still_enclose(enclosing[..around.size], around, grammar)
 }
