@@ -67,13 +67,13 @@ fn build_record(
 
   var fields =
     build_fields(grammar, scope, words[span.from..span.to], assignment[span.from..span.to])
-  sources = fill_followers(edit fields, edit enclosing, scope, grammar)
+  origins = fill_followers(edit fields, edit enclosing, scope, grammar)
   if scope.groups.is_empty() { return Record { fields } }
 
   spec own = fields
   spec inside = around + [fields[..]]
   proof reaches_its_groups(fields, around, inside, scope, grammar)
-  record = Enclosing { fields, sources }
+  record = Enclosing { fields, origins }
   proof starts_sharing(record, enclosing, grammar)
   enclosing.push(record)
 

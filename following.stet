@@ -12,14 +12,20 @@ import ./slot { Slot }
 pub data Enclosing {
   fields: List<Frozen<Field>>,
   // Where each field's words first came from, if that's a record further out.
-  sources: List<Address?>,
+  origins: List<Address?>,
   // The fields that rounds have made from this record's words, by the position of the field that
   // has those, and the slot that follows it.
   followers: Map<(Size, Size), Frozen<Field>> = Map(),
 }
 
+// Where a field's words come from.
+type Source =
+  | own             // They're written, or its fixed default, or it has none.
+  | sibling(Size)   // It follows the field at this position in its own record.
+  | outer(Address)  // It follows a field further out, whose words first came from this one.
+
 // `fields` are one record's, with their written words and fixed defaults. `enclosing` has the
-// records around it, from the outermost in. Returns the record's `sources`.
+// records around it, from the outermost in. Returns the record's `origins`.
 internal fn fill_followers(
   edit fields: List<Frozen<Field>>,
   edit enclosing: List<Enclosing>,
@@ -38,117 +44,114 @@ internal fn fill_followers(
   spec around = fields_of(old enclosing)
   claim only_fills_followers(fields, old fields, scope, grammar)
   claim follow_their_leaders(fields, around, scope, grammar.slots)
-  claim still_enclose(enclosing, around, grammar) and are_sources_of(fields, result, around)
+  claim still_enclose(enclosing, around, grammar) and are_origins_of(fields, result, around)
   claim never panics
 
   if not scope.named_slots.any(index => grammar.slots[index].default is some(:follows(_))) {
     return []
   }
 
-  var (next, sources) = links(fields, enclosing, scope, grammar)
-  spec linked = sources
-  prove are_safe(next, scope, grammar)
+  sources = List.filled_by(fields.size, at => source_of(at, fields[at], enclosing, scope, grammar))
+  prove are_sources(sources, fields, around, scope, grammar)
 
   // A leader in this record may be waiting for its own words, so each chain is walked to its end.
+  next = sources.map(source => source.sibling_at())
+  prove are_safe(next, scope, grammar)
   ends = chain_ends(next)
   for at, end in ends {
     invariant only_fills_followers(fields, old fields, scope, grammar)
-    invariant still_enclose(enclosing, around, grammar) and sources.size == fields.size
+    invariant still_enclose(enclosing, around, grammar)
     invariant every item, field in fields {
       if item < at and ends[item] is some(last) {
-        sources[item] == linked[last] and field.words == words_of(last, linked, old fields, around)
+        field.words == words_of(last, sources, old fields, around)
       } else {
-        sources[item] == linked[item] and field.words == (old fields)[item].words
+        field.words == (old fields)[item].words
       }
     }
 
     last = end else continue
     index = scope.named_slots[at]
-    proof takes_the_words_of_its_end(at, last, next, linked, old fields, around, scope, grammar)
-    prove sources[last] == linked[last]
-    if sources[last] is some(source) {
-      sources[at] = source
-      fields[at] = shared_follower(index, source, edit enclosing, grammar)
+    proof takes_the_words_of_its_end(at, last, next, sources, old fields, around, scope, grammar)
+    if sources[last] is :outer(origin) {
+      fields[at] = shared_follower(index, origin, edit enclosing, grammar)
     } else if last != at {
       prove fields[last].words == (old fields)[last].words
       fields[at] = Frozen.of(grammar.slots[index].default_field(fields[last].words))
     }
   }
 
-  proof ends_give_the_leaders_words(fields, ends, next, linked, old fields, around, scope, grammar)
-  sources
+  proof ends_give_the_leaders_words(fields, ends, sources, old fields, around, scope, grammar)
+
+  // Only a record's own rounds ask for its origins.
+  if scope.groups.is_empty() { return [] }
+  ends.map(end => sources[try end].origin())
 }
 
-// For each field that follows another, returns either that one's position in this record, or where
-// its words first came from in a record around it.
-fn links(
-  fields: [Frozen<Field>],
+// `field` is at position `at` in a record of this scope.
+fn source_of(
+  at: Size,
+  field: Field,
   enclosing: [Enclosing],
   scope: Scope,
   grammar: Grammar,
-) -> (List<Size?>, List<Address?>) {
+) -> Source {
   spec around = fields_of(enclosing)
 
   proved require scope.is_sound(grammar.slots),
     scope.has_its_leaders(grammar.slots, grammar.addresses)
   proved require has_outer_leaders(around, scope, grammar), share_rightly(enclosing, grammar)
-  proved require fields.size == scope.named_slots.size
-  claim are_links(result.0, result.1, fields, around, scope, grammar)
+  proved require at < scope.named_slots.size
+  claim is_source(result, at, field, around, scope, grammar)
   claim never panics
 
-  var next = List<Size?>.filled(fields.size, none)
-  var sources = List<Address?>.filled(fields.size, none)
-  for at, index in scope.named_slots {
-    invariant next.size == sources.size == fields.size
-    invariant every later in at..fields.size { next[later] is none and sources[later] is none }
-    invariant every done in 0..at {
-      is_link(next[done], sources[done], done, fields[done], around, scope, grammar)
-    }
+  if field.is_written { return :own }
+  slot = grammar.slots[scope.named_slots[at]]
+  some(:follows(name)) = slot.default else return :own
+  leader = grammar.addresses.get(name) else panic("a default only follows a slot")
+  if leader.depth == enclosing.size { return :sibling(leader.field) }
 
-    if fields[at].is_written { continue }
-    some(:follows(name)) = grammar.slots[index].default else continue
-    leader = grammar.addresses.get(name) else panic("a default only follows a slot")
-    if leader.depth == enclosing.size {
-      next[at] = leader.field
-    } else {
-      source = enclosing[leader.depth].source_of(leader)
-      spec words = around[leader.depth][leader.field].words
-      prove field_at(source, around) is some(first) and first.words == words
-      prove has_field_with_words(around[leader.depth], name, words)
-      prove grammar.slots[index].can_follow(grammar.slots[leader.slot], grammar.separators)
-      prove grammar.slots[leader.slot].could_hold(words, grammar.separators)
-      prove grammar.slots[index].could_hold(words, grammar.separators)
-      sources[at] = source
-    }
-  }
-
-  (next, sources)
+  origin = enclosing[leader.depth].origin_of(leader)
+  spec words = around[leader.depth][leader.field].words
+  prove field_at(origin, around) is some(first) and first.words == words
+  prove has_field_with_words(around[leader.depth], name, words)
+  prove slot.can_follow(grammar.slots[leader.slot], grammar.separators)
+  prove grammar.slots[leader.slot].could_hold(words, grammar.separators)
+  prove slot.could_hold(words, grammar.separators)
+  :outer(origin)
 }
 
-fn Enclosing.source_of(self, field: Address) -> Address {
-  if @sources.get(field.field) is some(some(source)) { source } else { field }
+fn Source.sibling_at(self) -> Size? {
+  if self is :sibling(at) { at } else { none }
 }
 
-// Returns the field of the slot at `index`, when it has the words of the one at `source`.
+fn Source.origin(self) -> Address? {
+  if self is :outer(origin) { origin } else { none }
+}
+
+fn Enclosing.origin_of(self, field: Address) -> Address {
+  if @origins.get(field.field) is some(some(origin)) { origin } else { field }
+}
+
+// Returns the field of the slot at `index`, when it has the words of the one at `origin`.
 fn shared_follower(
   index: Size,
-  source: Address,
+  origin: Address,
   edit enclosing: List<Enclosing>,
   grammar: Grammar,
 ) -> Frozen<Field> {
   proved require share_rightly(enclosing, grammar)
-  proved require field_at(source, fields_of(enclosing)) is some(first)
+  proved require field_at(origin, fields_of(enclosing)) is some(first)
     and could_take(index, first, grammar)
 
   spec around = fields_of(old enclosing)
-  claim field_at(source, around) is some(first) and is_follower_of(first, result, index, grammar)
+  claim field_at(origin, around) is some(first) and is_follower_of(first, result, index, grammar)
   claim still_enclose(enclosing, around, grammar)
   claim never panics
 
-  edit outer = enclosing[source.depth]
+  edit outer = enclosing[origin.depth]
   outer.followers.get_or_insert_by(
-    (source.field, index),
-    () => Frozen.of(grammar.slots[index].default_field(outer.fields[source.field].words)),
+    (origin.field, index),
+    () => Frozen.of(grammar.slots[index].default_field(outer.fields[origin.field].words)),
   )
 }
 
@@ -207,14 +210,14 @@ spec fn field_at(address: Address, around: [[Frozen<Field>]]) -> Frozen<Field>? 
   (try around.get(address.depth)).get(address.field)
 }
 
-// Each field that has a source has the same words as that.
-pub spec fn are_sources_of(
+// Each field that has an origin has the same words as that.
+pub spec fn are_origins_of(
   fields: [Frozen<Field>],
-  sources: [Address?],
+  origins: [Address?],
   around: [[Frozen<Field>]],
 ) -> Bool {
-  sources.size <= fields.size and every at, source in sources {
-    if source is some(address) {
+  origins.size <= fields.size and every at, origin in origins {
+    if origin is some(address) {
       field_at(address, around) is some(first) and first.words == fields[at].words
     }
   }
@@ -229,7 +232,7 @@ pub spec fn share_rightly(enclosing: [Enclosing], grammar: Grammar) -> Bool {
   opaque
 
   every depth, own in enclosing {
-    are_sources_of(own.fields, own.sources, fields_of(enclosing)[..depth])
+    are_origins_of(own.fields, own.origins, fields_of(enclosing)[..depth])
       and every (at, index), field in own.followers {
         at < own.fields.size and is_follower_of(own.fields[at], field, index, grammar)
       }
@@ -269,23 +272,20 @@ spec fn could_take(index: Int, leader: Field, grammar: Grammar) -> Bool {
     and slot.could_hold(leader.words, grammar.separators)
 }
 
-spec fn are_links(
-  next: [Size?],
-  sources: [Address?],
+spec fn are_sources(
+  sources: [Source],
   fields: [Frozen<Field>],
   around: [[Frozen<Field>]],
   scope: Scope,
   grammar: Grammar,
 ) -> Bool {
-  next.size == sources.size == fields.size == scope.named_slots.size and every at, link in next {
-    is_link(link, sources[at], at, fields[at], around, scope, grammar)
-  }
+  sources.size == fields.size == scope.named_slots.size
+    and every at, source in sources { is_source(source, at, fields[at], around, scope, grammar) }
 }
 
-// A field that follows has a link or a source, and any other has neither.
-spec fn is_link(
-  link: Size?,
-  source: Address?,
+// A field's words are its own unless it follows, and then the source has its leader's.
+spec fn is_source(
+  source: Source,
   at: Int,
   field: Field,
   around: [[Frozen<Field>]],
@@ -293,31 +293,29 @@ spec fn is_link(
   grammar: Grammar,
 ) -> Bool {
   slot = slot_at(at, scope, grammar) else return false
-  if field.is_written { return link is none and source is none }
-  some(:follows(name)) = slot.default else return link is none and source is none
-  if link is some(to) {
-    return source is none
-      and slot_at(to, scope, grammar) is some(leader)
+  if field.is_written { return source is :own }
+  some(:follows(name)) = slot.default else return source is :own
+  match source {
+    :own => false
+    :sibling(to) => slot_at(to, scope, grammar) is some(leader)
       and leader.name == name
       and can_follow(at, to, scope, grammar)
+    :outer(origin) => field_at(origin, around) is some(first)
+      and slot.could_hold(first.words, grammar.separators)
+      and any outer in around { has_field_with_words(outer, name, first.words) }
   }
-
-  source is some(address)
-    and field_at(address, around) is some(first)
-    and slot.could_hold(first.words, grammar.separators)
-    and any outer in around { has_field_with_words(outer, name, first.words) }
 }
 
 // The words that a chain gets from its last field.
 spec fn words_of(
   last: Int,
-  sources: [Address?],
+  sources: [Source],
   fields: [Frozen<Field>],
   around: [[Frozen<Field>]],
 ) -> [Text] {
   if not 0 <= last < min(sources.size, fields.size) { return [] }
-  if sources[last] is some(source) {
-    first = field_at(source, around) else return []
+  if sources[last] is :outer(origin) {
+    first = field_at(origin, around) else return []
     first.words
   } else {
     fields[last].words

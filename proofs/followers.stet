@@ -5,17 +5,17 @@ proof fn takes_the_words_of_its_end(
   at: Int,
   last: Int,
   next: [Size?],
-  sources: [Address?],
+  sources: [Source],
   fields: [Frozen<Field>],
   around: [[Frozen<Field>]],
   scope: Scope,
   grammar: Grammar,
 ) {
-  require are_links(next, sources, fields, around, scope, grammar), are_safe(next, scope, grammar)
+  require are_sources(sources, fields, around, scope, grammar), are_safe(next, scope, grammar)
   require suit_their_slots(fields, scope, grammar)
-  require 0 <= at < next.size, 0 <= last < next.size, leads_to(next, at, last)
-  claim if sources[last] is some(source) {
-    field_at(source, around) is some(first) and could_take(scope.named_slots[at], first, grammar)
+  require 0 <= at < next.size, 0 <= last < next.size == sources.size, leads_to(next, at, last)
+  claim if sources[last] is :outer(origin) {
+    field_at(origin, around) is some(first) and could_take(scope.named_slots[at], first, grammar)
   } else {
     could_take(scope.named_slots[at], fields[last], grammar)
   }
@@ -27,17 +27,16 @@ proof fn takes_the_words_of_its_end(
 proof fn ends_give_the_leaders_words(
   filled: [Frozen<Field>],
   ends: [Size?],
-  next: [Size?],
-  sources: [Address?],
+  sources: [Source],
   fields: [Frozen<Field>],
   around: [[Frozen<Field>]],
   scope: Scope,
   grammar: Grammar,
 ) {
-  require are_links(next, sources, fields, around, scope, grammar), ends.size == next.size
+  require are_sources(sources, fields, around, scope, grammar), ends.size == sources.size
   require only_fills_followers(filled, fields, scope, grammar)
-  require every at, link in next {
-    if link is some(to) { to < ends.size and ends[at] == ends[to] } else { ends[at] == at }
+  require every at, source in sources {
+    if source is :sibling(to) { to < ends.size and ends[at] == ends[to] } else { ends[at] == at }
   }
 
   require every at, end in ends {
@@ -85,7 +84,7 @@ pub proof fn reaches_its_groups(
 
 pub proof fn starts_sharing(record: Enclosing, enclosing: [Enclosing], grammar: Grammar) {
   require share_rightly(enclosing, grammar), record.followers.size == 0
-  require are_sources_of(record.fields, record.sources, fields_of(enclosing))
+  require are_origins_of(record.fields, record.origins, fields_of(enclosing))
   claim still_enclose(enclosing + [record], fields_of(enclosing) + [record.fields[..]], grammar)
 }
 
