@@ -97,15 +97,15 @@ pub fn read(text: Str, custom_types: [CustomType] = []) -> Grammar fails scan.Pa
   }
 }
 
-// A slash or a comma only splits words if the definition has it as a keyword, so that other
-// definitions can take paths and the like.
+// A slash or a comma only splits words if some slot has it as a keyword, so that other definitions
+// can take paths and the like.
 fn Reader.separators(self) -> List<u8> {
   claim if succeeds {
     every byte in result { byte is '/' | ',' }
   }
 
   separators =
-    possible_separators.bytes.filter(byte => @keywords.any(keyword => keyword.text.bytes == [byte]))
+    possible_separators.bytes.filter(byte => @slots.any(slot => has_keyword(slot.types, byte)))
 
   // No value could ever match a keyword that would be split.
   for keyword in @keywords {
@@ -115,6 +115,10 @@ fn Reader.separators(self) -> List<u8> {
   }
 
   separators
+}
+
+fn has_keyword(types: [Type], byte: u8) -> Bool {
+  types.any(own => own is :keyword(keyword) and keyword.bytes == [byte])
 }
 
 // This comes last, since a separator may be declared after a default that has it.
@@ -326,7 +330,7 @@ fn Reader.named_group(edit self) -> Pattern {
   contents = @one_of()
   @input.expect_token("]")
 
-  has_commas = @eat_hash()
+  has_commas = @input.eat_token("#")
   count = if has_commas and @input.skip_to_token() != '{' {
     Count { min: 1, max: none }
   } else {
@@ -341,7 +345,7 @@ fn Reader.named_group(edit self) -> Pattern {
   fields_before = @scope.named_slots.size
   @scope.add_group(NamedGroup { name, count, fields_before, inside, pattern: proof_only(pattern) })
 
-  // A # declares a bare ',' where it stands.
+  // A # declares a bare ',' where it stands, which also makes the comma a separator.
   if has_commas {
     @add_slot(Slot {
       name: none,
@@ -352,13 +356,6 @@ fn Reader.named_group(edit self) -> Pattern {
   }
 
   pattern
-}
-
-fn Reader.eat_hash(edit self) -> Bool {
-  offset = @token_start()
-  if not @input.eat("#") { return false }
-  @keywords.push(Keyword { text: ",", offset })
-  true
 }
 
 fn Reader.add_name(edit self, name: Str, start: Size) {
@@ -429,7 +426,7 @@ fn Reader.default(edit self, types: [Type]) -> Default {
 // Reads the words up to the ">". They're written just as they would be in a value. Only the slot's
 // own separators are known yet, and `check_defaults` refuses a default that has any other.
 fn Reader.fixed_words(edit self, types: [Type]) -> FixedWords {
-  separators = possible_separators.bytes.filter(byte => types.has(:keyword("{Char(byte)}")))
+  separators = possible_separators.bytes.filter(byte => has_keyword(types, byte))
   stops = concat([separators, ">"])
 
   var default = List<Text>()
