@@ -379,48 +379,59 @@ fn Reader.slot(edit self) -> Slot {
 
   types: List<Type> = if @input.eat_token(":") { @types() } else { [@type_named(name, start)] }
   prove every slot_type in types { slot_type.is_from(@custom_types) }
-  default_start = @token_start()
-  @default_offsets[@slots.size] = default_start
-  default: Default? = if @input.eat("=") { @default(types) } else { none }
-  @input.expect_token(">")
-
-  if default is some(:fixed(fixed))
-      and problem_with_brackets(fixed, types, @input.skip_to_token()) is some(problem) {
-    fail @input.error_at(default_start, problem)
-  }
-
+  default = @default_and_end(types)
   Slot { name, types, count: @count(), default, depth: @scope.depth }
 }
 
-// `next` is what comes after the ">" that ended the default.
-fn problem_with_brackets(default: [Text], types: [Type], next: u8?) -> Text? {
-  if not default.any(word => word.has('<')) { return none }
+// Reads the rest of a slot, up to its ">", and decides what each "<" in its default means. One may
+// start the name of a slot to follow, or be part of a fixed word. Any other is a mistake.
+fn Reader.default_and_end(edit self, types: [Type]) -> Default? {
+  start = @token_start()
+  if not @input.eat("=") {
+    @input.expect_token(">")
+    return none
+  }
 
-  opened = default.filter(
-    word => words.has_bare(word, '<')
-      and not types.any(own => own is :keyword(keyword) and word.equals_no_case_ascii(keyword))
-  )
+  @default_offsets[@slots.size] = start
+  if @eat_leader_and_end() is some(name) { return :follows(name) }
+
+  fixed = @fixed_words(types)
+  @input.expect_token(">")
+  if not fixed.any(word => word.has('<')) { return :fixed(fixed) }
 
   // Neither of these can come after a slot, so that ">" was meant to close a name in the default.
-  if opened.size <= 1 and next is some(byte) and (byte == '>' or name_bytes.has(byte)) {
-    return "to follow a slot, the whole default has to be its <name>"
+  closes_a_name = @input.skip_to_token() is some(next) and (next == '>' or name_bytes.has(next))
+
+  // But that name only explains one "<". A second means that the default has run on into another
+  // slot, as in "<a: word = x <b: word = <c>>".
+  strays = fixed.filter(word => has_stray_bracket(word, types))
+  has_run_on = strays.size > 1
+
+  if closes_a_name and not has_run_on {
+    fail @input.error_at(start, "to follow a slot, the whole default has to be its <name>")
   }
 
-  "a > may be missing, since the default has a < in {try opened.first()}"
+  if strays.first() is some(word) {
+    fail @input.error_at(start, "a > may be missing, since the default has a < in {word}")
+  }
+
+  :fixed(fixed)
 }
 
-// This looks ahead for the second ">", since a fixed default may be a keyword such as "<b".
-fn Reader.default(edit self, types: [Type]) -> Default {
+// Reads "<name>>", or else nothing. Without the second ">", it may be a keyword such as "<b".
+fn Reader.eat_leader_and_end(edit self) -> Text? {
   var ahead = @input
-  if ahead.eat_token("<") {
-    name = ahead.eat_word(name_bytes)
-    if not name.is_empty() and ahead.eat_token(">") and ahead.skip_to_token() == '>' {
-      @input = ahead
-      return :follows(name)
-    }
-  }
+  if not ahead.eat_token("<") { return none }
+  name = ahead.eat_word(name_bytes)
+  if name.is_empty() or not ahead.eat_token(">") or not ahead.eat_token(">") { return none }
+  @input = ahead
+  name
+}
 
-  :fixed(@fixed_words(types))
+// A fixed word can only have a "<" in quotes or parentheses, unless it's a keyword of its slot.
+fn has_stray_bracket(word: Str, types: [Type]) -> Bool {
+  words.has_bare(word, '<')
+    and not types.any(own => own is :keyword(keyword) and word.equals_no_case_ascii(keyword))
 }
 
 // Reads the words up to the ">". They're written just as they would be in a value. Only the slot's
