@@ -13,9 +13,10 @@
 //     count    = "?" | "*" | "+" | range
 //     range    = "{" number ("," number?)? "}"
 import scan
-import ./proofs/limits { declares, has_member, mentions, total_mentions }
-import ./pattern { Count, Pattern, Rounds, optional }
-import ./scope { Address, NamedGroup, Scope, later_slots_change_nothing, leader_of }
+import ./declarations { Declarations }
+import ./proofs/limits { has_member, mentions, total_mentions }
+import ./pattern { Count, Pattern, optional }
+import ./scope { Address, Scope, later_slots_change_nothing, leader_of }
 import ./slot { Default, FixedWords, Slot, has_distinct_names, have_labels }
 import ./types { BuiltIn, CustomType, Type }
 import ./words
@@ -47,24 +48,11 @@ pub type Grammar {
 type Reader {
   input: scan.Scanner,
   custom_types: [CustomType],
-  slots: List<Slot> = [],
-  scope: Scope = Scope {},  // The innermost one that's being read.
-  names: Set<Text> = Set(),
-  addresses: Map<Text, Address> = Map(),
+  declared: Declarations = Declarations(),
   keywords: List<Keyword> = [],
   default_offsets: Map<Size, Size> = Map(),  // The key is the slot's position.
 }
-  claim has_distinct_names(@slots) and have_labels(@slots)
-  claim every slot in @slots {
-    if slot.name is some(name) { @names.has(name) } else { slot.default is none }
-  }
-
-  claim @scope.is_sound(@slots) and @scope.end == @slots.size
-  claim every group in @scope.groups { @names.has(group.name) }
-  claim every name, address in @addresses {
-    address.slot < @slots.size and @slots[address.slot].name == name
-  }
-  claim every slot in @slots { slot.has_types_from(@custom_types) }
+  claim every slot in @declared.slots { slot.has_types_from(@custom_types) }
 
   claim every method { identical(@custom_types, old @custom_types) }
 
@@ -87,12 +75,12 @@ pub fn read(text: Str, custom_types: [CustomType] = []) -> Grammar fails scan.Pa
 
   separators = reader.separators()
   reader.check_defaults(separators)
-  reader.check_followers(reader.scope, [], separators)
+  reader.check_followers(reader.declared.scope, [], separators)
   Grammar {
     pattern,
-    slots: reader.slots,
-    scope: reader.scope,
-    addresses: reader.addresses,
+    slots: reader.declared.slots,
+    scope: reader.declared.scope,
+    addresses: reader.declared.addresses,
     separators,
   }
 }
@@ -104,8 +92,9 @@ fn Reader.separators(self) -> List<u8> {
     every byte in result { byte is '/' | ',' }
   }
 
-  separators =
-    possible_separators.bytes.filter(byte => @slots.any(slot => has_keyword(slot.types, byte)))
+  separators = possible_separators.bytes.filter(
+    byte => @declared.slots.any(slot => has_keyword(slot.types, byte))
+  )
 
   // No value could ever match a keyword that would be split.
   for keyword in @keywords {
@@ -123,9 +112,9 @@ fn has_keyword(types: [Type], byte: u8) -> Bool {
 
 // This comes last, since a separator may be declared after a default that has it.
 fn Reader.check_defaults(self, separators: [u8]) {
-  claim succeeds == every slot in @slots { slot.could_take_default(separators) }
+  claim succeeds == every slot in @declared.slots { slot.could_take_default(separators) }
 
-  for index, slot in @slots {
+  for index, slot in @declared.slots {
     if slot.problem_with_default(separators) is some(problem) {
       fail @wrong_default(index, problem)
     }
@@ -134,9 +123,9 @@ fn Reader.check_defaults(self, separators: [u8]) {
 
 // `around` has the named slots of each scope around this one, from the outermost in.
 fn Reader.check_followers(self, scope: Scope, around: [[Size]], separators: [u8]) {
-  proved require scope.is_sound(@slots), around.size == scope.depth
+  proved require scope.is_sound(@declared.slots), around.size == scope.depth
   claim if succeeds {
-    scope.has_its_leaders(@slots, @addresses)
+    scope.has_its_leaders(@declared.slots, @declared.addresses)
       and every index in scope.first..scope.end { @is_checked(index, around, separators) }
   }
 
@@ -151,7 +140,7 @@ fn Reader.check_followers(self, scope: Scope, around: [[Size]], separators: [u8]
 
   for at, group in scope.groups {
     invariant every done in scope.groups[..at] {
-      done.inside.has_its_leaders(@slots, @addresses)
+      done.inside.has_its_leaders(@declared.slots, @declared.addresses)
         and every index in done.inside.first..done.inside.end {
           @is_checked(index, in_reach, separators)
         }
@@ -166,9 +155,9 @@ fn Reader.check_follower(self, index: Size, in_reach: [[Size]], separators: [u8]
     @is_checked(index, in_reach, separators) and @follows_within(index, in_reach.size)
   }
 
-  some(:follows(name)) = @slots[index].default else return
-  leader = @addresses.get(name) else {
-    if @names.has(name) {
+  some(:follows(name)) = @declared.slots[index].default else return
+  leader = @declared.addresses.get(name) else {
+    if @declared.names.has(name) {
       fail @wrong_default(index, "{name} is a group, and not a slot")
     }
 
@@ -182,7 +171,8 @@ fn Reader.check_follower(self, index: Size, in_reach: [[Size]], separators: [u8]
     fail @wrong_default(index, "{name} is in a named group that this slot isn't in")
   }
 
-  if @slots[index].problem_with_following(@slots[leader.slot], separators) is some(problem) {
+  if @declared.slots[index].problem_with_following(@declared.slots[leader.slot], separators)
+      is some(problem) {
     fail @wrong_default(index, problem)
   }
 }
@@ -193,11 +183,11 @@ fn Reader.wrong_default(self, index: Size, problem: Str) -> scan.ParseError {
 
 fn Reader.one_of(edit self) -> Pattern {
   max_depth max_nesting + 1
-  claim if succeeds { @has_read([result], old self) }
+  claim if succeeds { @declared.has_added([result], old @declared) }
 
   var parts: List<Pattern> = [@some_of()]
   while @input.eat_token("|") {
-    invariant @has_read(parts, old self)
+    invariant @declared.has_added(parts, old @declared)
 
     parts.push(@some_of())
   }
@@ -206,7 +196,7 @@ fn Reader.one_of(edit self) -> Pattern {
 }
 
 fn Reader.some_of(edit self) -> Pattern {
-  claim if succeeds { @has_read([result], old self) }
+  claim if succeeds { @declared.has_added([result], old @declared) }
 
   var parts: List<Pattern> = [@all_of()]
   while @input.eat_token("||") { parts.push(@all_of()) }
@@ -215,7 +205,7 @@ fn Reader.some_of(edit self) -> Pattern {
 }
 
 fn Reader.all_of(edit self) -> Pattern {
-  claim if succeeds { @has_read([result], old self) }
+  claim if succeeds { @declared.has_added([result], old @declared) }
 
   var parts: List<Pattern> = [@sequence()]
   while @input.eat_token("&&") { parts.push(@sequence()) }
@@ -224,11 +214,11 @@ fn Reader.all_of(edit self) -> Pattern {
 }
 
 fn Reader.sequence(edit self) -> Pattern {
-  claim if succeeds { @has_read([result], old self) }
+  claim if succeeds { @declared.has_added([result], old @declared) }
 
   var parts: List<Pattern> = [@part()]
   while @input.skip_to_token() is some('[' | '<' | '\'' | '"') {
-    invariant @has_read(parts, old self)
+    invariant @declared.has_added(parts, old @declared)
 
     parts.push(@part())
   }
@@ -254,7 +244,7 @@ fn paired_up(parts: [Pattern], is_sequence: Bool) -> Pattern {
 
 fn Reader.part(edit self) -> Pattern {
   claim if succeeds { @input.remaining() < (old self).input.remaining() }
-  claim if succeeds { @has_read([result], old self) }
+  claim if succeeds { @declared.has_added([result], old @declared) }
 
   if @input.eat_token("[") { return @bracket() }
 
@@ -262,45 +252,19 @@ fn Reader.part(edit self) -> Pattern {
     @slot()
   } else {
     keyword = @keyword() else fail @input.error(expected_a_part)
-    Slot { name: none, types: [keyword], count: @count(), depth: @scope.depth }
+    Slot { name: none, types: [keyword], count: @count(), depth: @declared.scope.depth }
   }
 
   if @input.skip_to_token() == '#' {
     fail @input.error("only a named group takes a #, as in [items: <word>]#")
   }
 
-  part = Pattern.slot(@slots.size, slot.count)
-  @add_slot(slot)
-  part
-}
-
-fn Reader.add_slot(edit self, take slot: Slot) {
-  proved require @can_add(slot)
-  claim @has_read([:slot((old self).slots.size, (old slot).count)], old self)
-  claim (old slot).count.is_limited() or @scope.members == old @scope.members
-
-  @scope.members = proof_only(
-    @scope.members
-      + if slot.count.is_limited() { [Pattern.slot(@slots.size, slot.count)] } else { [] }
-  )
-  if slot.name is some(name) {
-    @addresses[name] = Address {
-      slot: @slots.size,
-      depth: slot.depth,
-      field: @scope.named_slots.size,
-    }
-
-    @scope.named_slots.push(@slots.size)
-  }
-
-  @slots.push(slot)
-  proof later_slots_change_nothing((old self).scope, (old self).slots, @slots)
-  @scope.end = @slots.size
+  @declared.add_slot(slot)
 }
 
 // Reads what comes after a "[", which may or may not be a named group.
 fn Reader.bracket(edit self) -> Pattern {
-  claim if succeeds { @has_read([result], old self) }
+  claim if succeeds { @declared.has_added([result], old @declared) }
 
   if @input.skip_to_token() is some(first) and name_bytes.has(first) { return @named_group() }
 
@@ -316,7 +280,7 @@ fn Reader.bracket(edit self) -> Pattern {
 }
 
 fn Reader.named_group(edit self) -> Pattern {
-  claim if succeeds { @has_read([result], old self) }
+  claim if succeeds { @declared.has_added([result], old @declared) }
 
   start = @token_start()
   name = @input.eat_word(name_bytes)
@@ -325,8 +289,7 @@ fn Reader.named_group(edit self) -> Pattern {
   if not @input.eat_token(":") { fail @input.error_at(start, expected_a_part) }
   @add_name(name, start)
 
-  depth = @scope.depth
-  outside = replace(edit @scope, Scope { first: @slots.size, end: @slots.size, depth: depth + 1 })
+  outside = @declared.open_group()
   contents = @one_of()
   @input.expect_token("]")
 
@@ -337,39 +300,23 @@ fn Reader.named_group(edit self) -> Pattern {
     @count()
   }
 
-  comma: Size? = if has_commas { @slots.size } else { none }
-  pattern = Pattern.rounds(contents, Box.of(Rounds { count, depth, comma }))
-
-  proof later_slots_change_nothing(outside, old @slots, @slots)
-  inside = replace(edit @scope, outside)
-  fields_before = @scope.named_slots.size
-  @scope.add_group(NamedGroup { name, count, fields_before, inside, pattern: proof_only(pattern) })
-
-  // A # declares a bare ',' where it stands, which also makes the comma a separator.
-  if has_commas {
-    @add_slot(Slot {
-      name: none,
-      types: [:keyword(",")],
-      count: Count { min: 0, max: none },
-      depth,
-    })
-  }
-
-  pattern
+  proof later_slots_change_nothing(outside, (old self).declared.slots, @declared.slots)
+  @declared.close_group(outside, name, contents, count, has_commas)
 }
 
 fn Reader.add_name(edit self, name: Str, start: Size) {
-  if @names.has(name) {
-    owner = if @slots.any(slot => slot.name == name) { "slot" } else { "group" }
+  if @declared.owner_of(name) is some(owner) {
     fail @input.error_at(start, "there's already a {owner} named {name}")
   }
 
-  @names.add(name)
+  @declared.add_name(name)
 }
 
 fn Reader.slot(edit self) -> Slot {
   claim if succeeds {
-    @can_add(result) and every name in old @names { @names.has(name) }
+    @declared.can_add(result)
+      and result.has_types_from(@custom_types)
+      and every name in old @declared.names { @declared.names.has(name) }
   }
 
   start = @token_start()
@@ -380,7 +327,7 @@ fn Reader.slot(edit self) -> Slot {
   types: List<Type> = if @input.eat_token(":") { @types() } else { [@type_named(name, start)] }
   prove every slot_type in types { slot_type.is_from(@custom_types) }
   default = @default_and_end(types)
-  Slot { name, types, count: @count(), default, depth: @scope.depth }
+  Slot { name, types, count: @count(), default, depth: @declared.scope.depth }
 }
 
 // Reads the rest of a slot, up to its ">", and decides what each "<" in its default means. One may
@@ -392,7 +339,7 @@ fn Reader.default_and_end(edit self, types: [Type]) -> Default? {
     return none
   }
 
-  @default_offsets[@slots.size] = start
+  @default_offsets[@declared.slots.size] = start
   if @eat_leader_and_end() is some(name) { return :follows(name) }
 
   fixed = @fixed_words(types)
@@ -548,30 +495,6 @@ fn Reader.eat_bytes(edit self, size: Size) -> Text {
 
 // The rest of this file is for the proof.
 
-// It's in the same scope as `before`, and the parts have just what it has declared since then.
-spec fn Reader.has_read(self, parts: [Pattern], before: Reader) -> Bool {
-  @scope.first == before.scope.first
-    and @scope.depth == before.scope.depth
-    and before.slots.is_prefix_of(@slots)
-    and (every name in before.names { @names.has(name) })
-    and declares(parts, before.slots.size, @slots.size)
-    and every member in @scope.members {
-      before.scope.members.has(member) or any part in parts { has_member(part, member) }
-    }
-}
-
-spec fn Reader.can_add(self, slot: Slot) -> Bool {
-  slot.depth == @scope.depth
-    and slot.has_types_from(@custom_types)
-    and if slot.name is some(name) {
-      @names.has(name)
-        and (every other in @slots { other.name != name })
-        and every group in @scope.groups { group.name != name }
-    } else {
-      slot.types is [:keyword(_)] and slot.default is none
-    }
-}
-
 // If the slot follows a name, that's a slot's, and this one could hold whatever that one could.
 pub spec fn follows_safely(
   slot: Slot,
@@ -588,14 +511,14 @@ pub spec fn follows_safely(
 
 // If the slot's leader is no deeper than these scopes, it's in one of them.
 spec fn Reader.is_checked(self, index: Int, scopes: [[Size]], separators: [u8]) -> Bool {
-  slot = @slots.get(index) else return false
-  follows_safely(slot, @slots, @addresses, separators)
-    and if leader_of(slot, @addresses) is some(leader) and leader.depth < scopes.size {
+  slot = @declared.slots.get(index) else return false
+  follows_safely(slot, @declared.slots, @declared.addresses, separators)
+    and if leader_of(slot, @declared.addresses) is some(leader) and leader.depth < scopes.size {
       scopes[leader.depth].get(leader.field) == leader.slot
     }
 }
 
 spec fn Reader.follows_within(self, index: Int, depth: Int) -> Bool {
-  slot = @slots.get(index) else return false
-  if leader_of(slot, @addresses) is some(leader) { leader.depth < depth } else { true }
+  slot = @declared.slots.get(index) else return false
+  if leader_of(slot, @declared.addresses) is some(leader) { leader.depth < depth } else { true }
 }
