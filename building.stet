@@ -6,7 +6,7 @@ import ./following {
   has_outer_leaders, is_following, outer_records_still_share, reaches_its_groups, starts_sharing,
   suits_slot,
 }
-import ./notation { Grammar }
+import ./grammar { Grammar }
 import ./pattern { Place }
 import ./record { Field, Group, Record }
 import ./reporting {

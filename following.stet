@@ -2,7 +2,7 @@
 part proofs/followers
 
 import ./chains { Links, after, chain_ends, leads_to }
-import ./notation { Grammar }
+import ./grammar { Grammar }
 import ./record { Field }
 import ./scope { Address, Scope, leader_of }
 import ./slot { Slot }

@@ -14,10 +14,11 @@
 //     range    = "{" number ("," number?)? "}"
 import scan
 import ./declarations { Declarations }
-import ./proofs/limits { has_member, mentions, total_mentions }
+import ./grammar { Grammar }
 import ./pattern { Count, Pattern, optional }
-import ./scope { Address, Scope, later_slots_change_nothing, leader_of }
-import ./slot { Default, FixedWords, Slot, has_distinct_names, have_labels }
+import ./proofs/limits { has_member, mentions, total_mentions }
+import ./scope { later_slots_change_nothing }
+import ./slot { Default, FixedWords, Slot }
 import ./types { BuiltIn, CustomType, Type }
 import ./words
 
@@ -28,22 +29,6 @@ const expected_a_part = "expected a <slot>, a 'keyword' or a [group]"
 const possible_separators = "/,"
 const digits = ascii_set_where(c => c is '0'..='9')
 const name_bytes = ascii_set_where(c => c is 'a'..='z' | 'A'..='Z' | '0'..='9' | '_' | '-')
-
-// The pattern refers to the slots by their positions, which are in the order they were declared.
-pub type Grammar {
-  pub readonly pattern: Pattern,
-  pub readonly slots: List<Slot>,
-  pub readonly scope: Scope,
-  pub readonly addresses: Map<Text, Address>,
-  pub readonly separators: List<u8>,
-}
-  claim @scope.first == @scope.depth == 0 and @scope.end == @slots.size
-  claim @scope.is_sound(@slots) and @scope.describes(@pattern)
-  claim has_distinct_names(@slots) and have_labels(@slots)
-  claim every byte in @separators { byte is '/' | ',' }
-  claim every slot in @slots { slot.could_take_default(@separators) }
-  claim every slot in @slots { follows_safely(slot, @slots, @addresses, @separators) }
-  claim @scope.has_its_leaders(@slots, @addresses)
 
 type Reader {
   input: scan.Scanner,
@@ -74,14 +59,9 @@ pub fn read(text: Str, custom_types: [CustomType] = []) -> Grammar fails scan.Pa
   }
 
   separators = reader.separators()
-  reader.check_defaults(separators)
-  reader.check_followers(reader.declared.scope, [], separators)
-  Grammar {
-    pattern,
-    slots: reader.declared.slots,
-    scope: reader.declared.scope,
-    addresses: reader.declared.addresses,
-    separators,
+  Grammar(pattern, reader.declared, separators) catch wrong {
+    offset = reader.default_offsets.get(wrong.slot) else panic("it has a default")
+    fail reader.input.error_at(offset, wrong.problem)
   }
 }
 
@@ -108,77 +88,6 @@ fn Reader.separators(self) -> List<u8> {
 
 fn has_keyword(types: [Type], byte: u8) -> Bool {
   types.any(own => own is :keyword(keyword) and keyword.bytes == [byte])
-}
-
-// This comes last, since a separator may be declared after a default that has it.
-fn Reader.check_defaults(self, separators: [u8]) {
-  claim succeeds == every slot in @declared.slots { slot.could_take_default(separators) }
-
-  for index, slot in @declared.slots {
-    if slot.problem_with_default(separators) is some(problem) {
-      fail @wrong_default(index, problem)
-    }
-  }
-}
-
-// `around` has the named slots of each scope around this one, from the outermost in.
-fn Reader.check_followers(self, scope: Scope, around: [[Size]], separators: [u8]) {
-  proved require scope.is_sound(@declared.slots), around.size == scope.depth
-  claim if succeeds {
-    scope.has_its_leaders(@declared.slots, @declared.addresses)
-      and every index in scope.first..scope.end { @is_checked(index, around, separators) }
-  }
-
-  in_reach = around + [scope.named_slots[..]]
-  for at, index in scope.named_slots {
-    invariant every done in scope.named_slots[..at] {
-      @is_checked(done, in_reach, separators) and @follows_within(done, in_reach.size)
-    }
-
-    @check_follower(index, in_reach, separators)
-  }
-
-  for at, group in scope.groups {
-    invariant every done in scope.groups[..at] {
-      done.inside.has_its_leaders(@declared.slots, @declared.addresses)
-        and every index in done.inside.first..done.inside.end {
-          @is_checked(index, in_reach, separators)
-        }
-    }
-
-    @check_followers(group.inside, in_reach, separators)
-  }
-}
-
-fn Reader.check_follower(self, index: Size, in_reach: [[Size]], separators: [u8]) {
-  claim if succeeds {
-    @is_checked(index, in_reach, separators) and @follows_within(index, in_reach.size)
-  }
-
-  some(:follows(name)) = @declared.slots[index].default else return
-  leader = @declared.addresses.get(name) else {
-    if @declared.names.has(name) {
-      fail @wrong_default(index, "{name} is a group, and not a slot")
-    }
-
-    fail @wrong_default(index, "there's no slot named {name}")
-  }
-
-  if leader.slot == index { fail @wrong_default(index, "a slot can't follow itself") }
-
-  // From outside a group, nothing would say which of its rounds to follow.
-  if in_reach.get(leader.depth)?.get(leader.field) != leader.slot {
-    fail @wrong_default(index, "{name} is in a named group that this slot isn't in")
-  }
-
-  if @declared.slots[index].problem_with_following(@declared.slots[leader.slot], separators)
-      is some(problem) {
-    fail @wrong_default(index, problem)
-  }
-}
-
-fn Reader.wrong_default(self, index: Size, problem: Str) -> scan.ParseError {
-  @input.error_at(@default_offsets.get(index) else panic("it has a default"), problem)
 }
 
 fn Reader.one_of(edit self) -> Pattern {
@@ -382,7 +291,7 @@ fn has_stray_bracket(word: Str, types: [Type]) -> Bool {
 }
 
 // Reads the words up to the ">". They're written just as they would be in a value. Only the slot's
-// own separators are known yet, and `check_defaults` refuses a default that has any other.
+// own separators are known yet, and the grammar refuses a default that has any other.
 fn Reader.fixed_words(edit self, types: [Type]) -> FixedWords {
   separators = possible_separators.bytes.filter(byte => has_keyword(types, byte))
   stops = concat([separators, ">"])
@@ -491,34 +400,4 @@ fn Reader.eat_bytes(edit self, size: Size) -> Text {
   text = Text(@input.rest[..size])
   _ = @input.eat(text)
   text
-}
-
-// The rest of this file is for the proof.
-
-// If the slot follows a name, that's a slot's, and this one could hold whatever that one could.
-pub spec fn follows_safely(
-  slot: Slot,
-  slots: [Slot],
-  addresses: Map<Text, Address>,
-  separators: [u8],
-) -> Bool {
-  some(:follows(name)) = slot.default else return true
-  addresses.get(name) is some(address)
-    and slots.get(address.slot) is some(leader)
-    and leader.name == name
-    and slot.can_follow(leader, separators)
-}
-
-// If the slot's leader is no deeper than these scopes, it's in one of them.
-spec fn Reader.is_checked(self, index: Int, scopes: [[Size]], separators: [u8]) -> Bool {
-  slot = @declared.slots.get(index) else return false
-  follows_safely(slot, @declared.slots, @declared.addresses, separators)
-    and if leader_of(slot, @declared.addresses) is some(leader) and leader.depth < scopes.size {
-      scopes[leader.depth].get(leader.field) == leader.slot
-    }
-}
-
-spec fn Reader.follows_within(self, index: Int, depth: Int) -> Bool {
-  slot = @declared.slots.get(index) else return false
-  if leader_of(slot, @declared.addresses) is some(leader) { leader.depth < depth } else { true }
 }

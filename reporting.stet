@@ -1,7 +1,7 @@
 // What a record has to show of an assignment, for the claims to refer to. None of this is compiled.
 // An assignment has the place of each word.
 import ./following { follow_their_leaders, suits_slot }
-import ./notation { Grammar }
+import ./grammar { Grammar }
 import ./pattern { Place }
 import ./record { Field, Group, Record }
 import ./scope { NamedGroup, Scope, Span, is_unused_or_allowed }

@@ -12,6 +12,7 @@ part answers, assigning, proofs/laws
 
 import scan
 import ./building
+import ./grammar { Grammar }
 import ./notation
 import ./record
 import ./types
@@ -62,7 +63,7 @@ OutOfSteps is Shown {
 }
 
 // Make a definition once, and parse any number of values with it.
-pub type Definition { grammar: notation.Grammar }
+pub type Definition { grammar: Grammar }
 
 pub fn Definition.new(text: Str, custom_types: [CustomType] = []) -> Definition
     fails DefinitionError {
