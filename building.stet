@@ -2,8 +2,8 @@
 part proofs/lookup
 
 import ./following {
-  Enclosing, fields_of, share_rightly, still_enclose, fill_followers, follow_their_leaders,
-  has_outer_leaders, is_following, outer_records_still_share, reaches_its_groups, starts_sharing,
+  Enclosing, fields_of, fill_followers, follow_their_leaders, has_outer_leaders, is_following,
+  outer_records_still_share, reaches_its_groups, share_rightly, starts_sharing, still_enclose,
   suits_slot,
 }
 import ./grammar { Grammar }

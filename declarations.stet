@@ -36,7 +36,7 @@ pub fn Declarations.add_name(edit self, name: Str) { @names.add(name) }
 // Returns the slot's pattern.
 internal fn Declarations.add_slot(edit self, take slot: Slot) -> Pattern {
   proved require @can_add(slot)
-  claim @has_added([result], old self)
+  claim result == :slot((old self).slots.size, (old slot).count) and @has_added([result], old self)
   claim (old slot).count.is_limited() or @scope.members == old @scope.members
 
   pattern = Pattern.slot(@slots.size, slot.count)
