@@ -4,7 +4,7 @@
 //     record = border.parse("red 2px")
 //     expect record.value("width") == :length(2.0, "px") and not record.is_written("style")
 //
-// README.md describes the notation.
+// README.md describes the notation, and NOTES.md has its finer rules.
 
 pub module
 

@@ -15,7 +15,7 @@ test "a length needs a known unit, unless it's zero" {
   expect BuiltIn.length.read(each("-2", "2", "px", "2pz", "0s", "2%", "2é")) is none
 }
 
-test "the length units are the ones that are documented" {
+test "the length units are the ones that the notes list" {
   listed = "px em rem ex ch lh vw vh vmin vmax cm mm q in pt pc".words().map(unit => Text(unit))
   expect length_units.sorted() == listed.sorted()
   for unit in listed {
@@ -31,7 +31,7 @@ test "a duration needs a known unit, unless it's zero, and has to be in range" {
   expect BuiltIn.duration.read(each("2", "s", "2px", "99999999999999999999h")) is none
 }
 
-// These are the units that README.md lists, from the largest to the smallest, in nanoseconds.
+// These are the units that NOTES.md lists, from the largest to the smallest, in nanoseconds.
 const duration_units: List<(Text, Int)> = [
   ("y", 365 * 86_400_000_000_000),
   ("w week weeks", 7 * 86_400_000_000_000),

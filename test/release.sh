@@ -14,6 +14,9 @@ releases() {
   cd "$work/$1"
   cat >src/main.stet
   stet add "$package" local/shorthand >/dev/null
+
+  # Any lookup by name draws a slow-guard warning, as README.md says. There should be no others.
+  if stet check 2>&1 | grep warning: | grep -v 'warning: slow-guard:'; then exit 1; fi
   stet release -o "$work/out/$1"
   printed=$("$work/out/$1")
   if [ "$printed" != "$2" ]; then
@@ -48,3 +51,7 @@ true
 false'
 
 example 'margin = ' | releases margin 'top: 0; right: auto; bottom: 0 (default); left: auto (default)'
+
+example 'edit_value' | releases editing '2px
+true
+width: 2px (default); color: red; note: (unset)'
