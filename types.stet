@@ -209,6 +209,8 @@ proof fn names_ignore_case(word: Str, other: Str) {
   prove rest.size == other_rest.size
   prove rest.lower_ascii() == other_rest.lower_ascii()
   chars_are_lowered(rest)
+
+  // The same goes for the other word.
   chars_are_lowered(other_rest)
 
   // The two start alike, and are alike in each character.

@@ -101,6 +101,8 @@ proof fn rounds_are_cut(
       uses_its_own_slots(contents, places, from, cut)
       prove every at in from..cut { group.has(places[at]) }
       one_round(group, contents, places, from, cut)
+
+      // A comma is in no round.
       no_words_no_rounds(group, contents, places, cut, next)
       rounds_are_cut(group, number - 1, contents, depth, comma, places, next, to)
 

@@ -54,9 +54,11 @@ proof fn is_reported(
   }
 
   claim reports(grammar, record, scope, assignment, words, span, around) by {
+    // The requirements and `lookups_agree` give each of its parts.
     unfold reports(grammar, record, scope, assignment, words, span, around)
   }
 
+  // The fields and groups were built in the order that the scope lists them.
   prove has_names_of(record, scope, grammar.slots)
 
   lookups_agree(grammar, record, scope, assignment[span.from..span.to], words[span.from..span.to])
