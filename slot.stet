@@ -60,13 +60,10 @@ pub inline fn Slot.accepts(self, word: Str, separators: [u8]) -> Bool {
 // The rule for `accepts`. This asks each type by itself, so it has an answer even where a caller's
 // own type would panic on the word, and what's proved with it holds in every program.
 pub spec fn Slot.should_accept(self, word: Str, separators: [u8]) -> Bool {
-  claim if result { @any_type_reads(word) }
-
-  if word.size == 1 and separators.has(word[0]) {
-    any slot_type in @types { slot_type is :keyword(keyword) and keyword == word }
-  } else {
-    @any_type_reads(word)
-  }
+  @any_type_reads(word)
+    and if word.size == 1 and separators.has(word[0]) {
+      any slot_type in @types { slot_type is :keyword(keyword) and keyword == word }
+    }
 }
 
 // This only asks the types, and so is true of a separator that the slot may not accept.
@@ -216,6 +213,12 @@ pub fn Slot.label(self) -> Text {
   if @name is some(name) { return name }
   [:keyword(keyword)] = @types else panic("a slot with no name is one keyword")
   "'{keyword}'"
+}
+
+// Listing a separator is all that a slot needs in order to accept it.
+pub proof fn reads_its_own_keywords(slot: Slot, word: Text) {
+  require slot.types.has(:keyword(word))
+  claim slot.any_type_reads(word)
 }
 
 proof fn accepts_as_much(slot: Slot, leader: Slot, separators: [u8], word: Str) {

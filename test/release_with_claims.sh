@@ -12,16 +12,22 @@ stet new "$work/app" tool empty >/dev/null
 cd "$work/app"
 stet add "$package" local/shorthand >/dev/null
 
-# Takes the program's custom types.
+# Takes the program's custom types, and one more claim.
 releases() {
   cat >src/main.stet <<STET
-import local/shorthand { CustomType, Definition, Mismatch, Record }
+import local/shorthand { CustomType, Definition, Mismatch, OutOfSteps, Record }
 
 pub fn is_tag(word: Str) -> Bool { word[0] == '@' }
 
 fn parsed(definition: Definition, words: [Text]) -> Record {
   claim if succeeds { definition.is_answer(result, words) }
-  claim if fails Mismatch(_) { definition.nothing_fits(words) }
+  claim if fails Mismatch(mismatch) {
+    definition.nothing_fits(words) and definition.is_true_of(mismatch, words)
+  }
+
+  claim if definition.has_unknown(words) { fails Mismatch }
+  claim if fails OutOfSteps(_) { 100_000 < definition.steps_to_try_everything(words) }
+  $2
 
   definition.parse_words(words)
 }
@@ -36,5 +42,5 @@ STET
   test "$(out/main)" = 'a: @; g: [b: @ (default)]'
 }
 
-releases ''
-releases 'CustomType { name: "word", accepts: is_tag }'
+releases '' 'claim terminates'
+releases 'CustomType { name: "word", accepts: is_tag }' ''
