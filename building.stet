@@ -3,8 +3,8 @@ part proofs/lookup
 
 import ./following {
   Enclosing, fields_of, fill_followers, follow_their_leaders, has_outer_leaders, is_following,
-  leaders_stay, outer_records_still_share, reaches_its_groups, share_rightly, starts_sharing,
-  still_enclose, suits_slot,
+  outer_records_still_share, reaches_its_groups, share_rightly, starts_sharing, still_enclose,
+  suits_slot,
 }
 import ./grammar { Grammar }
 import ./pattern { Place }
@@ -84,8 +84,6 @@ fn build_record(
       reports_rounds(grammar, groups[done], scope.groups[done], assignment, words, span, inside)
     }
 
-    // An importer's proof needs this.
-    proof leaders_stay(enclosing, inside, group.inside, grammar)
     groups.push(build_group(grammar, group, words, assignment, span, edit enclosing))
   }
 

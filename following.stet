@@ -73,10 +73,6 @@ internal fn fill_followers(
     index = scope.named_slots[at]
     proof takes_the_words_of_its_end(at, last, next, sources, old fields, around, scope, grammar)
     if sources[last] is :outer(origin) {
-      // An importer's proof needs this, to see that the earlier passes left the origin as it was.
-      prove field_at(origin, fields_of(enclosing)) is some(first)
-        and field_at(origin, around) is some(before)
-        and first.words == before.words
       fields[at] = shared_follower(index, origin, edit enclosing, grammar)
     } else if last != at {
       prove fields[last].words == (old fields)[last].words
@@ -200,8 +196,6 @@ pub spec fn suit_their_slots(fields: [Frozen<Field>], scope: Scope, grammar: Gra
 
 // If a slot in the scope follows one outside it, that one's field is at its address.
 pub spec fn has_outer_leaders(around: [[Frozen<Field>]], scope: Scope, grammar: Grammar) -> Bool {
-  opaque
-
   around.size == scope.depth and every index, slot in grammar.slots {
     if scope.first <= index < scope.end
         and leader_of(slot, grammar.addresses) is some(leader)

@@ -82,17 +82,6 @@ pub proof fn reaches_its_groups(
   claim every group in scope.groups { has_outer_leaders(inside, group.inside, grammar) }
 }
 
-// Building one round takes away nothing that the next one needs.
-pub proof fn leaders_stay(
-  enclosing: [Enclosing],
-  around: [[Frozen<Field>]],
-  scope: Scope,
-  grammar: Grammar,
-) {
-  require still_enclose(enclosing, around, grammar), has_outer_leaders(around, scope, grammar)
-  claim has_outer_leaders(fields_of(enclosing), scope, grammar)
-}
-
 pub proof fn starts_sharing(record: Enclosing, enclosing: [Enclosing], grammar: Grammar) {
   require share_rightly(enclosing, grammar), record.followers.size == 0
   require are_origins_of(record.fields, record.origins, fields_of(enclosing))
